@@ -1,0 +1,72 @@
+import math { tau }
+
+// The strokes along a path that has a sample every 10 ms.
+fn strokes_along(path: [Int], is_lifted: Bool = true) -> List<Stroke> {
+  var baton = Baton(Sample { y: path[0], at: 0 }, is_lifted)
+  var strokes = List<Stroke>()
+  for i, y in path {
+    if baton.follow(Sample { y, at: i * 10 }) is some(stroke) { strokes.push(stroke) }
+  }
+
+  strokes
+}
+
+fn sizes_along(path: [Int]) -> List<Int> { strokes_along(path).map(stroke => stroke.size) }
+fn resting(y: Int) -> List<Int> { List.filled(20, y) }
+
+// Smooth strokes that start and end at the top.
+fn waving(size: Int, beat_length: Int, beats: Int) -> List<Int> {
+  List.filled_by(beats * beat_length / 10 + 1, i => {
+    depth = (1.0 - (tau * F64(i * 10) / F64(beat_length)).cos()) / 2.0
+    (depth * F64(size)).round().to_int_clamped()
+  })
+}
+
+test "a stroke is found as the baton turns at its bottom, and no sooner" {
+  expect sizes_along([0, 40, 80, 120]).is_empty()
+  expect sizes_along([0, 40, 80, 120, 118]).is_empty()
+  expect sizes_along([0, 40, 80, 120, 116]) == [120]
+}
+
+test "a stroke that stops dead counts once, and not again as the baton rises" {
+  expect sizes_along([0, 50, 100] + resting(100)) == [100]
+  expect sizes_along([0, 50, 100] + resting(100) + [60, 20, 0]) == [100]
+}
+
+test "the smallest stroke is 32 pixels" {
+  expect sizes_along([0, 31, 0]).is_empty()
+  expect sizes_along([0, 32, 0]) == [32]
+}
+
+test "smooth waving gives a stroke for each wave" {
+  for size in [48, 150, 600] {
+    for beat_length in [250, 500, 1200] {
+      sizes = sizes_along(waving(size, beat_length, 8))
+      expect sizes.size == 8
+      expect sizes.all(found => size * 9 / 10 <= found <= size)
+    }
+  }
+}
+
+test "shaking at the bottom of a stroke adds no others" (shakes: List<u8>) {
+  path = [0, 100, 200] + shakes.map(shake => 200 - Int(shake) % 32) + [150]
+  expect sizes_along(path) == [200]
+}
+
+test "a hand that droops slowly makes no stroke" {
+  expect sizes_along(List.filled_by(1000, i => i / 5) + [100]).is_empty()
+}
+
+test "a stroke that hesitates halfway counts once" {
+  expect sizes_along([0, 50, 100] + resting(100) + [150, 200, 150]) == [100]
+}
+
+test "a baton that starts unlifted needs an upbeat" {
+  expect strokes_along([100, 200, 190], is_lifted: false).is_empty()
+  expect strokes_along([100, 80, 200, 190], is_lifted: false).size == 1
+}
+
+test "a flick lands faster than a smooth stroke of the same size" {
+  expect strokes_along([0, 20, 60, 200, 100]) == [Stroke { size: 200, landing: 8 }]
+  expect 130 <= strokes_along(waving(200, 600, 1))[0].landing <= 150
+}
