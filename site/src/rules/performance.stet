@@ -1,0 +1,130 @@
+// How an orchestra follows a conductor through a score. Times are in milliseconds.
+import ./orchestra { Section }
+import ./score { Note, Score, ticks_per_beat }
+import ./tempo { BeatLength, Tempo }
+
+// Notes are handed out a frame early, so that each can start on time.
+const lookahead = 20
+
+// When a stroke comes early, the notes that it cuts off are hurried through, this far apart.
+pub const hurried_gap = 18
+
+pub type Percent = Int where 0 <= it <= 100
+
+// What one stroke asks for. `favorite` is the section that the conductor is leaning toward.
+pub data Gesture { loudness: Percent, crispness: Percent, favorite: Section? = none }
+
+pub data Beat { at: Int, gesture: Gesture, tempo: Tempo }
+
+// A note, and when it starts.
+pub data Cue { note: Note, at: Int }
+
+pub type Performance {
+  pub readonly score: Score,
+  // There's one for each stroke so far.
+  pub readonly beats: List<Beat>,
+  // When each of the score's notes started, for as many as have been played.
+  onsets: List<Int>,
+  written_tempo: Tempo,
+}
+  claim @beats.size <= @score.beat_count and @onsets.size <= @score.notes.size
+  // No note is played before the stroke for its beat.
+  claim every i in 0..@onsets.size {
+    @score.notes[i].beat() < @beats.size and @beats[@score.notes[i].beat()].at <= @onsets[i]
+  }
+  // Of two notes, the one that's written later starts later, by enough to be heard.
+  claim every later in 0..@onsets.size {
+    every earlier in 0..later {
+      is_together = @score.notes[earlier].tick == @score.notes[later].tick
+      @onsets[later] >= @onsets[earlier] + if is_together { 0 } else { hurried_gap }
+    }
+  }
+
+pub fn Performance.new(take score: Score, beat_length: BeatLength) -> Performance {
+  claim result.beats.is_empty() and result.onsets.is_empty()
+
+  Performance { score, beats: [], onsets: [], written_tempo: Tempo { beat_length } }
+}
+
+pub fn Performance.is_over(self) -> Bool { @beats.size == @score.beat_count }
+pub fn Performance.tempo(self) -> Tempo { @beats.last()?.tempo else @written_tempo }
+
+// The notes that are still to be played.
+pub fn Performance.unplayed(self) -> [Note] { @score.notes[@onsets.size..] }
+
+// Gives the next beat. This is the only way to move on through the score.
+pub fn Performance.stroke(edit self, at: Int, gesture: Gesture) {
+  claim @beats.size == old @beats.size + if old @is_over() { 0 } else { 1 }
+  claim @beats[..old @beats.size] == old @beats
+  claim if not old @is_over() {
+    @beats.last() is some(beat) and beat.at == at and beat.gesture == gesture
+  }
+
+  claim @score == old @score and @onsets == old @onsets
+
+  if @is_over() { return }
+  tempo = if @beats.last() is some(last) { last.tempo.after(at - last.at) } else { @written_tempo }
+  @beats.push(Beat { at, gesture, tempo })
+}
+
+// Returns the notes that have come due since the last call.
+pub fn Performance.play(edit self, now: Int) -> List<Cue> {
+  spec first = old @onsets.size
+  claim @beats == old @beats and @score == old @score
+
+  // They're the score's next notes, so none is skipped or repeated.
+  claim @onsets.size == first + result.size and @onsets[..first] == old @onsets
+  claim every i, cue in result {
+    cue.note == @score.notes[first + i] and cue.at == @onsets[first + i] and cue.at >= now
+  }
+
+  // The orchestra doesn't hang back. Once a beat has had its time, all of its notes are out.
+  claim if @beats.last() is some(last) and now >= last.at + last.tempo.beat_length {
+    every i in @onsets.size..@score.notes.size { @score.notes[i].beat() >= @beats.size }
+  }
+
+  var cues = List<Cue>()
+  while @onsets.size < @score.notes.size {
+    invariant @beats == old @beats and @score == old @score
+    invariant @onsets.size == first + cues.size and @onsets[..first] == old @onsets
+    invariant every i, cue in cues {
+      cue.note == @score.notes[first + i] and cue.at == @onsets[first + i] and cue.at >= now
+    }
+
+    note = @score.notes[@onsets.size]
+    if note.beat() >= @beats.size { break }
+    due = @due_time(note)
+    if note.beat() == @beats.size - 1 and due > now + lookahead { break }
+
+    at = max(max(due, now), @earliest_onset(note) else now)
+    @onsets.push(at)
+    cues.push(Cue { note, at })
+  }
+
+  cues
+}
+
+// A note of the latest beat is due at its share of the beat's length. One that's left over from an
+// earlier beat is due already.
+fn Performance.due_time(self, note: Note) -> Int {
+  beat = @beats[note.beat()]
+  if note.beat() < @beats.size - 1 { return beat.at }
+  beat.at + note.tick % ticks_per_beat * beat.tempo.beat_length / ticks_per_beat
+}
+
+// The soonest that the next note can start without overtaking the one before.
+fn Performance.earliest_onset(self, note: Note) -> Int? {
+  last = try @onsets.last()
+  if @score.notes[@onsets.size - 1].tick == note.tick { last } else { last + hurried_gap }
+}
+
+// How long it's been since the last stroke.
+pub fn Performance.wait(self, now: Int) -> Int { now - (@beats.last()?.at else now) }
+
+pub fn Performance.is_paused(self, now: Int) -> Bool { @wait(now) >= @tempo().pause_length() }
+
+// Rises from 0, when the next stroke is a little late, to 1, when the wait has become a pause.
+pub fn Performance.suspense(self, now: Int) -> F64 {
+  late = @tempo().beat_length * 5 / 4
+  (F64(@wait(now) - late) / F64(@tempo().pause_length() - late)).clamp(0.0, 1.0)
+}

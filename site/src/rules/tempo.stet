@@ -1,0 +1,40 @@
+// The orchestra's guess at the tempo, by which it places the notes between two strokes. Times are
+// in milliseconds.
+
+// From 300 beats a minute down to 30.
+pub type BeatLength = Int where 200 <= it <= 2000
+
+const shortest_pause = 1200
+
+pub data Tempo { beat_length: BeatLength, follows_pause: Bool = false }
+
+pub fn per_minute(beat_length: Int) -> Int { (60_000 + beat_length / 2) / beat_length }
+
+// A wait of this long is a dramatic pause, and not a slow beat.
+pub fn Tempo.pause_length(self) -> Int { max(shortest_pause, @beat_length * 7 / 4) }
+
+// The tempo after a stroke that came `gap` after the one before. A pause leaves it alone, so the
+// music picks up where it was. A second one in a row means that the conductor is just slow.
+pub fn Tempo.after(self, gap: Int) -> Tempo {
+  is_pause = gap >= @pause_length()
+  if is_pause and not @follows_pause {
+    return Tempo { beat_length: @beat_length, follows_pause: true }
+  }
+
+  heard = gap.clamp(200, 2000)
+  if is_pause { return Tempo { beat_length: heard, follows_pause: true } }
+  Tempo { beat_length: (@beat_length + 2 * heard) / 3 }
+}
+
+test "a steady beat is soon followed" {
+  var tempo = Tempo { beat_length: 400 }
+  for _ in 0..5 { tempo = tempo.after(700) }
+  expect 697 <= tempo.beat_length <= 700
+}
+
+test "one pause leaves the tempo alone, and two in a row set it" {
+  paused = Tempo { beat_length: 400 }.after(1600)
+  expect paused == Tempo { beat_length: 400, follows_pause: true }
+  expect paused.after(400) == Tempo { beat_length: 400 }
+  expect paused.after(1600).after(1600) == Tempo { beat_length: 1600 }
+}
