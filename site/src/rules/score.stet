@@ -12,6 +12,8 @@ pub data Note {
   ticks: Int = 1,
   // A passing note isn't in the chord, so it's let go when the baton is held.
   is_passing: Bool = false,
+  // The tune is played a little above the accompaniment.
+  is_tune: Bool = false,
 }
 
 // The beat that the note falls in, counting from 0.
