@@ -68,12 +68,14 @@ pub fn fitted(figure: [Step], chord: Chord, aim: Int, previous: Int) -> Bar {
   placings =
     List.filled_by(highest_pitch - lowest_pitch, i => placed(figure, chord, lowest_pitch + i))
   in_range = placings.filter(tune => tune.all(tone => lowest_pitch <= tone.pitch <= highest_pitch))
-  tune = in_range.min_by(placing => {
-    leap = (placing[0].pitch - previous).abs()
-    (placing[0].pitch - aim).abs() + if leap == 0 { 4 } else { leap * leap / 6 }
-  })
+  tune = in_range.min_by(placing => awkwardness(placing[0].pitch, aim, previous))
+    else panic("every figure fits in two octaves")
+  Bar { chord, tune }
+}
 
-  Bar { chord, tune: tune else panic("every figure fits in two octaves") }
+fn awkwardness(start: Int, aim: Int, previous: Int) -> Int {
+  leap = (start - previous).abs()
+  (start - aim).abs() + if leap == 0 { 4 } else { leap * leap / 6 }
 }
 
 fn placed(figure: [Step], chord: Chord, floor: Int) -> List<Tone> {
