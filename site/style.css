@@ -1,4 +1,5 @@
 @import "stet/look";
+@import "./players.css";
 
 @palette { color: #e2b45f; gray: warm }
 

@@ -29,10 +29,10 @@ pub view Hall(room: Room) {
     </defs>
     <rect width={room.width} height={room.height} fill="url(#wall)"/>
     <Organ room={room}/>
-    for row in 0..room.row_count() { <Tier room={room} row={F64(row)}/> }
-    <path class="pit" d={below_row(room, front_edge(room), 0.0)}/>
     <Curtain room={room}/>
     <g transform="translate({room.width} 0) scale(-1 1)"><Curtain room={room}/></g>
+    for row in 0..room.row_count() { <Tier room={room} row={F64(row)}/> }
+    <path class="pit" d={below_row(room, front_edge(room), 0.0)}/>
   </svg>
 }
 

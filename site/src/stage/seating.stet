@@ -29,13 +29,13 @@ pub fn Room.scale(self) -> F64 {
   if @is_narrow() {
     min(@width / 560.0, @height / 1150.0)
   } else {
-    min(@width / 1180.0, @height / 740.0)
+    min(@width / 1120.0, @height / 690.0)
   }
 }
 
 // The rows curve round the conductor, so they're lower at the sides. `across` is from 0 to 1.
 pub fn Room.row_point(self, row: F64, across: F64) -> Point {
-  (back, front, curve) = if @is_narrow() { (0.29, 0.71, 0.1) } else { (0.385, 0.675, 0.3) }
+  (back, front, curve) = if @is_narrow() { (0.29, 0.71, 0.1) } else { (0.375, 0.69, 0.28) }
   down = blend(back, front, row / F64(@row_count() - 1)) + curve * (across - 0.5).powi(2)
   at(across * @width, down * @height)
 }
@@ -48,14 +48,20 @@ pub fn Room.seats(self, section: Section) -> List<Seat> {
     place = if section == :percussion and not @is_narrow() and i > 0 { i + 1 } else { i }
     row = F64(if @is_narrow() { place } else { place / 2 })
     side = if players[i] == :timpani { 0.0 } else if place % 2 == 0 { -1.0 } else { 1.0 }
-    across = lean.middle_of(section) + side * if @is_narrow() { 0.018 } else { 0.043 }
+    middle = lean.middle_of(section)
+    offset = if @is_narrow() { 0.018 * side } else { 0.042 * side + stagger(place / 2, middle) }
     Seat {
       number: Int(section) * 6 + i,
       part: players[i],
-      position: @row_point(row, across),
+      position: @row_point(row, middle + offset),
       scale: @scale() * blend(0.9, 1.08, row / F64(@row_count() - 1)),
     }
   })
+}
+
+// Shifts the back and front rows toward the middle, so that nobody sits right behind another.
+fn stagger(row: Int, across: F64) -> F64 {
+  [0.026, -0.006, 0.034][row] * ((0.5 - across) * 5.0).clamp(-1.0, 1.0)
 }
 
 test "every part has a player, who sits in the fifth of the stage that leans to them" {
