@@ -27,3 +27,13 @@ main {
   height: 100%;
   max-width: none;
 }
+
+/* This is where the baton is waved. A finger mustn't scroll it, or a drag select in it. */
+.air {
+  touch-action: none;
+  user-select: none;
+  -webkit-user-select: none;
+}
+
+/* The players move on a layer of their own, so the hall isn't painted again for each frame. */
+.air { will-change: transform; }

@@ -1,10 +1,28 @@
+import ./concert
+import ./podium
 import ./stage/hall { Hall }
 import ./stage/stage { Stage }
+import ./stand { Stand }
 import ./window_size
 
 view Page() {
-  <main class="dark">
+  <main class="dark" class.conducting={concert.phase == :conducting}>
     <Hall room={window_size.room}/>
-    <Stage room={window_size.room}/>
+    <div
+      class="layer air"
+      on.pointerdown={podium.follow(event)}
+      on.pointermove={podium.follow(event)}
+      on.pointerleave={podium.leave(event)}
+      on.pointercancel={podium.interrupt()}
+    >
+      <Stage room={window_size.room}/>
+    </div>
+    if concert.phase == :conducting {
+      <Stand/>
+    } else {
+      <button class="primary" style.position="absolute" on.click={podium.begin()}>
+        "Pick up the baton"
+      </button>
+    }
   </main>
 }

@@ -58,6 +58,11 @@ pub fn Piece.first_beat_of(self, passage: Passage) -> Int {
 }
 
 pub fn Piece.passage_at(self, beat: Int) -> Passage { form.passage_at(beat / @style.beats_in_bar) }
+
+pub fn Piece.beats_in(self, passage: Passage) -> Int {
+  min(passage.bars * @style.beats_in_bar, @score.beat_count - @first_beat_of(passage))
+}
+
 pub fn Piece.closing_beat(self) -> Int { @score.beat_count - 2 }
 
 // Whether the score invites a pause on this beat. The conductor may take one anywhere.

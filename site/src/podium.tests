@@ -1,0 +1,95 @@
+import test_tabs { css, open_blank_tab, open_tab, wait }
+import ./conductor { flick, move_to, on_the_podium, place, prompt, reading, stage, wave }
+
+with test_tabs
+
+test "each stroke is one beat, and nothing moves without one" {
+  tab = on_the_podium()
+  wait(3s)
+  expect place(tab) == "Bar 1" and prompt(tab) == "Lift the baton, then bring it down to begin"
+  for expected in ["Bar 1, 1", "Bar 1, 2", "Bar 1, 3", "Bar 2, 1"] {
+    flick(tab)
+    expect place(tab) == expected
+  }
+
+  wait(5s)
+  expect place(tab) == "Bar 2, 1"
+}
+
+test "tremors and sideways sweeps don't count" {
+  tab = on_the_podium()
+  flick(tab)
+  for _ in 0..4 { flick(tab, size: 31, then_wait: 30ms) }
+  for x in [100, 900, 100] { move_to(tab, x, 300) }
+  wait(200ms)
+  expect place(tab) == "Bar 1, 1"
+}
+
+test "moving down from the button isn't a stroke" {
+  tab = open_tab("/")
+  tab.click("Pick up the baton")
+  for y in [200, 300, 400] { move_to(tab, 500, y) }
+  wait(500ms)
+  expect place(tab) == "Bar 1"
+}
+
+test "a stroke that stops at its bottom counts without waiting for the lift" {
+  tab = on_the_podium()
+  move_to(tab, 500, 500)
+  wait(100ms)
+  expect place(tab) == "Bar 1, 1"
+  move_to(tab, 500, 300)
+  wait(100ms)
+  expect place(tab) == "Bar 1, 1"
+}
+
+test "the stand shows the tempo, loudness and touch of the strokes" {
+  set_time_limit(120s)
+  tab = on_the_podium()
+  expect reading(tab) == ["Try about 125 bpm"]
+  for _ in 0..5 { flick(tab, size: 480, then_wait: 750ms) }
+  expect reading(tab) == ["80 bpm", "ff", "crisp"]
+  for _ in 0..8 { flick(tab, size: 60, then_wait: 480ms) }
+  expect reading(tab) == ["125 bpm", "pp", "crisp"]
+}
+
+test "an even wave is smooth" {
+  tab = on_the_podium()
+  for _ in 0..2 { wave(tab) }
+  expect reading(tab) == ["125 bpm", "mp", "smooth"]
+}
+
+test "the stand follows the passages, and notices a pause" {
+  set_time_limit(120s)
+  tab = on_the_podium()
+  for _ in 0..12 { flick(tab, then_wait: 300ms) }
+  expect tab.texts(css(".passages [aria-current]")) == ["Theme"]
+  expect tab.attribute(css("[aria-current] .track span"), "style") == "width: 25%;"
+  expect prompt(tab) == "With a spring in its step"
+  wait(1s)
+  expect prompt(tab) == "Holding the chord. Raise the baton to swell it"
+  tab.hide()
+  tab.show()
+  expect prompt(tab) == "They're waiting for your next stroke"
+}
+
+test "a swipe is a stroke, but not if it's canceled or made by a second finger" {
+  tab = open_blank_tab()
+  tab.add_touch_screen()
+  tab.visit("/")
+  tab.tap("Pick up the baton")
+  tab.finger_down(stage(), 500.0, 200.0)
+  tab.finger_move(stage(), 500.0, 400.0)
+  tab.finger_up()
+  expect place(tab) == "Bar 1, 1"
+
+  tab.finger_down(stage(), 500.0, 200.0)
+  tab.finger_down(stage(), 600.0, 500.0, finger: 2)
+  tab.finger_move(stage(), 600.0, 100.0, finger: 2)
+  tab.finger_move(stage(), 600.0, 500.0, finger: 2)
+  tab.finger_up(finger: 2)
+  tab.finger_move(stage(), 500.0, 400.0)
+  tab.cancel_touch()
+  wait(500ms)
+  expect place(tab) == "Bar 1, 1"
+}

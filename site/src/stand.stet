@@ -1,0 +1,78 @@
+// The conductor's music stand, which shows the place in the score and how the last stroke was read.
+import ./concert
+import ./music/form { Passage }
+import ./podium
+import ./rules/expression { dynamic_mark, touch_name }
+import ./rules/tempo { per_minute }
+
+pub view Stand() {
+  <section class="stand" aria-label="Music stand">
+    <Progress/>
+    <p class="prompt" role="status">{@prompt}</p>
+    <div class="readings">
+      <Place/>
+      <Reading/>
+    </div>
+  </section>
+}
+
+// The beat that's sounding, counting from 0. Before the first stroke, it's the one to come.
+live beat = max(concert.beats_given - 1, 0)
+
+live prompt = if concert.beats_given == 0 {
+  "Lift the baton, then bring it down to begin"
+} else if @beat == concert.piece.closing_beat() {
+  "Hold it… then one last stroke to cut them off"
+} else if concert.is_paused and podium.hand is none {
+  "They're waiting for your next stroke"
+} else if concert.is_paused {
+  "Holding the chord. Raise the baton to swell it"
+} else if concert.piece.has_fermata(@beat) {
+  "Hold it right there…"
+} else {
+  concert.piece.passage_at(@beat).advice
+}
+
+view Progress() {
+  <ol class="passages" aria-label="Passages">
+    for passage in Passage.all { <PassageProgress passage={passage}/> }
+  </ol>
+}
+
+view PassageProgress(passage: Passage) {
+  beats = concert.piece.beats_in(passage)
+  given = (concert.beats_given - concert.piece.first_beat_of(passage)).clamp(0, beats)
+
+  <li
+    style.flex-grow={passage.bars + 3}
+    aria-current={if concert.piece.passage_at(@beat) == passage { "step" }}
+  >
+    {passage.label}
+    <span class="track"><span style.width="{given * 100 / beats}%"></span></span>
+  </li>
+}
+
+view Place() {
+  beats_in_bar = concert.piece.style.beats_in_bar
+
+  <p class="place">
+    <span class="bar">"Bar {@beat / beats_in_bar + 1}"</span>
+    for count in 0..beats_in_bar {
+      <span class="count" class.lit={concert.beats_given > 0 and @beat % beats_in_bar == count}>
+        "{count + 1}"
+      </span>
+    }
+  </p>
+}
+
+view Reading() {
+  <p class="reading">
+    if concert.performance.beats.last() is some(last) {
+      <span>"{per_minute(last.tempo.beat_length)} bpm"</span>
+      <i class="dynamic">{dynamic_mark(last.gesture.loudness)}</i>
+      <span>{touch_name(last.gesture.crispness)}</span>
+    } else {
+      <span>"Try about {(per_minute(concert.piece.beat_length) + 2) / 5 * 5} bpm"</span>
+    }
+  </p>
+}
