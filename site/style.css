@@ -33,7 +33,8 @@ main {
   touch-action: none;
   user-select: none;
   -webkit-user-select: none;
+  /* The players get a layer of their own, so the hall isn't painted again for each frame. */
+  will-change: transform;
 }
 
-/* The players move on a layer of their own, so the hall isn't painted again for each frame. */
-.air { will-change: transform; }
+.conducting .air { cursor: none; }

@@ -2,6 +2,7 @@ import ./concert
 import ./podium
 import ./stage/hall { Hall }
 import ./stage/stage { Stage }
+import ./stage/wand { Wand }
 import ./stand { Stand }
 import ./window_size
 
@@ -19,6 +20,7 @@ view Page() {
     </div>
     if concert.phase == :conducting {
       <Stand/>
+      <Wand room={window_size.room}/>
     } else {
       <button class="primary" style.position="absolute" on.click={podium.begin()}>
         "Pick up the baton"

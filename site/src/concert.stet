@@ -1,12 +1,16 @@
 // The piece on the stands, and how far the orchestra has got with it.
 import ./music/piece { Piece, compose }
+import ./rules/mood { Mood, Stance, mood_of }
 import ./rules/performance { Gesture, Performance }
+import ./stage/ensemble { Ensemble }
 
 pub type Phase = choosing | conducting | over
 
 pub var phase = Phase.choosing
 pub var piece = compose(:waltz, 1)
 pub var performance = Performance(@piece.score, @piece.beat_length)
+pub var mood = Mood {}
+pub var ensemble = Ensemble()
 
 // The time of the latest frame, in milliseconds.
 pub var now = 0
@@ -16,6 +20,8 @@ pub live is_paused = @performance.is_paused(@now)
 
 pub fn begin() {
   @performance = Performance(@piece.score, @piece.beat_length)
+  @mood = Mood {}
+  @ensemble = Ensemble()
   @phase = :conducting
 }
 
@@ -25,7 +31,11 @@ pub fn give_beat(at: Int, gesture: Gesture) {
   if @performance.is_over() { @phase = :over }
 }
 
-pub fn advance(frame_time: Int) {
+pub fn advance(frame_time: Int, stance: Stance) {
+  seconds = F64(frame_time - @now) / 1000.0
   @now = frame_time
-  _ = @performance.play(@now)
+  @mood = mood_of(@performance, @now, stance)
+  cues = @performance.play(@now)
+  for cue in cues { @ensemble.start(cue.note) }
+  @ensemble.move(min(seconds, 0.1), @mood, @beats_given, @performance.unplayed())
 }

@@ -3,6 +3,7 @@ import ./concert
 import ./rules/baton { Baton, Sample, Stroke }
 import ./rules/expression { crispness_of, loudness_of }
 import ./rules/lean { Lean }
+import ./rules/mood { Stance }
 import ./rules/performance { Gesture }
 import ./stage/point { Point, at }
 import ./window_size
@@ -10,11 +11,22 @@ import ./window_size
 // The pointer that has the baton. Any other finger is ignored until this one has left.
 pub data Hand { pointer: Int, position: Point, baton: Baton }
 
+pub data Ring { key beat: Int, center: Point, loudness: Int }
+
+const trail_frames = 14
+const rings_kept = 3
+
 pub var hand: Hand? = none
-pub var lean = Lean {}
+pub var trail: List<Point> = []
+pub var rings: List<Ring> = []
+var lean = Lean {}
+
+live stage_height = window_size.room.height.to_int_clamped()
 
 pub fn begin() {
   @hand = none
+  @trail = []
+  @rings = []
   @lean = Lean {}
   concert.begin()
 }
@@ -60,11 +72,18 @@ fn move_hand(position: Point, time: Int) {
 }
 
 fn give_stroke(stroke: Stroke, time: Int) {
-  concert.give_beat(time, Gesture {
-    loudness: loudness_of(stroke.size, window_size.room.height.to_int_clamped()),
-    crispness: crispness_of(stroke.landing, concert.performance.tempo().beat_length),
-    favorite: @lean.favorite(),
-  })
+  loudness = loudness_of(stroke.size, @stage_height)
+  crispness = crispness_of(stroke.landing, concert.performance.tempo().beat_length)
+  concert.give_beat(time, Gesture { loudness, crispness, favorite: @lean.favorite() })
+
+  center = at(@hand?.position.x else 0.0, F64(stroke.bottom))
+  @rings.push(Ring { beat: concert.beats_given, center, loudness })
+  if @rings.size > rings_kept { _ = @rings.remove(0) }
+}
+
+fn stance() -> Stance {
+  lift = @hand.map(held => held.baton.lift_at(held.position.y.to_int_clamped()))
+  Stance { lift, lean: @lean, stage_height: @stage_height }
 }
 
 task keep_time {
@@ -74,13 +93,19 @@ task keep_time {
   loop {
     frame = await Window.next_frame()
     watch_hand(frame.to_int_clamped(), frame - last_frame)
-    concert.advance(frame.to_int_clamped())
+    concert.advance(frame.to_int_clamped(), stance())
     last_frame = frame
   }
 }
 
 fn watch_hand(time: Int, elapsed: F64) {
-  position = @hand?.position else return
+  if @trail.size >= trail_frames { _ = @trail.remove(0) }
+  position = @hand?.position else {
+    @trail = []
+    return
+  }
+
+  @trail.push(position)
   room = window_size.room
   @lean.drift_to(Lean { x: position.x / room.width, y: position.y / room.height }, elapsed)
 

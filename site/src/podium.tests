@@ -93,3 +93,24 @@ test "a swipe is a stroke, but not if it's canceled or made by a second finger" 
   wait(500ms)
   expect place(tab) == "Bar 1, 1"
 }
+
+test "leaning lights up the section under the baton" {
+  tab = on_the_podium()
+  wait(2s)
+  expect tab.texts(css(".nameplate.lit")).is_empty()
+  for (x, y, name) in [(80, 500, "Violins"), (700, 500, "Brass"), (500, 150, "Percussion")] {
+    move_to(tab, x, y)
+    wait(2s)
+    expect tab.texts(css(".nameplate.lit")) == [name]
+  }
+}
+
+test "the trumpets take a breath on the upbeat, and the resting flutes don't" {
+  tab = on_the_podium()
+  move_to(tab, 500, 200)
+  wait(1s)
+  expect tab.count(css(".trumpet .open-mouth")) == 2 and tab.count(css(".flute .open-mouth")) == 0
+  move_to(tab, 500, 400)
+  wait(1s)
+  expect tab.count(css(".open-mouth")) == 0
+}

@@ -18,7 +18,7 @@ const rest_time = 60
 pub data Sample { y: Int, at: Int }
 
 // `landing` is how long the lower half of the stroke took, so a sharp stroke has a short one.
-pub data Stroke { size: Int, landing: Int }
+pub data Stroke { size: Int, bottom: Int, landing: Int }
 
 pub type Baton {
   // The samples of the current descent, from its top to its bottom.
@@ -47,7 +47,7 @@ pub fn Baton.stroke_so_far(self) -> Stroke? {
 
   size = @bottom() - @top()
   if not @is_lifted or size < least_stroke { return none }
-  Stroke { size, landing: landing_of(@descent) }
+  Stroke { size, bottom: @bottom(), landing: landing_of(@descent) }
 }
 
 // Takes the next sample, and returns the stroke that it ends, if any. A pointer that's still sends

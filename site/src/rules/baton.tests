@@ -67,6 +67,6 @@ test "a baton that starts unlifted needs an upbeat" {
 }
 
 test "a flick lands faster than a smooth stroke of the same size" {
-  expect strokes_along([0, 20, 60, 200, 100]) == [Stroke { size: 200, landing: 8 }]
+  expect strokes_along([0, 20, 60, 200, 100]) == [Stroke { size: 200, bottom: 200, landing: 8 }]
   expect 130 <= strokes_along(waving(200, 600, 1))[0].landing <= 150
 }

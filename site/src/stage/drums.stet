@@ -5,8 +5,8 @@ import ./pose { Pose }
 // One stick's grip, for the hand on `side`. The hands take turns, as the bow goes to and fro.
 fn stick(pose: Pose, side: F64) -> Grip {
   turn = (0.5 + pose.bow * side).clamp(0.0, 1.0)
-  height = (0.3 * pose.raised + 0.7 * pose.anticipation) * (1.0 - pose.attack * turn)
-  grip(21.0 * side, -28.0, 90.0 + 42.0 * side)
+  height = (0.08 * pose.raised + 0.92 * pose.anticipation) * (1.0 - pose.attack * turn)
+  grip(26.0 * side, -30.0, 90.0 + 30.0 * side)
     .toward(grip(31.0 * side, -62.0, 90.0 + 170.0 * side), height)
 }
 

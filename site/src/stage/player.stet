@@ -22,8 +22,8 @@ const haircuts: List<Text> = [
   "M -15 18 C -24 -24 24 -24 15 18 L 10 14 Q 15 0 9 -7 Q -2 -4 -10 -8 Q -15 0 -10 14 Z",
 ]
 
-// The player watches `baton`. At a `prominence` of 1, they've come forward in their chair.
-pub view Player(seat: Seat, pose: Pose, baton: Point, prominence: F64) {
+// At a `prominence` of 1, they've come forward in their chair.
+pub view Player(seat: Seat, pose: Pose, gaze: Point, prominence: F64) {
   position = seat.position + at(0.0, 7.0 * seat.scale * prominence)
   scale = (seat.scale * (1.0 + 0.13 * prominence)).round_to(3)
 
@@ -39,17 +39,10 @@ pub view Player(seat: Seat, pose: Pose, baton: Point, prominence: F64) {
     <Legs/>
     <g class="body" transform="rotate({sway}) scale({breath})">
       <Torso tie={seat.part.section.color}/>
-      <Head seat={seat} pose={pose} gaze={gaze_from(seat, baton)}/>
+      <Head seat={seat} pose={pose} gaze={gaze}/>
       <Instrument part={seat.part} pose={pose}/>
     </g>
   </g>
-}
-
-// How far the face turns, in whole half units so that it isn't redrawn for every small movement.
-fn gaze_from(seat: Seat, baton: Point) -> Point {
-  away = baton - seat.position + at(0.0, 68.0 * seat.scale)
-  turn = away * (6.0 / (away.x.hypot(away.y) + 120.0))
-  at(turn.x.round(), turn.y.round()) / 2.0
 }
 
 view Legs() {

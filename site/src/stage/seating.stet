@@ -59,6 +59,14 @@ pub fn Room.seats(self, section: Section) -> List<Seat> {
   })
 }
 
+// How far the player's face turns to watch the baton. It's in steps of half a unit, so that it
+// isn't drawn again for every small movement.
+pub fn Seat.gaze_toward(self, baton: Point) -> Point {
+  away = baton - @position + at(0.0, 68.0 * @scale)
+  turn = away * (6.0 / (away.x.hypot(away.y) + 120.0))
+  at(turn.x.round(), turn.y.round()) / 2.0
+}
+
 // Shifts the back and front rows toward the middle, so that nobody sits right behind another.
 fn stagger(row: Int, across: F64) -> F64 {
   [0.026, -0.006, 0.034][row] * ((0.5 - across) * 5.0).clamp(-1.0, 1.0)

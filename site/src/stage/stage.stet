@@ -1,20 +1,73 @@
-// The orchestra on its stage.
+// The orchestra on its stage, under the lights.
+import ../concert
+import ../podium
+import ../rules/lean { middle_of }
 import ../rules/orchestra { Section }
+import ./hall { front_edge }
 import ./player { Player }
-import ./point { at }
-import ./pose { Pose }
-import ./seating { Room }
+import ./point { at, blend }
+import ./seating { Room, Seat }
 
 pub view Stage(room: Room) {
   <svg class="layer" viewBox="0 0 {room.width} {room.height}" role="img" aria-label="The orchestra">
+    <linearGradient id="beam" x2="0" y2="1">
+      <stop offset="0" stop-color="#fff6dd" stop-opacity="0.3"/>
+      <stop offset="1" stop-color="#ffe9b8" stop-opacity="0.1"/>
+    </linearGradient>
     for section in Section.all { <Players room={room} section={section}/> }
+    for section in Section.all { <Spotlight room={room} section={section}/> }
   </svg>
 }
 
 view Players(room: Room, section: Section) {
   live seats = room.seats(section)
+  live attention = concert.mood.lean.attention(section).round_to(2)
 
   for seat in @seats {
-    <Player seat={seat} pose={Pose {}} baton={at(room.width / 2.0, room.height)} prominence={0.0}/>
+    <Seated room={room} seat={seat} prominence={@attention}/>
   }
+  <Nameplate room={room} section={section} is_lit={@attention > 0.5}/>
+}
+
+view Seated(room: Room, seat: Seat, prominence: F64) {
+  live pose = concert.ensemble.pose_of(seat.part)
+  live gaze = seat.gaze_toward(podium.hand?.position else at(room.width / 2.0, room.height))
+
+  <Player seat={seat} pose={@pose} gaze={@gaze} prominence={prominence}/>
+}
+
+// The rest of the hall dims as the light comes up.
+view Spotlight(room: Room, section: Section) {
+  live brightness = concert.mood.lean.attention(section).round_to(2)
+
+  if @brightness > 0.0 {
+    beam = beam_on(room, section)
+    <path fill="url(#beam)" opacity={@brightness} d={beam}/>
+    <path
+      class="shade"
+      opacity={@brightness}
+      d="M 0 0 H {room.width} V {room.height} H 0 Z {beam}"
+    />
+  }
+}
+
+fn beam_on(room: Room, section: Section) -> Text {
+  last_row = if section == :percussion { room.row_count() / 2 } else { room.row_count() - 1 }
+  foot = room.row_point(F64(last_row), middle_of(section)) + at(0.0, 50.0 * room.scale())
+  lamp = at(blend(foot.x, room.width / 2.0, 0.08), -0.9 * room.height)
+  reach = at(room.width * 0.125, 0.0)
+  "M {lamp.svg()} L {(foot - reach).svg()} A {reach.x} {reach.x * 0.2} 0 0 0 {(foot + reach).svg()} Z"
+}
+
+// The percussion's name is in the aisle, under its players. The others' are at the stage's edge.
+view Nameplate(room: Room, section: Section, is_lit: Bool) {
+  row = if section == :percussion {
+    F64(room.row_count()) / 2.0 + 0.3
+  } else {
+    front_edge(room) - 0.1
+  }
+
+  place = room.row_point(row, middle_of(section))
+
+  <text class="nameplate" class.lit={is_lit} x={place.x} y={place.y}>{section.label}</text>
 }

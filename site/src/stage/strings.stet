@@ -5,8 +5,8 @@ import ./pose { Pose }
 
 pub view Violin(pose: Pose, size: F64) {
   held = grip(16.0, -2.0, -84.0).toward(grip(5.0, -54.0, -4.0 - 5.0 * pose.effort), pose.raised)
-  contact = held.place(12.0 * size, 0.0) + at(-5.0, -15.0) * pose.anticipation
-  playing = bow_across(contact, -62.0 + 30.0 * pose.anticipation, pose)
+  contact = held.place(12.0 * size, 0.0) + at(12.0, -17.0) * pose.anticipation
+  playing = bow_across(contact, -62.0 - 14.0 * pose.anticipation, pose)
   bow = grip(-19.0, -4.0, -100.0).toward(playing, pose.raised)
 
   <Bowed held={held} size={size} bow={bow} finger={held.place(43.0 * size, 2.0)}/>

@@ -1,0 +1,19 @@
+import ./score { Score }
+
+// The mood at `now`, after one quiet stroke at 0.
+fn mood_at(now: Int, lift: Int?) -> Mood {
+  var performance = Performance(Score([], 8), 400)
+  performance.stroke(0, Gesture { loudness: 20, crispness: 70 })
+  mood_of(performance, now, Stance { lift, stage_height: 800 })
+}
+
+test "raising the baton swells a held chord, and not one that's in time" {
+  expect mood_at(300, 480).loudness == 0.2
+  expect mood_at(2000, 480).loudness == 1.0
+  expect mood_at(2000, 0).loudness == 0.2
+}
+
+test "a chord lasts while the baton is held, and dies away if it's put down" {
+  expect mood_at(600_000, 0).presence == 1.0
+  expect mood_at(300, none).presence == 1.0 and mood_at(2000, none).presence == 0.0
+}
