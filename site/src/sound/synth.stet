@@ -1,11 +1,16 @@
 // The orchestra's sound, made sample by sample. It runs on the browser's audio thread.
 import ../rules/mood { Mood }
 import ../rules/score { Note }
-import ./mix { Mix }
-import ./timbre { Waves, timbre_of }
+import ./kit { Hit, Kit, Strike, timpani_frequency }
+import ./mix { Mix, gain_for, panned, panned_to }
+import ./noise { Noise }
+import ./timbre { Waves, frequency_of, timbre_of }
 import ./voice { Voice }
 
 const master_volume = 0.13
+const roll_gap = 0.07
+const applause_seconds = 6.0
+const claps_per_second = 130.0
 
 pub type Order =
   // Starts a note after `wait` milliseconds.
@@ -13,22 +18,29 @@ pub type Order =
   | follow(Mood)
   // Stops whatever is playing or waiting to.
   | hush
+  | applaud
 
 data Waiting { note: Note, due: F64 }
 
 pub type Synth {
   waves: Waves,
+  kit: Kit,
   mix: Mix,
+  noise: Noise = Noise(1),
   mood: Mood = Mood {},
   // Seconds of sound made so far.
   clock: F64 = 0.0,
   // Notes only ever leave from the front, so they start in the order that they came.
   waiting: Deque<Waiting> = Deque(),
   voices: List<Voice> = [],
+  // The note that the timpani are on, which they roll if the baton is held.
+  timpani_pitch: Int? = none,
+  next_roll: F64 = 0.0,
+  applause_ends: F64 = 0.0,
 }
 
 pub fn Synth.new(sample_rate: F64) -> Synth {
-  Synth { waves: Waves(sample_rate), mix: Mix { sample_rate } }
+  Synth { waves: Waves(sample_rate), kit: Kit(sample_rate), mix: Mix { sample_rate } }
 }
 
 pub fn Synth.obey(edit self, order: Order) {
@@ -38,7 +50,10 @@ pub fn Synth.obey(edit self, order: Order) {
     :hush => {
       @waiting = Deque()
       for edit voice in @voices { voice.release() }
+      @timpani_pitch = none
+      @applause_ends = 0.0
     }
+    :applaud => @applause_ends = @clock + applause_seconds
   }
 }
 
@@ -46,6 +61,9 @@ pub fn Synth.obey(edit self, order: Order) {
 pub fn Synth.fill(edit self, edit block: [F32]) {
   @mix.clear(block.size / 2)
   @start_due_notes()
+  @roll_timpani()
+  @clap()
+  @kit.add_to(edit @mix)
   for edit voice in @voices {
     voice.add_to(edit @mix, @waves.get(voice.timbre, voice.pitch), @mood)
   }
@@ -72,7 +90,44 @@ fn Synth.start(edit self, note: Note) {
     if voice.note.part == note.part { voice.release() }
   }
 
+  if note.part == :timpani { @timpani_pitch = note.pitch }
   pitch = note.pitch else return
-  timbre = timbre_of(note.part) else return
-  @voices.push(Voice(note, timbre, pitch, @mood))
+  match (timbre_of(note.part), note.part) {
+    (some(timbre), _) => @voices.push(Voice(note, timbre, pitch, @mood))
+    (none, :timpani) => @strike_timpani(pitch, 1.0)
+    (none, :snare) => @strike_drum(:snare, 1.0, if note.tick % 4 == 0 { 1.0 } else { 0.6 })
+    (none, _) => @strike_drum(:cymbals, 1.0, 0.4 + @mood.loudness)
+  }
+}
+
+fn Synth.strike_drum(edit self, strike: Strike, speed: F64, force: F64) {
+  gain = force * gain_for(:percussion, @mood) * (0.7 + 0.4 * @mood.crispness)
+  (left, right) = panned_to(:percussion)
+  @kit.strike(Hit { strike, speed, gains: (left * gain, right * gain) })
+}
+
+fn Synth.strike_timpani(edit self, pitch: Int, force: F64) {
+  @strike_drum(:timpani, frequency_of(pitch) / timpani_frequency, force)
+}
+
+fn Synth.roll_timpani(edit self) {
+  pitch = @timpani_pitch else return
+  if @mood.suspense * @mood.presence == 0.0 or @clock < @next_roll { return }
+  @strike_timpani(pitch, @mood.suspense * (0.22 + 0.08 * @noise.share()))
+  @next_roll = @clock + roll_gap * (0.9 + 0.2 * @noise.share())
+}
+
+// The audience starts after a moment's hush, and thins out toward the end.
+fn Synth.clap(edit self) {
+  remaining = @applause_ends - @clock
+  if remaining <= 0.0 { return }
+  enthusiasm = min((applause_seconds - 0.4 - remaining) / 0.6, remaining / 3.0).clamp(0.0, 1.0)
+  if @noise.share() >= claps_per_second * enthusiasm * @mix.seconds() { return }
+  (left, right) = panned(@noise.share())
+  gain = 0.3 + 1.2 * @noise.share().powi(2)
+  @kit.strike(Hit {
+    strike: :clap,
+    speed: 0.5 + 0.7 * @noise.share(),
+    gains: (left * gain, right * gain),
+  })
 }

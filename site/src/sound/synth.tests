@@ -1,4 +1,5 @@
 import math { tau }
+import ../music/piece { compose }
 import ../rules/lean
 import ../rules/orchestra { Part }
 
@@ -96,4 +97,32 @@ test "a note can't overtake one that was sent before it" {
   expect volume(listen(edit synth, 0.09)) == 0.0
   samples = listen(edit synth, 0.3)
   expect strength_at(samples, 523.25) > 10.0 * strength_at(samples, 440.0)
+}
+
+test "the timpani are in tune, and die away unless the baton is held" {
+  var struck = playing(:timpani, 48, Mood {}), held = playing(:timpani, 48, Mood { suspense: 1.0 })
+  samples = listen(edit struck, 0.5)
+  expect strength_at(samples, 130.81) > 4.0 * strength_at(samples, 138.59)
+  _ = (listen(edit struck, 2.0), listen(edit held, 2.5))
+  expect volume(listen(edit struck, 0.2)) == 0.0 and volume(listen(edit held, 0.2)) > 0.005
+}
+
+test "the applause ends by itself" {
+  var synth = Synth(rate)
+  synth.obey(:applaud)
+  expect volume(listen(edit synth, 3.0)) > 0.01
+  _ = listen(edit synth, 3.3)
+  expect volume(listen(edit synth, 0.2)) == 0.0
+}
+
+test "the whole orchestra at its loudest has room to spare" {
+  piece = compose(:march, 1)
+  var synth = Synth(rate)
+  synth.obey(:follow(Mood { loudness: 1.0, crispness: 1.0, lean: lean.toward(:brass) }))
+  for note in piece.score.notes {
+    if note.beat() == piece.closing_beat() { synth.obey(:play(note, 0)) }
+  }
+
+  samples = listen(edit synth, 0.3, channel: 1)
+  expect volume(samples) > 0.1 and samples.all(sample => sample.abs() < 0.95)
 }
