@@ -1,10 +1,14 @@
+import widgets/toasts
 import ./concert
 import ./podium
+import ./speakers { Speakers, WebAudio }
 import ./stage/hall { Hall }
 import ./stage/stage { Stage }
 import ./stage/wand { Wand }
 import ./stand { Stand }
 import ./window_size
+
+with Speakers = WebAudio {}
 
 view Page() {
   <main class="dark" class.conducting={concert.phase == :conducting}>
@@ -26,5 +30,6 @@ view Page() {
         "Pick up the baton"
       </button>
     }
+    <toasts.ToastList/>
   </main>
 }

@@ -2,6 +2,8 @@
 import ./music/piece { Piece, compose }
 import ./rules/mood { Mood, Stance, mood_of }
 import ./rules/performance { Gesture, Performance }
+import ./sound/synth { Order }
+import ./speakers { Speakers }
 import ./stage/ensemble { Ensemble }
 
 pub type Phase = choosing | conducting | over
@@ -23,12 +25,17 @@ pub fn begin() {
   @mood = Mood {}
   @ensemble = Ensemble()
   @phase = :conducting
+  Speakers.wake()
+  Speakers.send([:hush])
 }
 
 pub fn give_beat(at: Int, gesture: Gesture) {
   if @phase != :conducting { return }
   @performance.stroke(at, gesture)
-  if @performance.is_over() { @phase = :over }
+  if @performance.is_over() {
+    @phase = :over
+    Speakers.send([:hush, :applaud])
+  }
 }
 
 pub fn advance(frame_time: Int, stance: Stance) {
@@ -36,6 +43,10 @@ pub fn advance(frame_time: Int, stance: Stance) {
   @now = frame_time
   @mood = mood_of(@performance, @now, stance)
   cues = @performance.play(@now)
+  Speakers.send([Order.follow(@mood)] + cues.map(cue => Order.play(cue.note, cue.at - @now)))
   for cue in cues { @ensemble.start(cue.note) }
   @ensemble.move(min(seconds, 0.1), @mood, @beats_given, @performance.unplayed())
 }
+
+// A hidden tab gets no frames, so its chord wouldn't die away by itself.
+pub fn fall_silent() { Speakers.send([:follow(Mood { ..@mood, presence: 0.0 })]) }

@@ -1,9 +1,32 @@
-// The movements that the page's tests conduct with.
+// The movements that the page's tests conduct with, and the ears that they listen with.
 import test_tabs { BrowserTab, css, open_blank_tab, role, wait }
+import ./rules/mood { Mood }
+import ./rules/score { Note }
+import ./sound/synth { Order }
+import ./speakers { Speakers }
+
+pub data FakeSpeakers {}
+
+pub FakeSpeakers is Speakers {
+  fn wake(self) {}
+  fn send(self, _orders: [Order]) {}
+}
+
+pub fn orders_sent() -> List<Order> { Speakers.send.calls.flat_map(call => call.args.orders) }
+
+pub fn notes_heard() -> List<Note> {
+  orders_sent().filter_map(order => if order is :play(note, _) { note } else { none })
+}
+
+pub fn mood_heard() -> Mood {
+  moods = orders_sent().filter_map(order => if order is :follow(mood) { mood } else { none })
+  moods.last() else panic("no mood was sent")
+}
 
 // A tab of 1000 by 800 pixels, with the baton in hand at the top of its middle.
 pub fn on_the_podium() -> BrowserTab {
   tab = open_blank_tab()
+  tab.set_frame_rate(25)
   tab.resize(1000, 800)
   tab.visit("/")
   tab.click("Pick up the baton")

@@ -117,5 +117,6 @@ task notice_absence {
   loop {
     await Window.wait_for(["blur", "visibilitychange"])
     interrupt()
+    if not Window.is_visible() { concert.fall_silent() }
   }
 }

@@ -1,9 +1,16 @@
 import test_tabs { css, open_blank_tab, open_tab, wait }
-import ./conductor { flick, move_to, on_the_podium, place, prompt, reading, stage, wave }
+import ./music/piece { compose }
+import ./speakers { Speakers }
+import ./conductor {
+  FakeSpeakers, mood_heard, notes_heard, flick, move_to, on_the_podium, place, prompt, reading,
+  stage, wave,
+}
 
-with test_tabs
+// The pointer needs Chromium, which paints the whole hall after each move. So these take a while.
+with test_tabs, Speakers = FakeSpeakers {}
 
 test "each stroke is one beat, and nothing moves without one" {
+  set_time_limit(120s)
   tab = on_the_podium()
   wait(3s)
   expect place(tab) == "Bar 1" and prompt(tab) == "Lift the baton, then bring it down to begin"
@@ -17,6 +24,7 @@ test "each stroke is one beat, and nothing moves without one" {
 }
 
 test "tremors and sideways sweeps don't count" {
+  set_time_limit(120s)
   tab = on_the_podium()
   flick(tab)
   for _ in 0..4 { flick(tab, size: 31, then_wait: 30ms) }
@@ -26,6 +34,7 @@ test "tremors and sideways sweeps don't count" {
 }
 
 test "moving down from the button isn't a stroke" {
+  set_time_limit(120s)
   tab = open_tab("/")
   tab.click("Pick up the baton")
   for y in [200, 300, 400] { move_to(tab, 500, y) }
@@ -34,6 +43,7 @@ test "moving down from the button isn't a stroke" {
 }
 
 test "a stroke that stops at its bottom counts without waiting for the lift" {
+  set_time_limit(120s)
   tab = on_the_podium()
   move_to(tab, 500, 500)
   wait(100ms)
@@ -54,6 +64,7 @@ test "the stand shows the tempo, loudness and touch of the strokes" {
 }
 
 test "an even wave is smooth" {
+  set_time_limit(120s)
   tab = on_the_podium()
   for _ in 0..2 { wave(tab) }
   expect reading(tab) == ["125 bpm", "mp", "smooth"]
@@ -74,6 +85,7 @@ test "the stand follows the passages, and notices a pause" {
 }
 
 test "a swipe is a stroke, but not if it's canceled or made by a second finger" {
+  set_time_limit(120s)
   tab = open_blank_tab()
   tab.add_touch_screen()
   tab.visit("/")
@@ -95,6 +107,7 @@ test "a swipe is a stroke, but not if it's canceled or made by a second finger" 
 }
 
 test "leaning lights up the section under the baton" {
+  set_time_limit(120s)
   tab = on_the_podium()
   wait(2s)
   expect tab.texts(css(".nameplate.lit")).is_empty()
@@ -106,6 +119,7 @@ test "leaning lights up the section under the baton" {
 }
 
 test "the trumpets take a breath on the upbeat, and the resting flutes don't" {
+  set_time_limit(120s)
   tab = on_the_podium()
   move_to(tab, 500, 200)
   wait(1s)
@@ -113,4 +127,25 @@ test "the trumpets take a breath on the upbeat, and the resting flutes don't" {
   move_to(tab, 500, 400)
   wait(1s)
   expect tab.count(css(".open-mouth")) == 0
+}
+
+test "the speakers get the notes of the beats that were given, and no others" {
+  set_time_limit(120s)
+  tab = on_the_podium()
+  wait(1s)
+  expect notes_heard().is_empty()
+  for gap in [480ms, 50ms, 3s] { flick(tab, then_wait: gap) }
+  expect notes_heard() == compose(:waltz, 1).score.notes.filter(note => note.tick < 12)
+}
+
+test "a held chord swells as the baton rises, and stops when the tab is hidden" {
+  set_time_limit(120s)
+  tab = on_the_podium()
+  flick(tab, size: 256, then_wait: 2s)
+  expect mood_heard().suspense == 1.0 and mood_heard().loudness == 0.5
+  move_to(tab, 500, 76)
+  wait(100ms)
+  expect mood_heard().loudness == 1.0 and mood_heard().presence == 1.0
+  tab.hide()
+  expect mood_heard().presence == 0.0
 }

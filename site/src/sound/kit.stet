@@ -4,10 +4,10 @@ import ./mix { Mix }
 import ./noise { Noise }
 
 pub table Strike | seconds: F64 {
-  timpani | 1.8
-  snare | 0.3
-  cymbals | 3.0
-  clap | 0.06
+  timpani        | 1.8
+  snare          | 0.3
+  cymbals        | 3.0
+  clap           | 0.06
 }
 
 // The timpani's recording is of this note, and is sped up or slowed down for the others.
@@ -64,11 +64,13 @@ fn Strike.sound_at(self, time: F64, noise: Bands) -> F64 {
   match self {
     :timpani => {
       // These are the modes of a kettledrum's skin, which aren't whole multiples as a string's are.
-      skin = [(1.0, 1.5, 0.6), (1.5, 0.8, 0.45), (1.98, 0.55, 0.35), (2.44, 0.3, 0.2)]
-        .sum(((ratio, strength, life)) => strength * ring(time, ratio * timpani_frequency, life))
+      skin = [(1.0, 1.5, 0.6), (1.5, 0.8, 0.45), (1.98, 0.55, 0.35), (2.44, 0.3, 0.2)].sum(
+        ((ratio, strength, life)) => strength * ring(time, ratio * timpani_frequency, life)
+      )
       skin + 5.0 * noise.low * fade(time, 0.025)
     }
-    :snare => 0.5 * ring(time, 195.0, 0.03) + (1.8 * noise.middle + 0.7 * noise.high) * fade(time, 0.06)
+    :snare =>
+      0.5 * ring(time, 195.0, 0.03) + (1.8 * noise.middle + 0.7 * noise.high) * fade(time, 0.06)
     :cymbals => {
       shimmer = 1.0 + 0.4 * (tau * 437.0 * time).sin() * (tau * 613.0 * time).sin()
       1.3 * noise.high * shimmer * fade(time, 0.7) + 2.0 * noise.middle * fade(time, 0.15)
@@ -78,4 +80,7 @@ fn Strike.sound_at(self, time: F64, noise: Bands) -> F64 {
 }
 
 fn fade(time: F64, life: F64) -> F64 { (-time / life).exp() }
-fn ring(time: F64, frequency: F64, life: F64) -> F64 { (tau * frequency * time).sin() * fade(time, life) }
+
+fn ring(time: F64, frequency: F64, life: F64) -> F64 {
+  (tau * frequency * time).sin() * fade(time, life)
+}

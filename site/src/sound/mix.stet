@@ -9,7 +9,10 @@ pub data Mix { sample_rate: F64, left: List<F64> = [], right: List<F64> = [] }
 pub fn Mix.seconds(self) -> F64 { F64(@left.size) / @sample_rate }
 
 pub fn Mix.clear(edit self, size: Size) {
-  if @left.size != size { (@left, @right) = (List.filled(size, 0.0), List.filled(size, 0.0)) }
+  if @left.size != size {
+    (@left, @right) = (List.filled(size, 0.0), List.filled(size, 0.0))
+  }
+
   @left.fill(0.0)
   @right.fill(0.0)
 }

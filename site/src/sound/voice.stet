@@ -48,9 +48,13 @@ fn Voice.shape(self, suspense: F64) -> F64 {
   bite * if @note.is_passing { body * (1.0 - suspense) } else { max(body, suspense) }
 }
 
+// The long notes of the accompaniment never let up, so they keep furthest back.
+fn Voice.weight(self) -> F64 {
+  if @note.is_tune { 1.0 } else if @note.ticks <= ticks_per_beat { 0.5 } else { 0.36 }
+}
+
 fn Voice.next_level(self, mood: Mood, seconds: F64) -> F64 {
-  weight = @timbre.volume * if @note.is_tune { 1.0 } else { 0.48 }
-  full = weight * @shape(mood.suspense) * gain_for(@note.part.section, mood)
+  full = @timbre.volume * @weight() * @shape(mood.suspense) * gain_for(@note.part.section, mood)
   target = if @is_released { 0.0 } else { full }
   response = if target > @level {
     @timbre.attack * (1.5 - 1.25 * @crispness)
@@ -91,7 +95,12 @@ pub fn Voice.add_to(edit self, edit mix: Mix, wave: [F64], mood: Mood) {
 
 fn Voice.next_sample(edit self, player: Int, step: F64, wave: [F64]) -> F64 {
   phase = @phases[player]
-  @phases[player] = if phase + step < F64(wave_size) { phase + step } else { phase + step - F64(wave_size) }
+  @phases[player] = if phase + step < F64(wave_size) {
+    phase + step
+  } else {
+    phase + step - F64(wave_size)
+  }
+
   index = phase.to_int_clamped(0, wave_size - 1)
   wave[index] + (wave[index + 1] - wave[index]) * (phase - F64(index))
 }
