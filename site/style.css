@@ -1,13 +1,16 @@
 @import "stet/look";
 @import "./players.css";
 
-@palette { color: #e2b45f; gray: warm }
+@palette { color: #8c1f2f; gray: warm }
 
 :root {
   --font-heading: "Iowan Old Style", "Palatino Linotype", Palatino, "Book Antiqua", Georgia, serif;
   --gold: #e9c078;
   --cream: #f8eeda;
   --night: #190c17;
+  --wine: #8c1f2f;
+  --ink: #33201a;
+  --faded-ink: #6e5543;
 }
 
 body { background: var(--night); }
@@ -38,3 +41,17 @@ main {
 }
 
 .conducting .air { cursor: none; }
+
+/* A sheet on the music stand, at the bottom of the window. */
+.paper {
+  position: absolute;
+  bottom: 0;
+  left: 50%;
+  translate: -50%;
+  border-radius: 0.6rem 0.6rem 0 0;
+  background: linear-gradient(#fbf3df, #f0e2c3);
+  box-shadow: 0 0 0 5px #3b2015, 0 0 2.5rem #000a;
+  color: var(--ink);
+  --muted: #33201a14;
+  --secondary: #33201a14;
+}

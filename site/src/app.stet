@@ -1,11 +1,14 @@
 import widgets/toasts
+import widgets/tooltips
 import ./concert
 import ./podium
+import ./program { Program }
 import ./speakers { Speakers, WebAudio }
 import ./stage/hall { Hall }
 import ./stage/stage { Stage }
 import ./stage/wand { Wand }
 import ./stand { Stand }
+import ./toolbar { Toolbar }
 import ./window_size
 
 with Speakers = WebAudio {}
@@ -23,13 +26,13 @@ view Page() {
       <Stage room={window_size.room}/>
     </div>
     if concert.phase == :conducting {
+      <Toolbar/>
       <Stand/>
       <Wand room={window_size.room}/>
     } else {
-      <button class="primary" style.position="absolute" on.click={podium.begin()}>
-        "Pick up the baton"
-      </button>
+      <Program/>
     }
     <toasts.ToastList/>
+    <tooltips.Tooltips/>
   </main>
 }

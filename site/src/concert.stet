@@ -1,5 +1,7 @@
 // The piece on the stands, and how far the orchestra has got with it.
-import ./music/piece { Piece, compose }
+import router
+import ./music/figures { Style }
+import ./music/piece { Opus, Piece, compose, last_opus }
 import ./rules/mood { Mood, Stance, mood_of }
 import ./rules/performance { Gesture, Performance }
 import ./sound/synth { Order }
@@ -9,7 +11,7 @@ import ./stage/ensemble { Ensemble }
 pub type Phase = choosing | conducting | over
 
 pub var phase = Phase.choosing
-pub var piece = compose(:waltz, 1)
+pub var piece = piece_in_address()
 pub var performance = Performance(@piece.score, @piece.beat_length)
 pub var mood = Mood {}
 pub var ensemble = Ensemble()
@@ -20,7 +22,29 @@ pub var now = 0
 pub live beats_given = @performance.beats.size
 pub live is_paused = @performance.is_paused(@now)
 
+// The address names the piece, so a link gives a friend the same one.
+fn piece_in_address() -> Piece {
+  style = Style.from_name(router.query("style") else "") else Style.waltz
+  opus = Opus.of(router.query("opus")?.to_int() else 0) else (1 + Random.below(last_opus))
+  compose(style, opus)
+}
+
+fn put_piece_in_address() {
+  router.replace("?style={@piece.style.name}&opus={@piece.opus}")
+}
+
+pub fn choose(style: Style, opus: Opus) {
+  @piece = compose(style, opus)
+  put_piece_in_address()
+}
+
+// It's never the same one again.
+pub fn choose_another() {
+  choose(@piece.style, 1 + (@piece.opus + Random.below(last_opus - 1)) % last_opus)
+}
+
 pub fn begin() {
+  put_piece_in_address()
   @performance = Performance(@piece.score, @piece.beat_length)
   @mood = Mood {}
   @ensemble = Ensemble()
@@ -50,3 +74,10 @@ pub fn advance(frame_time: Int, stance: Stance) {
 
 // A hidden tab gets no frames, so its chord wouldn't die away by itself.
 pub fn fall_silent() { Speakers.send([:follow(Mood { ..@mood, presence: 0.0 })]) }
+
+pub fn stop() {
+  Speakers.send([:hush])
+  @mood = Mood {}
+  @ensemble = Ensemble()
+  @phase = :choosing
+}

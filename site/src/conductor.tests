@@ -28,7 +28,7 @@ pub fn on_the_podium() -> BrowserTab {
   tab = open_blank_tab()
   tab.set_frame_rate(25)
   tab.resize(1000, 800)
-  tab.visit("/")
+  tab.visit("/?opus=1")
   tab.click("Pick up the baton")
   move_to(tab, 500, 400)
   move_to(tab, 500, 300)

@@ -114,6 +114,8 @@ fn watch_hand(time: Int, elapsed: F64) {
 }
 
 task notice_absence {
+  run while concert.phase == :conducting
+
   loop {
     await Window.wait_for(["blur", "visibilitychange"])
     interrupt()

@@ -36,15 +36,13 @@ fn level() -> F64 {
 
 // Nothing is kept for a synthesizer that isn't there, or it would pile up.
 fn post(orders: [Order]) {
-  if run_synth.running { @outbox.extend(orders) }
+  if @volume is not none { @outbox.extend(orders) }
 }
 
 fn start_audio() {
   if @audio is some(context) { return resume(context) }
   if not window.supports("AudioContext") { return report_silence() }
-  context = AudioContext(latency_hint: :interactive)
-  @audio = context
-  run_synth(context)
+  @audio = AudioContext(latency_hint: :interactive)
 }
 
 action resume(context: AudioContext) {
@@ -57,9 +55,10 @@ fn report_silence() {
   toasts.show("This browser won't play the sound here, so the orchestra will mime.", kind: :warning)
 }
 
-action run_synth(context: AudioContext) {
-  skip if running
+task run_synth {
+  run while @audio is not none
 
+  context = @audio else return
   sample_rate = context.sample_rate
   var (node, synth) = await sound.keep(context, () => Synth(sample_rate), Synth.fill, channels: 2)
     else return report_silence()

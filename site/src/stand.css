@@ -1,14 +1,6 @@
 .stand {
-  position: absolute;
-  bottom: 0;
-  left: 50%;
-  translate: -50%;
   width: min(31rem, 100% - 1rem);
   padding: 0.7rem 1.1rem 0.6rem;
-  border-radius: 0.6rem 0.6rem 0 0;
-  background: linear-gradient(#fbf3df, #ecdcba);
-  box-shadow: 0 0 0 5px #3b2015, 0 0 2.5rem #000a;
-  color: #33201a;
   /* The baton passes over the stand as if it weren't there. */
   pointer-events: none;
   user-select: none;
@@ -22,16 +14,16 @@ p { margin: 0; }
   margin: 0;
   padding: 0;
   list-style: none;
-  color: #755c49;
+  color: var(--faded-ink);
   font-size: 0.68rem;
   text-align: center;
 }
 
 .passages li { flex-basis: 0; margin: 0; }
-.passages [aria-current] { color: #8c1f2f; font-weight: 700; }
+.passages [aria-current] { color: var(--wine); font-weight: 700; }
 .track, .track span { display: block; height: 4px; border-radius: 2px; }
 .track { background: #33201a26; }
-.track span { background: #8c1f2f; }
+.track span { background: var(--wine); }
 
 .stand .prompt {
   margin: 0.4rem 0 0.3rem;
@@ -53,7 +45,7 @@ p { margin: 0; }
   transition: all 0.25s;
 }
 
-.count.lit { background: #8c1f2f; color: #fff; scale: 1.15; transition: none; }
+.count.lit { background: var(--wine); color: #fff; scale: 1.15; transition: none; }
 .reading span:last-child { min-width: 3.4em; text-align: right; }
 .dynamic { width: 1.7em; font: italic 700 1.25rem / 1 var(--font-heading); text-align: center; }
 

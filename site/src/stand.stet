@@ -6,7 +6,7 @@ import ./rules/expression { dynamic_mark, touch_name }
 import ./rules/tempo { per_minute }
 
 pub view Stand() {
-  <section class="stand" aria-label="Music stand">
+  <section class="paper stand" aria-label="Music stand">
     <Progress/>
     <p class="prompt" role="status">{@prompt}</p>
     <div class="readings">

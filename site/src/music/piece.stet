@@ -52,6 +52,8 @@ fn write_title(edit rng: Rng, style: Style) -> Text {
   if rng.below(2) == 0 { "The {name} {style.label}" } else { "{style.label} of the {name}" }
 }
 
+pub fn Piece.subtitle(self) -> Text { "Op. {@opus}, in {@key.title()}" }
+
 // Beats and bars both count from 0 here.
 pub fn Piece.first_beat_of(self, passage: Passage) -> Int {
   passage.first_bar() * @style.beats_in_bar

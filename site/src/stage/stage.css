@@ -4,8 +4,10 @@
   letter-spacing: 0.12em;
   text-anchor: middle;
   text-transform: uppercase;
-  transition: fill 0.2s;
+  opacity: 0;
+  transition: fill 0.2s, opacity 0.6s;
 }
 
+:global(.conducting) .nameplate { opacity: 1; }
 .nameplate.lit { fill: #fff; }
 .shade { fill: #12060f; fill-opacity: 0.3; fill-rule: evenodd; }

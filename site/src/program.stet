@@ -1,0 +1,46 @@
+// The first screen, where the piece is chosen.
+import icons { Icon }
+import ./concert
+import ./music/figures { Style }
+import ./podium
+
+pub view Program() {
+  <hgroup class="billing">
+    <h1>"The Armchair Conductor"</h1>
+    <p>"Wave the pointer like a baton. They’ll follow you anywhere."</p>
+  </hgroup>
+  <section class="paper program light" aria-label="Program">
+    <hgroup class="piece">
+      <h2>{concert.piece.title}</h2>
+      <p>{concert.piece.subtitle()}</p>
+    </hgroup>
+    <Choices/>
+    <ul class="tips">
+      <Tip icon={icons.arrow_down_to_line} name="Beat">"Each downstroke plays one beat"</Tip>
+      <Tip icon={icons.audio_waveform} name="Shape">"Big is loud, and a flick is crisp"</Tip>
+      <Tip icon={icons.move_horizontal} name="Lean">"Beat over a section to bring it out"</Tip>
+      <Tip icon={icons.hand} name="Hold">"Keep still to sustain the chord"</Tip>
+    </ul>
+  </section>
+}
+
+view Choices() {
+  <div class="choices">
+    <div class="segmented" role="group" aria-label="Style">
+      for style in Style.all {
+        <button
+          aria-pressed={concert.piece.style == style}
+          on.click={concert.choose(style, concert.piece.opus)}
+        >
+          {style.label}
+        </button>
+      }
+    </div>
+    <button on.click={concert.choose_another()}><Icon name={icons.dices}/>"Another piece"</button>
+    <button class="primary" autofocus on.click={podium.begin()}>"Pick up the baton"</button>
+  </div>
+}
+
+view Tip(icon: icons.Drawing, name: Str, children: view()) {
+  <li><b><Icon name={icon}/>{name}</b> <span>children()</span></li>
+}

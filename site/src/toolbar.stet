@@ -1,0 +1,24 @@
+// The piece's name and the controls, in the corners where the baton seldom goes.
+import icons { Icon }
+import ./concert
+import ./podium
+import ./speakers
+
+pub view Toolbar() {
+  <header class="toolbar">
+    <h1>{concert.piece.title} <small>{concert.piece.subtitle()}</small></h1>
+    <Tool
+      icon={if speakers.is_muted { icons.volume_x } else { icons.volume_2 }}
+      label={if speakers.is_muted { "Unmute" } else { "Mute" }}
+      on.press={speakers.toggle_mute()}
+    />
+    <Tool icon={icons.rotate_ccw} label="Start over" on.press={podium.begin()}/>
+    <Tool icon={icons.square} label="Stop here" on.press={concert.stop()}/>
+  </header>
+}
+
+view Tool(icon: icons.Drawing, label: Str, on.press) {
+  <button class="icon" aria-label={label} data-tip={label} on.click={on.press()}>
+    <Icon name={icon}/>
+  </button>
+}
