@@ -1,6 +1,7 @@
 import widgets/toasts
 import widgets/tooltips
 import ./concert
+import ./keyboard { KeysHelp }
 import ./podium
 import ./program { Program }
 import ./speakers { Speakers, WebAudio }
@@ -14,7 +15,7 @@ import ./window_size
 with Speakers = WebAudio {}
 
 view Page() {
-  <main class="dark" class.conducting={concert.phase == :conducting}>
+  <main class="dark" class.conducting={concert.phase == :conducting} on.keydown={keyboard.press(event)} on.keyup={keyboard.release(event)}>
     <Hall room={window_size.room}/>
     <div
       class="layer air"
@@ -32,6 +33,7 @@ view Page() {
     } else {
       <Program/>
     }
+    <KeysHelp/>
     <toasts.ToastList/>
     <tooltips.Tooltips/>
   </main>

@@ -13,6 +13,7 @@ pub type Phase = choosing | conducting | over
 pub var phase = Phase.choosing
 pub var piece = piece_in_address()
 pub var performance = Performance(@piece.score, @piece.beat_length)
+pub var performances_begun = 0
 pub var mood = Mood {}
 pub var ensemble = Ensemble()
 
@@ -49,6 +50,7 @@ pub fn begin() {
   @mood = Mood {}
   @ensemble = Ensemble()
   @phase = :conducting
+  @performances_begun += 1
   Speakers.wake()
   Speakers.send([:hush])
 }

@@ -1,5 +1,5 @@
 // The movements that the page's tests conduct with, and the ears that they listen with.
-import test_tabs { BrowserTab, css, open_blank_tab, role, wait }
+import test_tabs { BrowserTab, css, open_blank_tab, open_tab, role, wait }
 import ./rules/mood { Mood }
 import ./rules/score { Note }
 import ./sound/synth { Order }
@@ -59,3 +59,18 @@ pub fn place(tab: BrowserTab) -> Text {
 
 pub fn reading(tab: BrowserTab) -> List<Text> { tab.texts(css(".reading > *")) }
 pub fn prompt(tab: BrowserTab) -> Text { tab.texts(css(".prompt")).join("") }
+
+// Gives beats with the space bar. That needs no layout, so it's far quicker to test than a pointer.
+pub fn tap_beats(tab: BrowserTab, count: Int, each_lasting: Duration = 500ms) {
+  for _ in 0..count {
+    tab.press("space")
+    wait(each_lasting)
+  }
+}
+
+pub fn at_the_keyboard(address: Str = "/?opus=1") -> BrowserTab {
+  tab = open_tab(address)
+  tab.set_frame_rate(10)
+  tab.click("Pick up the baton")
+  tab
+}

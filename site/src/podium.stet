@@ -4,7 +4,7 @@ import ./rules/baton { Baton, Sample, Stroke }
 import ./rules/expression { crispness_of, loudness_of }
 import ./rules/lean { Lean }
 import ./rules/mood { Stance }
-import ./rules/performance { Gesture }
+import ./rules/performance { Gesture, Percent }
 import ./stage/point { Point, at }
 import ./window_size
 
@@ -13,21 +13,28 @@ pub data Hand { pointer: Int, position: Point, baton: Baton }
 
 pub data Ring { key beat: Int, center: Point, loudness: Int }
 
+// The key that gives beats, while it has the baton in place of a pointer.
+type BeatKey = unused | down | up
+
 const trail_frames = 14
 const rings_kept = 3
 
 pub var hand: Hand? = none
 pub var trail: List<Point> = []
 pub var rings: List<Ring> = []
+var beat_key = BeatKey.unused
 var lean = Lean {}
+var lean_target = Lean {}
 
+pub live is_key_held = @beat_key == :down
 live stage_height = window_size.room.height.to_int_clamped()
 
 pub fn begin() {
-  @hand = none
+  interrupt()
   @trail = []
   @rings = []
   @lean = Lean {}
+  @lean_target = Lean {}
   concert.begin()
 }
 
@@ -36,6 +43,8 @@ pub fn follow(event: PointerEvent) {
   position = at(event.client_x, event.client_y)
   time = event.time_stamp.to_int_clamped()
   if @hand is none {
+    @beat_key = :unused
+
     // A mouse has to give an upbeat first, or moving it off the button could start the music.
     is_lifted = event.touch or concert.beats_given > 0
     @hand = Hand { pointer: event.id, position, baton: Baton(sample_at(position, time), is_lifted) }
@@ -55,7 +64,25 @@ pub fn leave(event: PointerEvent) {
 }
 
 // Puts the baton down without finishing its stroke.
-pub fn interrupt() { @hand = none }
+pub fn interrupt() {
+  @hand = none
+  @beat_key = :unused
+}
+
+pub fn press_key(time: Int, loudness: Percent, crispness: Percent) {
+  @hand = none
+  @beat_key = :down
+  concert.give_beat(time, Gesture { loudness, crispness, favorite: @lean.favorite() })
+}
+
+pub fn release_key() {
+  if @beat_key == :down { @beat_key = :up }
+}
+
+pub fn lean_by_key(target: Lean) {
+  @hand = none
+  @lean_target = target
+}
 
 fn sample_at(position: Point, time: Int) -> Sample {
   Sample { y: position.y.to_int_clamped(), at: time }
@@ -81,9 +108,14 @@ fn give_stroke(stroke: Stroke, time: Int) {
   if @rings.size > rings_kept { _ = @rings.remove(0) }
 }
 
-fn stance() -> Stance {
-  lift = @hand.map(held => held.baton.lift_at(held.position.y.to_int_clamped()))
-  Stance { lift, lean: @lean, stage_height: @stage_height }
+// Letting the key go is the upbeat, and leaving it for too long puts the baton down.
+fn lift() -> Int? {
+  if @hand is some(held) { return held.baton.lift_at(held.position.y.to_int_clamped()) }
+  match @beat_key {
+    :down => 0
+    :up if concert.mood.suspense == 0.0 => @stage_height / 5
+    else => none
+  }
 }
 
 task keep_time {
@@ -92,13 +124,15 @@ task keep_time {
   var last_frame = await Window.next_frame()
   loop {
     frame = await Window.next_frame()
-    watch_hand(frame.to_int_clamped(), frame - last_frame)
-    concert.advance(frame.to_int_clamped(), stance())
+    time = frame.to_int_clamped()
+    watch_hand(time)
+    @lean.drift_to(@lean_target, frame - last_frame)
+    concert.advance(time, Stance { lift: lift(), lean: @lean, stage_height: @stage_height })
     last_frame = frame
   }
 }
 
-fn watch_hand(time: Int, elapsed: F64) {
+fn watch_hand(time: Int) {
   if @trail.size >= trail_frames { _ = @trail.remove(0) }
   position = @hand?.position else {
     @trail = []
@@ -107,7 +141,7 @@ fn watch_hand(time: Int, elapsed: F64) {
 
   @trail.push(position)
   room = window_size.room
-  @lean.drift_to(Lean { x: position.x / room.width, y: position.y / room.height }, elapsed)
+  @lean_target = Lean { x: position.x / room.width, y: position.y / room.height }
 
   // A pointer that has stopped sends no events, but stopping is one way for a stroke to end.
   move_hand(position, time)

@@ -23,6 +23,8 @@ live prompt = if concert.beats_given == 0 {
   "Lift the baton, then bring it down to begin"
 } else if @beat == concert.piece.closing_beat() {
   "Hold it… then one last stroke to cut them off"
+} else if concert.is_paused and podium.is_key_held {
+  "Holding the chord"
 } else if concert.is_paused and podium.hand is none {
   "They're waiting for your next stroke"
 } else if concert.is_paused {

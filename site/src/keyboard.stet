@@ -1,0 +1,87 @@
+// Conducting without a pointer. Space is the stroke, and the other keys say what kind it is.
+import widgets/dialog
+import widgets/shortcuts { Command }
+import ./concert
+import ./podium
+import ./rules/lean { Lean }
+import ./rules/orchestra { Section }
+import ./speakers
+
+type Action = beat | louder | softer | touch | lean_left | lean_right | mute | help
+
+const commands: List<Command<Action>> = [
+  Command { id: :beat, label: "Give a beat, and hold to sustain it", keys: "space" },
+  Command { id: :louder, label: "Louder", keys: "up" },
+  Command { id: :softer, label: "Softer", keys: "down" },
+  Command { id: :touch, label: "Crisp or smooth", keys: "c" },
+  Command { id: :lean_left, label: "Lean to the left", keys: "left" },
+  Command { id: :lean_right, label: "Lean to the right", keys: "right" },
+  Command { id: :mute, label: "Mute or unmute", keys: "m" },
+  Command { id: :help, label: "Show these keys", keys: "?" },
+]
+
+// One step for each dynamic mark, from pp to ff.
+const loudnesses = [0, 20, 36, 54, 74, 100]
+const leans: List<Section?> = [:violins, :woodwinds, none, :percussion, :brass, :low_strings]
+
+data Settings { loudness_step: Int = 3, is_crisp: Bool = false, lean_step: Int = 2 }
+
+var settings = Settings {}
+var listener = shortcuts.Listener()
+var shows_help = false
+
+pub fn show_help() { @shows_help = true }
+
+pub fn press(event: KeyEvent) {
+  if concert.phase != :conducting { return }
+  command = @listener.press(event, commands) else return
+  match command {
+    :beat => if not event.repeat { beat(event.time_stamp.to_int_clamped()) }
+    :louder => @settings.loudness_step = min(@settings.loudness_step + 1, loudnesses.size - 1)
+    :softer => @settings.loudness_step = max(@settings.loudness_step - 1, 0)
+    :touch => @settings.is_crisp = not @settings.is_crisp
+    :lean_left => lean_by(-1)
+    :lean_right => lean_by(1)
+    :mute => speakers.toggle_mute()
+    :help => show_help()
+  }
+}
+
+pub fn release(event: KeyEvent) {
+  if event.key == " " { podium.release_key() }
+}
+
+fn beat(time: Int) {
+  podium.lean_by_key(chosen_lean())
+  podium.press_key(
+    time,
+    loudnesses[@settings.loudness_step],
+    if @settings.is_crisp { 100 } else { 0 },
+  )
+}
+
+fn lean_by(steps: Int) {
+  @settings.lean_step = (@settings.lean_step + steps).clamp(0, leans.size - 1)
+  podium.lean_by_key(chosen_lean())
+}
+
+fn chosen_lean() -> Lean {
+  leans[@settings.lean_step].map(section => lean.toward(section)) else Lean {}
+}
+
+// Each performance starts from the middle, however it was begun.
+task reset_settings {
+  restart on concert.performances_begun
+
+  @settings = Settings {}
+}
+
+pub view KeysHelp() {
+  if @shows_help {
+    <dialog.Dialog aria-label="Keys" on.close={@shows_help = false}>
+      <h2>"Conducting by keyboard"</h2>
+      <shortcuts.Sheet commands={commands}/>
+      <footer><button on.click={@shows_help = false}>"Back to the podium"</button></footer>
+    </dialog.Dialog>
+  }
+}

@@ -1,0 +1,57 @@
+import test_tabs { css, wait }
+import ./conductor { FakeSpeakers, at_the_keyboard, mood_heard, place, prompt, reading, tap_beats }
+import ./speakers { Speakers }
+
+with test_tabs, Speakers = FakeSpeakers {}
+
+test "holding Space is one beat that's sustained, and letting go ends the chord" {
+  tab = at_the_keyboard()
+  tab.key_down("space")
+  for _ in 0..4 {
+    wait(500ms)
+    tab.key_repeat("space")
+  }
+
+  expect place(tab) == "Bar 1, 1" and prompt(tab) == "Holding the chord"
+  expect mood_heard().presence == 1.0
+  tab.key_up("space")
+  wait(200ms)
+  expect prompt(tab) == "They're waiting for your next stroke" and mood_heard().presence == 0.0
+}
+
+test "the arrows step through every dynamic mark, and stop at the ends" {
+  tab = at_the_keyboard()
+  for _ in 0..9 { tab.press("down") }
+  for mark in ["pp", "p", "mp", "mf", "f", "ff", "ff"] {
+    tap_beats(tab, 1, each_lasting: 480ms)
+    expect reading(tab) == ["125 bpm", mark, "smooth"]
+    tab.press("up")
+  }
+}
+
+test "a lean reaches the sound, and starting over forgets it" {
+  tab = at_the_keyboard()
+  for key in ["left", "left", "left", "c"] { tab.press(key) }
+  tap_beats(tab, 4)
+  expect mood_heard().lean.favorite() == :violins and mood_heard().crispness == 1.0
+  tab.click("Start over")
+  expect place(tab) == "Bar 1"
+  tap_beats(tab, 4)
+  expect place(tab) == "Bar 2, 1"
+  expect mood_heard().lean.favorite() is none and mood_heard().crispness == 0.0
+}
+
+test "Space goes on beating after a button has been used" {
+  tab = at_the_keyboard()
+  tab.click("Mute")
+  tap_beats(tab, 3)
+  expect place(tab) == "Bar 1, 3" and tab.is_visible("Unmute")
+}
+
+test "the keys are listed, and give no beats while they are" {
+  tab = at_the_keyboard()
+  tab.press("?")
+  expect tab.has_text(css("dialog"), "Crisp or smooth")
+  tap_beats(tab, 1)
+  expect place(tab) == "Bar 1"
+}
