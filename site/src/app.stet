@@ -15,7 +15,12 @@ import ./window_size
 with Speakers = WebAudio {}
 
 view Page() {
-  <main class="dark" class.conducting={concert.phase == :conducting} on.keydown={keyboard.press(event)} on.keyup={keyboard.release(event)}>
+  <main
+    class="dark"
+    class.conducting={concert.phase == :conducting}
+    on.keydown={keyboard.press(event)}
+    on.keyup={keyboard.release(event)}
+  >
     <Hall room={window_size.room}/>
     <div
       class="layer air"

@@ -13,7 +13,9 @@ pub view Toolbar() {
       label={if speakers.is_muted { "Unmute" } else { "Mute" }}
       on.press={speakers.toggle_mute()}
     />
-    <span class="wide-only"><Tool icon={icons.keyboard} label="Conduct by keyboard" on.press={keyboard.show_help()}/></span>
+    <span class="wide-only">
+      <Tool icon={icons.keyboard} label="Conduct by keyboard" on.press={keyboard.show_help()}/>
+    </span>
     <Tool icon={icons.rotate_ccw} label="Start over" on.press={podium.begin()}/>
     <Tool icon={icons.square} label="Stop here" on.press={concert.stop()}/>
   </header>
