@@ -39,3 +39,11 @@
   .shell { fill: #2c4f96; stroke: #e9eef5; }
   .drumhead { fill: #f7ecd4; stroke: #b9a27a; }
 }
+
+@media (prefers-reduced-motion: no-preference) {
+  .bowing .head { animation: bow 1.3s 0.7s 2 ease-in-out; }
+}
+
+@keyframes bow {
+  40%, 60% { translate: 0 13px; }
+}

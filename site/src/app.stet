@@ -4,8 +4,10 @@ import ./concert
 import ./keyboard { KeysHelp }
 import ./podium
 import ./program { Program }
+import ./review/review { Review }
 import ./speakers { Speakers, WebAudio }
 import ./stage/hall { Hall }
+import ./stage/ovation { Ovation }
 import ./stage/stage { Stage }
 import ./stage/wand { Wand }
 import ./stand { Stand }
@@ -18,6 +20,7 @@ view Page() {
   <main
     class="dark"
     class.conducting={concert.phase == :conducting}
+    class.bowing={concert.phase == :bowing}
     on.keydown={keyboard.press(event)}
     on.keyup={keyboard.release(event)}
   >
@@ -31,12 +34,15 @@ view Page() {
     >
       <Stage room={window_size.room}/>
     </div>
-    if concert.phase == :conducting {
-      <Toolbar/>
-      <Stand/>
-      <Wand room={window_size.room}/>
-    } else {
-      <Program/>
+    match concert.phase {
+      :choosing => <Program/>
+      :conducting => {
+        <Toolbar/>
+        <Stand/>
+        <Wand room={window_size.room}/>
+      }
+      :bowing => <Ovation/>
+      :reviewing(summary) => <Review summary={summary}/>
     }
     <KeysHelp/>
     <toasts.ToastList/>

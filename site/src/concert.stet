@@ -1,14 +1,19 @@
 // The piece on the stands, and how far the orchestra has got with it.
+import browser
 import router
+import widgets/toasts
 import ./music/figures { Style }
 import ./music/piece { Opus, Piece, compose, last_opus }
+import ./review/summary { Summary, summarize }
 import ./rules/mood { Mood, Stance, mood_of }
 import ./rules/performance { Gesture, Performance }
 import ./sound/synth { Order }
 import ./speakers { Speakers }
 import ./stage/ensemble { Ensemble }
 
-pub type Phase = choosing | conducting | over
+pub type Phase = choosing | conducting | bowing | reviewing(Summary)
+
+const bow_time = 3500ms
 
 pub var phase = Phase.choosing
 pub var piece = piece_in_address()
@@ -44,6 +49,14 @@ pub fn choose_another() {
   choose(@piece.style, 1 + (@piece.opus + Random.below(last_opus - 1)) % last_opus)
 }
 
+pub fn copy_link() {
+  if await Clipboard.write(window.location.href) {
+    toasts.show("The link is copied.", kind: :success)
+  } else {
+    toasts.show("This browser wouldn't copy it, but the link is in the address bar.", kind: :error)
+  }
+}
+
 pub fn begin() {
   put_piece_in_address()
   @performance = Performance(@piece.score, @piece.beat_length)
@@ -59,7 +72,7 @@ pub fn give_beat(at: Int, gesture: Gesture) {
   if @phase != :conducting { return }
   @performance.stroke(at, gesture)
   if @performance.is_over() {
-    @phase = :over
+    @phase = :bowing
     Speakers.send([:hush, :applaud])
   }
 }
@@ -77,7 +90,20 @@ pub fn advance(frame_time: Int, stance: Stance) {
 // A hidden tab gets no frames, so its chord wouldn't die away by itself.
 pub fn fall_silent() { Speakers.send([:follow(Mood { ..@mood, presence: 0.0 })]) }
 
+task take_a_bow {
+  run while @phase == :bowing
+
+  await sleep(bow_time)
+  @phase = :reviewing(summarize(@performance.beats, true))
+}
+
+// It takes two strokes for a performance to have a shape.
 pub fn stop() {
+  back_to_program()
+  if @beats_given >= 2 { @phase = :reviewing(summarize(@performance.beats, false)) }
+}
+
+pub fn back_to_program() {
   Speakers.send([:hush])
   @mood = Mood {}
   @ensemble = Ensemble()

@@ -30,11 +30,10 @@ pub live is_key_held = @beat_key == :down
 live stage_height = window_size.room.height.to_int_clamped()
 
 pub fn begin() {
-  interrupt()
+  step_down()
   @trail = []
   @rings = []
   @lean = Lean {}
-  @lean_target = Lean {}
   concert.begin()
 }
 
@@ -119,17 +118,22 @@ fn lift() -> Int? {
 }
 
 task keep_time {
-  run while concert.phase == :conducting
+  run while concert.phase is :conducting | :bowing
 
   var last_frame = await Window.next_frame()
   loop {
     frame = await Window.next_frame()
     time = frame.to_int_clamped()
-    watch_hand(time)
+    if concert.phase == :bowing { step_down() } else { watch_hand(time) }
     @lean.drift_to(@lean_target, frame - last_frame)
     concert.advance(time, Stance { lift: lift(), lean: @lean, stage_height: @stage_height })
     last_frame = frame
   }
+}
+
+fn step_down() {
+  interrupt()
+  @lean_target = Lean {}
 }
 
 fn watch_hand(time: Int) {

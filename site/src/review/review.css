@@ -1,0 +1,31 @@
+.review {
+  width: min(928px, 100vw - 16px);
+  max-width: none;
+  max-height: calc(100dvh - 16px);
+  padding: 1.4rem 24px;
+  border: 1px solid #e9c07866;
+  background: linear-gradient(#2b1421, #1d0e1a);
+  color: var(--cream);
+}
+
+hgroup { outline: none; text-align: center; }
+.masthead { margin: 0; color: #c9b7a4; font-size: 0.85rem; }
+
+h2 {
+  margin: 0.15rem 0 0.35rem;
+  color: var(--gold);
+  font: 400 clamp(1.5rem, 4vw, 2.3rem) / 1.15 var(--font-heading);
+}
+
+.notice {
+  max-width: 46rem;
+  margin: 0 auto;
+  color: var(--cream);
+  font: italic 1.05rem / 1.45 var(--font-heading);
+}
+
+.figures { display: flex; flex-wrap: wrap; justify-content: space-evenly; gap: 0.5rem 1.5rem; text-align: center; }
+dt { color: #c9b7a4; font-size: 0.78rem; }
+dd { margin: 0; font: 1.35rem / 1.3 var(--font-heading); }
+footer { justify-content: center; }
+footer .primary { padding-inline: 2rem; }

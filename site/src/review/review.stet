@@ -1,0 +1,62 @@
+// The last screen, with the chart of the performance and the critic's notice.
+import icons { Icon }
+import widgets/dialog
+import ../concert
+import ../podium
+import ../rules/expression { dynamic_mark }
+import ../window_size
+import ./chart { Chart }
+import ./critic
+import ./summary { Summary, as_clock, as_seconds }
+
+pub view Review(summary: Summary) {
+  // The chart is drawn at about its real size, so that its words can be read on a phone.
+  chart_width = (window_size.room.width - 64.0).clamp(280.0, 880.0)
+
+  <dialog.Dialog class="review" aria-label="Your performance" on.close={concert.back_to_program()}>
+    // The focus starts here, so that one stroke too many of the space bar presses no button.
+    <hgroup tabindex="-1" autofocus>
+      <p class="masthead">"The Sofa Gazette, on " <cite>{concert.piece.title}</cite></p>
+      <h2>{critic.headline(summary)}</h2>
+      <p class="notice">{critic.notice(summary)}</p>
+    </hgroup>
+    <Chart summary={summary} piece={concert.piece} width={chart_width}/>
+    <Figures summary={summary}/>
+    <footer>
+      <button on.click={await concert.copy_link()}>
+        <Icon name={icons.link}/>"Copy a link to this piece"
+      </button>
+      <button
+        on.click={
+          concert.choose_another()
+          concert.back_to_program()
+        }
+      >
+        <Icon name={icons.dices}/>"Another piece"
+      </button>
+      <button class="primary" on.click={podium.begin()}>"Encore"</button>
+    </footer>
+  </dialog.Dialog>
+}
+
+view Figures(summary: Summary) {
+  (softest, loudest) = (dynamic_mark(summary.softest()), dynamic_mark(summary.loudest()))
+
+  <dl class="figures">
+    <Figure name="Length" value={as_clock(summary.duration)}/>
+    <Figure
+      name="Usual tempo"
+      value={summary.usual_tempo().map(tempo => "{tempo} bpm") else "None"}
+    />
+    <Figure
+      name="Loudness"
+      value={if softest == loudest { softest } else { "{softest} to {loudest}" }}
+    />
+    <Figure name="Longest pause" value={summary.pauses().max().map(as_seconds) else "None"}/>
+    <Figure name="Favorite" value={summary.favorite()?.label else "None"}/>
+  </dl>
+}
+
+view Figure(name: Str, value: Str) {
+  <div><dt>{name}</dt><dd>{value}</dd></div>
+}

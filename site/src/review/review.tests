@@ -1,0 +1,88 @@
+import test_tabs { BrowserTab, css, wait }
+import ../conductor {
+  FakeSpeakers, at_the_keyboard, notes_heard, orders_sent, place, prompt, tap_beats,
+}
+import ../music/piece { compose }
+import ../speakers { Speakers }
+
+with test_tabs, Speakers = FakeSpeakers {}
+
+fn figures(tab: BrowserTab) -> List<Text> { tab.texts(css(".figures dd")) }
+
+fn bead(tab: BrowserTab, number: Int, attribute: Str) -> Text {
+  tab.attribute(css(".bead:nth-child({number} of .bead)"), attribute) else ""
+}
+
+// Eight beats: four at 120 a minute, one that's held for 2.5 s, and then three at 150 that are
+// louder, crisp and for the woodwinds. It's stopped there, in a window that gives each beat 60
+// pixels.
+fn short_performance() -> BrowserTab {
+  tab = at_the_keyboard()
+  tab.resize(830, 800)
+  tap_beats(tab, 4)
+  tab.press("space")
+  for key in ["up", "up", "c", "left"] { tab.press(key) }
+  wait(2500ms)
+  tap_beats(tab, 3, each_lasting: 400ms)
+  tab.click("Stop here")
+  tab
+}
+
+test "the figures are those of the performance" {
+  tab = short_performance()
+  expect figures(tab) == ["0:05", "120 bpm", "mf to ff", "2.5 s", "Woodwinds"]
+  expect tab.texts(css(".review h2")) == ["Maestro Leaves to Put the Kettle On"]
+}
+
+test "the chart draws each beat where it belongs" {
+  tab = short_performance()
+  expect tab.texts(css(".passage")) == ["Intro", "Theme"]
+  expect tab.texts(css(".tempo-scale")) == ["100", "160"]
+  expect tab.attribute(css("path.tempo"), "d")
+    == "M 76 111.3 h 0 L 136 111.3 L 196 111.3 L 256 111.3 M 376 71.3 h 0 L 436 71.3"
+  expect tab.attribute(css(".pause"), "d") == "M 316 54 V 164"
+  expect tab.texts(css(".pause-length")) == ["2.5 s"]
+
+  expect tab.count(css(".bead")) == 8 and tab.texts(css(".key")) == ["Woodwinds", "Everyone"]
+  expect bead(tab, 5, "transform") == "translate(316 224) scale(9 34.2)"
+  expect bead(tab, 6, "transform") == "translate(376 224) scale(9 60)"
+  expect bead(tab, 5, "fill") == "#d9cdbd" and bead(tab, 6, "fill") == "#7fd1a8"
+  expect bead(tab, 5, "d").starts_with("M 0 -1 Q 1 -1 ") and bead(tab, 6, "d").contains("Q 1 0 0 1")
+}
+
+test "a whole waltz plays every note, waits for its cut-off, and ends in applause" {
+  set_time_limit(120s)
+  tab = at_the_keyboard()
+  tap_beats(tab, 84, each_lasting: 200ms)
+  expect prompt(tab) == "Hold it right there…"
+  tap_beats(tab, 31, each_lasting: 200ms)
+  wait(5s)
+  expect place(tab) == "Bar 39, 1" and prompt(tab).contains("one last stroke")
+  expect not orders_sent().has(:applaud)
+
+  // Nobody stops on exactly the right stroke.
+  tap_beats(tab, 3)
+  expect tab.is_visible("Bravo!") and orders_sent().count(order => order == :applaud) == 1
+  expect notes_heard() == compose(:waltz, 1).score.notes
+  tap_beats(tab, 6)
+  expect tab.count(css(".bead")) == 115
+  expect figures(tab) == ["0:28", "300 bpm", "mf", "5.2 s", "None"]
+}
+
+test "an encore starts the same piece afresh" {
+  tab = short_performance()
+  tab.click("Encore")
+  expect place(tab) == "Bar 1" and tab.address() == "/?style=waltz&opus=1"
+  tap_beats(tab, 2)
+  tab.click("Stop here")
+  expect figures(tab) == ["0:01", "120 bpm", "mf", "None", "None"]
+}
+
+test "the review gives a link to the piece, and leads back to the program" {
+  tab = short_performance()
+  tab.click("Copy a link to this piece")
+  expect (tab.copied() else "").ends_with("/?style=waltz&opus=1")
+    and tab.is_visible("The link is copied.")
+  if each(true, false) { tab.click("Another piece") } else { tab.press("escape") }
+  expect tab.is_visible("Pick up the baton") and tab.count(css(".review")) == 0
+}

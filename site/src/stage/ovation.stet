@@ -1,0 +1,23 @@
+// The audience throws roses while the players bow.
+const rose_count = 26
+
+pub view Ovation() {
+  <div class="layer ovation">
+    <p role="status">"Bravo!"</p>
+    for i in 0..rose_count {
+      // Multiplying by primes scatters them well enough.
+      <svg
+        viewBox="-20 -20 40 40"
+        aria-hidden="true"
+        style.left="{4 + i * 37 % 90}%"
+        style.top="{58 + i * 11 % 19}%"
+        style.rotate="{i * 83 % 360}deg"
+        style.animation-delay="{400 + i * 53 % 29 * 60}ms"
+      >
+        <path class="stem" d="M 0 -8 Q 3 6 0 19 M 1 6 q 8 -7 9 -2 q -3 5 -9 2"/>
+        <circle cy="-11" r="7"/>
+        <path class="petals" d="M -4 -11 a 4 4 0 1 1 4 4 a 2.5 2.5 0 1 1 1 -5"/>
+      </svg>
+    }
+  </div>
+}
