@@ -13,6 +13,9 @@
   --faded-ink: #6e5543;
 }
 
+dialog { --popover: #2b1421; --card: #2b1421; --background: #2b1421; }
+dialog h2 { font-family: var(--font-heading); }
+
 body { background: var(--night); }
 
 /* The hall fills the window, and the drawings are stacked on it. */

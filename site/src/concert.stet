@@ -83,7 +83,7 @@ pub fn advance(frame_time: Int, stance: Stance) {
   @mood = mood_of(@performance, @now, stance)
   cues = @performance.play(@now)
   Speakers.send([Order.follow(@mood)] + cues.map(cue => Order.play(cue.note, cue.at - @now)))
-  for cue in cues { @ensemble.start(cue.note) }
+  for cue in cues { @ensemble.start(cue.note, @mood) }
   @ensemble.move(min(seconds, 0.1), @mood, @beats_given, @performance.unplayed())
 }
 

@@ -55,3 +55,15 @@ test "the keys are listed, and give no beats while they are" {
   tap_beats(tab, 1)
   expect place(tab) == "Bar 1"
 }
+
+test "the demonstration ends at the first stroke, and the cat wakes only for a fortissimo" {
+  tab = at_the_keyboard()
+  expect tab.count(css(".demonstration")) == 1
+  for is_awake in [false, false, true] {
+    tap_beats(tab, 1)
+    expect (tab.count(css(".cat.awake")) == 1) == is_awake
+    tab.press("up")
+  }
+
+  expect tab.count(css(".demonstration")) == 0
+}

@@ -6,15 +6,24 @@ import ./pose { Pose }
 
 // Players bring their instruments up this many beats before they come in.
 const beats_of_warning = 4
+const most_rising_notes = 20
 
 data Desk { pose: Pose = Pose {}, note: Note? = none, bow_direction: F64 = 1.0 }
 
-pub type Ensemble { desks: List<Desk> }
+pub data RisingNote { key number: Int, part: Part, loudness: F64 }
+
+pub type Ensemble { desks: List<Desk>, pub readonly rising: List<RisingNote> = [] }
 
 pub fn Ensemble.new() -> Ensemble { Ensemble { desks: List.filled(Part.all.size, Desk {}) } }
 pub fn Ensemble.pose_of(self, part: Part) -> Pose { @desks[Int(part)].pose }
 
-pub fn Ensemble.start(edit self, note: Note) {
+pub fn Ensemble.start(edit self, note: Note, mood: Mood) {
+  if note.pitch is not none and (note.is_tune or mood.lean.favorite() == note.part.section) {
+    number = (@rising.last()?.number else 0) + 1
+    @rising.push(RisingNote { number, part: note.part, loudness: mood.loudness })
+    if @rising.size > most_rising_notes { _ = @rising.remove(0) }
+  }
+
   edit desk = @desks[Int(note.part)]
   desk.note = if note.pitch is none { none } else { note }
   if note.pitch is not none {

@@ -1,3 +1,5 @@
+import ../rules/lean
+
 const coming: List<Note> = [
   Note { part: :first_violin, tick: 0, pitch: 72 },
   Note { part: :tuba, tick: 0, pitch: none },
@@ -26,11 +28,21 @@ test "the bow changes direction for each note, and a rest ends the effort" {
   var ensemble = Ensemble()
   var bows = List<F64>()
   for pitch in [some(72), some(74), none] {
-    ensemble.start(Note { part: :viola, tick: 0, pitch })
+    ensemble.start(Note { part: :viola, tick: 0, pitch }, Mood {})
     ensemble.move(5.0, Mood { loudness: 1.0 }, 1, [])
     expect ensemble.pose_of(:viola).effort == if pitch is none { 0.0 } else { 1.0 }
     bows.push(ensemble.pose_of(:viola).bow)
   }
 
   expect bows == [-1.0, 1.0, 1.0]
+}
+
+test "notes rise from the tune and from the favorite" {
+  var ensemble = Ensemble()
+  for part in [Part.flute, Part.horn, Part.viola] {
+    note = Note { part, tick: 0, pitch: 72, is_tune: part == :flute }
+    ensemble.start(note, Mood { lean: lean.toward(:brass) })
+  }
+
+  expect ensemble.rising.map(note => note.part) == [:flute, :horn]
 }

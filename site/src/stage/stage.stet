@@ -3,9 +3,11 @@ import ../concert
 import ../podium
 import ../rules/lean { middle_of }
 import ../rules/orchestra { Section }
+import ./armchair { Armchair }
 import ./hall { front_edge }
 import ./player { Player }
 import ./point { at, blend }
+import ./rising_notes { RisingNotes }
 import ./seating { Room, Seat }
 
 pub view Stage(room: Room) {
@@ -16,6 +18,8 @@ pub view Stage(room: Room) {
     </linearGradient>
     for section in Section.all { <Players room={room} section={section}/> }
     for section in Section.all { <Spotlight room={room} section={section}/> }
+    <RisingNotes room={room}/>
+    <Armchair room={room}/>
   </svg>
 }
 
@@ -61,6 +65,8 @@ fn beam_on(room: Room, section: Section) -> Text {
 
 // The percussion's name is in the aisle, under its players. The others' are at the stage's edge.
 view Nameplate(room: Room, section: Section, is_lit: Bool) {
+  // The demonstration stroke has the aisle at first.
+  if section == :percussion and concert.beats_given == 0 and not is_lit { return }
   row = if section == :percussion {
     F64(room.row_count()) / 2.0 + 0.3
   } else {

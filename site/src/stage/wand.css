@@ -18,3 +18,14 @@
 @keyframes spread {
   from { opacity: 1; scale: 0.15; }
 }
+
+.demonstration path { fill: none; stroke: #fffaf0; stroke-width: 3; stroke-linecap: round; opacity: 0.75; }
+.demonstration circle { fill: #fff; stroke: #fff1c966; stroke-width: 14; }
+
+@media (prefers-reduced-motion: no-preference) {
+  .demonstration circle { animation: bounce ease-in infinite alternate; }
+}
+
+@keyframes bounce {
+  from { translate: 0 -190px; }
+}

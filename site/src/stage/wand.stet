@@ -1,16 +1,26 @@
 // The baton as it's drawn, with the trail of its tip and a ring where each beat landed.
+import ../concert
 import ../podium
 import ./point { Point, at }
 import ./seating { Room }
 
 pub view Wand(room: Room) {
   <svg class="layer wand" viewBox="0 0 {room.width} {room.height}" aria-hidden="true">
+    if concert.beats_given == 0 { <Demonstration room={room}/> }
     for ring in podium.rings {
       <circle class="ring" cx={ring.center.x} cy={ring.center.y} r={24 + ring.loudness * 3 / 4}/>
     }
     <path class="trail" d={ribbon(podium.trail)}/>
     if podium.hand?.position is some(tip) { <Stick room={room} tip={tip}/> }
   </svg>
+}
+
+// Until the first stroke, a ghost of the baton's tip shows how it's done, at the written tempo.
+view Demonstration(room: Room) {
+  <g class="demonstration" transform="translate({room.width / 2.0} {room.height * 0.74}) scale({room.height / 800.0})">
+    <path d="M 0 -190 V 0 M -12 -14 L 0 0 L 12 -14 M -30 12 H 30"/>
+    <circle r="10" style.animation-duration="{concert.piece.beat_length / 2}ms"/>
+  </g>
 }
 
 // The baton points from the conductor's shoulder, which is somewhere below the window.
