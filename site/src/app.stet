@@ -41,7 +41,7 @@ view Page() {
         <Stand/>
         <Wand room={window_size.room}/>
       }
-      :bowing => <Ovation/>
+      :bowing => <Ovation room={window_size.room}/>
       :reviewing(summary) => <Review summary={summary}/>
     }
     <KeysHelp/>

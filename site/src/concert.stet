@@ -51,7 +51,7 @@ pub fn choose_another() {
 
 pub fn copy_link() {
   if await Clipboard.write(window.location.href) {
-    toasts.show("The link is copied.", kind: :success)
+    toasts.show("A link to this piece is copied.", kind: :success)
   } else {
     toasts.show("This browser wouldn't copy it, but the link is in the address bar.", kind: :error)
   }

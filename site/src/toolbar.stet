@@ -17,7 +17,7 @@ pub view Toolbar() {
       <Tool icon={icons.keyboard} label="Conduct by keyboard" on.press={keyboard.show_help()}/>
     </span>
     <Tool icon={icons.rotate_ccw} label="Start over" on.press={podium.begin()}/>
-    <Tool icon={icons.square} label="Stop here" on.press={concert.stop()}/>
+    <Tool icon={icons.circle_stop} label="Stop here" on.press={concert.stop()}/>
   </header>
 }
 

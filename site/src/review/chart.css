@@ -1,5 +1,5 @@
 figure { margin: 0; }
-svg { display: block; width: 100%; }
+svg { display: block; width: 100%; overflow: visible; }
 text { fill: #c9b7a4; font-size: 11px; text-anchor: middle; }
 .band { fill: #fff; opacity: 0.025; }
 .band.shaded { opacity: 0.065; }
@@ -17,7 +17,7 @@ figcaption {
   flex-wrap: wrap;
   justify-content: center;
   gap: 0.1rem 1rem;
-  margin-top: 0.5rem;
+  margin: 0.5rem 0 1rem;
   color: #c9b7a4;
   font-size: 0.8rem;
 }

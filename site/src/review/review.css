@@ -21,11 +21,12 @@ h2 {
   max-width: 46rem;
   margin: 0 auto;
   color: var(--cream);
-  font: italic 1.05rem / 1.45 var(--font-heading);
+  font: italic clamp(0.9rem, 3vw, 1.05rem) / 1.45 var(--font-heading);
 }
 
 .figures { display: flex; flex-wrap: wrap; justify-content: space-evenly; gap: 0.5rem 1.5rem; text-align: center; }
 dt { color: #c9b7a4; font-size: 0.78rem; }
-dd { margin: 0; font: 1.35rem / 1.3 var(--font-heading); }
+dd { margin: 0; font: clamp(1.05rem, 3.5vw, 1.35rem) / 1.3 var(--font-heading); }
 footer { justify-content: center; }
-footer .primary { padding-inline: 2rem; }
+footer button:not(.primary) { background: #ffffff1a; }
+footer .primary { padding-inline: clamp(0.8rem, 3vw, 2rem); }

@@ -24,7 +24,7 @@ pub view Review(summary: Summary) {
     <Figures summary={summary}/>
     <footer>
       <button on.click={await concert.copy_link()}>
-        <Icon name={icons.link}/>"Copy a link to this piece"
+        <Icon name={icons.link} class="wide-only"/>"Copy link"
       </button>
       <button
         on.click={
@@ -32,7 +32,7 @@ pub view Review(summary: Summary) {
           concert.back_to_program()
         }
       >
-        <Icon name={icons.dices}/>"Another piece"
+        <Icon name={icons.dices} class="wide-only"/>"Another piece"
       </button>
       <button class="primary" on.click={podium.begin()}>"Encore"</button>
     </footer>

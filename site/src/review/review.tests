@@ -80,9 +80,9 @@ test "an encore starts the same piece afresh" {
 
 test "the review gives a link to the piece, and leads back to the program" {
   tab = short_performance()
-  tab.click("Copy a link to this piece")
+  tab.click("Copy link")
   expect (tab.copied() else "").ends_with("/?style=waltz&opus=1")
-    and tab.is_visible("The link is copied.")
+    and tab.is_visible("A link to this piece is copied.")
   if each(true, false) { tab.click("Another piece") } else { tab.press("escape") }
   expect tab.is_visible("Pick up the baton") and tab.count(css(".review")) == 0
 }

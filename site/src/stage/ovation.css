@@ -7,7 +7,7 @@ p {
   animation: appear 0.7s 0.3s ease-out backwards;
 }
 
-svg { position: absolute; width: 7vmin; height: 7vmin; animation: throw 1.1s backwards; }
+svg { position: absolute; width: 7vmin; height: 7vmin; margin: -3.5vmin; animation: throw 1.1s backwards; }
 circle { fill: #d92342; }
 .petals { fill: none; stroke: #7d0d22; }
 .stem { fill: #3f8a46; stroke: #2e6b36; stroke-width: 1.6; }

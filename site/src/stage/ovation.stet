@@ -1,16 +1,20 @@
 // The audience throws roses while the players bow.
+import ./hall { front_edge }
+import ./seating { Room }
+
 const rose_count = 26
 
-pub view Ovation() {
+pub view Ovation(room: Room) {
   <div class="layer ovation">
     <p role="status">"Bravo!"</p>
     for i in 0..rose_count {
       // Multiplying by primes scatters them well enough.
+      spot = room.row_point(front_edge(room) - 0.1 - F64(i * 11 % 7) * 0.04, F64(5 + i * 37 % 90) / 100.0)
       <svg
         viewBox="-20 -20 40 40"
         aria-hidden="true"
-        style.left="{4 + i * 37 % 90}%"
-        style.top="{58 + i * 11 % 19}%"
+        style.left="{spot.x}px"
+        style.top="{spot.y}px"
         style.rotate="{i * 83 % 360}deg"
         style.animation-delay="{400 + i * 53 % 29 * 60}ms"
       >

@@ -1,7 +1,7 @@
 .nameplate {
   fill: #ffe6b8;
   font: 600 clamp(0.55rem, 1.1vw, 0.95rem) var(--font-heading);
-  letter-spacing: 0.12em;
+  letter-spacing: min(0.12em, 0.15vw);
   text-anchor: middle;
   text-transform: uppercase;
   opacity: 0;
