@@ -8,8 +8,9 @@ import ./rules/performance { Gesture, Percent }
 import ./stage/point { Point, at }
 import ./window_size
 
-// The pointer that has the baton. Any other finger is ignored until this one has left.
-pub data Hand { pointer: Int, position: Point, baton: Baton }
+// The pointer that has the baton. A finger keeps it until it leaves the screen. A mouse never
+// leaves, so it gives the baton up to any other pointer.
+pub data Hand { pointer: Int, is_finger: Bool, position: Point, baton: Baton }
 
 pub data Ring { key beat: Int, center: Point, loudness: Int }
 
@@ -22,6 +23,7 @@ const rings_kept = 3
 pub var hand: Hand? = none
 pub var trail: List<Point> = []
 pub var rings: List<Ring> = []
+var needs_upbeat = true
 var beat_key = BeatKey.unused
 var lean = Lean {}
 var lean_target = Lean {}
@@ -31,6 +33,7 @@ live stage_height = window_size.room.height.to_int_clamped()
 
 pub fn begin() {
   step_down()
+  wait_for_upbeat()
   @trail = []
   @rings = []
   @lean = Lean {}
@@ -41,16 +44,17 @@ pub fn follow(event: PointerEvent) {
   if concert.phase != :conducting { return }
   position = at(event.client_x, event.client_y)
   time = event.time_stamp.to_int_clamped()
-  if @hand is none {
-    @beat_key = :unused
+  if @hand?.pointer == event.id { return move_hand(position, time) }
+  if @hand?.is_finger == true { return }
 
-    // A mouse has to give an upbeat first, or moving it off the button could start the music.
-    is_lifted = event.touch or concert.beats_given > 0
-    @hand = Hand { pointer: event.id, position, baton: Baton(sample_at(position, time), is_lifted) }
-  } else if @hand?.pointer == event.id {
-    move_hand(position, time)
-  }
+  baton = Baton(sample_at(position, time), event.touch or event.pen or not @needs_upbeat)
+  @hand = Hand { pointer: event.id, is_finger: event.touch, position, baton }
+  @beat_key = :unused
+  @needs_upbeat = false
 }
+
+// After a button has been pressed, bringing the mouse back down from it mustn't count as a stroke.
+pub fn wait_for_upbeat() { @needs_upbeat = true }
 
 // A stroke may end by running off the window, or with the finger leaving the screen.
 pub fn leave(event: PointerEvent) {

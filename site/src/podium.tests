@@ -149,3 +149,32 @@ test "a held chord swells as the baton rises, and stops when the tab is hidden" 
   tab.hide()
   expect mood_heard().presence == 0.0
 }
+
+test "coming back down from a button in the middle of the piece isn't a stroke" {
+  set_time_limit(120s)
+  tab = on_the_podium()
+  flick(tab)
+  tab.click("Mute")
+  for y in [100, 300] { move_to(tab, 500, y) }
+  wait(200ms)
+  expect place(tab) == "Bar 1, 1"
+
+  // An upbeat that only passes over the button still leads to a stroke.
+  tab.hover("Unmute")
+  for y in [100, 300] { move_to(tab, 500, y) }
+  wait(200ms)
+  expect place(tab) == "Bar 1, 2"
+}
+
+test "a finger takes the baton from a mouse that was left on the stage" {
+  set_time_limit(120s)
+  tab = open_blank_tab()
+  tab.add_touch_screen()
+  tab.visit("/")
+  tab.click("Pick up the baton")
+  move_to(tab, 300, 300)
+  tab.finger_down(stage(), 500.0, 200.0)
+  tab.finger_move(stage(), 500.0, 400.0)
+  tab.finger_up()
+  expect place(tab) == "Bar 1, 1"
+}

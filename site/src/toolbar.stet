@@ -22,7 +22,15 @@ pub view Toolbar() {
 }
 
 view Tool(icon: icons.Drawing, label: Str, on.press) {
-  <button class="icon" aria-label={label} data-tip={label} on.click={on.press()}>
+  <button
+    class="icon"
+    aria-label={label}
+    data-tip={label}
+    on.click={
+      podium.wait_for_upbeat()
+      on.press()
+    }
+  >
     <Icon name={icon}/>
   </button>
 }

@@ -7,7 +7,9 @@ const loud_enough_to_wake = 0.8
 pub view Armchair(room: Room) {
   // On a narrow screen, the music stand needs all the room.
   if room.width < 900.0 { return }
+
   scale = min(room.scale(), room.width / 1400.0)
+
   <g class="armchair">
     <g transform="translate({room.width * 0.14} {room.height}) scale({scale})"><Feet/></g>
     <g transform="translate({room.width * 0.86} {room.height}) scale({scale})"><Cat/></g>
@@ -46,7 +48,10 @@ view Cat() {
     <path class="tabby" d="M 6 -70 q 5 9 2 19 M 24 -71 q 5 9 2 19 M 42 -65 q 4 8 1 16"/>
     <path class="tail" d="M 62 -30 Q 50 -12 -4 -21"/>
     <g class="cat-head">
-      <path class="fur" d="M -68 -52 L -69 -76 L -51 -63 H -37 L -19 -76 L -20 -52 C -8 -14 -80 -14 -68 -52"/>
+      <path
+        class="fur"
+        d="M -68 -52 L -69 -76 L -51 -63 H -37 L -19 -76 L -20 -52 C -8 -14 -80 -14 -68 -52"
+      />
       if @is_awake {
         <path class="wide-eyes" d="M -55 -45 h 0.1 M -33 -45 h 0.1"/>
         <path class="features" d="M -55 -48 v 6 M -33 -48 v 6"/>

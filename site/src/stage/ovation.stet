@@ -9,7 +9,10 @@ pub view Ovation(room: Room) {
     <p role="status">"Bravo!"</p>
     for i in 0..rose_count {
       // Multiplying by primes scatters them well enough.
-      spot = room.row_point(front_edge(room) - 0.1 - F64(i * 11 % 7) * 0.04, F64(5 + i * 37 % 90) / 100.0)
+      spot = room.row_point(
+        front_edge(room) - 0.1 - F64(i * 11 % 7) * 0.04,
+        F64(5 + i * 37 % 90) / 100.0,
+      )
       <svg
         viewBox="-20 -20 40 40"
         aria-hidden="true"

@@ -14,6 +14,7 @@ view Quaver(note: RisingNote, room: Room) {
   seats = room.seats(note.part.section).filter(seat => seat.part == note.part)
   seat = seats[note.number % seats.size]
   start = seat.position + at(F64(note.number * 7 % 5) * 9.0 - 8.0, -88.0) * seat.scale
+
   <g transform="translate({start.svg()}) scale({(seat.scale * (0.7 + 0.8 * note.loudness)).round_to(2)})">
     <path
       fill={note.part.section.color}

@@ -67,6 +67,7 @@ fn beam_on(room: Room, section: Section) -> Text {
 view Nameplate(room: Room, section: Section, is_lit: Bool) {
   // The demonstration stroke has the aisle at first.
   if section == :percussion and concert.beats_given == 0 and not is_lit { return }
+
   row = if section == :percussion {
     F64(room.row_count()) / 2.0 + 0.3
   } else {

@@ -17,7 +17,10 @@ pub view Wand(room: Room) {
 
 // Until the first stroke, a ghost of the baton's tip shows how it's done, at the written tempo.
 view Demonstration(room: Room) {
-  <g class="demonstration" transform="translate({room.width / 2.0} {room.height * 0.74}) scale({room.height / 800.0})">
+  <g
+    class="demonstration"
+    transform="translate({room.width / 2.0} {room.height * 0.74}) scale({room.height / 800.0})"
+  >
     <path d="M 0 -190 V 0 M -12 -14 L 0 0 L 12 -14 M -30 12 H 30"/>
     <circle r="10" style.animation-duration="{concert.piece.beat_length / 2}ms"/>
   </g>
