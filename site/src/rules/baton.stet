@@ -28,7 +28,7 @@ pub type Baton {
   lowest: Int,
   is_lifted: Bool,
 }
-  claim @descent.size > 0
+  claim @descent.size > 0 and @last_progress.y <= @descent[@descent.size - 1].y <= @lowest
 
 pub fn Baton.new(start: Sample, is_lifted: Bool) -> Baton {
   Baton { descent: [start], last_progress: start, lowest: start.y, is_lifted }
@@ -53,23 +53,34 @@ pub fn Baton.stroke_so_far(self) -> Stroke? {
 // Takes the next sample, and returns the stroke that it ends, if any. A pointer that's still sends
 // no events, so the caller has to repeat its position as time passes.
 pub fn Baton.follow(edit self, sample: Sample) -> Stroke? {
-  // A stroke is never shorter than least_stroke, and a long enough descent is never missed.
+  // A stroke is never too short. None is missed either, since rising lifts the baton, sinking
+  // lengthens its descent, and turning back up gives the stroke.
   claim if result is some(stroke) { stroke.size >= least_stroke }
+  claim if sample.y <= old @bottom() - least_lift { @is_lifted }
+  claim if sample.y >= old @bottom() + least_progress {
+    result is none
+      and @top() == old @top()
+      and @bottom() == sample.y
+      and (@is_lifted or not old @is_lifted)
+  }
+
   claim if sample.y <= old @bottom() - rebound { result == old @stroke_so_far() }
 
   is_sinking = sample.y >= @last_progress.y + least_progress
   has_turned = sample.y <= @bottom() - rebound
   has_rested = not is_sinking and sample.at - @last_progress.at > rest_time
+  @lowest = max(@lowest, sample.y)
   if sample.y > @bottom() { @descent.push(sample) }
   if is_sinking { @last_progress = sample }
 
   stroke = if has_turned or has_rested { @end_descent(sample) } else { none }
-  @lowest = max(@lowest, sample.y)
   if sample.y <= @lowest - least_lift { @is_lifted = true }
   stroke
 }
 
 fn Baton.end_descent(edit self, sample: Sample) -> Stroke? {
+  proved require sample.y <= @bottom()
+
   stroke = @stroke_so_far()
   if stroke is not none {
     @lowest = @bottom()
@@ -93,18 +104,18 @@ fn landing_of(descent: [Sample]) -> Int {
 
 // The two functions below state the rules about whole movements. The page has no need to call them.
 
-// Shaking within a band that's narrower than a stroke never counts, however fast or long it is.
+// Shaking within a band that's less than 32 pixels tall never counts, however fast or long it is.
 // All that it can do is end a descent that came from outside the band.
 pub fn strokes_while_shaking(start: Baton, path: [Sample], band_top: Int) -> Int {
-  require every sample in path { band_top <= sample.y < band_top + least_stroke }
-  spec starts_inside = band_top <= start.top() and start.bottom() < band_top + least_stroke
+  require every sample in path { band_top <= sample.y < band_top + 32 }
+  spec starts_inside = band_top <= start.top() and start.bottom() < band_top + 32
   claim result <= if starts_inside { 0 } else { 1 }
 
   var baton = start, strokes = 0
   for sample in path {
     invariant strokes <= if starts_inside { 0 } else { 1 }
     invariant if starts_inside or strokes == 1 {
-      band_top <= baton.top() and baton.bottom() < band_top + least_stroke
+      band_top <= baton.top() and baton.bottom() < band_top + 32
     }
 
     if baton.follow(sample) is not none { strokes += 1 }

@@ -36,7 +36,8 @@ pub type Performance {
   claim every later in 0..@onsets.size {
     every earlier in 0..later {
       is_together = @score.notes[earlier].tick == @score.notes[later].tick
-      @onsets[later] >= @onsets[earlier] + if is_together { 0 } else { hurried_gap }
+      gap = @onsets[later] - @onsets[earlier]
+      if is_together { gap >= 0 } else { gap > 0 and gap >= hurried_gap }
     }
   }
 
@@ -54,7 +55,7 @@ pub fn Performance.unplayed(self) -> [Note] { @score.notes[@onsets.size..] }
 
 // Gives the next beat. This is the only way to move on through the score.
 pub fn Performance.stroke(edit self, at: Int, gesture: Gesture) {
-  claim @beats.size == old @beats.size + if old @is_over() { 0 } else { 1 }
+  claim @beats.size == min(old @beats.size + 1, @score.beat_count)
   claim @beats[..old @beats.size] == old @beats
   claim if not old @is_over() {
     @beats.last() is some(beat) and beat.at == at and beat.gesture == gesture

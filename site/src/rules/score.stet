@@ -17,7 +17,11 @@ pub data Note {
 }
 
 // The beat that the note falls in, counting from 0.
-pub fn Note.beat(self) -> Int { @tick / ticks_per_beat }
+pub fn Note.beat(self) -> Int {
+  claim result * ticks_per_beat <= @tick < (result + 1) * ticks_per_beat
+
+  @tick / ticks_per_beat
+}
 
 pub type Score { pub readonly notes: List<Note>, pub readonly beat_count: Size }
   claim every later in 0..@notes.size {
