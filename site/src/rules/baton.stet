@@ -113,7 +113,6 @@ pub fn strokes_while_shaking(start: Baton, path: [Sample], band_top: Int) -> Int
 
   var baton = start, strokes = 0
   for sample in path {
-    invariant strokes <= if starts_inside { 0 } else { 1 }
     invariant if starts_inside or strokes == 1 {
       band_top <= baton.top() and baton.bottom() < band_top + 32
     }

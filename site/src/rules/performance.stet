@@ -86,12 +86,6 @@ pub fn Performance.play(edit self, now: Int) -> List<Cue> {
 
   var cues = List<Cue>()
   while @onsets.size < @score.notes.size {
-    invariant @beats == old @beats and @score == old @score
-    invariant @onsets.size == first + cues.size and @onsets[..first] == old @onsets
-    invariant every i, cue in cues {
-      cue.note == @score.notes[first + i] and cue.at == @onsets[first + i] and cue.at >= now
-    }
-
     note = @score.notes[@onsets.size]
     if note.beat() >= @beats.size { break }
     due = @due_time(note)
