@@ -27,7 +27,9 @@ var outbox: List<Order> = []
 
 pub fn toggle_mute() {
   @is_muted = not @is_muted
-  if @volume is some(node) { node.gain.set_target_at_time(level(), 0, 0.02) }
+  if @volume is some(node) {
+    node.gain.set_target_at_time(level(), node.context.current_time, 0.02)
+  }
 }
 
 fn level() -> F64 {
