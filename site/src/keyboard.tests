@@ -1,5 +1,7 @@
-import test_tabs { css, wait }
-import ./conductor { FakeSpeakers, at_the_keyboard, mood_heard, place, prompt, reading, tap_beats }
+import test_tabs { BrowserTab, css, wait }
+import ./conductor {
+  FakeSpeakers, at_the_keyboard, mood_heard, orders_sent, place, prompt, reading, tap_beats,
+}
 import ./speakers { Speakers }
 
 with test_tabs, Speakers = FakeSpeakers {}
@@ -66,4 +68,29 @@ test "the demonstration ends at the first stroke, and the cat wakes only for a f
   }
 
   expect tab.count(css(".demonstration")) == 0
+}
+
+test "two strokes within one frame are still heard one after the other" {
+  tab = at_the_keyboard()
+  tab.press("space")
+  tab.press("space")
+  wait(150ms)
+  starts = orders_sent()
+    .filter_map(order => if order is :play(note, wait) { (note.tick, wait) } else { none })
+  expect Set.of(starts.filter(start => start.0 <= 4)) == Set.of([(0, 0), (4, 18)])
+}
+
+// The numbers in an element's transform, such as x, y and the scale.
+fn transform_of(tab: BrowserTab, selector: Str) -> List<F64> {
+  transform = tab.attribute(css(selector), "transform") else ""
+  transform.replace("(", " ").replace(")", " ").words().list().filter_map(word => word.to_float())
+}
+
+test "a section that's leaned toward comes forward" {
+  tab = at_the_keyboard()
+  (tuba, timpani) = (transform_of(tab, ".tuba"), transform_of(tab, ".timpani"))
+  for _ in 0..2 { tab.press("right") }
+  wait(3s)
+  expect transform_of(tab, ".tuba")[2].is_near(tuba[2] * 1.13, 0.002)
+  expect transform_of(tab, ".timpani") == timpani
 }

@@ -118,11 +118,15 @@ test "leaning lights up the section under the baton" {
   }
 }
 
-test "the trumpets take a breath on the upbeat, and the resting flutes don't" {
+test "on the upbeat the trumpets breathe and the violas lift their bows, but the flutes rest" {
   set_time_limit(120s)
   tab = on_the_podium()
+  bow = css(".viola:nth-child(1 of .viola) .bow")
+  wait(2s)
+  half_lifted = tab.bounding_box(bow)
   move_to(tab, 500, 200)
   wait(1s)
+  expect tab.bounding_box(bow).y < half_lifted.y - 4.0
   expect tab.count(css(".trumpet .open-mouth")) == 2 and tab.count(css(".flute .open-mouth")) == 0
   move_to(tab, 500, 400)
   wait(1s)
@@ -177,4 +181,14 @@ test "a finger takes the baton from a mouse that was left on the stage" {
   tab.finger_move(stage(), 500.0, 400.0)
   tab.finger_up()
   expect place(tab) == "Bar 1, 1"
+}
+
+test "the review remembers which section the baton was over" {
+  set_time_limit(120s)
+  tab = on_the_podium()
+  move_to(tab, 900, 300)
+  wait(2s)
+  for y in [500, 300, 500, 300] { move_to(tab, 900, y) }
+  tab.click("Stop here")
+  expect tab.texts(css(".key")) == ["Low strings"]
 }
