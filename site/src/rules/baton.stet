@@ -1,19 +1,23 @@
 // Finds the strokes in the pointer's movement. Distances are in CSS pixels, with y growing
 // downward, and times are in milliseconds.
 //
-// A descent lasts until the baton turns back up or comes to rest. It's a stroke if it was long
-// enough, and the baton has been lifted since the stroke before.
+// A stroke is under way once a lifted baton has sunk far enough within a second, however unevenly.
+// It's given when the baton turns back up or comes to rest, and the next one needs another lift.
 
 // Anything shorter is a tremor.
 pub const least_stroke = 32
 const least_lift = 16
 
-// A descent is over once the baton is this far above its bottom.
+// This is half of the slowest beat. A hand that takes longer to sink by least_stroke is drooping.
+const slowest_start = 1000
+
+// A stroke is over once the baton is this far above its bottom.
 const rebound = 4
 
-// The baton is at rest if it takes longer than rest_time to sink by least_progress.
+// The baton is at rest if it takes longer than its rest_time to sink by least_progress.
 const least_progress = 2
-const rest_time = 60
+const shortest_rest = 60
+const longest_rest = 250
 
 pub data Sample { y: Int, at: Int }
 
@@ -21,7 +25,8 @@ pub data Sample { y: Int, at: Int }
 pub data Stroke { size: Int, bottom: Int, landing: Int }
 
 pub type Baton {
-  // The samples of the current descent, from its top to its bottom.
+  // The samples of the current descent, from its top to its bottom. Until it's a stroke, they're
+  // those of the last second that the baton has stayed below.
   descent: List<Sample>,
   last_progress: Sample,
   // The lowest point since the last stroke, from which a lift is measured.
@@ -29,6 +34,9 @@ pub type Baton {
   is_lifted: Bool,
 }
   claim @descent.size > 0 and @last_progress.y <= @descent[@descent.size - 1].y <= @lowest
+  claim every later in 0..@descent.size {
+    every earlier in 0..later { @descent[earlier].y < @descent[later].y }
+  }
 
 pub fn Baton.new(start: Sample, is_lifted: Bool) -> Baton {
   Baton { descent: [start], last_progress: start, lowest: start.y, is_lifted }
@@ -36,6 +44,7 @@ pub fn Baton.new(start: Sample, is_lifted: Bool) -> Baton {
 
 fn Baton.top(self) -> Int { @descent[0].y }
 fn Baton.bottom(self) -> Int { @descent[@descent.size - 1].y }
+fn Baton.is_striking(self) -> Bool { @is_lifted and @bottom() - @top() >= least_stroke }
 
 // How far `y` is above the bottom of the last stroke. The players watch this to get ready.
 pub fn Baton.lift_at(self, y: Int) -> Int { max(0, @lowest - y) }
@@ -45,9 +54,8 @@ pub fn Baton.stroke_so_far(self) -> Stroke? {
   claim (result is not none) == (@is_lifted and @bottom() - @top() >= least_stroke)
   claim if result is some(stroke) { stroke.size == @bottom() - @top() }
 
-  size = @bottom() - @top()
-  if not @is_lifted or size < least_stroke { return none }
-  Stroke { size, bottom: @bottom(), landing: landing_of(@descent) }
+  if not @is_striking() { return none }
+  Stroke { size: @bottom() - @top(), bottom: @bottom(), landing: landing_of(@descent) }
 }
 
 // Takes the next sample, and returns the stroke that it ends, if any. A pointer that's still sends
@@ -59,37 +67,55 @@ pub fn Baton.follow(edit self, sample: Sample) -> Stroke? {
   claim if sample.y <= old @bottom() - least_lift { @is_lifted }
   claim if sample.y >= old @bottom() + least_progress {
     result is none
-      and @top() == old @top()
+      and (@top() == old @top() or not old @is_striking())
       and @bottom() == sample.y
       and (@is_lifted or not old @is_lifted)
   }
 
   claim if sample.y <= old @bottom() - rebound { result == old @stroke_so_far() }
 
-  is_sinking = sample.y >= @last_progress.y + least_progress
-  has_turned = sample.y <= @bottom() - rebound
-  has_rested = not is_sinking and sample.at - @last_progress.at > rest_time
   @lowest = max(@lowest, sample.y)
-  if sample.y > @bottom() { @descent.push(sample) }
-  if is_sinking { @last_progress = sample }
-
-  stroke = if has_turned or has_rested { @end_descent(sample) } else { none }
+  var stroke: Stroke? = none
+  if @is_striking() { stroke = @strike(sample) } else { @hover(sample) }
   if sample.y <= @lowest - least_lift { @is_lifted = true }
   stroke
 }
 
-fn Baton.end_descent(edit self, sample: Sample) -> Stroke? {
-  proved require sample.y <= @bottom()
+// Neither a rest nor a turn matters yet, since a slow or trembling hand makes both on its way down.
+fn Baton.hover(edit self, sample: Sample) {
+  proved require sample.y <= @lowest
+
+  is_lifted = @is_lifted
+  @descent.retain(past => is_lifted and past.y < sample.y and sample.at - past.at <= slowest_start)
+  @descent.push(sample)
+  @last_progress = sample
+}
+
+fn Baton.strike(edit self, sample: Sample) -> Stroke? {
+  proved require sample.y <= @lowest and @is_striking()
+
+  is_sinking = sample.y >= @last_progress.y + least_progress
+  has_turned = sample.y <= @bottom() - rebound
+  has_rested = not is_sinking and sample.at - @last_progress.at > @rest_time()
+  if sample.y > @bottom() { @descent.push(sample) }
+  if is_sinking { @last_progress = sample }
+  if not has_turned and not has_rested { return none }
 
   stroke = @stroke_so_far()
-  if stroke is not none {
-    @lowest = @bottom()
-    @is_lifted = false
-  }
-
+  @lowest = @bottom()
+  @is_lifted = false
   @descent = [sample]
   @last_progress = sample
   stroke
+}
+
+// A tremor can stall a slow stroke well before its bottom. So a stroke gets as long as it has
+// lately taken to sink by 8 pixels.
+fn Baton.rest_time(self) -> Int {
+  proved require @is_striking()
+
+  lower_half = (@bottom() - @top()) / 2
+  (landing_of(@descent) * 8 / lower_half).clamp(shortest_rest, longest_rest)
 }
 
 // A fast stroke has few samples, so the moment that it passed halfway is read between two of them.

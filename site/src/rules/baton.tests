@@ -70,3 +70,46 @@ test "a flick lands faster than a smooth stroke of the same size" {
   expect strokes_along([0, 20, 60, 200, 100]) == [Stroke { size: 200, bottom: 200, landing: 8 }]
   expect 130 <= strokes_along(waving(200, 600, 1))[0].landing <= 150
 }
+
+// The same path from a hand that shakes 2 pixels each way, `hertz` times a second.
+fn trembling(path: [Int], hertz: Int) -> List<Int> {
+  List.filled_by(path.size, i => {
+    path[i] + (2.0 * (tau * F64(hertz * i) / 100.0).sin()).round().to_int_clamped()
+  })
+}
+
+test "small, slow waves give a stroke each, near the bottom, even from a trembling hand" {
+  for size in [36, 40, 60, 100] {
+    for beat_length in [1000, 1500, 2000] {
+      for hertz in 0..=12 {
+        sizes = sizes_along(trembling(waving(size, beat_length, 8), hertz))
+        expect sizes.size == 8
+        expect sizes.all(found => size - 10 <= found <= size + 4)
+      }
+    }
+  }
+}
+
+test "the slowest small waves give a stroke each, however the tremor falls" (shakes: [u8; 13]) {
+  waves = waving(40, 2000, 8)
+  path = List.filled_by(waves.size, i => waves[i] + Int(shakes[i % shakes.size]) % 5 - 2)
+  expect sizes_along(path).size == 8
+}
+
+test "a stroke has a second to get under way, and then all the time that it needs" {
+  expect sizes_along([0] + List.filled(99, 16) + [32, 0]) == [32]
+  expect sizes_along([0] + List.filled(100, 16) + [32, 0]).is_empty()
+  expect sizes_along(List.filled_by(501, i => i) + [0]) == [500]
+}
+
+test "a trembling hand that droops makes no stroke" {
+  expect sizes_along(trembling(List.filled_by(1000, i => i / 5), each(4..=12)) + [100]).is_empty()
+}
+
+test "a quick stroke rests after 60 ms, and the slowest after 250" {
+  (quick, slowest) = ([0, 50, 100], [0] + List.filled_by(99, i => 17 + i / 7) + [32])
+  expect sizes_along(quick + List.filled(6, 100)).is_empty()
+  expect sizes_along(quick + List.filled(7, 100)) == [100]
+  expect sizes_along(slowest + List.filled(25, 32)).is_empty()
+  expect sizes_along(slowest + List.filled(26, 32)) == [32]
+}
