@@ -27,13 +27,14 @@ pub data Stroke { size: Int, bottom: Int, landing: Int }
 pub type Baton {
   // The samples of the current descent, from its top to its bottom. Until it's a stroke, they're
   // those of the last second that the baton has stayed below.
-  descent: List<Sample>,
-  last_progress: Sample,
+  pub readonly descent: List<Sample>,
+  pub readonly last_progress: Sample,
   // The lowest point since the last stroke, from which a lift is measured.
-  lowest: Int,
-  is_lifted: Bool,
+  pub readonly lowest: Int,
+  pub readonly is_lifted: Bool,
 }
   claim @descent.size > 0 and @last_progress.y <= @descent[@descent.size - 1].y <= @lowest
+  claim @descent[@descent.size - 1].y < @last_progress.y + least_progress
   claim every later in 0..@descent.size {
     every earlier in 0..later { @descent[earlier].y < @descent[later].y }
   }
@@ -42,9 +43,9 @@ pub fn Baton.new(start: Sample, is_lifted: Bool) -> Baton {
   Baton { descent: [start], last_progress: start, lowest: start.y, is_lifted }
 }
 
-fn Baton.top(self) -> Int { @descent[0].y }
-fn Baton.bottom(self) -> Int { @descent[@descent.size - 1].y }
-fn Baton.is_striking(self) -> Bool { @is_lifted and @bottom() - @top() >= least_stroke }
+pub fn Baton.top(self) -> Int { @descent[0].y }
+pub fn Baton.bottom(self) -> Int { @descent[@descent.size - 1].y }
+pub fn Baton.is_striking(self) -> Bool { @is_lifted and @bottom() - @top() >= least_stroke }
 
 // How far `y` is above the bottom of the last stroke. The players watch this to get ready.
 pub fn Baton.lift_at(self, y: Int) -> Int { max(0, @lowest - y) }
@@ -126,44 +127,4 @@ fn landing_of(descent: [Sample]) -> Int {
   (before, after) = (descent[past - 1], descent[past])
   passed_at = before.at + (after.at - before.at) * (halfway - before.y) / (after.y - before.y)
   max(0, bottom.at - passed_at)
-}
-
-// The two functions below state the rules about whole movements. The page has no need to call them.
-
-// Shaking within a band that's less than 32 pixels tall never counts, however fast or long it is.
-// All that it can do is end a descent that came from outside the band.
-pub fn strokes_while_shaking(start: Baton, path: [Sample], band_top: Int) -> Int {
-  require every sample in path { band_top <= sample.y < band_top + 32 }
-  spec starts_inside = band_top <= start.top() and start.bottom() < band_top + 32
-  claim result <= if starts_inside { 0 } else { 1 }
-
-  var baton = start, strokes = 0
-  for sample in path {
-    invariant if starts_inside or strokes == 1 {
-      band_top <= baton.top() and baton.bottom() < band_top + 32
-    }
-
-    if baton.follow(sample) is not none { strokes += 1 }
-  }
-
-  strokes
-}
-
-// A baton that only sinks gives one stroke at most, however often it hesitates on the way.
-pub fn strokes_while_sinking(start: Sample, path: [Sample]) -> Int {
-  require every i in 0..path.size {
-    path[i].y >= if i == 0 { start.y } else { path[i - 1].y }
-  }
-
-  claim result <= 1
-
-  var baton = Baton(start, true), strokes = 0
-  for i, sample in path {
-    invariant baton.lowest == baton.bottom() == if i == 0 { start.y } else { path[i - 1].y }
-    invariant strokes <= if baton.is_lifted { 0 } else { 1 }
-
-    if baton.follow(sample) is not none { strokes += 1 }
-  }
-
-  strokes
 }
