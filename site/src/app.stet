@@ -30,7 +30,7 @@ view Page() {
       on.pointerdown={podium.follow(event)}
       on.pointermove={podium.follow(event)}
       on.pointerleave={podium.leave(event)}
-      on.pointercancel={podium.interrupt()}
+      on.pointercancel={podium.cancel(event)}
     >
       <Stage room={window_size.room}/>
     </div>

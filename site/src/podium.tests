@@ -192,3 +192,50 @@ test "the review remembers which section the baton was over" {
   tab.click("Stop here")
   expect tab.texts(css(".key")) == ["Low strings"]
 }
+
+test "a stroke that leaves the stage on its way down, and comes back, is one beat" {
+  set_time_limit(120s)
+  tab = on_the_podium()
+  for y in [2, 40] { move_to(tab, 500, y) }
+  tab.point_at("Mute", 18.0, 30.0)
+  expect place(tab) == "Bar 1, 1"
+  for y in [100, 300, 500] { move_to(tab, 500, y) }
+  wait(300ms)
+  expect place(tab) == "Bar 1, 1"
+  for y in [300, 500, 300] { move_to(tab, 500, y) }
+  expect place(tab) == "Bar 1, 2"
+}
+
+test "a key that's pressed halfway down a stroke doesn't make it two" {
+  set_time_limit(120s)
+  tab = on_the_podium()
+  move_to(tab, 500, 400)
+  wait(200ms)
+  tab.press("left")
+  for y in [420, 600, 300] { move_to(tab, 500, y) }
+  expect place(tab) == "Bar 1, 1"
+}
+
+test "a swipe still counts if some other pointer is canceled, as a resting palm is" {
+  set_time_limit(120s)
+  tab = open_blank_tab()
+  tab.add_touch_screen()
+  tab.visit("/")
+  tab.tap("Pick up the baton")
+  tab.finger_down(stage(), 500.0, 200.0)
+  tab.finger_move(stage(), 500.0, 400.0)
+  tab.fire_event(css(".air"), "pointercancel")
+  tab.finger_up()
+  expect place(tab) == "Bar 1, 1"
+}
+
+test "a small, slow wave is one beat, though the frames repeat each position" {
+  set_time_limit(120s)
+  tab = on_the_podium()
+  for y in [308, 316, 324, 332, 340, 332] {
+    wait(160ms)
+    move_to(tab, 500, y)
+  }
+
+  expect place(tab) == "Bar 1, 1"
+}

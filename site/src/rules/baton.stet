@@ -102,12 +102,27 @@ fn Baton.strike(edit self, sample: Sample) -> Stroke? {
   if is_sinking { @last_progress = sample }
   if not has_turned and not has_rested { return none }
 
-  stroke = @stroke_so_far()
+  stroke = @finish()
+  @start_descent(sample)
+  stroke
+}
+
+// Ends the stroke that's under way, if there is one.
+pub fn Baton.finish(edit self) -> Stroke? {
+  stroke = try @stroke_so_far()
   @lowest = @bottom()
   @is_lifted = false
-  @descent = [sample]
-  @last_progress = sample
   stroke
+}
+
+// Forgets the descent, but not whether the baton has been lifted.
+pub fn Baton.abandon(edit self) { @start_descent(@descent[@descent.size - 1]) }
+
+fn Baton.start_descent(edit self, top: Sample) {
+  proved require top.y <= @lowest
+
+  @descent = [top]
+  @last_progress = top
 }
 
 // A tremor can stall a slow stroke well before its bottom. So a stroke gets as long as it has

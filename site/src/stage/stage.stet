@@ -35,7 +35,7 @@ view Players(room: Room, section: Section) {
 
 view Seated(room: Room, seat: Seat, prominence: F64) {
   live pose = concert.ensemble.pose_of(seat.part)
-  live gaze = seat.gaze_toward(podium.hand?.position else at(room.width / 2.0, room.height))
+  live gaze = seat.gaze_toward(podium.tip else at(room.width / 2.0, room.height))
 
   <Player seat={seat} pose={@pose} gaze={@gaze} prominence={prominence}/>
 }

@@ -11,7 +11,7 @@ pub view Wand(room: Room) {
       <circle class="ring" cx={ring.center.x} cy={ring.center.y} r={24 + ring.loudness * 3 / 4}/>
     }
     <path class="trail" d={ribbon(podium.trail)}/>
-    if podium.hand?.position is some(tip) { <Stick room={room} tip={tip}/> }
+    if podium.tip is some(tip) { <Stick room={room} tip={tip}/> }
   </svg>
 }
 

@@ -1,0 +1,118 @@
+// Which pointer has the baton, and what becomes of a stroke as pointers come and go. All that the
+// page learns of a pointer goes through here.
+import ./baton { Baton, Sample, Stroke }
+
+pub type Device = mouse | pen | finger
+pub data Pointer { id: Int, device: Device }
+
+pub type Move =
+  | point(Pointer, Sample)
+  // A pointer that has stopped sends no events, but stopping is one way for a stroke to end.
+  | frame(at: Int)
+  // It ran off the window or onto a button, or it's a finger that left the screen.
+  | leave(Pointer)
+  // A key was pressed, say, or the window lost the focus.
+  | interrupt
+  | press_button
+
+pub type Hand {
+  // A mouse or a pen keeps its baton while it's away, or the rest of one stroke would be another.
+  pub readonly holder: Pointer?,
+  pub readonly baton: Baton,
+  // Where the holder is, while it's on the stage.
+  pub readonly y: Int?,
+}
+  claim if @y is some(y) {
+    @holder is not none and @baton.bottom() - 4 < y <= @baton.bottom()
+  }
+  claim if @y is none { not @baton.is_striking() }
+
+pub fn Hand.new() -> Hand {
+  claim result.holder is none and result.y is none
+
+  Hand { holder: none, baton: Baton(Sample { y: 0, at: 0 }, false), y: none }
+}
+
+// How far the baton is above its last beat, if it's on the stage.
+pub fn Hand.lift(self) -> Int? { @baton.lift_at(try @y) }
+
+// A finger keeps the baton until it leaves the screen. A mouse may never leave, so it gives the
+// baton up to any other pointer.
+pub fn Hand.heeds(self, pointer: Pointer) -> Bool {
+  @holder == pointer or @y is none or @holder?.device != :finger
+}
+
+// Returns the stroke that the move ends, if any.
+pub fn Hand.follow(edit self, move: Move) -> Stroke? {
+  // The baton gets each of its holder's positions, and the latest again on each frame.
+  claim if move is :point(pointer, sample) and old @holder == pointer {
+    (@baton, result) == followed(old @baton, sample) and @holder == pointer and @y == sample.y
+  }
+
+  claim if move is :frame(at) and old @y is some(y) {
+    (@baton, result) == followed(old @baton, Sample { y, at })
+      and @holder == old @holder
+      and @y == y
+  }
+
+  // Leaving gives the stroke that's under way, and no other move gives any but that one.
+  claim if move is :leave(pointer) and old @holder == pointer {
+    result == old @baton.stroke_so_far() and @y is none
+  }
+
+  claim if result is not none { old @baton.is_striking() and not @baton.is_striking() }
+
+  // Another pointer can always take the baton, unless a finger has it. Its leaving changes nothing.
+  claim if move is :point(pointer, sample) and old @holder != pointer {
+    if old @holder?.device == :finger and old @y is not none {
+      result is none and identical(self, old self)
+    } else {
+      result is none and @holder == pointer and @baton == Baton(sample, pointer.device != :mouse)
+    }
+  }
+
+  claim if move is :leave(pointer) and old @holder != pointer {
+    result is none and identical(self, old self)
+  }
+
+  match move {
+    :point(pointer, sample) if @holder == pointer => return @move_to(sample)
+    :point(pointer, sample) => if @heeds(pointer) { @pass_to(pointer, sample) }
+    :frame(at) => if @y is some(y) { return @move_to(Sample { y, at }) }
+    :leave(pointer) => if @holder == pointer { return @leave(pointer) }
+    :interrupt => {
+      @y = none
+      @baton.abandon()
+    }
+    // The way back down from the button isn't a stroke, so the mouse has to start afresh.
+    :press_button => if @y is none { @holder = none }
+  }
+
+  none
+}
+
+fn Hand.move_to(edit self, sample: Sample) -> Stroke? {
+  proved require @holder is not none
+
+  @y = sample.y
+  @baton.follow(sample)
+}
+
+// A finger or a pen has been lifted just to get there. A mouse needs an upbeat.
+fn Hand.pass_to(edit self, pointer: Pointer, sample: Sample) {
+  self = Hand { holder: pointer, baton: Baton(sample, pointer.device != :mouse), y: sample.y }
+}
+
+// A browser may give the next finger the same id.
+fn Hand.leave(edit self, pointer: Pointer) -> Stroke? {
+  @y = none
+  if pointer.device == :finger { @holder = none }
+  @baton.finish()
+}
+
+// This is Baton.follow in a form that a claim can call.
+fn followed(start: Baton, sample: Sample) -> (Baton, Stroke?) {
+  var baton = start
+  stroke = baton.follow(sample)
+  (baton, stroke)
+}

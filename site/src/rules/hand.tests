@@ -1,0 +1,58 @@
+const mouse = Pointer { id: 1, device: :mouse }
+const pen = Pointer { id: 2, device: :pen }
+const finger = Pointer { id: 3, device: :finger }
+const other_finger = Pointer { id: 4, device: :finger }
+
+fn points(pointer: Pointer, heights: [Int], at: Int = 0) -> List<Move> {
+  heights.map(y => Move.point(pointer, Sample { y, at }))
+}
+
+// The sizes of the strokes in some runs of moves.
+fn sizes_in(runs: [List<Move>]) -> List<Int> {
+  var hand = Hand(), sizes = List<Int>()
+  for move in runs.flat_map(run => run) {
+    if hand.follow(move) is some(stroke) { sizes.push(stroke.size) }
+  }
+
+  sizes
+}
+
+test "a stroke that curves off the window and back is one stroke" {
+  pointer = each(mouse, pen)
+  (inside, back) = (points(pointer, [200, 150, 280]), points(pointer, [420, 550, 500]))
+  expect sizes_in([inside, [:leave(pointer)], back]) == [130]
+}
+
+test "a stroke that's mostly off the window counts, unless it's away for over a second" {
+  start = points(mouse, [200, 150, 160]) + [Move.leave(mouse)]
+  expect sizes_in([start, points(mouse, [540, 550, 500], at: 1000)]) == [400]
+  expect sizes_in([start, points(mouse, [540, 550, 500], at: 1001)]).is_empty()
+}
+
+test "an upbeat may be made off the window" {
+  first = points(mouse, [200, 150, 550]) + [Move.leave(mouse)]
+  expect sizes_in([first, points(mouse, [100, 300, 200])]) == [400, 200]
+}
+
+test "each swipe is a stroke, even if it starts lower and has the same id" {
+  swipes = [[100, 200], [300, 450]].map(swipe => points(finger, swipe) + [Move.leave(finger)])
+  expect sizes_in(swipes) == [100, 150]
+}
+
+test "a mouse and a second finger can't disturb a swipe" {
+  others = points(mouse, [500, 100, 500, 100]) + points(other_finger, [100, 500, 100])
+  leaving: List<Move> = [:leave(mouse), :leave(other_finger), :press_button]
+  expect sizes_in([points(finger, [100, 150]), others, leaving, points(finger, [300, 200])])
+    == [200]
+}
+
+test "an interruption drops the stroke that's under way" {
+  expect sizes_in([points(finger, [100, 300]), [:interrupt, :frame(500), :leave(finger)]])
+    .is_empty()
+}
+
+test "a mouse needs an upbeat after a button, and after a finger has had the baton" {
+  away = each([Move.leave(mouse), :press_button], points(finger, [50]) + [Move.leave(finger)])
+  expect sizes_in([points(mouse, [200, 50]), away, points(mouse, [60, 300, 100, 200, 100])])
+    == [100]
+}
