@@ -40,6 +40,8 @@ pub type Baton {
   }
 
 pub fn Baton.new(start: Sample, is_lifted: Bool) -> Baton {
+  claim result.descent == [start] and result.is_lifted == is_lifted
+
   Baton { descent: [start], last_progress: start, lowest: start.y, is_lifted }
 }
 

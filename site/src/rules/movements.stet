@@ -3,6 +3,7 @@
 // change them too. A path may repeat a position as often as it likes, as the page does on each
 // frame.
 import ./baton { Baton, Sample }
+import ./hand { Hand, Move, Pointer }
 
 // Shaking within a band that's less than 32 pixels tall never counts, however fast or long it is.
 // All that it can do is end a descent that came from outside the band.
@@ -133,6 +134,80 @@ pub fn strokes_while_drooping(path: [Sample]) -> Int {
     }
 
     if baton.follow(path[i]) is not none { strokes += 1 }
+  }
+
+  strokes
+}
+
+// The two rules below are about all that the page hears: frames, keys and buttons, and pointers
+// that come and go.
+
+// Tremors never count, whichever pointers make them.
+pub fn strokes_from_shaking_hand(start: Hand, moves: [Move], band_top: Int) -> Int {
+  require every move in moves {
+    if move is :point(_, sample) { band_top <= sample.y < band_top + 32 }
+  }
+
+  spec starts_inside = start.holder is none or is_within_band(start, band_top)
+  claim result <= if starts_inside { 0 } else { 1 }
+
+  var hand = start, strokes = 0
+  for move in moves {
+    invariant strokes <= if starts_inside { 0 } else { 1 }
+    invariant if starts_inside or strokes == 1 {
+      hand.holder is none
+        or is_within_band(hand, band_top)
+        or (not hand.baton.is_lifted and (hand.lift() else 0) < 16)
+    }
+
+    if hand.follow(move) is not none { strokes += 1 }
+  }
+
+  strokes
+}
+
+spec fn is_within_band(hand: Hand, band_top: Int) -> Bool {
+  band_top <= min(hand.baton.top(), hand.y else band_top) and hand.baton.bottom() < band_top + 32
+}
+
+// A pointer that never goes back up by 16 pixels gives one stroke at most, however often it stops,
+// is interrupted, or leaves the stage and comes back.
+pub fn strokes_from_sinking_hand(start: Hand, pointer: Pointer, moves: [Move]) -> Int {
+  require start.holder == pointer
+  require every later, move in moves {
+    match move {
+      :point(mover, sample) => mover == pointer
+        and sample.y > start.baton.bottom() - 16
+        and every earlier in 0..later {
+          if moves[earlier] is :point(_, before) { sample.y > before.y - 16 }
+        }
+      // A finger that leaves the screen has been lifted, and so has a pen that taps a button.
+      :leave(leaver) => leaver != pointer or pointer.device != :finger
+      :press_button => pointer.device == :mouse
+      :frame(_) | :interrupt => true
+    }
+  }
+
+  claim result <= 1
+
+  var hand = start, strokes = 0
+  spec var deepest = start.baton.bottom()
+  for i, move in moves {
+    invariant hand.holder == pointer or (hand.holder is none and pointer.device == :mouse)
+    invariant hand.baton.bottom() <= deepest
+    invariant if hand.y is some(y) { y > deepest - 16 }
+    invariant every later in i..moves.size {
+      if moves[later] is :point(_, sample) { sample.y > deepest - 16 }
+    }
+
+    invariant strokes == 0
+      or (strokes == 1 and not hand.baton.is_lifted and hand.baton.lowest <= deepest)
+
+    if move is :point(_, sample) {
+      spec deepest = max(deepest, sample.y)
+    }
+
+    if hand.follow(move) is not none { strokes += 1 }
   }
 
   strokes

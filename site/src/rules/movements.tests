@@ -21,3 +21,31 @@ test "a baton that moves on every third frame is still on its way down" {
 test "a pixel on every third frame is a droop" {
   expect strokes_while_drooping(frames(List.filled_by(300, i => i / 3))) == 0
 }
+
+const mouse = Pointer { id: 1, device: :mouse }
+
+fn mouse_at(y: Int, at: Int) -> Move { :point(mouse, Sample { y, at }) }
+
+test "a mouse that curves off the window is still only sinking" {
+  var hand = Hand()
+  for y in [200, 150] { _ = hand.follow(mouse_at(y, 0)) }
+  moves: List<Move> = [
+    mouse_at(280, 50),
+    :leave(mouse),
+    :frame(99),
+    mouse_at(550, 200),
+    :frame(500),
+  ]
+  expect strokes_from_sinking_hand(hand, mouse, moves) == 1
+}
+
+test "a mouse that shakes on and off the window's edge is a tremor" {
+  moves: List<Move> = [
+    mouse_at(31, 0),
+    mouse_at(0, 9),
+    :leave(mouse),
+    mouse_at(31, 20),
+    :frame(500),
+  ]
+  expect strokes_from_shaking_hand(Hand(), moves, 0) == 0
+}
