@@ -84,6 +84,32 @@ pub fn Performance.play(edit self, now: Int) -> List<Cue> {
     every i in @onsets.size..@score.notes.size { @score.notes[i].beat() >= @beats.size }
   }
 
+  // A note comes out once its time is 20 ms away, and no sooner.
+  claim every note in @score.notes[@onsets.size..] {
+    note.beat() >= @beats.size or written_time(note, @beats) > now + 20
+  }
+
+  claim every cue in result {
+    cue.note.beat() < @beats.size - 1 or written_time(cue.note, @beats) <= now + 20
+  }
+
+  // It starts at its time, or at once if that has passed, unless the note before holds it up.
+  claim every i in first..@onsets.size {
+    on_time = max(now, written_time(@score.notes[i], @beats))
+    gap = if i > 0 and @score.notes[i - 1].tick < @score.notes[i].tick { 18 } else { 0 }
+    @onsets[i] == if i == 0 { on_time } else { max(on_time, @onsets[i - 1] + gap) }
+  }
+
+  // Nobody is left waiting. Whatever the tempo, a note starts within 20 ms, or with the last one if
+  // that's later, but for 18 ms for each tick that the orchestra has to catch up.
+  spec last_start = old @onsets.last() else now
+  spec last_tick = if first == 0 { 0 } else { Int((old @score).notes[first - 1].tick) }
+  claim if every beat in @beats { beat.at <= now + 20 } {
+    every cue in result {
+      cue.at <= max(now + 20, last_start) + 18 * (cue.note.tick - last_tick)
+    }
+  }
+
   var cues = List<Cue>()
   while @onsets.size < @score.notes.size {
     note = @score.notes[@onsets.size]
@@ -97,6 +123,16 @@ pub fn Performance.play(edit self, now: Int) -> List<Cue> {
   }
 
   cues
+}
+
+// The latest beat's four ticks share its length evenly. An earlier beat's are all overdue.
+spec fn written_time(note: Note, beats: [Beat]) -> Int {
+  beat = beats[note.tick / 4]
+  if note.tick / 4 == beats.size - 1 {
+    beat.at + note.tick % 4 * beat.tempo.beat_length / 4
+  } else {
+    beat.at
+  }
 }
 
 // A note of the latest beat is due at its share of the beat's length. One that's left over from an

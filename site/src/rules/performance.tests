@@ -65,3 +65,11 @@ test "every note is played once and in order, however the strokes are timed" (ga
   expect heard.map(it => it.0) == List.filled_by(16, pitch => some(Int(pitch)))
   for i in 1..16 { expect heard[i].1 > heard[i - 1].1 }
 }
+
+test "after a flurry of strokes, the orchestra catches up and is on time again" {
+  var performance = scale()
+  for at in [0, 0, 0] { performance.stroke(at, plain) }
+  expect listen(edit performance, 0, 500) == List.filled_by(12, i => (some(Int(i)), 18 * i))
+  performance.stroke(500, plain)
+  expect listen(edit performance, 500, 510) == [(12, 500)]
+}
