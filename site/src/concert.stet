@@ -7,7 +7,7 @@ import ./music/piece { Opus, Piece, compose, last_opus }
 import ./review/summary { Summary, summarize }
 import ./rules/mood { Mood, Stance, mood_of }
 import ./rules/performance { Gesture, Performance }
-import ./sound/synth { Order }
+import ./sound/synth { orders_for }
 import ./speakers { Speakers }
 import ./stage/ensemble { Ensemble }
 
@@ -82,7 +82,7 @@ pub fn advance(frame_time: Int, stance: Stance) {
   @now = frame_time
   @mood = mood_of(@performance, @now, stance)
   cues = @performance.play(@now)
-  Speakers.send([Order.follow(@mood)] + cues.map(cue => Order.play(cue.note, cue.at - @now)))
+  Speakers.send(orders_for(@mood, cues, @now))
   for cue in cues { @ensemble.start(cue.note, @mood) }
   @ensemble.move(min(seconds, 0.1), @mood, @beats_given, @performance.unplayed())
 }

@@ -71,9 +71,7 @@ task run_synth {
     // Notes that waited out an interruption, such as a phone call, would all burst out after it.
     orders: List<Order> = if context.state == :running { @outbox } else { [:hush] }
     @outbox = []
-    await synth.run((edit it) => {
-      for order in orders { it.obey(order) }
-    })
+    await synth.run((edit it) => it.obey_all(orders))
   }
 }
 

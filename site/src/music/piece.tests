@@ -31,6 +31,15 @@ test "each part stays in its range, and plays one note at a time" (style: Style,
   }
 }
 
+test "no note is written past the last stroke, where it would never be played" (
+  style: Style,
+  opus: Opus,
+) {
+  score = compose(style, opus).score
+  expect score.notes.all(note => note.beat() < score.beat_count)
+  expect score.notes.all(note => note.pitch is none or note.beat() < score.beat_count - 1)
+}
+
 test "a whole chord sounds on every beat but the last, which is silent" {
   for style in Style.all {
     for opus in 1..=6 {

@@ -1,5 +1,6 @@
 // The orchestra's sound, made sample by sample. It runs on the browser's audio thread.
 import ../rules/mood { Mood }
+import ../rules/performance { Cue }
 import ../rules/score { Note }
 import ./kit { Hit, Kit, Strike, timpani_frequency }
 import ./mix { Mix, gain_for, panned, panned_to }
@@ -20,6 +21,16 @@ pub type Order =
   | hush
   | applaud
 
+// What the synthesizer is told on a frame. The mood goes first, since a note starts in it.
+pub fn orders_for(mood: Mood, cues: [Cue], now: Int) -> List<Order> {
+  claim result.size == 1 + cues.size and identical(result[0], :follow(mood))
+  claim every i, cue in cues {
+    result[1 + i] is :play(note, wait) and note == cue.note and now + wait == cue.at
+  }
+
+  [Order.follow(mood)] + cues.map(cue => Order.play(cue.note, cue.at - now))
+}
+
 data Waiting { note: Note, due: F64 }
 
 pub type Synth {
@@ -32,6 +43,7 @@ pub type Synth {
   clock: F64 = 0.0,
   // Notes only ever leave from the front, so they start in the order that they came.
   waiting: Deque<Waiting> = Deque(),
+  started: ProofOnly<List<Note>> = proof_only([]),
   voices: List<Voice> = [],
   // The note that the timpani are on, which they roll if the baton is held.
   timpani_pitch: Int? = none,
@@ -43,7 +55,24 @@ pub fn Synth.new(sample_rate: F64) -> Synth {
   Synth { waves: Waves(sample_rate), kit: Kit(sample_rate), mix: Mix { sample_rate } }
 }
 
-pub fn Synth.obey(edit self, order: Order) {
+spec fn Synth.waiting_notes(self) -> [Note] { @waiting.map(it => it.note) }
+
+spec fn notes_in(orders: [Order]) -> [Note] {
+  orders.flat_map(order => if order is :play(note, _) { [note] } else { [] })
+}
+
+pub fn Synth.obey_all(edit self, orders: [Order]) {
+  // The notes join the back of the queue, each once and in the order given. Only a hush drops any.
+  claim if every order in orders { order is not :hush } {
+    @waiting_notes() == old @waiting_notes() + notes_in(orders)
+  }
+
+  claim @started == old @started
+
+  for order in orders { @obey(order) }
+}
+
+fn Synth.obey(edit self, order: Order) {
   match order {
     :play(note, wait) => @waiting.push_back(Waiting { note, due: @clock + F64(wait) / 1000.0 })
     :follow(mood) => @mood = mood
@@ -59,6 +88,10 @@ pub fn Synth.obey(edit self, order: Order) {
 
 // Writes the next samples, with the left and right channels interleaved.
 pub fn Synth.fill(edit self, edit block: [F32]) {
+  // It starts the notes that are due, and nothing else here touches the queue.
+  claim @started + @waiting_notes() == old @started + old @waiting_notes()
+  claim if @waiting.first() is some(next) { not (next.due <= old @clock) }
+
   @mix.clear(block.size / 2)
   @start_due_notes()
   @roll_timpani()
@@ -79,13 +112,23 @@ pub fn Synth.fill(edit self, edit block: [F32]) {
 }
 
 fn Synth.start_due_notes(edit self) {
+  // Notes start from the front of the queue, each once, until the next one isn't due.
+  claim @started + @waiting_notes() == old @started + old @waiting_notes()
+  claim if @waiting.first() is some(next) { not (next.due <= old @clock) }
+
   while @waiting.first() is some(next) and next.due <= @clock {
+    invariant @started + @waiting_notes() == old @started + old @waiting_notes()
+    invariant identical(@clock, old @clock)
+
     @start(next.note)
     _ = @waiting.pop_front()
   }
 }
 
 fn Synth.start(edit self, note: Note) {
+  claim @started == old @started + [note]
+
+  @started = proof_only(@started + [note])
   for edit voice in @voices {
     if voice.note.part == note.part { voice.release() }
   }

@@ -126,3 +126,23 @@ test "the whole orchestra at its loudest has room to spare" {
   samples = listen(edit synth, 0.3, channel: 1)
   expect volume(samples) > 0.1 and samples.all(sample => sample.abs() < 0.95)
 }
+
+test "a note starts within a block of its wait, which runs from when it's sent" {
+  wait = each(0, 18, 100, 700)
+  var synth = Synth(rate)
+  _ = listen(edit synth, 0.5)
+  synth.obey_all([:play(Note { part: :flute, tick: 0, pitch: 69 }, wait)])
+  silence = listen(edit synth, 0.8).find_where(sample => sample != 0.0) else panic("it never did")
+  expect wait * 16 <= silence <= wait * 16 + 129
+}
+
+test "a hush drops the notes before it in its batch, and not those after" {
+  var synth = Synth(rate)
+  synth.obey_all([
+    :play(Note { part: :horn, tick: 0, pitch: 69, ticks: 8 }, 50),
+    :hush,
+    :play(Note { part: :flute, tick: 0, pitch: 72, ticks: 8 }, 0),
+  ])
+  samples = listen(edit synth, 0.4)
+  expect strength_at(samples, 523.25) > 10.0 * strength_at(samples, 440.0)
+}
