@@ -5,6 +5,7 @@ import ./keyboard { KeysHelp }
 import ./podium
 import ./program { Program }
 import ./review/review { Review }
+import ./rules/performance { Performance }
 import ./speakers { Speakers, WebAudio }
 import ./stage/hall { Hall }
 import ./stage/ovation { Ovation }
@@ -15,6 +16,16 @@ import ./toolbar { Toolbar }
 import ./window_size
 
 with Speakers = WebAudio {}
+
+// On every screen, the score moves on only for a stroke of the pointer or a press of a key.
+claim never uses Performance.stroke except [concert.give_beat]
+claim never uses concert.give_beat except [podium.move_hand, podium.press_key]
+claim never uses podium.press_key except [keyboard.beat]
+claim never uses keyboard.beat except [keyboard.press]
+
+// The speakers get no notes but those that the performance gives out.
+claim never uses Performance.play except [concert.advance]
+claim never uses Speakers.send except [concert.advance, concert.signal]
 
 view Page() {
   <main

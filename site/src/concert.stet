@@ -7,7 +7,7 @@ import ./music/piece { Opus, Piece, compose, last_opus }
 import ./review/summary { Summary, summarize }
 import ./rules/mood { Mood, Stance, mood_of }
 import ./rules/performance { Gesture, Performance }
-import ./sound/synth { orders_for }
+import ./sound/synth { Order, orders_for }
 import ./speakers { Speakers }
 import ./stage/ensemble { Ensemble }
 
@@ -65,19 +65,32 @@ pub fn begin() {
   @phase = :conducting
   @performances_begun += 1
   Speakers.wake()
-  Speakers.send([:hush])
+  signal([:hush])
 }
 
 pub fn give_beat(at: Int, gesture: Gesture) {
+  claim Performance.stroke.calls.size <= 1
+
   if @phase != :conducting { return }
   @performance.stroke(at, gesture)
   if @performance.is_over() {
     @phase = :bowing
-    Speakers.send([:hush, :applaud])
+    signal([:hush, :applaud])
   }
 }
 
 pub fn advance(frame_time: Int, stance: Stance) {
+  // The notes that come due are sent on, once, and no others are.
+  claim Performance.play.calls.size == 1 and Speakers.send.calls.size == 1
+  claim before Speakers.send(orders) {
+    last Performance.play(_, frame_time) returned cues
+      and orders.size == 1 + cues.size
+      and orders[0] is :follow(_)
+      and every i, cue in cues {
+        orders[1 + i] is :play(note, wait) and note == cue.note and frame_time + wait == cue.at
+      }
+  }
+
   seconds = F64(frame_time - @now) / 1000.0
   @now = frame_time
   @mood = mood_of(@performance, @now, stance)
@@ -87,8 +100,15 @@ pub fn advance(frame_time: Int, stance: Stance) {
   @ensemble.move(min(seconds, 0.1), @mood, @beats_given, @performance.unplayed())
 }
 
+// Sends orders that play no notes.
+fn signal(orders: [Order]) {
+  proved require every order in orders { order is not :play(_, _) }
+
+  Speakers.send(orders)
+}
+
 // A hidden tab gets no frames, so its chord wouldn't die away by itself.
-pub fn fall_silent() { Speakers.send([:follow(Mood { ..@mood, presence: 0.0 })]) }
+pub fn fall_silent() { signal([:follow(Mood { ..@mood, presence: 0.0 })]) }
 
 task take_a_bow {
   run while @phase == :bowing
@@ -104,7 +124,7 @@ pub fn stop() {
 }
 
 pub fn back_to_program() {
-  Speakers.send([:hush])
+  signal([:hush])
   @mood = Mood {}
   @ensemble = Ensemble()
   @phase = :choosing

@@ -36,7 +36,7 @@ pub fn press(event: KeyEvent) {
   if concert.phase != :conducting { return }
   command = @listener.press(event, commands) else return
   match command {
-    :beat => if not event.repeat { beat(event.time_stamp.to_int_clamped()) }
+    :beat => beat(event)
     :louder => @settings.loudness_step = min(@settings.loudness_step + 1, loudnesses.size - 1)
     :softer => @settings.loudness_step = max(@settings.loudness_step - 1, 0)
     :touch => @settings.is_crisp = not @settings.is_crisp
@@ -51,10 +51,14 @@ pub fn release(event: KeyEvent) {
   if event.key == " " { podium.release_key() }
 }
 
-fn beat(time: Int) {
+fn beat(event: KeyEvent) {
+  // A key that's held down gives one beat, however often it repeats.
+  claim podium.press_key.calls.size == if event.repeat { 0 } else { 1 }
+
+  if event.repeat { return }
   podium.lean_by_key(chosen_lean())
   podium.press_key(
-    time,
+    event.time_stamp.to_int_clamped(),
     loudnesses[@settings.loudness_step],
     if @settings.is_crisp { 100 } else { 0 },
   )

@@ -67,6 +67,8 @@ fn interrupt() {
 }
 
 pub fn press_key(time: Int, loudness: Percent, crispness: Percent) {
+  claim concert.give_beat.calls.size == 1
+
   interrupt()
   @beat_key = :down
   concert.give_beat(time, Gesture { loudness, crispness, favorite: @lean.favorite() })
@@ -89,6 +91,9 @@ fn pointer_of(event: PointerEvent) -> Pointer {
 }
 
 fn move_hand(move: Move, time: Int) {
+  claim Hand.follow.calls.size == 1
+  claim concert.give_beat.calls.size == if Hand.follow(_, move) returned some(_) { 1 } else { 0 }
+
   if @hand.follow(move) is some(stroke) { give_stroke(stroke, time) }
 }
 
