@@ -130,3 +130,18 @@ with on_the_podium(first_script=Path("test/ear.js").read_text()) as tab:
     ]:
         print(check.__name__.replace("_", " "), flush=True)
         check(tab)
+
+print("a chord that's held while the synthesizer loads is heard once it has")
+SLOW_LOAD = """
+const allowed = new Promise(resolve => window.allowLoading = resolve)
+const addModule = Worklet.prototype.addModule
+Worklet.prototype.addModule = function (...args) { return allowed.then(() => addModule.apply(this, args)) }
+"""
+with on_the_podium(first_script=Path("test/ear.js").read_text() + SLOW_LOAD) as tab:
+    hold_after(tab, beats=16)
+    wait_for_hold(tab)
+    assert not tab.run("window.ear")
+    tab.run("allowLoading()")
+    tab.wait_until("window.ear?.blocks.some(it => it.heard > 0)", "there's a sound")
+    listen(tab, 1.0)
+    assert (heard := chord(tab)) == {"B♭", "D", "F"}, heard

@@ -3,7 +3,7 @@ import browser
 import sound
 import widgets/toasts
 import ./sound/reverb { hall_echo }
-import ./sound/synth { Order, Synth }
+import ./sound/synth { Order, Synth, still_in_force }
 
 // It's a port so that a page test can hear what's played.
 pub port Speakers {
@@ -36,9 +36,10 @@ fn level() -> F64 {
   if @is_muted { 0.0 } else { 1.0 }
 }
 
-// Nothing is kept for a synthesizer that isn't there, or it would pile up.
+// The synthesizer takes a moment to load, and may never do so. Meanwhile, orders mustn't pile up.
 fn post(orders: [Order]) {
-  if @volume is not none { @outbox.extend(orders) }
+  @outbox.extend(orders)
+  if @volume is none { @outbox = still_in_force(@outbox) }
 }
 
 fn start_audio() {

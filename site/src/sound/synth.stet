@@ -31,6 +31,27 @@ pub fn orders_for(mood: Mood, cues: [Cue], now: Int) -> List<Order> {
   [Order.follow(mood)] + cues.map(cue => Order.play(cue.note, cue.at - now))
 }
 
+// The orders that no later one has replaced, for a synthesizer that has missed them all. It comes
+// in on the chord that the orchestra has reached.
+pub fn still_in_force(orders: [Order]) -> List<Order> {
+  var kept = List<Order>()
+  for order in orders {
+    kept.retain(earlier => not order.replaces(earlier))
+    kept.push(order)
+  }
+
+  kept
+}
+
+fn Order.replaces(self, earlier: Order) -> Bool {
+  match self {
+    :play(note, _) => earlier is :play(other, _) and other.part == note.part
+    :follow(_) => earlier is :follow(_)
+    :hush => earlier is not :follow(_)
+    :applaud => earlier is :applaud
+  }
+}
+
 data Waiting { note: Note, due: F64 }
 
 pub type Synth {

@@ -146,3 +146,16 @@ test "a hush drops the notes before it in its batch, and not those after" {
   samples = listen(edit synth, 0.4)
   expect strength_at(samples, 523.25) > 10.0 * strength_at(samples, 440.0)
 }
+
+test "a late synthesizer gets the latest mood, and each part's latest note since the last hush" {
+  notes = [Part.tuba, :flute, :horn, :flute].map(part => Note { part, tick: 0, pitch: 60 })
+  (soft, loud) = (Order.follow(Mood { loudness: 0.1 }), Order.follow(Mood { loudness: 0.9 }))
+  plays = List.filled_by(4, i => Order.play(notes[i], i))
+  expect still_in_force([soft, plays[0], loud, :hush, plays[1], plays[2], plays[3]])
+    == [loud, :hush, plays[2], plays[3]]
+}
+
+test "orders don't pile up for a synthesizer that never comes" (orders: List<Order>) {
+  kept = still_in_force(orders + orders)
+  expect kept.size == still_in_force(orders).size and kept.size <= Part.all.size + 3
+}
