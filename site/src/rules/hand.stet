@@ -62,6 +62,9 @@ pub fn Hand.follow(edit self, move: Move) -> Stroke? {
 
   claim if result is not none { old @baton.is_striking() and not @baton.is_striking() }
 
+  // An interruption or a button gives no stroke, so the page needn't look for one.
+  claim if move is :interrupt | :press_button { result is none }
+
   // Another pointer can always take the baton, unless a finger has it. Its leaving changes nothing.
   claim if move is :point(pointer, sample) and old @holder != pointer {
     if old @holder?.device == :finger and old @y is not none {
