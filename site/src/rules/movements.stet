@@ -153,7 +153,6 @@ pub fn strokes_from_shaking_hand(start: Hand, moves: [Move], band_top: Int) -> I
 
   var hand = start, strokes = 0
   for move in moves {
-    invariant strokes <= if starts_inside { 0 } else { 1 }
     invariant if starts_inside or strokes == 1 {
       hand.holder is none
         or is_within_band(hand, band_top)

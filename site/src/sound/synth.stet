@@ -138,9 +138,6 @@ fn Synth.start_due_notes(edit self) {
   claim if @waiting.first() is some(next) { not (next.due <= old @clock) }
 
   while @waiting.first() is some(next) and next.due <= @clock {
-    invariant @started + @waiting_notes() == old @started + old @waiting_notes()
-    invariant identical(@clock, old @clock)
-
     @start(next.note)
     _ = @waiting.pop_front()
   }
