@@ -69,7 +69,7 @@ pub fn begin() {
 }
 
 pub fn give_beat(at: Int, gesture: Gesture) {
-  claim Performance.stroke.calls.size <= 1
+  claim Performance.stroke.calls.size == if old @phase == :conducting { 1 } else { 0 }
 
   if @phase != :conducting { return }
   @performance.stroke(at, gesture)

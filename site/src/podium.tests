@@ -1,4 +1,4 @@
-import test_tabs { css, open_blank_tab, open_tab, wait }
+import test_tabs { BoundingBox, css, open_blank_tab, open_tab, wait }
 import ./music/piece { compose }
 import ./speakers { Speakers }
 import ./conductor {
@@ -198,8 +198,10 @@ test "a stroke that leaves the stage on its way down, and comes back, is one bea
   tab = on_the_podium()
   for y in [2, 40] { move_to(tab, 500, y) }
   tab.point_at("Mute", 18.0, 30.0)
-  expect place(tab) == "Bar 1, 1"
+  expect place(tab) == "Bar 1, 1" and tab.count(css(".wand .tip")) == 0
   for y in [100, 300, 500] { move_to(tab, 500, y) }
+  expect tab.bounding_box(css(".wand .tip"))
+    .overlaps(BoundingBox { x: 499.0, y: 499.0, width: 2.0, height: 2.0 })
   wait(300ms)
   expect place(tab) == "Bar 1, 1"
   for y in [300, 500, 300] { move_to(tab, 500, y) }
