@@ -6,10 +6,11 @@ of your performance, and a notice from the critic.
 
 It's written in Stet, whose pages are experimental. It has only been tried in Chromium.
 
-    stet run --watch    # serves it at http://127.0.0.1:8080
-    stet test           # runs the tests, some of which need Chromium
-    stet prove          # proves the claims
-    stet release        # writes the site to site/dist
+    stet run --watch       # serves it at http://127.0.0.1:8080
+    stet test              # runs the tests, some of which need Chromium
+    stet test --scripts    # also listens to the real sound, which needs Python 3.10 too
+    stet prove             # proves the claims
+    stet release           # writes the site to site/dist
 
 The sound needs https or localhost. Without it, the page says so and the orchestra mimes.
 
@@ -31,39 +32,67 @@ The address names the piece, as in `?style=march&opus=12`, so a link gives a fri
 
 ## The rules that it keeps
 
-These are **proved**, in site/src/rules, for every call that returns.
+These are **proved**, for every call that returns.
 
-- **A stroke is exactly one beat,** until the score ends. The passing of time adds none. A baton
-  that only sinks gives one stroke at most, however often it hesitates.
+- **A stroke is exactly one beat,** until the score ends. Nothing on the page moves the score on but
+  a stroke that was found or a press of a key, and a key's repeats don't.
+- **One stroke is never two.** A pointer that never goes back up by 16 pixels gives one at most,
+  however often it hesitates, is interrupted, or leaves the window and comes back. The proof stops
+  if another pointer takes the baton, a finger leaves the screen or a pen taps a button.
 - **Tremors never count.** Shaking within a band that's less than 32 pixels tall makes no stroke,
-  though it can end a real one that was already on its way down.
-- **A real stroke isn't missed.** A lifted baton that has sunk far enough without resting gives its
-  stroke when it turns back up.
+  though it can complete one that came into the band from outside. Nor does a baton that never sinks
+  32 pixels within a second, however far it droops.
+- **A real stroke isn't missed.** A baton that rises 16 pixels, and then sinks 32 within a second,
+  gives a stroke, whatever it does on the way and however often the frames repeat its position. It
+  has done so once it's 4 pixels back up, has stopped for a quarter of a second, or has left the
+  stage. A key, a lost focus or another pointer can still cancel it.
+- **The beat waits for the bottom.** A baton on the stage gives none while it sinks 2 pixels in
+  every 60 ms, and never goes back up by 4.
 - **The orchestra never passes the next beat.** No note is given a start before the stroke for its
-  beat. Nor does it hang back, since all of a beat's notes are out once the beat has had its time.
+  beat, and the page sends the speakers just the notes that come due, with their starts.
+- **Nor does it hang back.** A note comes out on the first frame that's within 20 ms of its share of
+  the beat, or later. It starts at that share, or at once if that has passed, unless that's less
+  than 18 ms after a note that's written earlier. If a stroke comes early, the notes that it cuts
+  off are hurried through first, 18 ms apart.
 - **Notes keep their written order,** whatever the tempo does. None is skipped or repeated, and one
-  that's written later starts later. If a stroke comes early, the notes that it cuts off are hurried
-  through before it.
+  that's written later starts later. The synthesizer takes them from its queue in the order that
+  they came, each once. Stopping, starting over and the last stroke empty that queue, and the proof
+  leaves out a batch of orders that does so.
 - **A bigger stroke never reads as quieter,** and at one tempo a sharper one never reads as smoother.
+
+The claims are in site/src/rules, where movements.stet has those about whole movements, and in
+sound/synth.stet. Those about the page are in app.stet and the functions that it names, and they
+rely on Stet's experimental model of a page.
 
 These are **only tested**.
 
-- That the page passes each pointer event and key to those rules, and passes their notes to the
-  synthesizer, which starts them in the order that they came.
-- That a stroke also counts when it stops dead or the finger leaves the screen, and how its
-  sharpness is measured.
+- That the browser's events and frames reach those rules with the right positions and times, and
+  that Space is the key.
+- The way from the speakers' port to the ear. test/sound.py listens in Chromium to the chords, their
+  order within a batch, the mute, the echo and the limiter. It also tries an interrupted sound and a
+  synthesizer that loads late.
+- That a note in the synthesizer's queue sounds when its wait is over.
+- That small, slow waves from a trembling hand land within 10 pixels of their bottom, that a quick
+  stroke which stops dead counts after 60 ms, and that one made mostly off the window counts.
+- Which loudness and crispness a stroke gets, and how its sharpness is measured.
 - The guess at the tempo, the lean, and the sustaining and swelling of a held chord.
-- The music: that a seed repeats, that the parts stay in range, and that every beat before the
-  cut-off has a whole chord to hold.
+- The music: that a seed repeats, that the parts stay in range and within the score, and that every
+  beat before the cut-off has a whole chord to hold.
 - The sound's pitch, loudness and length, which the tests measure from its samples.
 - The players' movements, and the figures and the chart at the end.
 
-The echo, the limiter and the mute are Web Audio's own nodes, and no test listens to them. Their
-output was measured in Chromium by hand. Nobody has judged the sound by ear yet.
+Nobody has judged the sound by ear yet, and the figures for a stroke come from scripted movements
+and not from a real hand.
 
 ## Choices that the brief left open
 
 - The size of a stroke is its height alone, so moving sideways only leans.
+- A stroke is 32 pixels down within a second, which is half of the slowest beat. A droop and a
+  tremor that add up to that count as one, since they look just like a slow wave.
+- A stroke that runs off the window has its beat at the edge, even if it comes back and goes lower.
+- A mouse needs an upbeat at the start, after a button, and after another pointer has had the baton.
+- The synthesizer takes a moment to load, and then comes in on the chord that has been reached. Notes
+  that are given while the browser has interrupted the sound are dropped.
 - Within a beat, the notes are spaced by the tempo of the last few strokes, from 30 to 300 a minute.
 - A wait is a pause once it's 1.2 seconds and 1¾ beats long. One pause leaves the tempo as it was.
 - The advice on the stand is only advice, and nothing is scored.
