@@ -241,3 +241,15 @@ test "a small, slow wave is one beat, though the frames repeat each position" {
 
   expect place(tab) == "Bar 1, 1"
 }
+
+test "a flick is still crisp if the hand settles by a few pixels after it" {
+  set_time_limit(120s)
+  tab = on_the_podium()
+  for y in [500, 502, 504] {
+    move_to(tab, 500, y)
+    wait(55ms)
+  }
+
+  wait(200ms)
+  expect reading(tab) == ["125 bpm", "mp", "crisp"]
+}
