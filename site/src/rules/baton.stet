@@ -133,15 +133,24 @@ fn Baton.rest_time(self) -> Int {
   proved require @is_striking()
 
   lower_half = (@bottom() - @top()) / 2
-  (landing_of(@descent) * 8 / lower_half).clamp(shortest_rest, longest_rest)
+  (time_to_sink(@descent, lower_half) * 8 / lower_half).clamp(shortest_rest, longest_rest)
 }
 
-// A fast stroke has few samples, so the moment that it passed halfway is read between two of them.
+// A hand goes on settling after a flick. So the stroke's last eighth counts for no longer than the
+// three before it, which is still all that a smooth wave takes.
 fn landing_of(descent: [Sample]) -> Int {
-  (top, bottom) = (descent[0], descent[descent.size - 1])
-  halfway = (top.y + bottom.y) / 2
-  past = descent.find_where(sample => sample.y > halfway) else panic("a stroke passes its middle")
+  size = descent[descent.size - 1].y - descent[0].y
+  (lower_half, last_eighth) = (time_to_sink(descent, size / 2), time_to_sink(descent, size / 8))
+  min(lower_half, 2 * max(0, lower_half - last_eighth))
+}
+
+// How long the descent's last `distance` took. A fast stroke has few samples, so the moment that it
+// passed that height is read between two of them.
+fn time_to_sink(descent: [Sample], distance: Int) -> Int {
+  bottom = descent[descent.size - 1]
+  height = bottom.y - distance
+  past = descent.find_where(sample => sample.y > height) else panic("the bottom is below it")
   (before, after) = (descent[past - 1], descent[past])
-  passed_at = before.at + (after.at - before.at) * (halfway - before.y) / (after.y - before.y)
+  passed_at = before.at + (after.at - before.at) * (height - before.y) / (after.y - before.y)
   max(0, bottom.at - passed_at)
 }
