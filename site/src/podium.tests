@@ -253,3 +253,19 @@ test "a flick is still crisp if the hand settles by a few pixels after it" {
   wait(200ms)
   expect reading(tab) == ["125 bpm", "mp", "crisp"]
 }
+
+test "a swipe with two fingers is one beat, though one of them leaves first" {
+  set_time_limit(120s)
+  tab = open_blank_tab()
+  tab.add_touch_screen()
+  tab.visit("/")
+  tab.tap("Pick up the baton")
+  tab.finger_down(stage(), 500.0, 200.0)
+  tab.finger_down(stage(), 560.0, 200.0, finger: 2)
+  tab.finger_move(stage(), 500.0, 400.0)
+  tab.finger_move(stage(), 560.0, 400.0, finger: 2)
+  tab.finger_up()
+  tab.finger_move(stage(), 560.0, 460.0, finger: 2)
+  tab.finger_up(finger: 2)
+  expect place(tab) == "Bar 1, 1"
+}

@@ -1,0 +1,39 @@
+#!/usr/bin/env python3
+"""Conducts with a pen that hovers and touches. A page test has no pen."""
+from chromium import on_the_podium
+
+
+def send(tab, kind, x, y, **more):
+    tab.call("Input.dispatchMouseEvent", type=kind, x=x, y=y, pointerType="pen", **more)
+
+
+def hover(tab, *heights):
+    for y in heights:
+        send(tab, "mouseMoved", 500, y)
+    tab.wait_frames(3)
+
+
+def touch(tab, x, *heights):
+    send(tab, "mouseMoved", x, heights[0])
+    send(tab, "mousePressed", x, heights[0], button="left", clickCount=1)
+    for y in heights[1:]:
+        send(tab, "mouseMoved", x, y, button="left", buttons=1)
+    send(tab, "mouseReleased", x, heights[-1], button="left", clickCount=1)
+    tab.wait_frames(3)
+
+
+with on_the_podium() as tab:
+    print("a stroke in the air is a beat")
+    hover(tab, 300, 200, 400, 390)
+    assert tab.place() == "Bar 1, 1", tab.place()
+
+    print("the way back down from a button isn't")
+    mute = tab.run('document.querySelector("[aria-label=Mute]").getBoundingClientRect().toJSON()')
+    touch(tab, mute["x"] + 10, mute["y"] + 16)
+    tab.wait_until('document.querySelector("[aria-label=Unmute]")', "it's muted")
+    hover(tab, 100, 200, 300, 290)
+    assert tab.place() == "Bar 1, 1", tab.place()
+
+    print("a swipe needs no upbeat")
+    touch(tab, 500, 300, 500, 490)
+    assert tab.place() == "Bar 1, 2", tab.place()
