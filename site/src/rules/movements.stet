@@ -169,41 +169,41 @@ spec fn is_within_band(hand: Hand, band_top: Int) -> Bool {
   band_top <= min(hand.baton.top(), hand.y else band_top) and hand.baton.bottom() < band_top + 32
 }
 
-// A pointer that never goes back up by 16 pixels gives one stroke at most, however often it stops,
-// is interrupted, or leaves the stage and comes back.
-pub fn strokes_from_sinking_hand(start: Hand, pointer: Pointer, moves: [Move]) -> Int {
-  require start.holder == pointer
+// Pointers that never go back up by 16 pixels give one stroke at most between them, however often
+// they stop, are interrupted, press buttons, take the baton from each other, or leave and come
+// back.
+pub fn strokes_from_sinking_hand(start: Hand, moves: [Move]) -> Int {
   require every later, move in moves {
-    match move {
-      :point(mover, sample) => mover == pointer
-        and sample.y > start.baton.bottom() - 16
+    if move is :point(pointer, sample) {
+      (start.holder != pointer or sample.y > start.baton.bottom() - 16)
         and every earlier in 0..later {
-          if moves[earlier] is :point(_, before) { sample.y > before.y - 16 }
+          if moves[earlier] is :point(mover, before) and mover == pointer {
+            sample.y > before.y - 16
+          }
         }
-      // A finger that leaves the screen has been lifted, and so has a pen that taps a button.
-      :leave(leaver) => leaver != pointer or pointer.device != :finger
-      :press_button => pointer.device == :mouse
-      :frame(_) | :interrupt => true
     }
   }
 
   claim result <= 1
 
   var hand = start, strokes = 0
+
+  // The lowest that the holder has been since it took the baton.
   spec var deepest = start.baton.bottom()
   for i, move in moves {
-    invariant hand.holder == pointer or (hand.holder is none and pointer.device == :mouse)
     invariant hand.baton.bottom() <= deepest
     invariant if hand.y is some(y) { y > deepest - 16 }
     invariant every later in i..moves.size {
-      if moves[later] is :point(_, sample) { sample.y > deepest - 16 }
+      if moves[later] is :point(pointer, sample) and hand.holder == pointer {
+        sample.y > deepest - 16
+      }
     }
 
     invariant strokes == 0
       or (strokes == 1 and not hand.baton.is_lifted and hand.baton.lowest <= deepest)
 
-    if move is :point(_, sample) {
-      spec deepest = max(deepest, sample.y)
+    if move is :point(pointer, sample) and hand.heeds(pointer) {
+      spec deepest = if hand.holder == pointer { max(deepest, sample.y) } else { sample.y }
     }
 
     if hand.follow(move) is not none { strokes += 1 }

@@ -36,7 +36,7 @@ test "a mouse that curves off the window is still only sinking" {
     mouse_at(550, 200),
     :frame(500),
   ]
-  expect strokes_from_sinking_hand(hand, mouse, moves) == 1
+  expect strokes_from_sinking_hand(hand, moves) == 1
 }
 
 test "a mouse that shakes on and off the window's edge is a tremor" {
