@@ -38,7 +38,7 @@ view Page() {
     <Hall room={window_size.room}/>
     <div
       class="layer air"
-      on.pointerdown={podium.follow(event)}
+      on.pointerdown={podium.follow(event, is_touching_down: event.touch or event.pen)}
       on.pointermove={podium.follow(event)}
       on.pointerleave={podium.leave(event)}
       on.pointercancel={podium.cancel(event)}

@@ -39,16 +39,20 @@ pub fn begin() {
   concert.begin()
 }
 
-pub fn follow(event: PointerEvent) {
+pub fn follow(event: PointerEvent, is_touching_down: Bool = false) {
   pointer = pointer_of(event)
   if concert.phase != :conducting or not @hand.heeds(pointer) { return }
   @position = at(event.client_x, event.client_y)
   @beat_key = :unused
-  time = event.time_stamp.to_int_clamped()
-  move_hand(:point(pointer, Sample { y: event.client_y.to_int_clamped(), at: time }), time)
+  sample = Sample { y: event.client_y.to_int_clamped(), at: event.time_stamp.to_int_clamped() }
+  move_hand(
+    if is_touching_down { :touch(pointer, sample) } else { :point(pointer, sample) },
+    sample.at,
+  )
 }
 
-// After a button has been pressed, bringing the mouse back down from it mustn't count as a stroke.
+// After a button has been pressed, bringing the pointer back down from it mustn't count as a
+// stroke.
 pub fn wait_for_upbeat() { _ = @hand.follow(:press_button) }
 
 // A stroke may end by running off the window, or with the finger leaving the screen.

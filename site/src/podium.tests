@@ -254,6 +254,16 @@ test "a flick is still crisp if the hand settles by a few pixels after it" {
   expect reading(tab) == ["125 bpm", "mp", "crisp"]
 }
 
+test "a click isn't an upbeat" {
+  set_time_limit(120s)
+  tab = on_the_podium()
+  move_to(tab, 500, 400)
+  wait(200ms)
+  tab.pointer_down()
+  for y in [600, 590] { move_to(tab, 500, y) }
+  expect place(tab) == "Bar 1, 1"
+}
+
 test "a swipe with two fingers is one beat, though one of them leaves first" {
   set_time_limit(120s)
   tab = open_blank_tab()

@@ -7,6 +7,8 @@ pub data Pointer { id: Int, device: Device }
 
 pub type Move =
   | point(Pointer, Sample)
+  // A finger or a pen comes down on the screen. It had to be lifted to do so, which is its upbeat.
+  | touch(Pointer, Sample)
   // A pointer that has stopped sends no events, but stopping is one way for a stroke to end.
   | frame(at: Int)
   // It ran off the window or onto a button, or it's a finger that left the screen.
@@ -16,7 +18,7 @@ pub type Move =
   | press_button
 
 pub type Hand {
-  // A mouse or a pen keeps its baton while it's away, or the rest of one stroke would be another.
+  // A pointer keeps its baton while it's away, or the rest of one stroke would be another.
   pub readonly holder: Pointer?,
   pub readonly baton: Baton,
   // Where the holder is, while it's on the stage.
@@ -70,7 +72,18 @@ pub fn Hand.follow(edit self, move: Move) -> Stroke? {
     if old @holder?.device == :finger and old @y is not none {
       result is none and identical(self, old self)
     } else {
-      result is none and @holder == pointer and @baton == Baton(sample, pointer.device != :mouse)
+      result is none and @holder == pointer and @baton == Baton(sample, false)
+    }
+  }
+
+  // A touch starts a swipe, unless a hovering pen has begun its stroke already.
+  claim if move is :touch(pointer, sample) {
+    if not old @heeds(pointer) {
+      result is none and identical(self, old self)
+    } else if old @holder == pointer and old @y is not none and old @baton.is_lifted {
+      (@baton, result) == followed(old @baton, sample) and @holder == pointer and @y == sample.y
+    } else {
+      result is none and @holder == pointer and @baton == Baton(sample, true)
     }
   }
 
@@ -80,14 +93,17 @@ pub fn Hand.follow(edit self, move: Move) -> Stroke? {
 
   match move {
     :point(pointer, sample) if @holder == pointer => return @move_to(sample)
-    :point(pointer, sample) => if @heeds(pointer) { @pass_to(pointer, sample) }
+    :point(pointer, sample) => if @heeds(pointer) { @pass_to(pointer, sample, is_lifted: false) }
+    :touch(pointer, sample) if @holder == pointer and @y is not none and @baton.is_lifted =>
+      return @move_to(sample)
+    :touch(pointer, sample) => if @heeds(pointer) { @pass_to(pointer, sample, is_lifted: true) }
     :frame(at) => if @y is some(y) { return @move_to(Sample { y, at }) }
-    :leave(pointer) => if @holder == pointer { return @leave(pointer) }
+    :leave(pointer) => if @holder == pointer { return @leave() }
     :interrupt => {
       @y = none
       @baton.abandon()
     }
-    // The way back down from the button isn't a stroke, so the mouse has to start afresh.
+    // The way back down from the button isn't a stroke, so the pointer has to start afresh.
     :press_button => if @y is none { @holder = none }
   }
 
@@ -101,15 +117,12 @@ fn Hand.move_to(edit self, sample: Sample) -> Stroke? {
   @baton.follow(sample)
 }
 
-// A finger or a pen has been lifted just to get there. A mouse needs an upbeat.
-fn Hand.pass_to(edit self, pointer: Pointer, sample: Sample) {
-  self = Hand { holder: pointer, baton: Baton(sample, pointer.device != :mouse), y: sample.y }
+fn Hand.pass_to(edit self, pointer: Pointer, sample: Sample, is_lifted: Bool) {
+  self = Hand { holder: pointer, baton: Baton(sample, is_lifted), y: sample.y }
 }
 
-// A browser may give the next finger the same id.
-fn Hand.leave(edit self, pointer: Pointer) -> Stroke? {
+fn Hand.leave(edit self) -> Stroke? {
   @y = none
-  if pointer.device == :finger { @holder = none }
   @baton.finish()
 }
 

@@ -7,6 +7,11 @@ fn points(pointer: Pointer, heights: [Int], at: Int = 0) -> List<Move> {
   heights.map(y => Move.point(pointer, Sample { y, at }))
 }
 
+// It comes down on the screen at the first height.
+fn swipe(pointer: Pointer, heights: [Int]) -> List<Move> {
+  [Move.touch(pointer, Sample { y: heights[0], at: 0 })] + points(pointer, heights[1..])
+}
+
 // The sizes of the strokes in some runs of moves.
 fn sizes_in(runs: [List<Move>]) -> List<Int> {
   var hand = Hand(), sizes = List<Int>()
@@ -35,24 +40,32 @@ test "an upbeat may be made off the window" {
 }
 
 test "each swipe is a stroke, even if it starts lower and has the same id" {
-  swipes = [[100, 200], [300, 450]].map(swipe => points(finger, swipe) + [Move.leave(finger)])
+  pointer = each(finger, pen)
+  swipes = [[100, 200], [300, 450]].map(heights => swipe(pointer, heights) + [Move.leave(pointer)])
   expect sizes_in(swipes) == [100, 150]
 }
 
+test "two taps make no stroke between them" {
+  pointer = each(finger, pen)
+  expect sizes_in([100, 400].map(y => swipe(pointer, [y]) + [Move.leave(pointer)])).is_empty()
+}
+
+test "a pen's stroke may start in the air and end on the screen" {
+  expect sizes_in([points(pen, [200, 100, 250]), swipe(pen, [300, 320, 300])]) == [220]
+}
+
 test "a mouse and a second finger can't disturb a swipe" {
-  others = points(mouse, [500, 100, 500, 100]) + points(other_finger, [100, 500, 100])
+  others = points(mouse, [500, 100, 500, 100]) + swipe(other_finger, [100, 500, 100])
   leaving: List<Move> = [:leave(mouse), :leave(other_finger), :press_button]
-  expect sizes_in([points(finger, [100, 150]), others, leaving, points(finger, [300, 200])])
-    == [200]
+  expect sizes_in([swipe(finger, [100, 150]), others, leaving, points(finger, [300, 200])]) == [200]
 }
 
 test "an interruption drops the stroke that's under way" {
-  expect sizes_in([points(finger, [100, 300]), [:interrupt, :frame(500), :leave(finger)]])
-    .is_empty()
+  expect sizes_in([swipe(finger, [100, 300]), [:interrupt, :frame(500), :leave(finger)]]).is_empty()
 }
 
 test "a mouse needs an upbeat after a button, and after a finger has had the baton" {
-  away = each([Move.leave(mouse), :press_button], points(finger, [50]) + [Move.leave(finger)])
+  away = each([Move.leave(mouse), :press_button], swipe(finger, [50]) + [Move.leave(finger)])
   expect sizes_in([points(mouse, [200, 50]), away, points(mouse, [60, 300, 100, 200, 100])])
     == [100]
 }

@@ -145,7 +145,7 @@ pub fn strokes_while_drooping(path: [Sample]) -> Int {
 // Tremors never count, whichever pointers make them.
 pub fn strokes_from_shaking_hand(start: Hand, moves: [Move], band_top: Int) -> Int {
   require every move in moves {
-    if move is :point(_, sample) { band_top <= sample.y < band_top + 32 }
+    if move is :point(_, sample) | :touch(_, sample) { band_top <= sample.y < band_top + 32 }
   }
 
   spec starts_inside = start.holder is none or is_within_band(start, band_top)
@@ -184,6 +184,8 @@ pub fn strokes_from_sinking_hand(start: Hand, moves: [Move]) -> Int {
     }
   }
 
+  // Coming down on the screen starts a new swipe.
+  require every move in moves { move is not :touch(_, _) }
   claim result <= 1
 
   var hand = start, strokes = 0
