@@ -69,3 +69,8 @@ test "a mouse needs an upbeat after a button, and after a finger has had the bat
   expect sizes_in([points(mouse, [200, 50]), away, points(mouse, [60, 300, 100, 200, 100])])
     == [100]
 }
+
+test "a nudge of the mouse doesn't drop a pen's stroke" {
+  (start, end) = (swipe(pen, [100, 200]), points(pen, [300, 290]))
+  expect sizes_in([start, points(mouse, [500]), end]) == [200]
+}
