@@ -64,6 +64,12 @@ pub fn Hand.follow(edit self, move: Move) -> Stroke? {
 
   claim if result is not none { old @baton.is_striking() and not @baton.is_striking() }
 
+  // Only an interruption drops a stroke that's under way.
+  claim if old @baton.is_striking() and move is not :interrupt {
+    result is not none
+      or (@baton.is_striking() and @holder == old @holder and @baton.top() == old @baton.top())
+  }
+
   // An interruption or a button gives no stroke, so the page needn't look for one.
   claim if move is :interrupt | :press_button { result is none }
 
