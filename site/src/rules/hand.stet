@@ -38,10 +38,10 @@ pub fn Hand.new() -> Hand {
 // How far the baton is above its last beat, if it's on the stage.
 pub fn Hand.lift(self) -> Int? { @baton.lift_at(try @y) }
 
-// A finger keeps the baton until it leaves the screen. A mouse may never leave, so it gives the
-// baton up to any other pointer.
+// A finger keeps the baton until it leaves the screen. A mouse may never leave, so between
+// strokes it gives the baton up to any other pointer.
 pub fn Hand.heeds(self, pointer: Pointer) -> Bool {
-  @holder == pointer or @y is none or @holder?.device != :finger
+  @holder == pointer or @y is none or (@holder?.device != :finger and not @baton.is_striking())
 }
 
 // Returns the stroke that the move ends, if any.
@@ -73,9 +73,10 @@ pub fn Hand.follow(edit self, move: Move) -> Stroke? {
   // An interruption or a button gives no stroke, so the page needn't look for one.
   claim if move is :interrupt | :press_button { result is none }
 
-  // Another pointer can always take the baton, unless a finger has it. Its leaving changes nothing.
+  // Another pointer can take the baton, unless a finger has it or a stroke is under way.
+  spec is_kept = (old @holder?.device == :finger and old @y is not none) or old @baton.is_striking()
   claim if move is :point(pointer, sample) and old @holder != pointer {
-    if old @holder?.device == :finger and old @y is not none {
+    if is_kept {
       result is none and identical(self, old self)
     } else {
       result is none and @holder == pointer and @baton == Baton(sample, false)
@@ -84,7 +85,7 @@ pub fn Hand.follow(edit self, move: Move) -> Stroke? {
 
   // A touch starts a swipe, unless a hovering pen has begun its stroke already.
   claim if move is :touch(pointer, sample) {
-    if not old @heeds(pointer) {
+    if old @holder != pointer and is_kept {
       result is none and identical(self, old self)
     } else if old @holder == pointer and old @y is not none and old @baton.is_lifted {
       (@baton, result) == followed(old @baton, sample) and @holder == pointer and @y == sample.y
@@ -93,6 +94,7 @@ pub fn Hand.follow(edit self, move: Move) -> Stroke? {
     }
   }
 
+  // Another pointer's leaving changes nothing.
   claim if move is :leave(pointer) and old @holder != pointer {
     result is none and identical(self, old self)
   }
