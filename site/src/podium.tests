@@ -279,3 +279,15 @@ test "a swipe with two fingers is one beat, though one of them leaves first" {
   tab.finger_up(finger: 2)
   expect place(tab) == "Bar 1, 1"
 }
+
+test "leaning by key neither drops the pointer's stroke nor cuts off its held chord" {
+  set_time_limit(120s)
+  tab = on_the_podium()
+  move_to(tab, 500, 500)
+  tab.press("left")
+  wait(2s)
+  expect place(tab) == "Bar 1, 1" and mood_heard().lean.favorite() == :woodwinds
+  tab.press("left")
+  wait(2s)
+  expect mood_heard().presence == 1.0 and mood_heard().lean.favorite() == :violins
+}
