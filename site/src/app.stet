@@ -5,6 +5,7 @@ import ./keyboard { KeysHelp }
 import ./podium
 import ./program { Program }
 import ./review/review { Review }
+import ./rules/hand { Hand }
 import ./rules/performance { Performance }
 import ./speakers { Speakers, WebAudio }
 import ./stage/hall { Hall }
@@ -22,6 +23,12 @@ claim never uses Performance.stroke except [concert.give_beat]
 claim never uses concert.give_beat except [podium.move_hand, podium.press_key]
 claim never uses podium.press_key except [keyboard.beat]
 claim never uses keyboard.beat except [keyboard.press]
+
+// Only its own moves, a button, Space, leaving the tab or the podium take the baton from a pointer.
+claim never uses Hand.follow except [
+  podium.move_hand, podium.cancel, podium.wait_for_upbeat, podium.press_key, podium.notice_absence,
+  podium.step_down,
+]
 
 // The speakers get no notes but those that the performance gives out.
 claim never uses Performance.play except [concert.advance]
