@@ -26,7 +26,11 @@ claim never uses keyboard.beat except [keyboard.press]
 
 // Only its own moves, a button, Space, leaving the tab or the podium take the baton from a pointer.
 claim never uses Hand.follow except [
-  podium.move_hand, podium.cancel, podium.wait_for_upbeat, podium.press_key, podium.notice_absence,
+  podium.move_hand,
+  podium.cancel,
+  podium.wait_for_upbeat,
+  podium.press_key,
+  podium.notice_absence,
   podium.step_down,
 ]
 

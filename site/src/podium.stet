@@ -42,7 +42,9 @@ pub fn begin() {
 pub fn follow(event: PointerEvent, is_touching_down: Bool = false) {
   pointer = pointer_of(event)
   if concert.phase != :conducting or not @hand.heeds(pointer) { return }
+  room = window_size.room
   @position = at(event.client_x, event.client_y)
+  @lean_target = Lean { x: @position.x / room.width, y: @position.y / room.height }
   @beat_key = :unused
   sample = Sample { y: event.client_y.to_int_clamped(), at: event.time_stamp.to_int_clamped() }
   move_hand(
@@ -82,10 +84,8 @@ pub fn release_key() {
   if @beat_key == :down { @beat_key = :up }
 }
 
-pub fn lean_by_key(target: Lean) {
-  _ = @hand.follow(:interrupt)
-  @lean_target = target
-}
+// It lasts until the pointer next moves.
+pub fn lean_by_key(target: Lean) { @lean_target = target }
 
 fn pointer_of(event: PointerEvent) -> Pointer {
   Pointer {
@@ -148,8 +148,6 @@ fn watch_hand(time: Int) {
   }
 
   @trail.push(@position)
-  room = window_size.room
-  @lean_target = Lean { x: @position.x / room.width, y: @position.y / room.height }
   move_hand(:frame(time), time)
 }
 
