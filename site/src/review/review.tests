@@ -50,6 +50,14 @@ test "the chart draws each beat where it belongs" {
   expect bead(tab, 5, "d").starts_with("M 0 -1 Q 1 -1 ") and bead(tab, 6, "d").contains("Q 1 0 0 1")
 }
 
+test "a steady, slow beat has no pauses in it" {
+  tab = at_the_keyboard()
+  tap_beats(tab, 6, each_lasting: 1500ms)
+  tab.click("Stop here")
+  expect figures(tab) == ["0:08", "40 bpm", "mf", "None", "None"]
+  expect tab.count(css(".fermata")) == 0 and tab.has_text(css(".notice"), "time to cough")
+}
+
 test "a whole waltz plays every note, waits for its cut-off, and ends in applause" {
   set_time_limit(120s)
   tab = at_the_keyboard()
