@@ -24,12 +24,37 @@ pub fn summarize(beats: [Beat], is_complete: Bool) -> Summary {
   claim result.marks.size == beats.size - if is_complete { 1 } else { 0 }
   claim every i, mark in result.marks { mark.gesture == beats[i].gesture }
 
+  // A steady beat has no pauses in it, down to 30 a minute, whatever the orchestra had expected.
+  spec is_steady = every i in 1..beats.size {
+    every j in 1..beats.size {
+      wait_before(i, beats) <= 2000 and wait_before(i, beats) * 4 <= wait_before(j, beats) * 5
+    }
+  }
+
+  claim if is_steady and beats.size > 2 {
+    every mark in result.marks { mark.timing is not :pause(_) }
+  }
+
+  // No real pause is hidden. A wait is one if it's 3½ seconds long, or if the orchestra took it for
+  // one and it's half as long again as the waits on each side.
+  claim every i in 1..beats.size {
+    wait = wait_before(i, beats)
+    stands_out = wait >= max(1200, beats[i - 1].tempo.beat_length * 7 / 4)
+      and (i == 1 or wait * 2 >= wait_before(i - 1, beats) * 3)
+      and (i == beats.size - 1 or wait * 2 >= wait_before(i + 1, beats) * 3)
+    if wait >= 3500 or stands_out {
+      result.marks[i - 1].timing is :pause(length) and length == wait
+    }
+  }
+
   marks = List.filled_by(beats.size - if is_complete { 1 } else { 0 }, i => {
     Mark { gesture: beats[i].gesture, timing: timing_of(beats[i], beats.get(i + 1)?.at) }
   })
 
   Summary { marks, duration: beats[beats.size - 1].at - beats[0].at, is_complete }
 }
+
+spec fn wait_before(i: Int, beats: [Beat]) -> Int { beats[i].at - beats[i - 1].at }
 
 // Strokes that are quicker than the orchestra can follow count as its top speed.
 fn timing_of(beat: Beat, next_at: Int?) -> Timing {
