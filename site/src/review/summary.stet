@@ -48,7 +48,7 @@ pub fn summarize(beats: [Beat], is_complete: Bool) -> Summary {
   }
 
   marks = List.filled_by(beats.size - if is_complete { 1 } else { 0 }, i => {
-    Mark { gesture: beats[i].gesture, timing: timing_of(beats[i], beats.get(i + 1)?.at) }
+    Mark { gesture: beats[i].gesture, timing: timing_of(beats, i) }
   })
 
   Summary { marks, duration: beats[beats.size - 1].at - beats[0].at, is_complete }
@@ -57,9 +57,21 @@ pub fn summarize(beats: [Beat], is_complete: Bool) -> Summary {
 spec fn wait_before(i: Int, beats: [Beat]) -> Int { beats[i].at - beats[i - 1].at }
 
 // Strokes that are quicker than the orchestra can follow count as its top speed.
-fn timing_of(beat: Beat, next_at: Int?) -> Timing {
-  gap = (next_at else return :stopped) - beat.at
-  if gap >= beat.tempo.pause_length() { :pause(gap) } else { :tempo(per_minute(max(gap, 200))) }
+fn timing_of(beats: [Beat], i: Int) -> Timing {
+  gap = gap_after(beats, i) else return :stopped
+  is_slow_beat =
+    keeps_time(gap, gap_after(beats, i - 1)) or keeps_time(gap, gap_after(beats, i + 1))
+  if gap >= beats[i].tempo.pause_length() and not is_slow_beat { return :pause(gap) }
+  :tempo(per_minute(max(gap, 200)))
+}
+
+fn gap_after(beats: [Beat], i: Int) -> Int? { (try beats.get(i + 1)).at - (try beats.get(i)).at }
+
+// The orchestra takes the start of a slow tempo for pauses, but the chart has hindsight. Two waits
+// in a row that are within a quarter of each other are beats, unless both are too slow to follow.
+fn keeps_time(gap: Int, neighbor: Int?) -> Bool {
+  other = neighbor else return false
+  min(gap, other) <= 2000 and max(gap, other) * 4 <= min(gap, other) * 5
 }
 
 pub fn Summary.tempos(self) -> List<Int> { @marks.filter_map(mark => mark.tempo()) }
