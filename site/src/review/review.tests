@@ -94,3 +94,16 @@ test "the review gives a link to the piece, and leads back to the program" {
   if each(true, false) { tab.click("Another piece") } else { tab.press("escape") }
   expect tab.is_visible("Pick up the baton") and tab.count(css(".review")) == 0
 }
+
+test "a stray click beside the review doesn't throw it away" {
+  set_time_limit(120s)
+  tab = at_the_keyboard()
+  tap_beats(tab, 2)
+  tab.click("Stop here")
+  wait(1s)
+  tab.point_at(css(".review"), -20.0, 10.0)
+  tab.pointer_down()
+  tab.pointer_up()
+  wait(1s)
+  expect tab.count(css(".bead")) == 2
+}
