@@ -13,7 +13,12 @@ pub view Review(summary: Summary) {
   // The chart is drawn at about its real size, so that its words can be read on a phone.
   chart_width = (window_size.room.width - 64.0).clamp(280.0, 880.0)
 
-  <dialog.Dialog class="review" aria-label="Your performance" on.close={concert.back_to_program()}>
+  // The review can't be brought back, so it's the kind of dialog that a stray click doesn't close.
+  <dialog.AlertDialog
+    class="review"
+    aria-label="Your performance"
+    on.close={concert.back_to_program()}
+  >
     // The focus starts here, so that one stroke too many of the space bar presses no button.
     <hgroup tabindex="-1" autofocus>
       <p class="masthead">"The Sofa Gazette, on " <cite>{concert.piece.title}</cite></p>
@@ -36,7 +41,7 @@ pub view Review(summary: Summary) {
       </button>
       <button class="primary" on.click={podium.begin()}>"Encore"</button>
     </footer>
-  </dialog.Dialog>
+  </dialog.AlertDialog>
 }
 
 view Figures(summary: Summary) {
