@@ -21,6 +21,13 @@ test "holding Space is one beat that's sustained, and letting go ends the chord"
   expect prompt(tab) == "They're waiting for your next stroke" and mood_heard().presence == 0.0
 }
 
+test "holding M mutes once, and doesn't unmute again" {
+  tab = at_the_keyboard()
+  tab.key_down("m")
+  tab.key_repeat("m")
+  expect tab.is_visible("Unmute")
+}
+
 test "the arrows step through every dynamic mark, and stop at the ends" {
   tab = at_the_keyboard()
   for _ in 0..9 { tab.press("down") }
