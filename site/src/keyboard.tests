@@ -28,6 +28,30 @@ test "holding M mutes once, and doesn't unmute again" {
   expect tab.is_visible("Unmute")
 }
 
+// What the page shows a beat after a key has been held for some repeats.
+fn after_holding(key: Str, repeats: Int) -> Text {
+  tab = at_the_keyboard()
+  tab.key_down(key)
+  for _ in 0..repeats { tab.key_repeat(key) }
+  tab.key_up(key)
+  wait(480ms)
+  tap_beats(tab, 1)
+  shown = tab.screen() + place(tab)
+  tab.hide()  // It needs no more frames.
+  shown
+}
+
+test "holding a key is the same as pressing it, but for the arrows, which go on stepping" {
+  for command in commands {
+    is_arrow = command.keys is "up" | "down" | "left" | "right"
+    if is_arrow { continue }
+    once = after_holding(command.keys, 0)
+    for repeats in 1..=2 { expect after_holding(command.keys, repeats) == once }
+  }
+
+  expect after_holding("up", 1) != after_holding("up", 0)
+}
+
 test "the arrows step through every dynamic mark, and stop at the ends" {
   tab = at_the_keyboard()
   for _ in 0..9 { tab.press("down") }
