@@ -37,6 +37,8 @@ pub fn press(event: KeyEvent) {
   command = @listener.press(event, commands) else return
   match command {
     :beat => beat(event)
+    // A key that's held down mustn't flip its switch back and forth.
+    :touch | :mute if event.repeat => {}
     :louder => @settings.loudness_step = min(@settings.loudness_step + 1, loudnesses.size - 1)
     :softer => @settings.loudness_step = max(@settings.loudness_step - 1, 0)
     :touch => @settings.is_crisp = not @settings.is_crisp
