@@ -21,6 +21,16 @@ test "holding Space is one beat that's sustained, and letting go ends the chord"
   expect prompt(tab) == "They're waiting for your next stroke" and mood_heard().presence == 0.0
 }
 
+test "the up arrow swells a chord that Space is holding" {
+  tab = at_the_keyboard()
+  tab.key_down("space")
+  wait(2s)
+  expect mood_heard().loudness == 0.54
+  for _ in 0..2 { tab.press("up") }
+  wait(200ms)
+  expect mood_heard().loudness == 1.0
+}
+
 test "holding M mutes once, and doesn't unmute again" {
   tab = at_the_keyboard()
   tab.key_down("m")
