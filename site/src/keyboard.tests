@@ -135,3 +135,29 @@ test "a section that's leaned toward comes forward" {
   expect transform_of(tab, ".tuba")[2].is_near(tuba[2] * 1.13, 0.002)
   expect transform_of(tab, ".timpani") == timpani
 }
+
+// Each is ↑ if it's true, and otherwise ↓.
+type Arrows = List<Bool> where it.size <= 5
+
+test "a held chord is as loud as the next beat would be, but never softer than its own" (
+  before: Arrows,
+  during: Arrows,
+) {
+  tab = at_the_keyboard()
+  for is_up in before {
+    tab.press(if is_up { "up" } else { "down" })
+  }
+
+  tab.key_down("space")
+  wait(1500ms)
+  own = mood_heard().loudness
+  for is_up in during {
+    tab.press(if is_up { "up" } else { "down" })
+  }
+
+  wait(200ms)
+  held = mood_heard().loudness
+  tab.key_up("space")
+  tap_beats(tab, 1)
+  expect held == max(own, mood_heard().loudness)
+}
