@@ -11,7 +11,7 @@ type Action = beat | louder | softer | touch | lean_left | lean_right | mute | h
 
 const commands: List<Command<Action>> = [
   Command { id: :beat, label: "Give a beat, and hold to sustain it", keys: "space" },
-  Command { id: :louder, label: "Louder", keys: "up" },
+  Command { id: :louder, label: "Louder, or swell a held chord", keys: "up" },
   Command { id: :softer, label: "Softer", keys: "down" },
   Command { id: :touch, label: "Crisp or smooth", keys: "c" },
   Command { id: :lean_left, label: "Lean to the left", keys: "left" },
@@ -39,8 +39,8 @@ pub fn press(event: KeyEvent) {
     :beat => beat(event)
     // A key that's held down mustn't flip its switch back and forth.
     :touch | :mute if event.repeat => {}
-    :louder => @settings.loudness_step = min(@settings.loudness_step + 1, loudnesses.size - 1)
-    :softer => @settings.loudness_step = max(@settings.loudness_step - 1, 0)
+    :louder => step_loudness(1)
+    :softer => step_loudness(-1)
     :touch => @settings.is_crisp = not @settings.is_crisp
     :lean_left => lean_by(-1)
     :lean_right => lean_by(1)
@@ -64,6 +64,11 @@ fn beat(event: KeyEvent) {
     loudnesses[@settings.loudness_step],
     if @settings.is_crisp { 100 } else { 0 },
   )
+}
+
+fn step_loudness(steps: Int) {
+  @settings.loudness_step = (@settings.loudness_step + steps).clamp(0, loudnesses.size - 1)
+  podium.swell_by_key(loudnesses[@settings.loudness_step])
 }
 
 fn lean_by(steps: Int) {

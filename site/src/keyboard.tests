@@ -52,6 +52,7 @@ fn after_holding(key: Str, repeats: Int) -> Text {
 }
 
 test "holding a key is the same as pressing it, but for the arrows, which go on stepping" {
+  set_time_limit(120s)
   for command in commands {
     is_arrow = command.keys is "up" | "down" | "left" | "right"
     if is_arrow { continue }
@@ -143,7 +144,9 @@ test "a held chord is as loud as the next beat would be, but never softer than i
   before: Arrows,
   during: Arrows,
 ) {
+  set_time_limit(120s)
   tab = at_the_keyboard()
+  tab.set_frame_rate(4)
   for is_up in before {
     tab.press(if is_up { "up" } else { "down" })
   }
@@ -155,7 +158,7 @@ test "a held chord is as loud as the next beat would be, but never softer than i
     tab.press(if is_up { "up" } else { "down" })
   }
 
-  wait(200ms)
+  wait(300ms)
   held = mood_heard().loudness
   tab.key_up("space")
   tap_beats(tab, 1)

@@ -22,6 +22,7 @@ pub var rings: List<Ring> = []
 var hand = Hand()
 var position = at(0.0, 0.0)
 var beat_key = BeatKey.unused
+var key_loudness: Percent = 0
 var lean = Lean {}
 var lean_target = Lean {}
 
@@ -77,12 +78,15 @@ pub fn press_key(time: Int, loudness: Percent, crispness: Percent) {
 
   interrupt()
   @beat_key = :down
+  @key_loudness = loudness
   concert.give_beat(time, Gesture { loudness, crispness, favorite: @lean.favorite() })
 }
 
 pub fn release_key() {
   if @beat_key == :down { @beat_key = :up }
 }
+
+pub fn swell_by_key(loudness: Percent) { @key_loudness = loudness }
 
 // It lasts until the pointer next moves.
 pub fn lean_by_key(target: Lean) { @lean_target = target }
@@ -111,6 +115,15 @@ fn give_stroke(stroke: Stroke, time: Int) {
   if @rings.size > rings_kept { _ = @rings.remove(0) }
 }
 
+fn stance() -> Stance {
+  Stance {
+    lift: lift(),
+    lean: @lean,
+    stage_height: @stage_height,
+    key_loudness: if @beat_key != :unused { @key_loudness } else { none },
+  }
+}
+
 // Letting the key go is the upbeat, and leaving it for too long puts the baton down.
 fn lift() -> Int? {
   if @hand.lift() is some(pixels) { return pixels }
@@ -130,7 +143,7 @@ task keep_time {
     time = frame.to_int_clamped()
     if concert.phase == :bowing { step_down() } else { watch_hand(time) }
     @lean.drift_to(@lean_target, frame - last_frame)
-    concert.advance(time, Stance { lift: lift(), lean: @lean, stage_height: @stage_height })
+    concert.advance(time, stance())
     last_frame = frame
   }
 }

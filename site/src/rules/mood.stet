@@ -1,10 +1,11 @@
 // What the orchestra takes from the conductor at one moment, for both its sound and its picture.
 import ./expression { loudness_of }
 import ./lean { Lean }
-import ./performance { Gesture, Performance }
+import ./performance { Gesture, Percent, Performance }
 
 // `lift` is how many pixels the baton is above its last beat, and is none if it's been put down.
-pub data Stance { lift: Int?, lean: Lean = Lean {}, stage_height: Int }
+// `key_loudness` is what the keys are set to, while they have the baton.
+pub data Stance { lift: Int?, lean: Lean = Lean {}, stage_height: Int, key_loudness: Percent? = none }
 
 // Each figure is from 0 to 1, but for the beat's length, which is in seconds.
 pub data Mood {
@@ -24,8 +25,9 @@ pub fn mood_of(performance: Performance, now: Int, stance: Stance) -> Mood {
   suspense = performance.suspense(now)
   lift = stance.lift else 0
 
-  // A held chord swells to the loudness that a stroke from the baton's height would have.
-  swell = max(0, loudness_of(lift, stance.stage_height) - gesture.loudness)
+  // A held chord swells to the loudness that the next stroke would have.
+  next_loudness = stance.key_loudness else loudness_of(lift, stance.stage_height)
+  swell = max(0, next_loudness - gesture.loudness)
   Mood {
     loudness: (F64(gesture.loudness) + F64(swell) * suspense) / 100.0,
     crispness: F64(gesture.crispness) / 100.0,
