@@ -145,3 +145,13 @@ with on_the_podium(first_script=Path("test/ear.js").read_text() + SLOW_LOAD) as 
     tab.wait_until("window.ear?.blocks.some(it => it.heard > 0)", "there's a sound")
     listen(tab, 1.0)
     assert (heard := chord(tab)) == {"B♭", "D", "F"}, heard
+
+print("a chord that's held through an interruption is heard after it")
+with on_the_podium(first_script=Path("test/ear.js").read_text()) as tab:
+    tab.wait_until("window.ear", "something is connected to the speakers")
+    hold_after(tab, beats=1)
+    wait_for_hold(tab)
+    tab.run("ear.context.suspend()")
+    tab.wait_frames(5)
+    tab.run("ear.context.resume()")
+    assert (heard := peak(listen(tab, 0.5, after=2.0))) > AUDIBLE, heard
