@@ -1,46 +1,7 @@
 #!/usr/bin/env python3
-"""Listens to what reaches the real speakers. It goes by the audio clock, so a slow machine will do."""
-import json
-from pathlib import Path
-
+"""Listens to what reaches the real speakers."""
 from chromium import on_the_podium
-
-NOTES = ["C", "D♭", "D", "E♭", "E", "F", "G♭", "G", "A♭", "A", "B♭", "B"]
-AUDIBLE, SILENT = 0.02, 0.0001
-SPACE_DOWN, SPACE_UP = ["keydown", " "], ["keyup", " "]
-
-
-def send_keys(tab, *events):
-    tab.run(f"sendKeys(...{json.dumps(events)})")
-    tab.wait_frames(3)
-
-
-def hold_after(tab, beats):
-    send_keys(tab, *[SPACE_DOWN, SPACE_UP] * (beats - 1), SPACE_DOWN)
-
-
-def wait_for_hold(tab):
-    tab.wait_until('document.querySelector(".prompt").textContent == "Holding the chord"', "it's held")
-
-
-def listen(tab, seconds, after=0.0):
-    """Each block's peak, as the synthesizer `played` it and as it's `heard` at the speakers."""
-    start = tab.run("ear.context.currentTime") + after
-    tab.wait_until(f"ear.blocks.at(-1)?.at >= {start + seconds}", "the sound's clock has moved on")
-    return tab.run(f"ear.blocks.filter(it => {start} <= it.at && it.at <= {start + seconds})")
-
-
-def peak(blocks, of="heard"):
-    return max(block[of] for block in blocks)
-
-
-def chord(tab):
-    """The three strongest notes, over about two seconds."""
-    totals = [0] * 12
-    for _ in range(6):
-        assert peak(listen(tab, 0.3)) > AUDIBLE
-        totals = [sum(pair) for pair in zip(totals, tab.run("ear.strengths()"))]
-    return {note for _, note in sorted(zip(totals, NOTES))[-3:]}
+from listening import AUDIBLE, EAR, SILENT, chord, hold_after, listen, peak, send_keys, wait_for_hold
 
 
 def it_is_silent_until_the_first_stroke(tab):
@@ -102,20 +63,7 @@ def stopping_leaves_an_echo_and_then_silence(tab):
     assert any(block["at"] > tail[0]["at"] + 0.1 and block["heard"] > 1e-6 for block in tail)
 
 
-def strokes_during_an_interruption_do_not_burst_out_after_it(tab):
-    tab.click("Encore")
-    tab.wait_frames(3)
-    tab.run("ear.context.suspend()")
-    hold_after(tab, beats=4)
-    wait_for_hold(tab)
-    tab.run("ear.context.resume()")
-    assert peak(listen(tab, 1.0)) < SILENT
-    hold_after(tab, beats=1)
-    wait_for_hold(tab)
-    assert peak(listen(tab, 0.5)) > AUDIBLE
-
-
-with on_the_podium(first_script=Path("test/ear.js").read_text()) as tab:
+with on_the_podium(first_script=EAR) as tab:
     tab.wait_until("window.ear", "something is connected to the speakers")
     for check in [
         it_is_silent_until_the_first_stroke,
@@ -126,32 +74,6 @@ with on_the_podium(first_script=Path("test/ear.js").read_text()) as tab:
         strokes_in_one_frame_are_played_in_order,
         the_loudest_chord_is_limited,
         stopping_leaves_an_echo_and_then_silence,
-        strokes_during_an_interruption_do_not_burst_out_after_it,
     ]:
         print(check.__name__.replace("_", " "), flush=True)
         check(tab)
-
-print("a chord that's held while the synthesizer loads is heard once it has")
-SLOW_LOAD = """
-const allowed = new Promise(resolve => window.allowLoading = resolve)
-const addModule = Worklet.prototype.addModule
-Worklet.prototype.addModule = function (...args) { return allowed.then(() => addModule.apply(this, args)) }
-"""
-with on_the_podium(first_script=Path("test/ear.js").read_text() + SLOW_LOAD) as tab:
-    hold_after(tab, beats=16)
-    wait_for_hold(tab)
-    assert not tab.run("window.ear")
-    tab.run("allowLoading()")
-    tab.wait_until("window.ear?.blocks.some(it => it.heard > 0)", "there's a sound")
-    listen(tab, 1.0)
-    assert (heard := chord(tab)) == {"B♭", "D", "F"}, heard
-
-print("a chord that's held through an interruption is heard after it")
-with on_the_podium(first_script=Path("test/ear.js").read_text()) as tab:
-    tab.wait_until("window.ear", "something is connected to the speakers")
-    hold_after(tab, beats=1)
-    wait_for_hold(tab)
-    tab.run("ear.context.suspend()")
-    tab.wait_frames(5)
-    tab.run("ear.context.resume()")
-    assert (heard := peak(listen(tab, 0.5, after=2.0))) > AUDIBLE, heard
