@@ -49,7 +49,8 @@ with on_the_podium(first_script=EAR + SLOW_LOAD) as tab:
         assert (heard := chord(tab)) == LAST_CHORD, heard
 
     print("the beats that were missed don't burst out with it", flush=True)
-    assert max(entries) < 1.5 * min(entries), entries
+    # The chord's own peak varies with how its notes line up. A burst is three times as high.
+    assert max(entries) < 2 * min(entries), entries
 
     for name, end in [
         ("let go", lambda: send_keys(tab, SPACE_UP)),

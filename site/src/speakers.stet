@@ -66,11 +66,14 @@ task run_synth {
   var (node, synth) = await sound.keep(context, () => Synth(sample_rate), Synth.fill, channels: 2)
     else return report_silence()
   @volume = connect_through_hall(context, node)
+  var in_force = List<Order>()
   loop {
     await until not @outbox.is_empty()
 
     // Notes that waited out an interruption, such as a phone call, would all burst out after it.
-    orders: List<Order> = if context.state == :running { @outbox } else { [:hush] }
+    // So until it's over, the synthesizer keeps only the chord that the orchestra has reached.
+    in_force = still_in_force(in_force + @outbox)
+    orders = if context.state == :running { @outbox } else { [Order.hush] + copy in_force }
     @outbox = []
     await synth.run((edit it) => it.obey_all(orders))
   }

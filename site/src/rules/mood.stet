@@ -5,7 +5,12 @@ import ./performance { Gesture, Percent, Performance }
 
 // `lift` is how many pixels the baton is above its last beat, and is none if it's been put down.
 // `key_loudness` is what the keys are set to, while they have the baton.
-pub data Stance { lift: Int?, lean: Lean = Lean {}, stage_height: Int, key_loudness: Percent? = none }
+pub data Stance {
+  lift: Int?,
+  lean: Lean = Lean {},
+  stage_height: Int,
+  key_loudness: Percent? = none,
+}
 
 // Each figure is from 0 to 1, but for the beat's length, which is in seconds.
 pub data Mood {
