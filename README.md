@@ -14,6 +14,30 @@ It's written in Stet, whose pages are experimental. It has only been tried in Ch
 
 The sound needs https or localhost. Without it, the page says so and the orchestra mimes.
 
+## Open questions for the owner
+
+The brief doesn't settle these. Each says what happens today, and what could happen instead.
+
+1. **Should a chord come back after a silent pause?** It does as soon as a pointer is on the stage
+   again, before the next stroke. A nudged mouse brings it back for someone at the keyboard too. It
+   could stay silent until the stroke.
+2. **Should beating over the snare and cymbals bring out the percussion?** It doesn't, since the
+   middle of the stage favors nobody, and only the top third of it leans to them. The first screen
+   says just "Beat over a section". The neutral place could move down to the aisle.
+3. **Where is the beat of a stroke that runs off the window?** It's at the edge, even if the stroke
+   comes back and goes lower, so it's early and softer. Waiting would make late any that don't.
+4. **Is 32 pixels down within a second the right least stroke?** A hand that droops 30 pixels a
+   second and shakes by 2 gives a beat, since it looks just like a slow wave. A higher limit would
+   miss small, slow waves.
+5. **Should a second finger be able to conduct?** The first keeps the baton until it leaves, so a
+   thumb that rests on the stage blocks all swipes. The newest finger could take it instead.
+6. **Should the players get ready for a swipe?** They breathe as the baton rises, so with separate
+   swipes they never do. They could take the touch as their cue.
+7. **Should two long holds in a row set the tempo?** They do, so the next beats are spaced too
+   slowly and read as crisp. A wait of more than the slowest beat could always leave it alone.
+8. **Should a performance be kept?** Start over, a reload and leaving the review all discard it
+   without asking. The last chart could stay on the first screen.
+
 ## How to conduct
 
 Choose a piece and pick up the baton. A mouse needs no button held, and a finger works too.
@@ -24,7 +48,7 @@ Choose a piece and pick up the baton. A mouse needs no button held, and a finger
 | Play louder | Make a bigger stroke | ↑ and ↓ |
 | Play crisply | Flick it down, in place of a smooth wave | C |
 | Bring a section forward | Beat over it. For the percussion, beat high in the middle | ← and → |
-| Sustain the chord | Keep still. Raise the baton to swell it | Hold Space |
+| Sustain the chord | Keep still. Raise the baton to swell it | Hold Space, and ↑ to swell it |
 | Pause in silence | Take the baton off the window | Let Space go |
 | Finish | Hold the last chord, and cut it off with one more stroke | Space |
 
@@ -36,16 +60,18 @@ These are **proved**, for every call that returns.
 
 - **A stroke is exactly one beat,** until the score ends. Nothing on the page moves the score on but
   a stroke that was found or a press of a key, and a key's repeats don't.
-- **One stroke is never two.** A pointer that never goes back up by 16 pixels gives one at most,
-  however often it hesitates, is interrupted, or leaves the window and comes back. The proof stops
-  if another pointer takes the baton, a finger leaves the screen or a pen taps a button.
+- **One stroke is never two.** Pointers that never go back up by 16 pixels give one at most between
+  them, however often they hesitate, are interrupted, press buttons, take the baton from each other,
+  or leave the window and come back. Each new touch of the screen may start another.
 - **Tremors never count.** Shaking within a band that's less than 32 pixels tall makes no stroke,
   though it can complete one that came into the band from outside. Nor does a baton that never sinks
   32 pixels within a second, however far it droops.
 - **A real stroke isn't missed.** A baton that rises 16 pixels, and then sinks 32 within a second,
   gives a stroke, whatever it does on the way and however often the frames repeat its position. It
   has done so once it's 4 pixels back up, has stopped for a quarter of a second, or has left the
-  stage. A key, a lost focus or another pointer can still cancel it.
+  stage. Another pointer can take the baton before those 32 pixels, and the stroke is then lost.
+  After them only an interruption drops it: Space, a lost focus, a touch that the browser cancels,
+  or starting over.
 - **The beat waits for the bottom.** A baton on the stage gives none while it sinks 2 pixels in
   every 60 ms, and never goes back up by 4.
 - **The orchestra never passes the next beat.** No note is given a start before the stroke for its
@@ -59,27 +85,33 @@ These are **proved**, for every call that returns.
   they came, each once. Stopping, starting over and the last stroke empty that queue, and the proof
   leaves out a batch of orders that does so.
 - **A bigger stroke never reads as quieter,** and at one tempo a sharper one never reads as smoother.
+  Measuring its sharpness is only tested.
+- **A steady beat has no pauses in its summary,** down to 30 a minute. That's three or more strokes
+  whose waits are all within a quarter of each other. A wait of 3½ seconds is always a pause, and so
+  is one that the orchestra took for a pause if it's half as long again as those on each side.
+  Drawing the summary is only tested.
 
 The claims are in site/src/rules, where movements.stet has those about whole movements, and in
-sound/synth.stet. Those about the page are in app.stet and the functions that it names, and they
+sound/synth.stet and review/summary.stet. Those about the page are in app.stet and the functions that it names, and they
 rely on Stet's experimental model of a page.
 
 These are **only tested**.
 
-- That the browser's events and frames reach those rules with the right positions and times, and
-  that Space is the key.
+- That the browser's events and frames reach those rules with the right positions and times,, that
+  Space is the key, and that a finger or a pen coming down is a touch and a click isn't.
+- That holding a key is the same as pressing it, but for the arrows.
 - The way from the speakers' port to the ear. test/sound.py listens in Chromium to the chords, their
-  order within a batch, the mute, the echo and the limiter. It also tries an interrupted sound and a
-  synthesizer that loads late.
+  order within a batch, the mute, the echo and the limiter. test/missed_sound.py tries an
+  interrupted sound and a synthesizer that loads late.
 - That a note in the synthesizer's queue sounds when its wait is over.
 - That small, slow waves from a trembling hand land within 10 pixels of their bottom, that a quick
   stroke which stops dead counts after 60 ms, and that one made mostly off the window counts.
-- Which loudness and crispness a stroke gets, and how its sharpness is measured.
+- Which loudness and crispness a stroke gets, and that a flick stays crisp while the hand settles.
 - The guess at the tempo, the lean, and the sustaining and swelling of a held chord.
 - The music: that a seed repeats, that the parts stay in range and within the score, and that every
   beat before the cut-off has a whole chord to hold.
 - The sound's pitch, loudness and length, which the tests measure from its samples.
-- The players' movements, and the figures and the chart at the end.
+- The players' movements, and the other figures and the chart at the end.
 
 Nobody has judged the sound by ear yet, and the figures for a stroke come from scripted movements
 and not from a real hand.
@@ -87,14 +119,15 @@ and not from a real hand.
 ## Choices that the brief left open
 
 - The size of a stroke is its height alone, so moving sideways only leans.
-- A stroke is 32 pixels down within a second, which is half of the slowest beat. A droop and a
-  tremor that add up to that count as one, since they look just like a slow wave.
-- A stroke that runs off the window has its beat at the edge, even if it comes back and goes lower.
-- A mouse needs an upbeat at the start, after a button, and after another pointer has had the baton.
-- The synthesizer takes a moment to load, and then comes in on the chord that has been reached. Notes
-  that are given while the browser has interrupted the sound are dropped.
+- A pointer needs an upbeat at the start, after a button, and after another pointer has had the
+  baton. For a finger or a pen, coming down on the screen is one.
+- The lean follows the pointer or the arrow keys, whichever was used last.
+- The keys give crisp and smooth beats, and nothing in between.
+- The synthesizer takes a moment to load, and then comes in on the chord that has been reached. It
+  does the same after the browser has interrupted the sound.
 - Within a beat, the notes are spaced by the tempo of the last few strokes, from 30 to 300 a minute.
 - A wait is a pause once it's 1.2 seconds and 1¾ beats long. One pause leaves the tempo as it was.
+  The chart has hindsight, and draws two like waits in a row as slow beats, down to 30 a minute.
 - The advice on the stand is only advice, and nothing is scored.
 
 ## The code

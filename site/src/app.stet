@@ -24,7 +24,7 @@ claim never uses concert.give_beat except [podium.move_hand, podium.press_key]
 claim never uses podium.press_key except [keyboard.beat]
 claim never uses keyboard.beat except [keyboard.press]
 
-// Only its own moves, a button, Space, leaving the tab or the podium take the baton from a pointer.
+// Only pointers, buttons, Space, a lost focus and the start or the end of a piece touch the baton.
 claim never uses Hand.follow except [
   podium.move_hand,
   podium.cancel,

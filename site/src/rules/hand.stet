@@ -13,7 +13,7 @@ pub type Move =
   | frame(at: Int)
   // It ran off the window or onto a button, or it's a finger that left the screen.
   | leave(Pointer)
-  // A key was pressed, say, or the window lost the focus.
+  // Space was pressed, say, or the window lost the focus.
   | interrupt
   | press_button
 
@@ -83,7 +83,7 @@ pub fn Hand.follow(edit self, move: Move) -> Stroke? {
     }
   }
 
-  // A touch starts a swipe, unless a hovering pen has begun its stroke already.
+  // A touch starts a swipe, unless a hovering pen has made its upbeat already.
   claim if move is :touch(pointer, sample) {
     if old @holder != pointer and is_kept {
       result is none and identical(self, old self)
