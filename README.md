@@ -92,8 +92,8 @@ These are **proved**, for every call that returns.
   Drawing the summary is only tested.
 
 The claims are in site/src/rules, where movements.stet has those about whole movements, and in
-sound/synth.stet and review/summary.stet. Those about the page are in app.stet and the functions that it names, and they
-rely on Stet's experimental model of a page.
+sound/synth.stet and review/summary.stet. Those about the page are in app.stet and the functions
+that it names, and they rely on Stet's experimental model of a page.
 
 These are **only tested**.
 
