@@ -1,4 +1,5 @@
 // The movements that the page's tests conduct with, and the ears that they listen with.
+import math { tau }
 import test_tabs { BrowserTab, css, open_blank_tab, open_tab, role, wait }
 import ./rules/mood { Mood }
 import ./rules/score { Note }
@@ -18,16 +19,17 @@ pub fn notes_heard() -> List<Note> {
   orders_sent().filter_map(order => if order is :play(note, _) { note } else { none })
 }
 
-pub fn mood_heard() -> Mood {
-  moods = orders_sent().filter_map(order => if order is :follow(mood) { mood } else { none })
-  moods.last() else panic("no mood was sent")
+pub fn moods_heard() -> List<Mood> {
+  orders_sent().filter_map(order => if order is :follow(mood) { mood } else { none })
 }
 
-// A tab of 1000 by 800 pixels, with the baton in hand at the top of its middle.
-pub fn on_the_podium() -> BrowserTab {
+pub fn mood_heard() -> Mood { moods_heard().last() else panic("no mood was sent") }
+
+// A tab that's 1000 pixels wide, with the baton in hand at the top of its middle.
+pub fn on_the_podium(height: Int = 800) -> BrowserTab {
   tab = open_blank_tab()
   tab.set_frame_rate(25)
-  tab.resize(1000, 800)
+  tab.resize(1000, height)
   tab.visit("/?opus=1")
   tab.click("Pick up the baton")
   move_to(tab, 500, 400)
@@ -49,6 +51,15 @@ pub fn wave(tab: BrowserTab) {
   for step in 1..=10 {
     wait(48ms)
     move_to(tab, 500, 500 - 40 * (step - 5).abs())
+  }
+}
+
+// Rounded strokes from y = 200 down to 500 and back, which take half a second each.
+pub fn smooth_waves(tab: BrowserTab, count: Int) {
+  move_to(tab, 500, 200)
+  for step in 1..=count * 10 {
+    wait(50ms)
+    tab.point_at(stage(), 500.0, 350.0 - 150.0 * (tau * F64(step) / 10.0).cos())
   }
 }
 

@@ -1,0 +1,67 @@
+// What a pause does to the sound and to the tempo.
+import test_tabs { BrowserTab, css, wait }
+import ./conductor {
+  FakeSpeakers, mood_heard, moods_heard, move_to, notes_heard, on_the_podium, place, prompt,
+  smooth_waves, tap_beats,
+}
+import ./music/piece { compose }
+import ./speakers { Speakers }
+
+with test_tabs, Speakers = FakeSpeakers {}
+
+const waiting = "They're waiting for your next stroke"
+
+// A page test's mouse can't leave the window, but to the stage a button is just as far away.
+fn leave_stage(tab: BrowserTab) { tab.hover("Start over") }
+
+fn is_silent_since(frame: Int) -> Bool {
+  moods = moods_heard()[frame..]
+  not moods.is_empty() and moods.all(mood => mood.presence == 0.0)
+}
+
+test "a silent pause lasts through the upbeat, for which the players get ready" {
+  set_time_limit(120s)
+  tab = on_the_podium(height: 700)
+  bow = css(".viola:nth-child(1 of .viola) .bow")
+  smooth_waves(tab, 6)
+  leave_stage(tab)
+  wait(4s)
+  (frame, in_lap) = (moods_heard().size, tab.bounding_box(bow))
+  expect tab.count(css(".open-mouth")) == 0
+
+  for y in [450, 200] { move_to(tab, 500, y) }
+  wait(2s)
+  expect is_silent_since(frame) and prompt(tab) == waiting and place(tab) == "Bar 2, 3"
+  expect tab.count(css(".tuba .open-mouth")) == 1 and tab.bounding_box(bow).y < in_lap.y - 10.0
+
+  smooth_waves(tab, 1)
+  expect place(tab) == "Bar 3, 1" and mood_heard().presence == 1.0
+  wait(500ms)
+  expect notes_heard() == compose(:waltz, 1).score.notes.filter(note => note.beat() < 7)
+}
+
+test "a nudge of the mouse and an arrow key don't end the keyboard's silent pause" {
+  set_time_limit(120s)
+  tab = on_the_podium(height: 700)
+  tap_beats(tab, 6)
+  wait(4s)
+  frame = moods_heard().size
+  move_to(tab, 502, 300)
+  tab.press("up")
+  wait(500ms)
+  expect is_silent_since(frame) and prompt(tab) == waiting
+}
+
+test "a held chord comes back after a short slip off the stage" {
+  set_time_limit(120s)
+  tab = on_the_podium(height: 700)
+  smooth_waves(tab, 6)
+  wait(2s)
+  leave_stage(tab)
+  wait(200ms)
+  expect mood_heard().presence == 0.0
+  move_to(tab, 500, 2)
+  wait(1s)
+  expect mood_heard().presence == 1.0 and place(tab) == "Bar 2, 3"
+  expect prompt(tab) == "Holding the chord. Raise the baton to swell it"
+}
