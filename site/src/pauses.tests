@@ -2,7 +2,7 @@
 import test_tabs { BrowserTab, css, wait }
 import ./conductor {
   FakeSpeakers, mood_heard, moods_heard, move_to, notes_heard, on_the_podium, place, prompt,
-  smooth_waves, tap_beats,
+  smooth_waves, stage, tap_beats,
 }
 import ./music/piece { compose }
 import ./speakers { Speakers }
@@ -64,4 +64,52 @@ test "a held chord comes back after a short slip off the stage" {
   wait(1s)
   expect mood_heard().presence == 1.0 and place(tab) == "Bar 2, 3"
   expect prompt(tab) == "Holding the chord. Raise the baton to swell it"
+}
+
+type Exit = leave_stage | release_space | lift_finger | hide_tab
+type Fidget = raise_mouse | rest_finger | press(key: Key) | look_away | wait
+type Key = up | down | left | right | c | m
+type Fidgets = List<Fidget> where it.size <= 4
+
+// Gives a beat, and then leaves the orchestra alone for half a second longer than a pause takes.
+fn fall_silent(tab: BrowserTab, exit: Exit) {
+  match exit {
+    :leave_stage | :hide_tab => for y in [500, 450] { move_to(tab, 500, y) }
+    :release_space => tab.press("space")
+    :lift_finger => {
+      tab.finger_down(stage(), 500.0, 300.0)
+      tab.finger_move(stage(), 500.0, 500.0)
+      tab.finger_up()
+    }
+  }
+
+  if exit == :leave_stage { leave_stage(tab) }
+  if exit == :hide_tab { tab.hide() }
+  wait(1800ms)
+  tab.show()
+}
+
+test "however a silence began, nothing but a stroke ends it" (exit: Exit, fidgets: Fidgets) {
+  set_time_limit(120s)
+  tab = on_the_podium()
+  tab.set_frame_rate(4)
+  fall_silent(tab, exit)
+  frame = moods_heard().size
+  for i, fidget in fidgets {
+    match fidget {
+      :raise_mouse => move_to(tab, 500, 280 - 50 * i)
+      :rest_finger => tab.finger_down(stage(), 100.0, 300.0, finger: 2 + i)
+      :press(key) => tab.press(key.name)
+      :look_away => {
+        tab.hide()
+        tab.show()
+      }
+      :wait => wait(250ms)
+    }
+  }
+
+  wait(250ms)
+  expect is_silent_since(frame) and prompt(tab) == waiting
+  tap_beats(tab, 1, each_lasting: 250ms)
+  expect mood_heard().presence == 1.0 and place(tab) == "Bar 1, 2"
 }
