@@ -18,24 +18,21 @@ The sound needs https or localhost. Without it, the page says so and the orchest
 
 The brief doesn't settle these. Each says what happens today, and what could happen instead.
 
-1. **Should a chord come back after a silent pause?** It does as soon as a pointer is on the stage
-   again, before the next stroke. A nudged mouse brings it back for someone at the keyboard too. It
-   could stay silent until the stroke.
-2. **Should beating over the snare and cymbals bring out the percussion?** It doesn't, since the
+1. **Should beating over the snare and cymbals bring out the percussion?** It doesn't, since the
    middle of the stage favors nobody, and only the top third of it leans to them. The first screen
    says just "Beat over a section". The neutral place could move down to the aisle.
-3. **Where is the beat of a stroke that runs off the window?** It's at the edge, even if the stroke
+2. **Where is the beat of a stroke that runs off the window?** It's at the edge, even if the stroke
    comes back and goes lower, so it's early and softer. Waiting would make late any that don't.
-4. **Is 32 pixels down within a second the right least stroke?** A hand that droops 30 pixels a
+3. **Is 32 pixels down within a second the right least stroke?** A hand that droops 30 pixels a
    second and shakes by 2 gives a beat, since it looks just like a slow wave. A higher limit would
    miss small, slow waves.
-5. **Should a second finger be able to conduct?** The first keeps the baton until it leaves, so a
+4. **Should a second finger be able to conduct?** The first keeps the baton until it leaves, so a
    thumb that rests on the stage blocks all swipes. The newest finger could take it instead.
-6. **Should the players get ready for a swipe?** They breathe as the baton rises, so with separate
+5. **Should the players get ready for a swipe?** They breathe as the baton rises, so with separate
    swipes they never do. They could take the touch as their cue.
-7. **Should two long holds in a row set the tempo?** They do, so the next beats are spaced too
+6. **Should two long holds in a row set the tempo?** They do, so the next beats are spaced too
    slowly and read as crisp. A wait of more than the slowest beat could always leave it alone.
-8. **Should a performance be kept?** Start over, a reload and leaving the review all discard it
+7. **Should a performance be kept?** Start over, a reload and leaving the review all discard it
    without asking. The last chart could stay on the first screen.
 
 ## How to conduct
@@ -80,6 +77,10 @@ These are **proved**, for every call that returns.
   the beat, or later. It starts at that share, or at once if that has passed, unless that's less
   than 18 ms after a note that's written earlier. If a stroke comes early, the notes that it cuts
   off are hurried through first, 18 ms apart.
+- **A silent pause lasts until the next stroke.** It sets in once a pause has gone half a second
+  with the baton down, and no sooner. From then on, each frame tells the synthesizer to be silent,
+  and no other order tells it otherwise. Knowing when the baton is down, and the silence that the
+  synthesizer then makes, are only tested.
 - **Notes keep their written order,** whatever the tempo does. None is skipped or repeated, and one
   that's written later starts later. The synthesizer takes them from its queue in the order that
   they came, each once. Stopping, starting over and the last stroke empty that queue, and the proof
@@ -128,6 +129,8 @@ and not from a real hand.
 - Within a beat, the notes are spaced by the tempo of the last few strokes, from 30 to 300 a minute.
 - A wait is a pause once it's 1.2 seconds and 1¾ beats long. One pause leaves the tempo as it was.
   The chart has hindsight, and draws two like waits in a row as slow beats, down to 30 a minute.
+- After half a second of a silent pause, only a stroke brings the sound back. The stand says that
+  they're waiting, and the players still get ready. After a shorter slip, the chord returns.
 - The advice on the stand is only advice, and nothing is scored.
 
 ## The code

@@ -1,7 +1,7 @@
 #!/usr/bin/env python3
 """Listens to what reaches the real speakers."""
 from chromium import on_the_podium
-from listening import AUDIBLE, EAR, SILENT, chord, hold_after, listen, peak, send_keys, wait_for_hold
+from listening import AUDIBLE, EAR, SILENT, SPACE_UP, chord, hold_after, listen, peak, send_keys, wait_for_hold
 
 
 def it_is_silent_until_the_first_stroke(tab):
@@ -48,6 +48,15 @@ def strokes_in_one_frame_are_played_in_order(tab):
     assert (heard := chord(tab)) == {"B♭", "D", "F"}, heard
 
 
+def a_silent_pause_outlasts_the_upbeat(tab):
+    send_keys(tab, SPACE_UP)
+    listen(tab, 1.0, after=2.0)
+    for y in [500, 300, 100]:
+        tab.move_to(500, y)
+    assert peak(listen(tab, 1.0), of="played") < SILENT
+    assert tab.place() == "Bar 6, 1", tab.place()
+
+
 def the_loudest_chord_is_limited(tab):
     send_keys(tab, *[["keydown", key] for key in ["ArrowUp", "ArrowUp", "c", "ArrowRight", "ArrowRight"]])
     hold_after(tab, beats=115 - 16)
@@ -72,6 +81,7 @@ with on_the_podium(first_script=EAR) as tab:
         the_mute_silences_it_and_gives_it_back,
         the_mute_lasts_into_the_next_performance,
         strokes_in_one_frame_are_played_in_order,
+        a_silent_pause_outlasts_the_upbeat,
         the_loudest_chord_is_limited,
         stopping_leaves_an_echo_and_then_silence,
     ]:

@@ -91,8 +91,16 @@ pub fn advance(frame_time: Int, stance: Stance) {
       }
   }
 
+  // In a silent pause that has set in, they're told to be silent, and only a stroke ends it.
+  claim before Speakers.send(orders) {
+    if old @performance.is_hushed or @performance.is_hushed {
+      @performance.is_hushed and orders[0] is :follow(mood) and mood.presence == 0.0
+    }
+  }
+
   seconds = F64(frame_time - @now) / 1000.0
   @now = frame_time
+  @performance.watch(@now, stance.lift is not none)
   @mood = mood_of(@performance, @now, stance)
   cues = @performance.play(@now)
   Speakers.send(orders_for(@mood, cues, @now))
@@ -100,15 +108,21 @@ pub fn advance(frame_time: Int, stance: Stance) {
   @ensemble.move(min(seconds, 0.1), @mood, @beats_given, @performance.unplayed())
 }
 
-// Sends orders that play no notes.
+// Sends orders that play no notes, and bring no chord back.
 fn signal(orders: [Order]) {
   proved require every order in orders { order is not :play(_, _) }
+  proved require every order in orders {
+    if order is :follow(mood) { mood.presence == 0.0 }
+  }
 
   Speakers.send(orders)
 }
 
 // A hidden tab gets no frames, so its chord wouldn't die away by itself.
-pub fn fall_silent() { signal([:follow(Mood { ..@mood, presence: 0.0 })]) }
+pub fn fall_silent() {
+  @performance.watch(@now, false)
+  signal([:follow(Mood { ..@mood, presence: 0.0 })])
+}
 
 task take_a_bow {
   run while @phase == :bowing

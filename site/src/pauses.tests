@@ -67,9 +67,7 @@ test "a held chord comes back after a short slip off the stage" {
 }
 
 type Exit = leave_stage | release_space | lift_finger | hide_tab
-type Fidget = raise_mouse | rest_finger | press(key: Key) | look_away | wait
-type Key = up | down | left | right | c | m
-type Fidgets = List<Fidget> where it.size <= 4
+type Fidget = raise_mouse | press_keys | look_away | rest_finger
 
 // Gives a beat, and then leaves the orchestra alone for half a second longer than a pause takes.
 fn fall_silent(tab: BrowserTab, exit: Exit) {
@@ -89,27 +87,30 @@ fn fall_silent(tab: BrowserTab, exit: Exit) {
   tab.show()
 }
 
-test "however a silence began, nothing but a stroke ends it" (exit: Exit, fidgets: Fidgets) {
+test "however a silence began, nothing but a stroke ends it" {
   set_time_limit(120s)
+  exit = each(Exit.leave_stage, :release_space, :lift_finger, :hide_tab)
+  var fidgets = Fidget.all
+  if each(true, false) { fidgets.reverse() }
   tab = on_the_podium()
   tab.set_frame_rate(4)
   fall_silent(tab, exit)
   frame = moods_heard().size
-  for i, fidget in fidgets {
+  for fidget in fidgets {
     match fidget {
-      :raise_mouse => move_to(tab, 500, 280 - 50 * i)
-      :rest_finger => tab.finger_down(stage(), 100.0, 300.0, finger: 2 + i)
-      :press(key) => tab.press(key.name)
+      :raise_mouse => move_to(tab, 500, 200)
+      :press_keys => for key in ["up", "down", "left", "right", "c", "m"] { tab.press(key) }
       :look_away => {
         tab.hide()
         tab.show()
       }
-      :wait => wait(250ms)
+      :rest_finger => tab.finger_down(stage(), 100.0, 300.0)
     }
+
+    wait(250ms)
+    expect is_silent_since(frame) and prompt(tab) == waiting
   }
 
-  wait(250ms)
-  expect is_silent_since(frame) and prompt(tab) == waiting
   tap_beats(tab, 1, each_lasting: 250ms)
   expect mood_heard().presence == 1.0 and place(tab) == "Bar 1, 2"
 }

@@ -25,7 +25,7 @@ live prompt = if concert.beats_given == 0 {
   "Hold it… then one last stroke to cut them off"
 } else if concert.is_paused and podium.is_key_held {
   "Holding the chord"
-} else if concert.is_paused and podium.tip is none {
+} else if concert.performance.is_hushed or (concert.is_paused and podium.tip is none) {
   "They're waiting for your next stroke"
 } else if concert.is_paused {
   "Holding the chord. Raise the baton to swell it"

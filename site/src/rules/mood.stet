@@ -18,17 +18,23 @@ pub data Mood {
   crispness: F64 = 0.0,
   beat_length: F64 = 0.5,
   suspense: F64 = 0.0,
-  // This falls to 0 during a pause if the baton is down, and the chord dies away with it.
+  // This falls to 0 during a pause if the baton is down, and the chord dies away with it. Once
+  // that silence has set in, it stays at 0.
   presence: F64 = 1.0,
+  is_baton_up: Bool = true,
   // How far the baton has risen toward the next stroke.
   upbeat: F64 = 0.0,
   lean: Lean = Lean {},
 }
 
 pub fn mood_of(performance: Performance, now: Int, stance: Stance) -> Mood {
+  claim if performance.is_hushed { result.presence == 0.0 }
+  claim if not performance.is_hushed and stance.lift is not none { result.presence == 1.0 }
+
   gesture = performance.beats.last()?.gesture else Gesture { loudness: 50, crispness: 0 }
   suspense = performance.suspense(now)
   lift = stance.lift else 0
+  fade = if stance.lift is none { suspense } else { 0.0 }
 
   // A held chord swells to the loudness that the next stroke would have.
   next_loudness = stance.key_loudness else loudness_of(lift, stance.stage_height)
@@ -38,7 +44,8 @@ pub fn mood_of(performance: Performance, now: Int, stance: Stance) -> Mood {
     crispness: F64(gesture.crispness) / 100.0,
     beat_length: F64(performance.tempo().beat_length) / 1000.0,
     suspense,
-    presence: if stance.lift is none { 1.0 - suspense } else { 1.0 },
+    presence: if performance.is_hushed { 0.0 } else { 1.0 - fade },
+    is_baton_up: stance.lift is not none,
     upbeat: min(1.0, F64(lift) / (0.2 * F64(stance.stage_height))),
     lean: stance.lean,
   }

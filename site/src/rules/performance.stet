@@ -9,6 +9,9 @@ const lookahead = 20
 // When a stroke comes early, the notes that it cuts off are hurried through, this far apart.
 pub const hurried_gap = 18
 
+// A baton that's back sooner than this from a silent pause only slipped off the stage.
+const longest_slip = 500
+
 pub type Percent = Int where 0 <= it <= 100
 
 // What one stroke asks for. `favorite` is the section that the conductor is leaning toward.
@@ -26,6 +29,10 @@ pub type Performance {
   // When each of the score's notes started, for as many as have been played.
   onsets: List<Int>,
   written_tempo: Tempo,
+  // When the baton was put down, if it hasn't been picked up since.
+  pub readonly put_down_at: Int? = none,
+  // A silent pause has set in, and will last until the next stroke.
+  pub readonly is_hushed: Bool = false,
 }
   claim @beats.size <= @score.beat_count and @onsets.size <= @score.notes.size
   // No note is played before the stroke for its beat.
@@ -62,16 +69,43 @@ pub fn Performance.stroke(edit self, at: Int, gesture: Gesture) {
   }
 
   claim @score == old @score and @onsets == old @onsets
+  claim not @is_hushed
 
+  @is_hushed = false
   if @is_over() { return }
   tempo = if @beats.last() is some(last) { last.tempo.after(at - last.at) } else { @written_tempo }
   @beats.push(Beat { at, gesture, tempo })
+}
+
+// Tells the orchestra whether the baton is up. They take it to have stayed as it was since the last
+// call, which may be long ago, since a hidden tab gets no frames.
+pub fn Performance.watch(edit self, now: Int, is_baton_up: Bool) {
+  claim identical(self, Performance {
+    ..old self,
+    put_down_at: @put_down_at,
+    is_hushed: @is_hushed,
+  })
+
+  claim @put_down_at == if is_baton_up { none } else { some(old @put_down_at else now) }
+
+  // The silence sets in once a pause has gone half a second with the baton down, and no sooner.
+  spec has_set_in = old @put_down_at is some(down)
+    and old @beats.last() is some(last)
+    and now >= max(down, last.at + max(1200, last.tempo.beat_length * 7 / 4)) + 500
+  claim @is_hushed == (old @is_hushed or has_set_in)
+
+  if @put_down_at is some(down) and now - down >= longest_slip and @is_paused(now - longest_slip) {
+    @is_hushed = true
+  }
+
+  @put_down_at = if is_baton_up { none } else { @put_down_at else now }
 }
 
 // Returns the notes that have come due since the last call.
 pub fn Performance.play(edit self, now: Int) -> List<Cue> {
   spec first = old @onsets.size
   claim @beats == old @beats and @score == old @score
+  claim @is_hushed == old @is_hushed and @put_down_at == old @put_down_at
 
   // They're the score's next notes, so none is skipped or repeated.
   claim @onsets.size == first + result.size and @onsets[..first] == old @onsets

@@ -51,6 +51,17 @@ test "suspense builds from a late stroke to a pause" {
   expect not performance.is_paused(1199) and performance.is_paused(1200)
 }
 
+test "a silence sets in half a second after both the pause and the baton's going down" {
+  (down_at, sets_in_at) = each((100, 1700), (3000, 3500))
+  for back_at in [sets_in_at - 1, sets_in_at] {
+    var performance = scale()
+    performance.stroke(0, plain)
+    performance.watch(down_at, false)
+    for now in [back_at, 9000] { performance.watch(now, true) }
+    expect performance.is_hushed == (back_at == sets_in_at)
+  }
+}
+
 test "every note is played once and in order, however the strokes are timed" (gaps: [u8; 6]) {
   var performance = scale(), now = 0
   var heard = List<(Int?, Int)>()

@@ -48,7 +48,7 @@ pub fn Ensemble.move(edit self, seconds: F64, mood: Mood, next_beat: Int, unplay
 
 fn Desk.move(edit self, seconds: F64, mood: Mood, plays_soon: Bool, plays_next: Bool) {
   is_sounding = @note is not none and mood.presence > 0.0
-  is_ready = (is_sounding or plays_soon) and mood.presence > 0.0
+  is_ready = (is_sounding or plays_soon) and (mood.presence > 0.0 or mood.is_baton_up)
 
   // Someone who's in the middle of a note can only snatch a breath.
   freedom = if is_sounding { 0.5 } else { 1.0 }

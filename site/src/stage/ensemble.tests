@@ -24,6 +24,11 @@ test "instruments come up shortly before they're needed" {
   expect Part.all.filter(part => ensemble.pose_of(part).raised > 0.0) == [:first_violin, :flute]
 }
 
+test "in a silent pause, instruments come up only with the baton" (is_baton_up: Bool) {
+  pose = settled(Mood { presence: 0.0, is_baton_up }).pose_of(:first_violin)
+  expect pose.raised == if is_baton_up { 1.0 } else { 0.0 }
+}
+
 test "the bow changes direction for each note, and a rest ends the effort" {
   var ensemble = Ensemble()
   var bows = List<F64>()
