@@ -1,8 +1,8 @@
 // What a pause does to the sound and to the tempo.
 import test_tabs { BrowserTab, css, wait }
 import ./conductor {
-  FakeSpeakers, mood_heard, moods_heard, move_to, notes_heard, on_the_podium, place, prompt,
-  smooth_waves, stage, tap_beats,
+  FakeSpeakers, at_the_keyboard, mood_heard, moods_heard, move_to, notes_heard, on_the_podium,
+  place, prompt, reading, smooth_waves, stage, tap_beats,
 }
 import ./music/piece { compose }
 import ./speakers { Speakers }
@@ -113,4 +113,25 @@ test "however a silence began, nothing but a stroke ends it" {
 
   tap_beats(tab, 1, each_lasting: 250ms)
   expect mood_heard().presence == 1.0 and place(tab) == "Bar 1, 2"
+}
+
+test "two long holds in a row leave the tempo alone, and smooth waves still read as smooth" {
+  set_time_limit(120s)
+  tab = on_the_podium(height: 700)
+  smooth_waves(tab, 7)
+  for hold in [0s, 2500ms, 2500ms, 0s, 0s, 0s] {
+    wait(hold)
+    smooth_waves(tab, 1)
+    expect reading(tab) == ["120 bpm", "f", "smooth"]
+  }
+}
+
+test "two shorter pauses in a row settle into a slow beat" {
+  tab = at_the_keyboard()
+  tap_beats(tab, 8)
+  wait(1s)
+  for tempo in ["120 bpm", "40 bpm", "40 bpm"] {
+    tap_beats(tab, 1, each_lasting: 1500ms)
+    expect reading(tab)[0] == tempo
+  }
 }
