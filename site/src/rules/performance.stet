@@ -39,6 +39,11 @@ pub type Performance {
   claim every i in 0..@onsets.size {
     @score.notes[i].beat() < @beats.size and @beats[@score.notes[i].beat()].at <= @onsets[i]
   }
+  // A pause of more than 2 seconds never changes the tempo, whatever came before it.
+  claim every i in 1..@beats.size {
+    (wait, beat_length) = (@beats[i].at - @beats[i - 1].at, @beats[i - 1].tempo.beat_length)
+    if wait > 2000 and wait >= beat_length * 7 / 4 { @beats[i].tempo.beat_length == beat_length }
+  }
   // Of two notes, the one that's written later starts later, by enough to be heard.
   claim every later in 0..@onsets.size {
     every earlier in 0..later {
