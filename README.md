@@ -30,9 +30,7 @@ The brief doesn't settle these. Each says what happens today, and what could hap
    thumb that rests on the stage blocks all swipes. The newest finger could take it instead.
 5. **Should the players get ready for a swipe?** They breathe as the baton rises, so with separate
    swipes they never do. They could take the touch as their cue.
-6. **Should two long holds in a row set the tempo?** They do, so the next beats are spaced too
-   slowly and read as crisp. A wait of more than the slowest beat could always leave it alone.
-7. **Should a performance be kept?** Start over, a reload and leaving the review all discard it
+6. **Should a performance be kept?** Start over, a reload and leaving the review all discard it
    without asking. The last chart could stay on the first screen.
 
 ## How to conduct
@@ -81,6 +79,8 @@ These are **proved**, for every call that returns.
   with the baton down, and no sooner. From then on, each frame tells the synthesizer to be silent,
   and no other order tells it otherwise. Knowing when the baton is down, and the silence that the
   synthesizer then makes, are only tested.
+- **A pause of more than 2 seconds never changes the tempo,** however many come in a row. Below 53 a
+  minute, a wait can be that long and not yet be a pause, as the choices below say.
 - **Notes keep their written order,** whatever the tempo does. None is skipped or repeated, and one
   that's written later starts later. The synthesizer takes them from its queue in the order that
   they came, each once. Stopping, starting over and the last stroke empty that queue, and the proof
@@ -108,7 +108,7 @@ These are **only tested**.
 - That small, slow waves from a trembling hand land within 10 pixels of their bottom, that a quick
   stroke which stops dead counts after 60 ms, and that one made mostly off the window counts.
 - Which loudness and crispness a stroke gets, and that a flick stays crisp while the hand settles.
-- The guess at the tempo, the lean, and the sustaining and swelling of a held chord.
+- The rest of the guess at the tempo, the lean, and the sustaining and swelling of a held chord.
 - The music: that a seed repeats, that the parts stay in range and within the score, and that every
   beat before the cut-off has a whole chord to hold.
 - The sound's pitch, loudness and length, which the tests measure from its samples.
@@ -127,8 +127,9 @@ and not from a real hand.
 - The synthesizer takes a moment to load, and then comes in on the chord that has been reached. It
   does the same after the browser has interrupted the sound.
 - Within a beat, the notes are spaced by the tempo of the last few strokes, from 30 to 300 a minute.
-- A wait is a pause once it's 1.2 seconds and 1¾ beats long. One pause leaves the tempo as it was.
-  The chart has hindsight, and draws two like waits in a row as slow beats, down to 30 a minute.
+- A wait is a pause once it's 1.2 seconds and 1¾ beats long. One pause leaves the tempo as it was,
+  and a second in a row sets it, unless it's longer than 2 seconds. The chart has hindsight, and
+  draws two like waits in a row as slow beats, down to 30 a minute.
 - After half a second of a silent pause, only a stroke brings the sound back. The stand says that
   they're waiting, and the players still get ready. After a shorter slip, the chord returns.
 - The advice on the stand is only advice, and nothing is scored.
