@@ -1,0 +1,83 @@
+// Conducting on a phone, where the hand that holds it may touch the screen too.
+import test_tabs { BrowserTab, css, open_blank_tab, wait }
+import ./conductor { FakeSpeakers, mood_heard, place, stage }
+import ./speakers { Speakers }
+
+with test_tabs, Speakers = FakeSpeakers {}
+
+const thumb = 2
+
+fn on_a_phone() -> BrowserTab {
+  tab = open_blank_tab()
+  tab.add_touch_screen()
+  tab.set_frame_rate(10)
+  tab.resize(390, 800)
+  tab.visit("/?opus=1")
+  tab.tap("Pick up the baton")
+  tab
+}
+
+fn rest_thumb(tab: BrowserTab) { tab.finger_down(stage(), 12.0, 560.0, finger: thumb) }
+
+fn shake_thumb(tab: BrowserTab, turn: Int) {
+  tab.finger_move(stage(), 12.0, if turn % 2 == 0 { 562.0 } else { 558.0 }, finger: thumb)
+}
+
+fn swipe(tab: BrowserTab) {
+  tab.finger_down(stage(), 195.0, 400.0)
+  wait(100ms)
+  tab.finger_move(stage(), 195.0, 600.0)
+  tab.finger_up()
+}
+
+fn lit(tab: BrowserTab) -> List<Text> { tab.texts(css(".nameplate.lit")) }
+
+test "a resting thumb doesn't block swipes, and neither leans nor sustains after them" {
+  set_time_limit(120s)
+  tab = on_a_phone()
+  rest_thumb(tab)
+  wait(1s)
+  expect lit(tab) == ["Violins"]
+  for turn in 0..6 {
+    swipe(tab)
+    shake_thumb(tab, turn)
+    wait(400ms)
+  }
+
+  expect place(tab) == "Bar 2, 3" and lit(tab).is_empty()
+  shake_thumb(tab, 0)
+  wait(1600ms)
+  expect mood_heard().presence == 0.0 and lit(tab).is_empty()
+}
+
+test "a thumb that lands during a wave doesn't disturb it, or take over when it ends" {
+  set_time_limit(120s)
+  tab = on_a_phone()
+  tab.finger_down(stage(), 195.0, 400.0)
+  for turn in 0..6 {
+    tab.finger_move(stage(), 195.0, 600.0)
+    tab.finger_move(stage(), 195.0, 500.0)
+    if turn == 1 { rest_thumb(tab) }
+    wait(200ms)
+    tab.finger_move(stage(), 195.0, 400.0)
+    wait(300ms)
+  }
+
+  expect place(tab) == "Bar 2, 3" and lit(tab).is_empty()
+  tab.finger_up()
+  shake_thumb(tab, 0)
+  wait(2s)
+  expect mood_heard().presence == 0.0 and lit(tab).is_empty()
+}
+
+test "a finger that's held still by itself sustains the chord" {
+  set_time_limit(120s)
+  tab = on_a_phone()
+  swipe(tab)
+  tab.finger_down(stage(), 195.0, 400.0)
+  wait(3s)
+  expect mood_heard().presence == 1.0 and tab.count(css(".wand .tip")) == 1
+  tab.finger_up()
+  wait(200ms)
+  expect mood_heard().presence == 0.0 and place(tab) == "Bar 1, 1"
+}
