@@ -74,3 +74,58 @@ test "a nudge of the mouse doesn't drop a pen's stroke" {
   (start, end) = (swipe(pen, [100, 200]), points(pen, [300, 290]))
   expect sizes_in([start, points(mouse, [500]), end]) == [200]
 }
+
+const thumb = Pointer { id: 5, device: :finger }
+
+table Beater | pointer: Pointer {
+  by_mouse   | mouse
+  by_pen     | pen
+  by_finger  | finger
+  by_another | other_finger
+}
+
+type Shake = Int where -8 <= it <= 8
+
+// The thumb lands if it has to, before it shakes.
+type Step =
+  | reach(Beater, y: u8)
+  | come_down(Beater, y: u8)
+  | go_away(Beater)
+  | wait(u8)
+  | shake_thumb(Shake)
+  | lift_thumb
+
+fn moves_for(steps: [Step]) -> List<Move> {
+  var moves = List<Move>(), at = 0, is_thumb_down = false
+  for step in steps {
+    match step {
+      :reach(beater, y) => moves.push(:point(beater.pointer, Sample { y, at }))
+      :come_down(beater, y) => moves.push(:touch(beater.pointer, Sample { y, at }))
+      :go_away(beater) => moves.push(:leave(beater.pointer))
+      :wait(time) => {
+        at += 4 * Int(time)
+        moves.push(:frame(at))
+      }
+      :shake_thumb(shake) => {
+        if not is_thumb_down { moves.push(:touch(thumb, Sample { y: 560, at })) }
+        is_thumb_down = true
+        moves.push(:point(thumb, Sample { y: 560 + shake, at }))
+      }
+      :lift_thumb => {
+        is_thumb_down = false
+        moves.push(:leave(thumb))
+      }
+    }
+  }
+
+  moves
+}
+
+test "a resting thumb makes no difference to any stroke, whenever it lands" (steps: List<Step>) {
+  var with_thumb = Hand(), without = Hand()
+  for move in moves_for(steps) {
+    is_thumb =
+      move is :point(pointer, _) | :touch(pointer, _) | :leave(pointer) and pointer == thumb
+    expect with_thumb.follow(move) == if is_thumb { none } else { without.follow(move) }
+  }
+}
