@@ -26,11 +26,9 @@ The brief doesn't settle these. Each says what happens today, and what could hap
 3. **Is 32 pixels down within a second the right least stroke?** A hand that droops 30 pixels a
    second and shakes by 2 gives a beat, since it looks just like a slow wave. A higher limit would
    miss small, slow waves.
-4. **Should a second finger be able to conduct?** The first keeps the baton until it leaves, so a
-   thumb that rests on the stage blocks all swipes. The newest finger could take it instead.
-5. **Should the players get ready for a swipe?** They breathe as the baton rises, so with separate
+4. **Should the players get ready for a swipe?** They breathe as the baton rises, so with separate
    swipes they never do. They could take the touch as their cue.
-6. **Should a performance be kept?** Start over, a reload and leaving the review all discard it
+5. **Should a performance be kept?** Start over, a reload and leaving the review all discard it
    without asking. The last chart could stay on the first screen.
 
 ## How to conduct
@@ -57,10 +55,15 @@ These are **proved**, for every call that returns.
   a stroke that was found or a press of a key, and a key's repeats don't.
 - **One stroke is never two.** Pointers that never go back up by 16 pixels give one at most between
   them, however often they hesitate, are interrupted, press buttons, take the baton from each other,
-  or leave the window and come back. Each new touch of the screen may start another.
+  or leave the window and come back. Each new touch of the screen may start another, and so may a
+  finger that has only rested since it came down.
+- **A resting finger gives no stroke, and disturbs none.** Landing, staying within 8 pixels of there
+  and leaving all leave the baton as it was. A finger that moves further takes the baton with all of
+  its stroke so far, by the time that it has sunk 32 pixels, unless another stroke is under way.
 - **Tremors never count.** Shaking within a band that's less than 32 pixels tall makes no stroke,
-  though it can complete one that came into the band from outside. Nor does a baton that never sinks
-  32 pixels within a second, however far it droops.
+  though it can complete one that came into the band from outside, and a finger that was resting
+  outside may swipe into it. Nor does a baton that never sinks 32 pixels within a second, however
+  far it droops.
 - **A real stroke isn't missed.** A baton that rises 16 pixels, and then sinks 32 within a second,
   gives a stroke, whatever it does on the way and however often the frames repeat its position. It
   has done so once it's 4 pixels back up, has stopped for a quarter of a second, or has left the
@@ -100,6 +103,7 @@ These are **only tested**.
 
 - That the browser's events and frames reach those rules with the right positions and times,, that
   Space is the key, and that a finger or a pen coming down is a touch and a click isn't.
+- That a finger which has rested through a stroke neither leans nor sustains.
 - That holding a key is the same as pressing it, but for the arrows.
 - The way from the speakers' port to the ear. test/sound.py listens in Chromium to the chords, their
   order within a batch, the mute, the echo and the limiter. test/missed_sound.py tries an
@@ -122,6 +126,10 @@ and not from a real hand.
 - The size of a stroke is its height alone, so moving sideways only leans.
 - A pointer needs an upbeat at the start, after a button, and after another pointer has had the
   baton. For a finger or a pen, coming down on the screen is one.
+- A finger is resting while it stays within 8 pixels of where it landed, both across and down. It
+  sustains and leans only until the next stroke, and only while no moving finger has the baton.
+- Where two fingers both move about, the first to sink 32 pixels has the stroke, and the other needs
+  a new upbeat after it.
 - The lean follows the pointer or the arrow keys, whichever was used last.
 - The keys give crisp and smooth beats, and nothing in between.
 - The synthesizer takes a moment to load, and then comes in on the chord that has been reached. It

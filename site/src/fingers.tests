@@ -77,7 +77,7 @@ test "a finger that's held still by itself sustains the chord" {
   tab.finger_down(stage(), 195.0, 400.0)
   wait(3s)
   expect mood_heard().presence == 1.0 and tab.count(css(".wand .tip")) == 1
-  tab.finger_up()
+  if each(true, false) { tab.finger_up() } else { tab.cancel_touch() }
   wait(200ms)
   expect mood_heard().presence == 0.0 and place(tab) == "Bar 1, 1"
 }

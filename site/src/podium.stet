@@ -20,14 +20,14 @@ const rings_kept = 3
 pub var trail: List<Point> = []
 pub var rings: List<Ring> = []
 var hand = Hand()
-var position = at(0.0, 0.0)
+var positions = Map<Pointer, Point>()
 var beat_key = BeatKey.unused
 var key_loudness: Percent = 0
 var lean = Lean {}
 var lean_target = Lean {}
 
 // Where the baton is, while a pointer has it on the stage.
-pub live tip: Point? = if @hand.y is none { none } else { @position }
+pub live tip: Point? = @hand.leader().map(position_of)
 pub live is_key_held = @beat_key == :down
 live stage_height = window_size.room.height.to_int_clamped()
 
@@ -42,16 +42,23 @@ pub fn begin() {
 
 pub fn follow(event: PointerEvent, is_touching_down: Bool = false) {
   pointer = pointer_of(event)
-  if concert.phase != :conducting or not @hand.heeds(pointer) { return }
-  room = window_size.room
-  @position = at(event.client_x, event.client_y)
-  @lean_target = Lean { x: @position.x / room.width, y: @position.y / room.height }
-  @beat_key = :unused
-  sample = Sample { y: event.client_y.to_int_clamped(), at: event.time_stamp.to_int_clamped() }
+  if concert.phase != :conducting { return }
+  @positions[pointer] = at(event.client_x, event.client_y)
+  sample = Sample {
+    x: event.client_x.to_int_clamped(),
+    y: event.client_y.to_int_clamped(),
+    at: event.time_stamp.to_int_clamped(),
+  }
+
   move_hand(
     if is_touching_down { :touch(pointer, sample) } else { :point(pointer, sample) },
     sample.at,
   )
+
+  if @hand.leader() != pointer { return }
+  room = window_size.room
+  @lean_target = Lean { x: event.client_x / room.width, y: event.client_y / room.height }
+  @beat_key = :unused
 }
 
 // After a button has been pressed, bringing the pointer back down from it mustn't count as a
@@ -60,7 +67,9 @@ pub fn wait_for_upbeat() { _ = @hand.follow(:press_button) }
 
 // A stroke may end by running off the window, or with the finger leaving the screen.
 pub fn leave(event: PointerEvent) {
-  move_hand(:leave(pointer_of(event)), event.time_stamp.to_int_clamped())
+  pointer = pointer_of(event)
+  move_hand(:leave(pointer), event.time_stamp.to_int_clamped())
+  _ = @positions.swap_remove(pointer)
 }
 
 pub fn cancel(event: PointerEvent) {
@@ -98,6 +107,10 @@ fn pointer_of(event: PointerEvent) -> Pointer {
   }
 }
 
+fn position_of(pointer: Pointer) -> Point {
+  @positions.get(pointer) else panic("a pointer that's on the stage has a position")
+}
+
 fn move_hand(move: Move, time: Int) {
   claim Hand.follow.calls.size == 1
   claim concert.give_beat.calls.size == if Hand.follow(_, move) returned some(_) { 1 } else { 0 }
@@ -110,7 +123,8 @@ fn give_stroke(stroke: Stroke, time: Int) {
   crispness = crispness_of(stroke.landing, concert.performance.tempo().beat_length)
   concert.give_beat(time, Gesture { loudness, crispness, favorite: @lean.favorite() })
 
-  center = at(@position.x, F64(stroke.bottom))
+  holder = @hand.holder else panic("a stroke is the holder's")
+  center = at(position_of(holder).x, F64(stroke.bottom))
   @rings.push(Ring { beat: concert.beats_given, center, loudness })
   if @rings.size > rings_kept { _ = @rings.remove(0) }
 }
@@ -155,12 +169,7 @@ fn step_down() {
 
 fn watch_hand(time: Int) {
   if @trail.size >= trail_frames { _ = @trail.remove(0) }
-  if @tip is none {
-    @trail = []
-    return
-  }
-
-  @trail.push(@position)
+  if @tip is some(tip) { @trail.push(tip) } else { @trail = [] }
   move_hand(:frame(time), time)
 }
 

@@ -84,7 +84,7 @@ test "the stand follows the passages, and notices a pause" {
   expect prompt(tab) == "They're waiting for your next stroke"
 }
 
-test "a swipe is a stroke, but not if it's canceled or made by a second finger" {
+test "a swipe is a stroke, even a second finger's, but not if it's canceled" {
   set_time_limit(120s)
   tab = open_blank_tab()
   tab.add_touch_screen()
@@ -100,10 +100,11 @@ test "a swipe is a stroke, but not if it's canceled or made by a second finger" 
   tab.finger_move(stage(), 600.0, 100.0, finger: 2)
   tab.finger_move(stage(), 600.0, 500.0, finger: 2)
   tab.finger_up(finger: 2)
+  expect place(tab) == "Bar 1, 2"
   tab.finger_move(stage(), 500.0, 400.0)
   tab.cancel_touch()
   wait(500ms)
-  expect place(tab) == "Bar 1, 1"
+  expect place(tab) == "Bar 1, 2"
 }
 
 test "leaning lights up the section under the baton" {

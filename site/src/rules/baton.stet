@@ -19,7 +19,8 @@ const least_progress = 2
 const shortest_rest = 60
 const longest_rest = 250
 
-pub data Sample { y: Int, at: Int }
+// A stroke goes by height alone, and `x` only tells whether a finger is resting.
+pub data Sample { x: Int = 0, y: Int, at: Int }
 
 // `landing` is how long the lower half of the stroke took, so a sharp stroke has a short one.
 pub data Stroke { size: Int, bottom: Int, landing: Int }

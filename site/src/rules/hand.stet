@@ -1,6 +1,7 @@
 // Which pointer has the baton, and what becomes of a stroke as pointers come and go. All that the
 // page learns of a pointer goes through here.
 import ./baton { Baton, Sample, Stroke }
+import ./touch { Touch }
 
 pub type Device = mouse | pen | finger
 pub data Pointer { id: Int, device: Device }
@@ -23,31 +24,63 @@ pub type Hand {
   pub readonly baton: Baton,
   // Where the holder is, while it's on the stage.
   pub readonly y: Int?,
+  // The fingers that are on the screen, oldest first. One that's resting never takes the baton.
+  pub readonly touches: Map<Pointer, Touch> = Map(),
 }
   claim if @y is some(y) {
     @holder is not none and @baton.bottom() - 4 < y <= @baton.bottom()
   }
   claim if @y is none { not @baton.is_striking() }
+  claim every pointer, _ in @touches { pointer.device == :finger }
 
 pub fn Hand.new() -> Hand {
-  claim result.holder is none and result.y is none
+  claim result.holder is none and result.y is none and result.touches.is_empty()
 
   Hand { holder: none, baton: Baton(Sample { y: 0, at: 0 }, false), y: none }
 }
 
-// How far the baton is above its last beat, if it's on the stage.
-pub fn Hand.lift(self) -> Int? { @baton.lift_at(try @y) }
+// The pointer that the players watch, which leans and sustains. A finger that has just come down
+// can be that without holding the baton.
+pub fn Hand.leader(self) -> Pointer? {
+  // A finger that has rested through a stroke is never the one.
+  claim if result is some(pointer) {
+    (@holder == pointer and @y is not none) or @touches.get(pointer)?.is_fresh == true
+  }
 
-// A finger keeps the baton until it leaves the screen. A mouse may never leave, so between
-// strokes it gives the baton up to any other pointer.
-pub fn Hand.heeds(self, pointer: Pointer) -> Bool {
-  @holder == pointer or @y is none or (@holder?.device != :finger and not @baton.is_striking())
+  var leader = if @y is none { none } else { @holder }
+  if @is_busy() { return leader }
+  for pointer, touch in @touches {
+    if touch.is_fresh { leader = pointer }
+  }
+
+  leader
+}
+
+// How far the leader is above the last beat, if there's one on the stage.
+pub fn Hand.lift(self) -> Int? {
+  leader = try @leader()
+  if @holder == leader and @y is some(y) { @baton.lift_at(y) } else { 0 }
+}
+
+// A finger that's moving keeps the baton between its strokes. A mouse may never leave, so it gives
+// the baton up to any other pointer.
+fn Hand.is_busy(self) -> Bool {
+  @y is not none and (@holder?.device == :finger or @baton.is_striking())
+}
+
+fn Hand.heeds(self, pointer: Pointer) -> Bool { @holder == pointer or not @is_busy() }
+
+// This goes for a finger that hasn't been seen yet, too.
+pub fn Hand.is_resting(self, pointer: Pointer) -> Bool {
+  pointer.device == :finger and (@touches.get(pointer)?.is_resting else true)
 }
 
 // Returns the stroke that the move ends, if any.
 pub fn Hand.follow(edit self, move: Move) -> Stroke? {
   // The baton gets each of its holder's positions, and the latest again on each frame.
-  claim if move is :point(pointer, sample) and old @holder == pointer {
+  claim if move is :point(pointer, sample)
+      and old @holder == pointer
+      and not old @is_resting(pointer) {
     (@baton, result) == followed(old @baton, sample) and @holder == pointer and @y == sample.y
   }
 
@@ -73,9 +106,11 @@ pub fn Hand.follow(edit self, move: Move) -> Stroke? {
   // An interruption or a button gives no stroke, so the page needn't look for one.
   claim if move is :interrupt | :press_button { result is none }
 
-  // Another pointer can take the baton, unless a finger has it or a stroke is under way.
+  // A mouse or a pen can take the baton, unless a finger has it or a stroke is under way.
   spec is_kept = (old @holder?.device == :finger and old @y is not none) or old @baton.is_striking()
-  claim if move is :point(pointer, sample) and old @holder != pointer {
+  claim if move is :point(pointer, sample)
+      and pointer.device != :finger
+      and old @holder != pointer {
     if is_kept {
       result is none and identical(self, old self)
     } else {
@@ -83,8 +118,8 @@ pub fn Hand.follow(edit self, move: Move) -> Stroke? {
     }
   }
 
-  // A touch starts a swipe, unless a hovering pen has made its upbeat already.
-  claim if move is :touch(pointer, sample) {
+  // A pen's touch starts a swipe, unless it has made its upbeat in the air already.
+  claim if move is :touch(pointer, sample) and pointer.device != :finger {
     if old @holder != pointer and is_kept {
       result is none and identical(self, old self)
     } else if old @holder == pointer and old @y is not none and old @baton.is_lifted {
@@ -94,19 +129,87 @@ pub fn Hand.follow(edit self, move: Move) -> Stroke? {
     }
   }
 
-  // Another pointer's leaving changes nothing.
+  // Another pointer's leaving doesn't disturb the baton.
   claim if move is :leave(pointer) and old @holder != pointer {
-    result is none and identical(self, old self)
+    result is none and has_same_baton(self, old self)
   }
 
+  // Nor does a finger that lands or rests.
+  claim if move is :touch(pointer, sample) and pointer.device == :finger {
+    result is none
+      and has_same_baton(self, old self)
+      and @touches.get(pointer) == Touch(sample, true)
+  }
+
+  claim if move is :point(pointer, _) and @is_resting(pointer) {
+    result is none and has_same_baton(self, old self)
+  }
+
+  // A finger's own baton gets each of its positions, until it leaves.
+  claim if move is :leave(pointer) { not @touches.has(pointer) }
+  claim if move is :point(pointer, sample) and (old @touches).get(pointer) is some(before) {
+    @touches.get(pointer) is some(touch)
+      and (result is not none or touch.baton == followed(before.baton, sample).0)
+  }
+
+  // A finger that has stopped resting takes the baton if it's free, with all of its stroke so far.
+  // It takes it from another finger by being the first to get a stroke under way.
+  claim if move is :point(pointer, sample) and @touches.get(pointer) is some(touch) {
+    had_baton = old @holder == pointer and not old @is_resting(pointer)
+    is_first = not is_kept or old @holder == pointer or touch.baton.is_striking()
+    had_baton
+      or if is_first and not touch.is_resting and not old @baton.is_striking() {
+        result is none and @holder == pointer and @baton == touch.baton and @y == sample.y
+      } else {
+        result is none and has_same_baton(self, old self)
+      }
+  }
+
+  // A resting finger's own stroke is nothing to do with the others'.
+  claim every pointer, before in old @touches {
+    is_own = move is :point(mover, _) | :touch(mover, _) | :leave(mover) and mover == pointer
+    if before.is_resting and not is_own and move is not :frame(_) {
+      @touches.get(pointer) is some(touch) and touch.is_resting and touch.baton == before.baton
+    }
+  }
+
+  claim every pointer, touch in @touches { is_own_doing(touch, pointer, move, old @touches) }
+
+  // After a stroke, no finger is fresh, and those that were moving need a new upbeat.
+  claim if result is not none {
+    every _, touch in @touches {
+      not touch.is_fresh and (touch.is_resting or touch.baton == Baton(touch.latest, false))
+    }
+  }
+
+  stroke = @respond(move)
+  if stroke is not none or move is :interrupt { pass_over_all(edit @touches) }
+  stroke
+}
+
+fn Hand.respond(edit self, move: Move) -> Stroke? {
+  claim every pointer, touch in @touches { is_own_doing(touch, pointer, move, old @touches) }
+
   match move {
+    :point(pointer, sample) if pointer.device == :finger => return @move_finger(pointer, sample)
+    :touch(pointer, sample) if pointer.device == :finger => @touches[pointer] = Touch(sample, true)
     :point(pointer, sample) if @holder == pointer => return @move_to(sample)
-    :point(pointer, sample) => if @heeds(pointer) { @pass_to(pointer, sample, is_lifted: false) }
+    :point(pointer, sample) => if @heeds(pointer) {
+      @pass_to(pointer, Baton(sample, false), sample.y)
+    }
     :touch(pointer, sample) if @holder == pointer and @y is not none and @baton.is_lifted =>
       return @move_to(sample)
-    :touch(pointer, sample) => if @heeds(pointer) { @pass_to(pointer, sample, is_lifted: true) }
-    :frame(at) => if @y is some(y) { return @move_to(Sample { y, at }) }
-    :leave(pointer) => if @holder == pointer { return @leave() }
+    :touch(pointer, sample) => if @heeds(pointer) {
+      @pass_to(pointer, Baton(sample, true), sample.y)
+    }
+    :frame(at) => {
+      repeat_all(edit @touches, at)
+      if @y is some(y) { return @move_to(Sample { y, at }) }
+    }
+    :leave(pointer) => {
+      @touches.retain((other, _) => other != pointer)
+      if @holder == pointer { return @leave() }
+    }
     :interrupt => {
       @y = none
       @baton.abandon()
@@ -118,6 +221,19 @@ pub fn Hand.follow(edit self, move: Move) -> Stroke? {
   none
 }
 
+fn Hand.move_finger(edit self, pointer: Pointer, sample: Sample) -> Stroke? {
+  proved require pointer.device == :finger
+
+  has_baton = @holder == pointer and not @is_resting(pointer)
+  var touch = @touches.get(pointer) else Touch(sample, false)
+  touch.follow(sample)
+  @touches[pointer] = touch
+  if has_baton { return @move_to(sample) }
+  if touch.is_resting or @baton.is_striking() { return none }
+  if touch.baton.is_striking() or @heeds(pointer) { @pass_to(pointer, touch.baton, sample.y) }
+  none
+}
+
 fn Hand.move_to(edit self, sample: Sample) -> Stroke? {
   proved require @holder is not none
 
@@ -125,8 +241,10 @@ fn Hand.move_to(edit self, sample: Sample) -> Stroke? {
   @baton.follow(sample)
 }
 
-fn Hand.pass_to(edit self, pointer: Pointer, sample: Sample, is_lifted: Bool) {
-  self = Hand { holder: pointer, baton: Baton(sample, is_lifted), y: sample.y }
+fn Hand.pass_to(edit self, pointer: Pointer, baton: Baton, y: Int) {
+  proved require baton.bottom() - 4 < y <= baton.bottom()
+
+  (@holder, @baton, @y) = (pointer, baton, y)
 }
 
 fn Hand.leave(edit self) -> Stroke? {
@@ -134,9 +252,54 @@ fn Hand.leave(edit self) -> Stroke? {
   @baton.finish()
 }
 
+fn repeat_all(edit touches: Map<Pointer, Touch>, at: Int) {
+  claim every pointer: Pointer { touches.has(pointer) == (old touches).has(pointer) }
+  claim every pointer, touch in touches {
+    (old touches).get(pointer) is some(before) and touch.continues(before, before.latest.y)
+  }
+
+  for _, edit touch in touches { touch.follow(Sample { ..touch.latest, at }) }
+}
+
+fn pass_over_all(edit touches: Map<Pointer, Touch>) {
+  claim every pointer: Pointer { touches.has(pointer) == (old touches).has(pointer) }
+  claim every pointer, touch in touches {
+    (old touches).get(pointer) is some(before)
+      and not touch.is_fresh
+      and touch.latest == before.latest
+      and touch.is_resting == before.is_resting
+      and touch.baton == if touch.is_resting { before.baton } else { Baton(touch.latest, false) }
+  }
+
+  for _, edit touch in touches { touch.pass_over() }
+}
+
 // This is Baton.follow in a form that a claim can call.
 fn followed(start: Baton, sample: Sample) -> (Baton, Stroke?) {
   var baton = start
   stroke = baton.follow(sample)
   (baton, stroke)
+}
+
+spec fn has_same_baton(hand: Hand, other: Hand) -> Bool {
+  hand.holder == other.holder and hand.baton == other.baton and hand.y == other.y
+}
+
+// No move but a finger's own takes its baton anywhere.
+pub spec fn is_own_doing(
+  touch: Touch,
+  pointer: Pointer,
+  move: Move,
+  before: Map<Pointer, Touch>,
+) -> Bool {
+  if move is :point(mover, sample) | :touch(mover, sample) and mover == pointer {
+    if move is :point(_, _) and before.get(pointer) is some(was) {
+      touch.continues(was, sample.y)
+    } else {
+      touch.latest.y == touch.baton.top() == touch.baton.lowest == sample.y
+        and (move is :touch(_, _) or not touch.baton.is_lifted)
+    }
+  } else {
+    before.get(pointer) is some(was) and touch.continues(was, was.latest.y)
+  }
 }

@@ -65,7 +65,7 @@ test "an interruption drops the stroke that's under way" {
 }
 
 test "a mouse needs an upbeat after a button, and after a finger has had the baton" {
-  away = each([Move.leave(mouse), :press_button], swipe(finger, [50]) + [Move.leave(finger)])
+  away = each([Move.leave(mouse), :press_button], swipe(finger, [50, 59]) + [Move.leave(finger)])
   expect sizes_in([points(mouse, [200, 50]), away, points(mouse, [60, 300, 100, 200, 100])])
     == [100]
 }
@@ -73,6 +73,50 @@ test "a mouse needs an upbeat after a button, and after a finger has had the bat
 test "a nudge of the mouse doesn't drop a pen's stroke" {
   (start, end) = (swipe(pen, [100, 200]), points(pen, [300, 290]))
   expect sizes_in([start, points(mouse, [500]), end]) == [200]
+}
+
+test "of two fingers that move about, the first to sink 32 pixels has the stroke" {
+  (first, second) = (swipe(finger, [100, 131]), swipe(other_finger, [300, 332]))
+  rest = points(finger, [400, 390]) + points(other_finger, [350, 340])
+  expect sizes_in([first, second, rest, points(finger, [500, 490])]) == [50]
+}
+
+test "a swipe with two fingers is one stroke, whichever leaves first and however soon" {
+  (early, late) = each((finger, other_finger), (other_finger, finger))
+  left_at = each(109, 131, 132, 250)
+  landing = swipe(finger, [100]) + swipe(other_finger, [100])
+  together = [109, left_at].flat_map(y => points(finger, [y]) + points(other_finger, [y]))
+  rest = [Move.leave(early)] + points(late, [280, 330]) + [Move.leave(late)]
+  expect sizes_in([landing, together, rest]).size == 1
+}
+
+test "a wave with two fingers is a stroke each time" {
+  heights = [150, 300, 200, 100, 200, 300, 250, 100, 300, 290]
+  waves = heights.flat_map(y => points(finger, [y]) + points(other_finger, [y]))
+  expect sizes_in([swipe(finger, [100]), swipe(other_finger, [100]), waves]) == [200, 200, 200]
+}
+
+test "fingers may take turns, with each coming down before the other has left" {
+  first = swipe(finger, [100, 300]) + swipe(other_finger, [100, 108]) + [Move.leave(finger)]
+  expect sizes_in([first, points(other_finger, [250]), [:leave(other_finger)]]) == [200, 150]
+}
+
+test "a finger that has slipped, or was there from the start, blocks no swipes" {
+  idle = each(swipe(other_finger, [560, 575]), points(other_finger, [560, 562]))
+  one = swipe(finger, [100, 120, 300]) + [Move.leave(finger)] + points(other_finger, [570])
+  expect sizes_in([idle, one, one]) == [200, 200]
+}
+
+test "a finger rests until it's more than 8 pixels from where it landed" {
+  (x, y) = each((8, 0), (-8, 8), (9, 0), (0, -9))
+  var hand = Hand()
+  for move in swipe(finger, [0])
+      + [Move.point(finger, Sample { x, y, at: 0 })]
+      + points(finger, [0]) {
+    _ = hand.follow(move)
+  }
+
+  expect hand.is_resting(finger) == (max(x.abs(), y.abs()) == 8) and hand.leader() == finger
 }
 
 const thumb = Pointer { id: 5, device: :finger }
@@ -92,7 +136,7 @@ type Step =
   | come_down(Beater, y: u8)
   | go_away(Beater)
   | wait(u8)
-  | shake_thumb(Shake)
+  | shake_thumb(across: Shake, down: Shake)
   | lift_thumb
 
 fn moves_for(steps: [Step]) -> List<Move> {
@@ -106,10 +150,10 @@ fn moves_for(steps: [Step]) -> List<Move> {
         at += 4 * Int(time)
         moves.push(:frame(at))
       }
-      :shake_thumb(shake) => {
+      :shake_thumb(across, down) => {
         if not is_thumb_down { moves.push(:touch(thumb, Sample { y: 560, at })) }
         is_thumb_down = true
-        moves.push(:point(thumb, Sample { y: 560 + shake, at }))
+        moves.push(:point(thumb, Sample { x: across, y: 560 + down, at }))
       }
       :lift_thumb => {
         is_thumb_down = false

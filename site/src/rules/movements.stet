@@ -3,7 +3,8 @@
 // change them too. A path may repeat a position as often as it likes, as the page does on each
 // frame.
 import ./baton { Baton, Sample }
-import ./hand { Hand, Move, Pointer }
+import ./hand { Hand, Move, Pointer, is_own_doing }
+import ./touch { Touch }
 
 // Shaking within a band that's less than 32 pixels tall never counts, however fast or long it is.
 // All that it can do is end a descent that came from outside the band.
@@ -148,25 +149,73 @@ pub fn strokes_from_shaking_hand(start: Hand, moves: [Move], band_top: Int) -> I
     if move is :point(_, sample) | :touch(_, sample) { band_top <= sample.y < band_top + 32 }
   }
 
-  spec starts_inside = start.holder is none or is_within_band(start, band_top)
+  // A finger that's resting elsewhere would make a real swipe by coming into the band.
+  require every _, touch in start.touches {
+    if touch.is_resting { is_spent(touch.baton, touch.latest.y, band_top) }
+  }
+
+  spec starts_inside = is_all_spent(start, band_top)
   claim result <= if starts_inside { 0 } else { 1 }
 
   var hand = start, strokes = 0
   for move in moves {
-    invariant if starts_inside or strokes == 1 {
-      hand.holder is none
-        or is_within_band(hand, band_top)
-        or (not hand.baton.is_lifted and (hand.lift() else 0) < 16)
+    invariant if starts_inside or strokes == 1 { is_all_spent(hand, band_top) }
+    invariant every _, touch in hand.touches {
+      if touch.is_resting { is_spent(touch.baton, touch.latest.y, band_top) }
     }
 
-    if hand.follow(move) is not none { strokes += 1 }
+    spec before = hand
+    stroke = hand.follow(move)
+    prove every pointer, touch in hand.touches {
+      stays_spent(touch, before.touches.get(pointer), band_top)
+    } by {
+      shaking_keeps_it_spent(touch, pointer, move, before.touches, band_top)
+    }
+
+    prove if is_all_spent(before, band_top) { stroke is none }
+    prove if is_all_spent(before, band_top) or stroke is not none {
+      every _, touch in hand.touches { is_spent(touch.baton, touch.latest.y, band_top) }
+    }
+
+    prove if stroke is not none { is_spent(hand.baton, hand.y, band_top) }
+    prove if is_all_spent(before, band_top) {
+      hand.holder is none or is_spent(hand.baton, hand.y, band_top)
+    }
+
+    if stroke is not none { strokes += 1 }
   }
 
   strokes
 }
 
-spec fn is_within_band(hand: Hand, band_top: Int) -> Bool {
-  band_top <= min(hand.baton.top(), hand.y else band_top) and hand.baton.bottom() < band_top + 32
+proof fn shaking_keeps_it_spent(
+  touch: Touch,
+  pointer: Pointer,
+  move: Move,
+  before: Map<Pointer, Touch>,
+  band_top: Int,
+) {
+  require is_own_doing(touch, pointer, move, before)
+  require if move is :point(_, sample) | :touch(_, sample) { band_top <= sample.y < band_top + 32 }
+  claim stays_spent(touch, before.get(pointer), band_top)
+}
+
+spec fn stays_spent(touch: Touch, before: Touch?, band_top: Int) -> Bool {
+  is_spent(touch.baton, touch.latest.y, band_top)
+    or (before is some(was)
+      and not is_spent(was.baton, was.latest.y, band_top)
+      and (was.is_resting or not touch.is_resting))
+}
+
+// Nothing is left of a descent from outside the band: the baton is within it, or needs an upbeat.
+fn is_spent(baton: Baton, y: Int?, band_top: Int) -> Bool {
+  (band_top <= min(baton.top(), y else band_top) and baton.bottom() < band_top + 32)
+    or (not baton.is_lifted and baton.lowest - (y else baton.lowest) < 16)
+}
+
+spec fn is_all_spent(hand: Hand, band_top: Int) -> Bool {
+  (hand.holder is none or is_spent(hand.baton, hand.y, band_top))
+    and every _, touch in hand.touches { is_spent(touch.baton, touch.latest.y, band_top) }
 }
 
 // Pointers that never go back up by 16 pixels give one stroke at most between them, however often
@@ -176,6 +225,7 @@ pub fn strokes_from_sinking_hand(start: Hand, moves: [Move]) -> Int {
   require every later, move in moves {
     if move is :point(pointer, sample) {
       (start.holder != pointer or sample.y > start.baton.bottom() - 16)
+        and (if start.touches.get(pointer) is some(touch) { sample.y > depth_of(touch) - 16 })
         and every earlier in 0..later {
           if moves[earlier] is :point(mover, before) and mover == pointer {
             sample.y > before.y - 16
@@ -184,7 +234,9 @@ pub fn strokes_from_sinking_hand(start: Hand, moves: [Move]) -> Int {
     }
   }
 
-  // Coming down on the screen starts a new swipe.
+  // Coming down on the screen starts a new swipe, which a finger that's still resting has yet to
+  // make.
+  require every _, touch in start.touches { not (touch.is_resting and touch.baton.is_lifted) }
   require every move in moves { move is not :touch(_, _) }
   claim result <= 1
 
@@ -204,12 +256,35 @@ pub fn strokes_from_sinking_hand(start: Hand, moves: [Move]) -> Int {
     invariant strokes == 0
       or (strokes == 1 and not hand.baton.is_lifted and hand.baton.lowest <= deepest)
 
-    if move is :point(pointer, sample) and hand.heeds(pointer) {
-      spec deepest = if hand.holder == pointer { max(deepest, sample.y) } else { sample.y }
+    invariant every _, touch in hand.touches {
+      if touch.is_resting or strokes == 1 { not touch.baton.is_lifted }
     }
 
-    if hand.follow(move) is not none { strokes += 1 }
+    invariant every later in i..moves.size {
+      if moves[later] is :point(pointer, sample) and hand.touches.get(pointer) is some(touch) {
+        sample.y > (if strokes == 1 { touch.baton.lowest } else { depth_of(touch) }) - 16
+      }
+    }
+
+    spec before = hand
+    stroke = hand.follow(move)
+    prove if strokes == 1 { stroke is none }
+    prove every _, touch in hand.touches {
+      if touch.is_resting or strokes == 1 { not touch.baton.is_lifted }
+    }
+
+    if stroke is not none { strokes += 1 }
+    if move is :point(pointer, sample) and hand.holder == pointer and not hand.is_resting(pointer) {
+      spec had_baton = before.holder == pointer and not before.is_resting(pointer)
+      spec taken_at = if strokes == 1 { hand.baton.lowest } else { hand.baton.bottom() }
+      spec deepest = if had_baton { max(deepest, sample.y) } else { taken_at }
+    }
   }
 
   strokes
+}
+
+// Where a finger would be going back up from.
+fn depth_of(touch: Touch) -> Int {
+  if touch.is_resting { touch.baton.lowest } else { touch.baton.bottom() }
 }
