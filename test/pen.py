@@ -37,3 +37,14 @@ with on_the_podium() as tab:
     print("a swipe needs no upbeat")
     touch(tab, 500, 300, 500, 490)
     assert tab.place() == "Bar 1, 2", tab.place()
+
+    print("a pen coming down is a cue, until it's lifted")
+    tab.click("Start over")
+    hover(tab, 400)
+    breathing = 'document.querySelector(".open-mouth")'
+    assert not tab.run(f"Boolean({breathing})")
+    send(tab, "mousePressed", 500, 400, button="left", clickCount=1)
+    tab.wait_until(breathing, "the players breathe")
+    send(tab, "mouseReleased", 500, 400, button="left", clickCount=1)
+    tab.wait_until(f"!{breathing}", "they relax")
+    assert tab.place() == "Bar 1", tab.place()

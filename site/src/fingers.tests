@@ -1,6 +1,7 @@
 // Conducting on a phone, where the hand that holds it may touch the screen too.
 import test_tabs { BrowserTab, css, open_blank_tab, wait }
-import ./conductor { FakeSpeakers, mood_heard, place, stage }
+import ./conductor { FakeSpeakers, mood_heard, move_to, notes_heard, place, stage }
+import ./rules/orchestra { Part }
 import ./speakers { Speakers }
 
 with test_tabs, Speakers = FakeSpeakers {}
@@ -80,4 +81,54 @@ test "a finger that's held still by itself sustains the chord" {
   if each(true, false) { tab.finger_up() } else { tab.cancel_touch() }
   wait(200ms)
   expect mood_heard().presence == 0.0 and place(tab) == "Bar 1, 1"
+}
+
+// How many players of each part have their mouths open.
+fn breathing(tab: BrowserTab) -> List<Int> {
+  Part.all.map(part => tab.count(css(".{part.name} .open-mouth")))
+}
+
+fn raise_mouse(tab: BrowserTab) {
+  for y in [600, 400] { move_to(tab, 195, y) }
+}
+
+test "a finger coming down is a cue, until it's taken off" {
+  set_time_limit(120s)
+  tab = on_a_phone()
+  raise_mouse(tab)
+  wait(500ms)
+  for_mouse = breathing(tab)
+  tab.tap("Start over")
+  wait(1s)
+  expect for_mouse.sum() > 0 and breathing(tab).sum() == 0
+
+  tab.finger_down(stage(), 195.0, 400.0)
+  wait(500ms)
+  expect breathing(tab) == for_mouse and notes_heard().is_empty()
+  tab.finger_up()
+  wait(1s)
+  expect breathing(tab).sum() == 0 and place(tab) == "Bar 1"
+}
+
+test "the cue swells nothing and ends with its stroke, and a resting thumb is then no cue" {
+  set_time_limit(120s)
+  tab = on_a_phone()
+  rest_thumb(tab)
+  swipe(tab)
+  wait(200ms)
+  loudness = mood_heard().loudness
+  expect mood_heard().upbeat == 0.0
+
+  tab.finger_down(stage(), 195.0, 400.0)
+  wait(2s)
+  expect mood_heard().upbeat == 1.0 and mood_heard().loudness == loudness
+  tab.finger_move(stage(), 195.0, 600.0)
+  wait(200ms)
+  expect place(tab) == "Bar 1, 2" and mood_heard().upbeat == 0.0
+
+  // It's no cue if it lands while the other finger has the baton, either.
+  tab.finger_up(finger: thumb)
+  rest_thumb(tab)
+  wait(200ms)
+  expect mood_heard().upbeat == 0.0
 }
