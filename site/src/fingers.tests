@@ -132,3 +132,41 @@ test "the cue swells nothing and ends with its stroke, and a resting thumb is th
   wait(200ms)
   expect mood_heard().upbeat == 0.0
 }
+
+type Way = mouse | key | swipes | swipes_beside_thumb
+
+fn give_upbeat(tab: BrowserTab, way: Way) {
+  match way {
+    :mouse => raise_mouse(tab)
+    :key => tab.key_up("space")
+    :swipes | :swipes_beside_thumb => tab.finger_down(stage(), 195.0, 400.0)
+  }
+}
+
+fn give_stroke(tab: BrowserTab, way: Way) {
+  match way {
+    :mouse => move_to(tab, 195, 600)
+    :key => tab.key_down("space")
+    :swipes | :swipes_beside_thumb => {
+      tab.finger_move(stage(), 195.0, 600.0)
+      tab.finger_up()
+    }
+  }
+}
+
+test "however the beats are given, there's a full upbeat before each, and none just after" {
+  set_time_limit(120s)
+  way = each(Way.mouse, :key, :swipes, :swipes_beside_thumb)
+  tab = on_a_phone()
+  if way == :key { tab.key_down("space") }
+  if way == :swipes_beside_thumb { rest_thumb(tab) }
+  wait(200ms)
+  for _ in 0..3 {
+    give_upbeat(tab, way)
+    wait(200ms)
+    expect mood_heard().upbeat == 1.0
+    give_stroke(tab, way)
+    wait(200ms)
+    expect mood_heard().upbeat == 0.0
+  }
+}
