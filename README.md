@@ -26,9 +26,7 @@ The brief doesn't settle these. Each says what happens today, and what could hap
 3. **Is 32 pixels down within a second the right least stroke?** A hand that droops 30 pixels a
    second and shakes by 2 gives a beat, since it looks just like a slow wave. A higher limit would
    miss small, slow waves.
-4. **Should the players get ready for a swipe?** They breathe as the baton rises, so with separate
-   swipes they never do. They could take the touch as their cue.
-5. **Should a performance be kept?** Start over, a reload and leaving the review all discard it
+4. **Should a performance be kept?** Start over, a reload and leaving the review all discard it
    without asking. The last chart could stay on the first screen.
 
 ## How to conduct
@@ -116,7 +114,7 @@ These are **only tested**.
 - The music: that a seed repeats, that the parts stay in range and within the score, and that every
   beat before the cut-off has a whole chord to hold.
 - The sound's pitch, loudness and length, which the tests measure from its samples.
-- The players' movements, and the other figures and the chart at the end.
+- The players' movements and their cues, and the other figures and the chart at the end.
 
 Nobody has judged the sound by ear yet, and the figures for a stroke come from scripted movements
 and not from a real hand.
@@ -130,6 +128,9 @@ and not from a real hand.
   sustains and leans only until the next stroke, and only while no moving finger has the baton.
 - Where two fingers both move about, the first to sink 32 pixels has the stroke, and the other needs
   a new upbeat after it.
+- A finger or a pen coming down is a cue. The players get ready as for a full upbeat, until the
+  stroke is given or the touch ends, and nothing swells. A thumb that rests while another finger
+  beats is no cue.
 - The lean follows the pointer or the arrow keys, whichever was used last.
 - The keys give crisp and smooth beats, and nothing in between.
 - The synthesizer takes a moment to load, and then comes in on the chord that has been reached. It

@@ -51,6 +51,7 @@ view Page() {
       class="layer air"
       on.pointerdown={podium.follow(event, is_touching_down: event.touch or event.pen)}
       on.pointermove={podium.follow(event)}
+      on.pointerup={podium.lift_off(event)}
       on.pointerleave={podium.leave(event)}
       on.pointercancel={podium.cancel(event)}
     >

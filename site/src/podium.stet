@@ -65,6 +65,10 @@ pub fn follow(event: PointerEvent, is_touching_down: Bool = false) {
 // stroke.
 pub fn wait_for_upbeat() { _ = @hand.follow(:press_button) }
 
+pub fn lift_off(event: PointerEvent) {
+  move_hand(:lift_off(pointer_of(event)), event.time_stamp.to_int_clamped())
+}
+
 // A stroke may end by running off the window, or with the finger leaving the screen.
 pub fn leave(event: PointerEvent) {
   pointer = pointer_of(event)
@@ -135,6 +139,7 @@ fn stance() -> Stance {
     lean: @lean,
     stage_height: @stage_height,
     key_loudness: if @beat_key != :unused { @key_loudness } else { none },
+    is_cueing: @hand.is_cueing(),
   }
 }
 

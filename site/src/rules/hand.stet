@@ -10,6 +10,8 @@ pub type Move =
   | point(Pointer, Sample)
   // A finger or a pen comes down on the screen. It had to be lifted to do so, which is its upbeat.
   | touch(Pointer, Sample)
+  // It comes off the screen again. A finger then leaves too, but a pen may go on hovering.
+  | lift_off(Pointer)
   // A pointer that has stopped sends no events, but stopping is one way for a stroke to end.
   | frame(at: Int)
   // It ran off the window or onto a button, or it's a finger that left the screen.
@@ -26,6 +28,8 @@ pub type Hand {
   pub readonly y: Int?,
   // The fingers that are on the screen, oldest first. One that's resting never takes the baton.
   pub readonly touches: Map<Pointer, Touch> = Map(),
+  // A pen that has come down since the last stroke, and is still on the screen.
+  pub readonly fresh_pen: Pointer? = none,
 }
   claim if @y is some(y) {
     @holder is not none and @baton.bottom() - 4 < y <= @baton.bottom()
@@ -60,6 +64,11 @@ pub fn Hand.leader(self) -> Pointer? {
 pub fn Hand.lift(self) -> Int? {
   leader = try @leader()
   if @holder == leader and @y is some(y) { @baton.lift_at(y) } else { 0 }
+}
+
+// Coming down on the screen tells the players to get ready, until the stroke is given.
+pub fn Hand.is_cueing(self) -> Bool {
+  @fresh_pen is not none or (@leader() is some(leader) and @touches.get(leader)?.is_fresh == true)
 }
 
 // A finger that's moving keeps the baton between its strokes. A mouse may never leave, so it gives
@@ -97,6 +106,18 @@ pub fn Hand.follow(edit self, move: Move) -> Stroke? {
 
   claim if result is not none { old @baton.is_striking() and not @baton.is_striking() }
 
+  // The next stroke starts afresh from where that one ended, and needs an upbeat of its own.
+  claim if result is not none {
+    @holder == old @holder
+      and @baton.lowest == max(old @baton.bottom(), @y else @baton.lowest)
+      and @baton.is_lifted == (@y is some(y) and y <= @baton.lowest - 16)
+      and if @y is some(y) {
+        @baton.top() == y == @baton.bottom()
+      } else {
+        @baton.lowest == old @baton.bottom()
+      }
+  }
+
   // Only an interruption drops a stroke that's under way.
   claim if old @baton.is_striking() and move is not :interrupt {
     result is not none
@@ -121,7 +142,7 @@ pub fn Hand.follow(edit self, move: Move) -> Stroke? {
   // A pen's touch starts a swipe, unless it has made its upbeat in the air already.
   claim if move is :touch(pointer, sample) and pointer.device != :finger {
     if old @holder != pointer and is_kept {
-      result is none and identical(self, old self)
+      result is none and identical(self, Hand { ..old self, fresh_pen: @fresh_pen })
     } else if old @holder == pointer and old @y is not none and old @baton.is_lifted {
       (@baton, result) == followed(old @baton, sample) and @holder == pointer and @y == sample.y
     } else {
@@ -129,8 +150,8 @@ pub fn Hand.follow(edit self, move: Move) -> Stroke? {
     }
   }
 
-  // Another pointer's leaving doesn't disturb the baton.
-  claim if move is :leave(pointer) and old @holder != pointer {
+  // Neither lifting off nor another pointer's leaving disturbs the baton.
+  claim if (move is :leave(pointer) and old @holder != pointer) or move is :lift_off(_) {
     result is none and has_same_baton(self, old self)
   }
 
@@ -182,8 +203,17 @@ pub fn Hand.follow(edit self, move: Move) -> Stroke? {
     }
   }
 
+  // No cue outlasts a stroke.
+  claim if result is not none { not @is_cueing() }
+
+  if move is :touch(pointer, _) and pointer.device == :pen { @fresh_pen = pointer }
+  if move is :lift_off(pointer) | :leave(pointer) and @fresh_pen == pointer { @fresh_pen = none }
   stroke = @respond(move)
-  if stroke is not none or move is :interrupt { pass_over_all(edit @touches) }
+  if stroke is not none or move is :interrupt {
+    pass_over_all(edit @touches)
+    @fresh_pen = none
+  }
+
   stroke
 }
 
@@ -202,6 +232,7 @@ fn Hand.respond(edit self, move: Move) -> Stroke? {
     :touch(pointer, sample) => if @heeds(pointer) {
       @pass_to(pointer, Baton(sample, true), sample.y)
     }
+    :lift_off(_) => {}
     :frame(at) => {
       repeat_all(edit @touches, at)
       if @y is some(y) { return @move_to(Sample { y, at }) }

@@ -119,6 +119,38 @@ test "a finger rests until it's more than 8 pixels from where it landed" {
   expect hand.is_resting(finger) == (max(x.abs(), y.abs()) == 8) and hand.leader() == finger
 }
 
+// Whether there's a cue after each run of moves.
+fn cues_in(runs: [List<Move>]) -> List<Bool> {
+  var hand = Hand(), cues = List<Bool>()
+  for run in runs {
+    for move in run { _ = hand.follow(move) }
+    cues.push(hand.is_cueing())
+  }
+
+  cues
+}
+
+test "a touch is a cue until its stroke is given" {
+  pointer = each(finger, pen)
+  moves = [120, 300, 290, 100].map(y => points(pointer, [y]))
+  expect cues_in([swipe(pointer, [100]), moves[0], moves[1], moves[2], moves[3]])
+    == [true, true, true, false, false]
+}
+
+test "a cue ends with its touch, and not with another pointer's" {
+  pointer = each(finger, pen)
+  others =
+    points(mouse, [500]) + swipe(other_finger, [560]) + [Move.lift_off(mouse), :leave(other_finger)]
+  end = each(Move.leave(pointer), :interrupt)
+  expect cues_in([swipe(pointer, [100]), others, [end]]) == [true, true, false]
+}
+
+test "a pen that's only hovering is no cue" {
+  hovering = points(pen, [100, 102])
+  expect cues_in([hovering, swipe(pen, [100]), [:lift_off(pen)], hovering])
+    == [false, true, false, false]
+}
+
 const thumb = Pointer { id: 5, device: :finger }
 
 table Beater | pointer: Pointer {

@@ -4,12 +4,14 @@ import ./lean { Lean }
 import ./performance { Gesture, Percent, Performance }
 
 // `lift` is how many pixels the baton is above its last beat, and is none if it's been put down.
-// `key_loudness` is what the keys are set to, while they have the baton.
+// `key_loudness` is what the keys are set to, while they have the baton. `is_cueing` says that a
+// finger or a pen has come down for the next stroke.
 pub data Stance {
   lift: Int?,
   lean: Lean = Lean {},
   stage_height: Int,
   key_loudness: Percent? = none,
+  is_cueing: Bool = false,
 }
 
 // Each figure is from 0 to 1, but for the beat's length, which is in seconds.
@@ -22,7 +24,7 @@ pub data Mood {
   // that silence has set in, it stays at 0.
   presence: F64 = 1.0,
   is_baton_up: Bool = true,
-  // How far the baton has risen toward the next stroke.
+  // How far the baton has risen toward the next stroke. A cue is as good as all the way.
   upbeat: F64 = 0.0,
   lean: Lean = Lean {},
 }
@@ -34,6 +36,7 @@ pub fn mood_of(performance: Performance, now: Int, stance: Stance) -> Mood {
   gesture = performance.beats.last()?.gesture else Gesture { loudness: 50, crispness: 0 }
   suspense = performance.suspense(now)
   lift = stance.lift else 0
+  full_upbeat = 0.2 * F64(stance.stage_height)
   fade = if stance.lift is none { suspense } else { 0.0 }
 
   // A held chord swells to the loudness that the next stroke would have.
@@ -46,7 +49,7 @@ pub fn mood_of(performance: Performance, now: Int, stance: Stance) -> Mood {
     suspense,
     presence: if performance.is_hushed { 0.0 } else { 1.0 - fade },
     is_baton_up: stance.lift is not none,
-    upbeat: min(1.0, F64(lift) / (0.2 * F64(stance.stage_height))),
+    upbeat: if stance.is_cueing { 1.0 } else { min(1.0, F64(lift) / full_upbeat) },
     lean: stance.lean,
   }
 }
