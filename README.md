@@ -14,21 +14,6 @@ It's written in Stet, whose pages are experimental. It has only been tried in Ch
 
 The sound needs https or localhost. Without it, the page says so and the orchestra mimes.
 
-## Open questions for the owner
-
-The brief doesn't settle these. Each says what happens today, and what could happen instead.
-
-1. **Should beating over the snare and cymbals bring out the percussion?** It doesn't, since the
-   middle of the stage favors nobody, and only the top third of it leans to them. The first screen
-   says just "Beat over a section". The neutral place could move down to the aisle.
-2. **Where is the beat of a stroke that runs off the window?** It's at the edge, even if the stroke
-   comes back and goes lower, so it's early and softer. Waiting would make late any that don't.
-3. **Is 32 pixels down within a second the right least stroke?** A hand that droops 30 pixels a
-   second and shakes by 2 gives a beat, since it looks just like a slow wave. A higher limit would
-   miss small, slow waves.
-4. **Should a performance be kept?** Start over, a reload and leaving the review all discard it
-   without asking. The last chart could stay on the first screen.
-
 ## How to conduct
 
 Choose a piece and pick up the baton. A mouse needs no button held, and a finger works too.
@@ -99,7 +84,7 @@ that it names, and they rely on Stet's experimental model of a page.
 
 These are **only tested**.
 
-- That the browser's events and frames reach those rules with the right positions and times,, that
+- That the browser's events and frames reach those rules with the right positions and times, that
   Space is the key, and that a finger or a pen coming down is a touch and a click isn't.
 - That a finger which has rested through a stroke neither leans nor sustains.
 - That holding a key is the same as pressing it, but for the arrows.
@@ -122,6 +107,8 @@ and not from a real hand.
 ## Choices that the brief left open
 
 - The size of a stroke is its height alone, so moving sideways only leans.
+- Sinking 32 pixels within a second is a stroke, even if a droop and a tremor add up to it.
+- A stroke that runs off the window has its beat at the edge.
 - A pointer needs an upbeat at the start, after a button, and after another pointer has had the
   baton. For a finger or a pen, coming down on the screen is one.
 - A finger is resting while it stays within 8 pixels of where it landed, both across and down. It
@@ -132,6 +119,8 @@ and not from a real hand.
   stroke is given or the touch ends, and nothing swells. A thumb that rests while another finger
   beats is no cue.
 - The lean follows the pointer or the arrow keys, whichever was used last.
+- The middle of the stage favors nobody, since that's where most people beat. The percussion takes a
+  high beat in the middle, as the first screen says.
 - The keys give crisp and smooth beats, and nothing in between.
 - The synthesizer takes a moment to load, and then comes in on the chord that has been reached. It
   does the same after the browser has interrupted the sound.
@@ -141,6 +130,7 @@ and not from a real hand.
   draws two like waits in a row as slow beats, down to 30 a minute.
 - After half a second of a silent pause, only a stroke brings the sound back. The stand says that
   they're waiting, and the players still get ready. After a shorter slip, the chord returns.
+- Start over, a reload and leaving the review discard a performance without asking.
 - The advice on the stand is only advice, and nothing is scored.
 
 ## The code

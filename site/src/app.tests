@@ -13,6 +13,11 @@ test "the orchestra is seated to fit the window" {
   expect tab.count(css(".player")) == 27
 }
 
+test "the first screen says how to bring out the percussion" {
+  tab = open_tab("/")
+  expect tab.has_text(css(".tips"), "Percussion takes a high beat in the middle")
+}
+
 test "a link names the piece, and so does the address once one is chosen" {
   tab = open_tab("/?style=march&opus=12")
   expect billed(tab) == ["March of the Blue Biscuit", "Op. 12, in E♭ major"]

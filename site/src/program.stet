@@ -18,7 +18,9 @@ pub view Program() {
     <ul class="tips">
       <Tip icon={icons.arrow_down_to_line} name="Beat">"Each downstroke plays one beat"</Tip>
       <Tip icon={icons.audio_waveform} name="Shape">"Big is loud, and a flick is crisp"</Tip>
-      <Tip icon={icons.move_horizontal} name="Lean">"Beat over a section to bring it out"</Tip>
+      <Tip icon={icons.move_horizontal} name="Lean">
+        "Beat over a section to bring it out. Percussion takes a high beat in the middle"
+      </Tip>
       <Tip icon={icons.hand} name="Hold">"Keep still to sustain the chord"</Tip>
     </ul>
   </section>
