@@ -41,8 +41,9 @@ These are **proved**, for every call that returns.
   or leave the window and come back. Each new touch of the screen may start another, and so may a
   finger that has only rested since it came down.
 - **A resting finger gives no stroke, and disturbs none.** Landing, staying within 8 pixels of there
-  and leaving all leave the baton as it was. A finger that moves further takes the baton with all of
-  its stroke so far, by the time that it has sunk 32 pixels, unless another stroke is under way.
+  and leaving all leave the baton as it was. A finger that moves further takes the baton by the time
+  that its own stroke is under way, unless another already is. That the stroke keeps its full size
+  after a long rest is only tested.
 - **Tremors never count.** Shaking within a band that's less than 32 pixels tall makes no stroke,
   though it can complete one that came into the band from outside, and a finger that was resting
   outside may swipe into it. Nor does a baton that never sinks 32 pixels within a second, however
@@ -63,8 +64,8 @@ These are **proved**, for every call that returns.
   off are hurried through first, 18 ms apart.
 - **A silent pause lasts until the next stroke.** It sets in once a pause has gone half a second
   with the baton down, and no sooner. From then on, each frame tells the synthesizer to be silent,
-  and no other order tells it otherwise. Knowing when the baton is down, and the silence that the
-  synthesizer then makes, are only tested.
+  and no other order tells it otherwise. That the page notices the baton going down, and the silence
+  that the synthesizer then makes, are only tested.
 - **A pause of more than 2 seconds never changes the tempo,** however many come in a row. Below 53 a
   minute, a wait can be that long and not yet be a pause, as the choices below say.
 - **Notes keep their written order,** whatever the tempo does. None is skipped or repeated, and one

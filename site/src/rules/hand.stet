@@ -166,11 +166,17 @@ pub fn Hand.follow(edit self, move: Move) -> Stroke? {
     result is none and has_same_baton(self, old self)
   }
 
-  // A finger's own baton gets each of its positions, until it leaves.
+  // A finger's own baton gets each of its positions until it leaves, and it rests until one of them
+  // is more than 8 pixels from where it landed.
   claim if move is :leave(pointer) { not @touches.has(pointer) }
   claim if move is :point(pointer, sample) and (old @touches).get(pointer) is some(before) {
     @touches.get(pointer) is some(touch)
       and (result is not none or touch.baton == followed(before.baton, sample).0)
+      and touch.landed == before.landed
+      and touch.is_resting
+        == (before.is_resting
+          and -8 <= sample.x - before.landed.x <= 8
+          and -8 <= sample.y - before.landed.y <= 8)
   }
 
   // A finger that has stopped resting takes the baton if it's free, with all of its stroke so far.
@@ -189,8 +195,11 @@ pub fn Hand.follow(edit self, move: Move) -> Stroke? {
   // A resting finger's own stroke is nothing to do with the others'.
   claim every pointer, before in old @touches {
     is_own = move is :point(mover, _) | :touch(mover, _) | :leave(mover) and mover == pointer
-    if before.is_resting and not is_own and move is not :frame(_) {
-      @touches.get(pointer) is some(touch) and touch.is_resting and touch.baton == before.baton
+    if before.is_resting and not is_own {
+      @touches.get(pointer) is some(touch)
+        and touch.is_resting
+        and touch.landed == before.landed
+        and (move is :frame(_) or touch.baton == before.baton)
     }
   }
 
@@ -286,7 +295,9 @@ fn Hand.leave(edit self) -> Stroke? {
 fn repeat_all(edit touches: Map<Pointer, Touch>, at: Int) {
   claim every pointer: Pointer { touches.has(pointer) == (old touches).has(pointer) }
   claim every pointer, touch in touches {
-    (old touches).get(pointer) is some(before) and touch.continues(before, before.latest.y)
+    (old touches).get(pointer) is some(before)
+      and touch.continues(before, before.latest.y)
+      and (touch.landed, touch.is_resting) == (before.landed, before.is_resting)
   }
 
   for _, edit touch in touches { touch.follow(Sample { ..touch.latest, at }) }
@@ -298,7 +309,7 @@ fn pass_over_all(edit touches: Map<Pointer, Touch>) {
     (old touches).get(pointer) is some(before)
       and not touch.is_fresh
       and touch.latest == before.latest
-      and touch.is_resting == before.is_resting
+      and (touch.landed, touch.is_resting) == (before.landed, before.is_resting)
       and touch.baton == if touch.is_resting { before.baton } else { Baton(touch.latest, false) }
   }
 

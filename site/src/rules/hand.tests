@@ -101,6 +101,12 @@ test "fingers may take turns, with each coming down before the other has left" {
   expect sizes_in([first, points(other_finger, [250]), [:leave(other_finger)]]) == [200, 150]
 }
 
+test "a finger that has rested for a long time has all of its swipe" {
+  rest: List<Move> = [:frame(2500), :frame(5000)]
+  end = points(finger, [132], at: 5010) + [Move.leave(finger)]
+  expect sizes_in([swipe(finger, [100]), rest, end]) == [32]
+}
+
 test "a finger that has slipped, or was there from the start, blocks no swipes" {
   idle = each(swipe(other_finger, [560, 575]), points(other_finger, [560, 562]))
   one = swipe(finger, [100, 120, 300]) + [Move.leave(finger)] + points(other_finger, [570])

@@ -19,6 +19,9 @@ pub type Touch {
   claim if @is_resting {
     @landed.y - 8 <= @baton.top() and @baton.bottom() <= @landed.y + 8
   }
+  claim if @is_resting {
+    -8 <= @latest.x - @landed.x <= 8 and @landed.y - 8 <= @latest.y
+  }
 
 // Coming down is a finger's upbeat. One that was there before the piece began has had none.
 pub fn Touch.new(landed: Sample, has_come_down: Bool) -> Touch {
