@@ -30,6 +30,28 @@ Choose a piece and pick up the baton. A mouse needs no button held, and a finger
 
 The address names the piece, as in `?style=march&opus=12`, so a link gives a friend the same one.
 
+## Hearing it again, keeping it and sending it
+
+**Listen,** in any review, plays the performance back from one second after the press. Each stroke
+comes at its own time, with its loudness, crispness and favored section. Only Mute (M) and Stop
+listening (Escape) do anything meanwhile, and a hidden tab waits in silence. A finished performance
+ends with the applause, and one that was stopped ends 2 seconds after its last stroke.
+
+- **A swell** comes back as one even rise to the loudest that the chord was heard, and stays there.
+- **A lean** changes on the stroke, to that stroke's favored section, and lasts until the next.
+- **A silence** starts and ends when it did. If the sound came and went several times between two
+  strokes, only the last silence returns.
+- **A wait of over 10 seconds** plays as its first 8 and its last 2, and a silence that began in
+  between begins at the join. The review keeps the true length.
+
+**Past performances,** on the first screen, lists the last ten that were finished in this browser,
+and the latest that was stopped after two strokes or more. A finished one is kept from its last
+stroke. If the browser won't keep one, its review says so.
+
+**Copy link** gives a link that holds the whole performance, as in `#performance=…`, in at most
+2,000 characters. It opens on the review, in silence, and adds nothing to Past performances. A link
+that's cut short, changed or impossible gets the first screen, which says that it's damaged.
+
 ## The rules that it keeps
 
 These are **proved**, for every call that returns.
