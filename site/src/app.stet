@@ -65,7 +65,7 @@ view Page() {
         <Wand room={window_size.room}/>
       }
       :bowing => <Ovation room={window_size.room}/>
-      :reviewing(summary) => <Review summary={summary}/>
+      :reviewing(recording) => <Review recording={recording}/>
     }
     <KeysHelp/>
     <toasts.ToastList/>

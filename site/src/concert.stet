@@ -4,14 +4,14 @@ import router
 import widgets/toasts
 import ./music/figures { Style }
 import ./music/piece { Opus, Piece, compose, last_opus }
-import ./review/summary { Summary, summarize }
+import ./recording/recording { Recording, record }
 import ./rules/mood { Mood, Stance, mood_of }
 import ./rules/performance { Gesture, Performance }
 import ./sound/synth { Order, orders_for }
 import ./speakers { Speakers }
 import ./stage/ensemble { Ensemble }
 
-pub type Phase = choosing | conducting | bowing | reviewing(Summary)
+pub type Phase = choosing | conducting | bowing | reviewing(Recording)
 
 const bow_time = 3500ms
 
@@ -128,13 +128,15 @@ task take_a_bow {
   run while @phase == :bowing
 
   await sleep(bow_time)
-  @phase = :reviewing(summarize(@performance.beats, true))
+  @phase = :reviewing(recorded())
 }
+
+fn recorded() -> Recording { record(@piece.style, @piece.opus, @performance.beats) }
 
 // It takes two strokes for a performance to have a shape.
 pub fn stop() {
   back_to_program()
-  if @beats_given >= 2 { @phase = :reviewing(summarize(@performance.beats, false)) }
+  if @beats_given >= 2 { @phase = :reviewing(recorded()) }
 }
 
 pub fn back_to_program() {

@@ -41,10 +41,17 @@ pub fn compose(style: Style, opus: Opus) -> Piece {
 
   bars = form.write_bars(edit rng, style, key)
   notes = Part.all.flat_map(part => arrangement.notes_for(part, bars, style))
+  score = Score(notes, strokes_in(style))
+  Piece { style, opus, title, key, beat_length: written_beat(style), score }
+}
 
-  // The closing chord has one beat, and then there's a silent one that cuts it off.
-  score = Score(notes, (bars.size - 1) * style.beats_in_bar + 2)
-  Piece { style, opus, title, key, beat_length: if style == :waltz { 480 } else { 560 }, score }
+const whole_bars = Passage.all.sum(passage => passage.bars) - 1
+
+// The closing chord has one beat, and then there's a silent one that cuts it off.
+pub fn strokes_in(style: Style) -> Size { whole_bars * style.beats_in_bar + 2 }
+
+pub fn written_beat(style: Style) -> BeatLength {
+  if style == :waltz { 480 } else { 560 }
 }
 
 fn write_title(edit rng: Rng, style: Style) -> Text {

@@ -3,13 +3,16 @@ import icons { Icon }
 import widgets/dialog
 import ../concert
 import ../podium
+import ../recording/recording { Recording }
 import ../rules/expression { dynamic_mark }
 import ../window_size
 import ./chart { Chart }
 import ./critic
 import ./summary { Summary, as_clock, as_seconds }
 
-pub view Review(summary: Summary) {
+pub view Review(recording: Recording) {
+  summary = recording.summary()
+
   // The chart is drawn at about its real size, so that its words can be read on a phone.
   chart_width = (window_size.room.width - 64.0).clamp(280.0, 880.0)
 
