@@ -4,6 +4,7 @@ import router
 import widgets/toasts
 import ./music/figures { Style }
 import ./music/piece { Opus, Piece, compose, last_opus }
+import ./recording/hold { Heard }
 import ./recording/recording { Recording, record }
 import ./rules/mood { Mood, Stance, mood_of }
 import ./rules/performance { Gesture, Performance }
@@ -21,6 +22,9 @@ pub var performance = Performance(@piece.score, @piece.beat_length)
 pub var performances_begun = 0
 pub var mood = Mood {}
 pub var ensemble = Ensemble()
+
+// What each beat's chord has done, for the recording.
+var heard: List<Heard> = []
 
 // The time of the latest frame, in milliseconds.
 pub var now = 0
@@ -60,6 +64,7 @@ pub fn copy_link() {
 pub fn begin() {
   put_piece_in_address()
   @performance = Performance(@piece.score, @piece.beat_length)
+  @heard = []
   @mood = Mood {}
   @ensemble = Ensemble()
   @phase = :conducting
@@ -73,6 +78,7 @@ pub fn give_beat(at: Int, gesture: Gesture) {
 
   if @phase != :conducting { return }
   @performance.stroke(at, gesture)
+  @heard.push(Heard {})
   if @performance.is_over() {
     @phase = :bowing
     signal([:hush, :applaud])
@@ -102,10 +108,16 @@ pub fn advance(frame_time: Int, stance: Stance) {
   @now = frame_time
   @performance.watch(@now, stance.lift is not none)
   @mood = mood_of(@performance, @now, stance)
+  note_down(@mood)
   cues = @performance.play(@now)
   Speakers.send(orders_for(@mood, cues, @now))
   for cue in cues { @ensemble.start(cue.note, @mood) }
   @ensemble.move(min(seconds, 0.1), @mood, @beats_given, @performance.unplayed())
+}
+
+fn note_down(sounding: Mood) {
+  if @heard.is_empty() { return }
+  @heard[@heard.size - 1].listen(@performance.wait(@now), sounding)
 }
 
 // Sends orders that play no notes, and bring no chord back.
@@ -121,7 +133,9 @@ fn signal(orders: [Order]) {
 // A hidden tab gets no frames, so its chord wouldn't die away by itself.
 pub fn fall_silent() {
   @performance.watch(@now, false)
-  signal([:follow(Mood { ..@mood, presence: 0.0 })])
+  silent = Mood { ..@mood, presence: 0.0 }
+  note_down(silent)
+  signal([:follow(silent)])
 }
 
 task take_a_bow {
@@ -131,7 +145,7 @@ task take_a_bow {
   @phase = :reviewing(recorded())
 }
 
-fn recorded() -> Recording { record(@piece.style, @piece.opus, @performance.beats) }
+fn recorded() -> Recording { record(@piece.style, @piece.opus, @performance.beats, @heard) }
 
 // It takes two strokes for a performance to have a shape.
 pub fn stop() {

@@ -5,6 +5,7 @@ import ../music/piece { Opus, strokes_in, written_beat }
 import ../review/summary { Summary, summarize }
 import ../rules/performance { Beat, Gesture }
 import ../rules/tempo { Tempo }
+import ./hold { Heard, Hold }
 
 // No conductor has waited a hundred years.
 pub type Wait = Int where 0 <= it <= 100 * 366 * 86_400_000
@@ -12,19 +13,22 @@ pub type Wait = Int where 0 <= it <= 100 * 366 * 86_400_000
 // The last stroke has no next one to wait for, so it's given this long.
 pub const last_wait = 2000
 
-// A stroke, and how long it was until the next.
-pub data Entry { gesture: Gesture, wait: Wait }
+// A stroke, how long it was until the next, and what its chord did meanwhile.
+pub data Entry { gesture: Gesture, wait: Wait, hold: Hold = Hold {} }
+  where gesture.loudness + hold.swell <= 100
 
 pub data Recording { style: Style, opus: Opus, entries: List<Entry> }
   where is_possible(style, entries)
 
 // Whether a conductor could have given these strokes, and had a review for them.
 pub fn is_possible(style: Style, entries: [Entry]) -> Bool {
-  2 <= entries.size <= strokes_in(style) and entries[entries.size - 1].wait == last_wait
+  if not (2 <= entries.size <= strokes_in(style)) { return false }
+  last = entries[entries.size - 1]
+  last.wait == last_wait and (entries.size < strokes_in(style) or last.hold == Hold {})
 }
 
-pub fn record(style: Style, opus: Opus, beats: [Beat]) -> Recording {
-  require 2 <= beats.size <= strokes_in(style)
+pub fn record(style: Style, opus: Opus, beats: [Beat], heard: [Heard]) -> Recording {
+  require 2 <= beats.size <= strokes_in(style) and heard.size == beats.size
   claim result.style == style and result.opus == opus and result.entries.size == beats.size
   claim every i, beat in beats { result.entries[i].gesture == beat.gesture }
   claim every i in 1..beats.size {
@@ -36,7 +40,13 @@ pub fn record(style: Style, opus: Opus, beats: [Beat]) -> Recording {
   entries = List.filled_by(beats.size, i => {
     // A key's event can be stamped a little earlier than a frame that has already given a stroke.
     wait = if i + 1 < beats.size { max(0, beats[i + 1].at - beats[i].at) } else { last_wait }
-    Entry { gesture: beats[i].gesture, wait }
+    gesture = beats[i].gesture
+    is_cut_off = i + 1 == strokes_in(style)
+    Entry {
+      gesture,
+      wait,
+      hold: if is_cut_off { Hold {} } else { heard[i].hold(gesture.loudness, wait) },
+    }
   })
 
   Recording { style, opus, entries }

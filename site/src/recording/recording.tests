@@ -16,6 +16,10 @@ fn conducted(style: Style, strokes: [(Int, Gesture)]) -> Performance {
   performance
 }
 
+fn held_throughout(style: Style, beats: [Beat]) -> Recording {
+  record(style, 1, beats, List.filled(beats.size, Heard {}))
+}
+
 type Pace = Int where 0 <= it <= 4000
 
 test "a recording has the review of the beats that were given" (
@@ -24,20 +28,27 @@ test "a recording has the review of the beats that were given" (
 ) {
   given = [(0, plain), (61_234, plain)] + strokes.map(((wait, gesture)) => (Int(wait), gesture))
   performance = conducted(style, given)
-  expect record(style, 1, performance.beats).summary()
+  expect held_throughout(style, performance.beats).summary()
     == summarize(performance.beats, performance.is_over())
 }
 
 test "a recording is finished only if it has the cut-off" (style: Style) {
   beats = conducted(style, List.filled(200, (500, plain))).beats
   expect beats.size == compose(style, 9999).score.beat_count
-  expect record(style, 1, beats).summary() == summarize(beats, true)
-  expect not record(style, 1, beats[1..]).is_finished()
+  expect held_throughout(style, beats).summary() == summarize(beats, true)
+  expect not held_throughout(style, beats[1..]).is_finished()
 }
 
 test "a stroke that's stamped before the last one comes with it, and the tempo is as it was" {
   beats = conducted(:waltz, [(0, plain), (-7, plain), (600, plain)]).beats
-  recorded = record(:waltz, 1, beats).beats()
+  recorded = held_throughout(:waltz, beats).beats()
   expect recorded.map(beat => beat.at) == [0, 0, 600]
   expect recorded.map(beat => beat.tempo) == beats.map(beat => beat.tempo)
+}
+
+test "each stroke keeps its own hold, and the last has 2 seconds for it" {
+  beats = conducted(:waltz, [(0, plain), (5100, plain), (500, plain)]).beats
+  heard = [Heard { loudest: 90, faded_at: 3000 }, Heard {}, Heard { faded_at: 400 }]
+  expect record(:waltz, 1, beats, heard).entries.map(entry => entry.hold)
+    == [Hold { swell: 40, silent_from: 150 }, Hold {}, Hold { silent_from: 51 }]
 }
