@@ -76,9 +76,7 @@ fn lean_by(steps: Int) {
   podium.lean_by_key(chosen_lean())
 }
 
-fn chosen_lean() -> Lean {
-  leans[@settings.lean_step].map(section => lean.toward(section)) else Lean {}
-}
+fn chosen_lean() -> Lean { lean.favoring(leans[@settings.lean_step]) }
 
 // Each performance starts from the middle, however it was begun.
 task reset_settings {

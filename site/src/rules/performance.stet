@@ -195,6 +195,6 @@ pub fn Performance.is_paused(self, now: Int) -> Bool { @wait(now) >= @tempo().pa
 
 // Rises from 0, when the next stroke is a little late, to 1, when the wait has become a pause.
 pub fn Performance.suspense(self, now: Int) -> F64 {
-  late = @tempo().beat_length * 5 / 4
+  late = @tempo().late_after()
   (F64(@wait(now) - late) / F64(@tempo().pause_length() - late)).clamp(0.0, 1.0)
 }

@@ -11,6 +11,9 @@ pub data Tempo { beat_length: BeatLength, follows_pause: Bool = false }
 
 pub fn per_minute(beat_length: Int) -> Int { (60_000 + beat_length / 2) / beat_length }
 
+// After a wait of this long, the next stroke is late.
+pub fn Tempo.late_after(self) -> Int { @beat_length * 5 / 4 }
+
 // A wait of this long is a dramatic pause, and not a slow beat.
 pub fn Tempo.pause_length(self) -> Int { max(shortest_pause, @beat_length * 7 / 4) }
 
