@@ -4,6 +4,7 @@ import ./concert
 import ./keyboard { KeysHelp }
 import ./podium
 import ./program { Program }
+import ./recording/replay
 import ./review/review { Review }
 import ./rules/hand { Hand }
 import ./rules/performance { Performance }
@@ -18,8 +19,10 @@ import ./window_size
 
 with Speakers = WebAudio {}
 
-// On every screen, the score moves on only for a stroke of the pointer or a press of a key.
-claim never uses Performance.stroke except [concert.give_beat]
+// On every screen, the score moves on only for a stroke of the pointer, a press of a key, or a
+// recorded stroke that's played back.
+claim never uses Performance.stroke except [concert.give_beat, replay.catch_up]
+claim never uses replay.catch_up except [concert.play_back]
 claim never uses concert.give_beat except [podium.move_hand, podium.press_key]
 claim never uses podium.press_key except [keyboard.beat]
 claim never uses keyboard.beat except [keyboard.press]
@@ -35,14 +38,16 @@ claim never uses Hand.follow except [
 ]
 
 // The speakers get no notes but those that the performance gives out.
-claim never uses Performance.play except [concert.advance]
-claim never uses Speakers.send except [concert.advance, concert.signal]
+claim never uses Performance.play except [concert.play_notes]
+claim never uses Speakers.send except [concert.play_notes, concert.signal]
+claim never uses concert.play_notes except [concert.advance, concert.play_back]
 
 view Page() {
   <main
     class="dark"
     class.conducting={concert.phase == :conducting}
-    class.bowing={concert.phase == :bowing}
+    class.playing={concert.is_playing}
+    class.bowing={concert.is_bowing}
     on.keydown={keyboard.press(event)}
     on.keyup={keyboard.release(event)}
   >
@@ -66,6 +71,10 @@ view Page() {
       }
       :bowing => <Ovation room={window_size.room}/>
       :reviewing(recording) => <Review recording={recording}/>
+      :listening(_) => {
+        if concert.is_bowing { <Ovation room={window_size.room}/> } else { <Stand/> }
+        <Toolbar/>
+      }
     }
     <KeysHelp/>
     <toasts.ToastList/>

@@ -6,15 +6,14 @@ import ./music/figures { Style }
 import ./music/piece { Opus, Piece, compose, last_opus }
 import ./recording/hold { Heard }
 import ./recording/recording { Recording, record }
+import ./recording/replay { bow_time }
 import ./rules/mood { Mood, Stance, mood_of }
 import ./rules/performance { Gesture, Performance }
 import ./sound/synth { Order, orders_for }
 import ./speakers { Speakers }
 import ./stage/ensemble { Ensemble }
 
-pub type Phase = choosing | conducting | bowing | reviewing(Recording)
-
-const bow_time = 3500ms
+pub type Phase = choosing | conducting | bowing | reviewing(Recording) | listening(Recording)
 
 pub var phase = Phase.choosing
 pub var piece = piece_in_address()
@@ -26,11 +25,14 @@ pub var ensemble = Ensemble()
 // What each beat's chord has done, for the recording.
 var heard: List<Heard> = []
 
-// The time of the latest frame, in milliseconds.
+// The time of the latest frame, in milliseconds. In a replay, it counts from the press of Listen.
 pub var now = 0
 
 pub live beats_given = @performance.beats.size
 pub live is_paused = @performance.is_paused(@now)
+pub live is_listening = @phase is :listening(_)
+pub live is_bowing = @phase == :bowing or (@is_listening and @performance.is_over())
+pub live is_playing = @phase == :conducting or (@is_listening and not @is_bowing)
 
 // The address names the piece, so a link gives a friend the same one.
 fn piece_in_address() -> Piece {
@@ -63,14 +65,22 @@ pub fn copy_link() {
 
 pub fn begin() {
   put_piece_in_address()
-  @performance = Performance(@piece.score, @piece.beat_length)
+  open_score()
   @heard = []
-  @mood = Mood {}
-  @ensemble = Ensemble()
   @phase = :conducting
   @performances_begun += 1
+}
+
+fn open_score() {
+  @performance = Performance(@piece.score, @piece.beat_length)
   Speakers.wake()
+  rest()
+}
+
+fn rest() {
   signal([:hush])
+  @mood = Mood {}
+  @ensemble = Ensemble()
 }
 
 pub fn give_beat(at: Int, gesture: Gesture) {
@@ -86,16 +96,8 @@ pub fn give_beat(at: Int, gesture: Gesture) {
 }
 
 pub fn advance(frame_time: Int, stance: Stance) {
-  // The notes that come due are sent on, once, and no others are.
-  claim Performance.play.calls.size == 1 and Speakers.send.calls.size == 1
-  claim before Speakers.send(orders) {
-    last Performance.play(_, frame_time) returned cues
-      and orders.size == 1 + cues.size
-      and orders[0] is :follow(_)
-      and every i, cue in cues {
-        orders[1 + i] is :play(note, wait) and note == cue.note and frame_time + wait == cue.at
-      }
-  }
+  claim play_notes.calls.size == 1
+  claim before play_notes(time, _) { time == frame_time }
 
   // In a silent pause that has set in, they're told to be silent, and only a stroke ends it.
   claim before Speakers.send(orders) {
@@ -104,11 +106,26 @@ pub fn advance(frame_time: Int, stance: Stance) {
     }
   }
 
-  seconds = F64(frame_time - @now) / 1000.0
-  @now = frame_time
-  @performance.watch(@now, stance.lift is not none)
-  @mood = mood_of(@performance, @now, stance)
+  @performance.watch(frame_time, stance.lift is not none)
+  play_notes(frame_time, mood_of(@performance, frame_time, stance))
   note_down(@mood)
+}
+
+fn play_notes(time: Int, asked: Mood) {
+  // The notes that come due are sent on, once, and no others are.
+  claim Performance.play.calls.size == 1 and Speakers.send.calls.size == 1
+  claim before Speakers.send(orders) {
+    last Performance.play(_, time) returned cues
+      and orders.size == 1 + cues.size
+      and orders[0] is :follow(_)
+      and every i, cue in cues {
+        orders[1 + i] is :play(note, wait) and note == cue.note and time + wait == cue.at
+      }
+  }
+
+  seconds = F64(time - @now) / 1000.0
+  @now = time
+  @mood = asked
   cues = @performance.play(@now)
   Speakers.send(orders_for(@mood, cues, @now))
   for cue in cues { @ensemble.start(cue.note, @mood) }
@@ -141,7 +158,7 @@ pub fn fall_silent() {
 task take_a_bow {
   run while @phase == :bowing
 
-  await sleep(bow_time)
+  await sleep(Duration.from_ms(bow_time))
   @phase = :reviewing(recorded())
 }
 
@@ -154,8 +171,30 @@ pub fn stop() {
 }
 
 pub fn back_to_program() {
-  signal([:hush])
-  @mood = Mood {}
-  @ensemble = Ensemble()
+  rest()
   @phase = :choosing
+}
+
+pub fn listen(recording: Recording) {
+  open_score()
+  @now = 0
+  @phase = :listening(recording)
+}
+
+// Brings a replay up to `time`. At its end, the applause is left to die away over the review.
+pub fn play_back(time: Int) {
+  :listening(recording) = copy @phase else return
+  was_over = @performance.is_over()
+  replay.catch_up(recording, edit @performance, time)
+  if @performance.is_over() and not was_over { signal([:hush, :applaud]) }
+  play_notes(time, replay.mood_at(recording, @performance, time))
+  if time < replay.end_of(recording) { return }
+  if not recording.is_finished() { rest() }
+  @phase = :reviewing(recording)
+}
+
+pub fn stop_listening() {
+  :listening(recording) = copy @phase else return
+  rest()
+  @phase = :reviewing(recording)
 }

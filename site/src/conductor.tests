@@ -79,6 +79,28 @@ pub fn tap_beats(tab: BrowserTab, count: Int, each_lasting: Duration = 500ms) {
   }
 }
 
+pub fn figures(tab: BrowserTab) -> List<Text> { tab.texts(css(".figures dd")) }
+
+// All that a review says, and the beats on its chart without the places that the window gives them.
+pub fn review_of(tab: BrowserTab) -> List<Text> {
+  var shown = tab.texts(css(".review hgroup > *, .figures dd, .key, .pause-length"))
+  for number in 1..=tab.count(css(".bead")) {
+    bead = css(".bead:nth-child({number} of .bead)")
+    height = (tab.attribute(bead, "transform") else "").cut_last(' ').1 else ""
+    shown.push("{tab.attribute(bead, "fill") else ""} {height} {tab.attribute(bead, "d") else ""}")
+  }
+
+  shown
+}
+
+// Thirteen beats at 120 a minute, which are loud and crisp from the seventh, and then the review.
+pub fn give_thirteen_beats(tab: BrowserTab) {
+  tap_beats(tab, 6)
+  for key in ["up", "up", "c"] { tab.press(key) }
+  tap_beats(tab, 7)
+  tab.click("Stop here")
+}
+
 pub fn at_the_keyboard(address: Str = "/?opus=1") -> BrowserTab {
   tab = open_tab(address)
   tab.set_frame_rate(10)

@@ -20,6 +20,13 @@ const commands: List<Command<Action>> = [
   Command { id: :help, label: "Show these keys", keys: "?" },
 ]
 
+type ListenerAction = mute | stop
+
+const listener_commands: List<Command<ListenerAction>> = [
+  Command { id: :mute, label: "Mute or unmute", keys: "m" },
+  Command { id: :stop, label: "Stop listening", keys: "escape" },
+]
+
 // One step for each dynamic mark, from pp to ff.
 const loudnesses = [0, 20, 36, 54, 74, 100]
 const leans: List<Section?> = [:violins, :woodwinds, none, :percussion, :brass, :low_strings]
@@ -33,6 +40,7 @@ var shows_help = false
 pub fn show_help() { @shows_help = true }
 
 pub fn press(event: KeyEvent) {
+  if concert.is_listening { return press_while_listening(event) }
   if concert.phase != :conducting { return }
   command = @listener.press(event, commands) else return
   match command {
@@ -46,6 +54,14 @@ pub fn press(event: KeyEvent) {
     :lean_right => lean_by(1)
     :mute => speakers.toggle_mute()
     :help => show_help()
+  }
+}
+
+fn press_while_listening(event: KeyEvent) {
+  command = @listener.press(event, listener_commands) else return
+  match command {
+    :mute => if not event.repeat { speakers.toggle_mute() }
+    :stop => concert.stop_listening()
   }
 }
 

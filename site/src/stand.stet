@@ -19,7 +19,9 @@ pub view Stand() {
 // The beat that's sounding, counting from 0. Before the first stroke, it's the one to come.
 live beat = max(concert.beats_given - 1, 0)
 
-live prompt = if concert.beats_given == 0 {
+live prompt = if concert.is_listening {
+  "Playing it back"
+} else if concert.beats_given == 0 {
   "Lift the baton, then bring it down to begin"
 } else if @beat == concert.piece.closing_beat() {
   "Hold it… then one last stroke to cut them off"
@@ -73,7 +75,7 @@ view Reading() {
       <span>"{per_minute(last.tempo.beat_length)} bpm"</span>
       <i class="dynamic">{dynamic_mark(last.gesture.loudness)}</i>
       <span>{touch_name(last.gesture.crispness)}</span>
-    } else {
+    } else if not concert.is_listening {
       <span>"Try about {(per_minute(concert.piece.beat_length) + 2) / 5 * 5} bpm"</span>
     }
   </p>

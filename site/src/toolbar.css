@@ -27,4 +27,5 @@ button {
   pointer-events: auto;
 }
 
+button.worded { border-radius: 2rem; }
 button:hover { border-color: var(--gold); background: #190c17; }

@@ -13,11 +13,17 @@ pub view Toolbar() {
       label={if speakers.is_muted { "Unmute" } else { "Mute" }}
       on.press={speakers.toggle_mute()}
     />
-    <span class="wide-only">
-      <Tool icon={icons.keyboard} label="Conduct by keyboard" on.press={keyboard.show_help()}/>
-    </span>
-    <Tool icon={icons.rotate_ccw} label="Start over" on.press={podium.begin()}/>
-    <Tool icon={icons.circle_stop} label="Stop here" on.press={concert.stop()}/>
+    if concert.is_listening {
+      <button class="worded" on.click={concert.stop_listening()}>
+        <Icon name={icons.circle_stop} class="wide-only"/>"Stop listening"
+      </button>
+    } else {
+      <span class="wide-only">
+        <Tool icon={icons.keyboard} label="Conduct by keyboard" on.press={keyboard.show_help()}/>
+      </span>
+      <Tool icon={icons.rotate_ccw} label="Start over" on.press={podium.begin()}/>
+      <Tool icon={icons.circle_stop} label="Stop here" on.press={concert.stop()}/>
+    }
   </header>
 }
 

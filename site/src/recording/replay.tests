@@ -1,4 +1,3 @@
-import ../music/figures { Style }
 import ../music/piece { strokes_in, written_beat }
 import ../rules/orchestra { Section }
 import ../rules/score { Score }

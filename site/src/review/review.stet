@@ -2,6 +2,7 @@
 import icons { Icon }
 import widgets/dialog
 import ../concert
+import ../playback
 import ../podium
 import ../recording/recording { Recording }
 import ../rules/expression { dynamic_mark }
@@ -21,6 +22,8 @@ pub view Review(recording: Recording) {
     class="review"
     aria-label="Your performance"
     on.close={concert.back_to_program()}
+    // An Escape that's still held from stopping a replay mustn't close the review too.
+    on.keydown.escape={if event.repeat { event.prevent_default() }}
   >
     // The focus starts here, so that one stroke too many of the space bar presses no button.
     <hgroup tabindex="-1" autofocus>
@@ -31,6 +34,9 @@ pub view Review(recording: Recording) {
     <Chart summary={summary} piece={concert.piece} width={chart_width}/>
     <Figures summary={summary}/>
     <footer>
+      <button on.click={playback.begin(recording)}>
+        <Icon name={icons.play} class="wide-only"/>"Listen"
+      </button>
       <button on.click={await concert.copy_link()}>
         <Icon name={icons.link} class="wide-only"/>"Copy link"
       </button>

@@ -1,13 +1,11 @@
 import test_tabs { BrowserTab, css, wait }
 import ../conductor {
-  FakeSpeakers, at_the_keyboard, notes_heard, orders_sent, place, prompt, tap_beats,
+  FakeSpeakers, at_the_keyboard, figures, notes_heard, orders_sent, place, prompt, tap_beats,
 }
 import ../music/piece { compose }
 import ../speakers { Speakers }
 
 with test_tabs, Speakers = FakeSpeakers {}
-
-fn figures(tab: BrowserTab) -> List<Text> { tab.texts(css(".figures dd")) }
 
 fn bead(tab: BrowserTab, number: Int, attribute: Str) -> Text {
   tab.attribute(css(".bead:nth-child({number} of .bead)"), attribute) else ""

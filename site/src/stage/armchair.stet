@@ -25,7 +25,7 @@ view Cushion() {
 view Feet() {
   <Cushion/>
   for side in [-1, 1] {
-    is_tapping = concert.phase == :conducting and concert.beats_given % 2 == max(side, 0)
+    is_tapping = concert.is_playing and concert.beats_given % 2 == max(side, 0)
     <g transform="translate({side * 34} 6) scale({side} 1)">
       <g class="foot" class.tapping={is_tapping}>
         <path class="slipper" d="M -21 -20 C -32 -70 -20 -98 0 -98 C 22 -98 30 -66 21 -20 Z"/>

@@ -8,6 +8,6 @@
   transition: fill 0.2s, opacity 0.6s;
 }
 
-:global(.conducting) .nameplate { opacity: 1; }
+:global(.playing) .nameplate { opacity: 1; }
 .nameplate.lit { fill: #fff; }
 .shade { fill: #12060f; fill-opacity: 0.3; fill-rule: evenodd; }
