@@ -193,6 +193,15 @@ pub fn play_back(time: Int) {
   @phase = :reviewing(recording)
 }
 
+// The chord is kept, to come back when the replay goes on. The applause has to start again.
+pub fn suspend_replay() {
+  signal([if @performance.is_over() { :hush } else { :follow(Mood { ..@mood, presence: 0.0 }) }])
+}
+
+pub fn resume_replay() {
+  if @performance.is_over() { signal([:applaud]) }
+}
+
 pub fn stop_listening() {
   :listening(recording) = copy @phase else return
   rest()

@@ -3,18 +3,22 @@ import ./concert
 import ./recording/recording { Recording }
 import ./recording/replay
 
-// When Listen was pressed.
+// When Listen was pressed, moved on by however long the tab has been hidden since.
 var started_at = Clock.monotonic()
+var hidden_at: MonotonicTime? = none
+
+live is_running = concert.is_listening and @hidden_at is none
 
 pub fn begin(recording: Recording) {
   @started_at = Clock.monotonic()
+  @hidden_at = none
   concert.listen(recording)
 }
 
 fn position() -> Int { (Clock.monotonic() - @started_at).ms() }
 
 task follow_frames {
-  run while concert.is_listening
+  run while @is_running
 
   loop {
     _ = await Window.next_frame()
@@ -24,10 +28,27 @@ task follow_frames {
 
 // Frames can be far apart on a slow device, so a stroke doesn't wait for one.
 task strike_on_time {
-  run while concert.is_listening
+  run while @is_running
 
   while concert.phase is :listening(recording) {
     await sleep(Duration.from_ms(replay.next_time(recording, concert.beats_given) - position()))
     concert.play_back(position())
+  }
+}
+
+task wait_while_hidden {
+  run while concert.is_listening
+
+  loop {
+    if not Window.is_visible() and @hidden_at is none {
+      @hidden_at = Clock.monotonic()
+      concert.suspend_replay()
+    } else if Window.is_visible() and @hidden_at is some(since) {
+      @started_at += Clock.monotonic() - since
+      @hidden_at = none
+      concert.resume_replay()
+    }
+
+    await Window.wait_for(["visibilitychange"])
   }
 }

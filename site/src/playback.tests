@@ -82,6 +82,27 @@ test "a listener's pointer and keys change nothing, and Escape returns to the re
   expect review_of(tab) == review and figures(tab)[0] == "0:06" and tab.count(css(".bead")) == 13
 }
 
+test "a hidden tab waits in silence, and goes on from where it was" {
+  tab = after_thirteen_beats()
+  live_notes = notes_heard().size
+  tab.click("Listen")
+  wait(2250ms)
+  tab.hide()
+  orders = orders_sent().size
+  wait(20s)
+  expect orders_sent().size == orders and mood_heard().presence == 0.0
+  tab.show()
+  wait(240ms)
+  expect place(tab) == "Bar 1, 3" and mood_heard().presence == 1.0
+  wait(20ms)
+  expect place(tab) == "Bar 2, 1" and reading(tab)[0] == "120 bpm"
+  wait(7s)
+  expect notes_heard()[live_notes..] == notes_before(13)
+
+  // A hurried note would have had to wait for the one before it.
+  expect orders_sent()[orders..].all(order => not (order is :play(_, delay) and delay > 20))
+}
+
 test "a listener can mute it, stop it and hear it again from the top" {
   tab = after_thirteen_beats()
   tab.click("Listen")
@@ -97,7 +118,7 @@ test "a listener can mute it, stop it and hear it again from the top" {
   expect place(tab) == "Bar 1, 1"
 }
 
-test "a finished performance ends with the applause, which Escape can cut short" {
+test "a finished performance ends with applause, which waits while hidden and Escape cuts short" {
   set_time_limit(120s)
   tab = at_the_keyboard()
   tab.set_frame_rate(5)
@@ -110,6 +131,11 @@ test "a finished performance ends with the applause, which Escape can cut short"
   wait(3400ms)
   expect tab.is_visible("Bravo!") and orders_sent().count(order => order == :applaud) == 2
   expect notes_heard()[live_notes..] == notes_before(116)
+  tab.hide()
+  wait(20s)
+  expect orders_sent().last() == :hush
+  tab.show()
+  expect tab.is_visible("Bravo!") and orders_sent().count(order => order == :applaud) == 3
   is_cut_short = each(true, false)
   if is_cut_short { tab.press("escape") } else { wait(200ms) }
   expect figures(tab) == shown and (orders_sent().last() == :hush) == is_cut_short
