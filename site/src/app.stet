@@ -72,7 +72,12 @@ view Page() {
       :bowing => <Ovation room={window_size.room}/>
       :reviewing(recording) => <Review recording={recording}/>
       :listening(_) => {
-        if concert.is_bowing { <Ovation room={window_size.room}/> } else { <Stand/> }
+        if concert.is_bowing {
+          <Ovation room={window_size.room}/>
+        } else {
+          <Stand/>
+          <Wand room={window_size.room}/>
+        }
         <Toolbar/>
       }
     }

@@ -1,7 +1,11 @@
-// Keeps time for a replay, as the podium does for a conductor.
+// Keeps time for a replay and moves its baton, as the podium does for a conductor.
 import ./concert
+import ./podium { Ring, rings_kept, trail_frames }
 import ./recording/recording { Recording }
 import ./recording/replay
+import ./stage/mime
+import ./stage/point { Point }
+import ./window_size
 
 // When Listen was pressed, moved on by however long the tab has been hidden since.
 var started_at = Clock.monotonic()
@@ -9,9 +13,24 @@ var hidden_at: MonotonicTime? = none
 
 live is_running = concert.is_listening and @hidden_at is none
 
+pub var trail: List<Point> = []
+
+pub live tip: Point? = if concert.phase is :listening(recording) {
+  mime.tip_at(replay.between(recording, concert.performance, concert.now), window_size.room)
+} else {
+  none
+}
+
+pub live rings = List.filled_by(min(concert.beats_given, rings_kept), back => {
+  beat = concert.beats_given - 1 - back
+  gesture = concert.performance.beats[beat].gesture
+  Ring { beat, center: mime.landing_of(gesture, window_size.room), loudness: gesture.loudness }
+})
+
 pub fn begin(recording: Recording) {
   @started_at = Clock.monotonic()
   @hidden_at = none
+  @trail = []
   concert.listen(recording)
 }
 
@@ -23,6 +42,8 @@ task follow_frames {
   loop {
     _ = await Window.next_frame()
     concert.play_back(position())
+    if @trail.size >= trail_frames { _ = @trail.remove(0) }
+    if @tip is some(tip) { @trail.push(tip) } else { @trail = [] }
   }
 }
 

@@ -1,7 +1,7 @@
 import test_tabs { BrowserTab, css, wait }
 import ./conductor {
-  FakeSpeakers, at_the_keyboard, figures, give_thirteen_beats, mood_heard, move_to, notes_heard,
-  orders_sent, place, prompt, reading, review_of, tap_beats,
+  FakeSpeakers, at_the_keyboard, figures, give_thirteen_beats, mood_heard, moods_heard, move_to,
+  notes_heard, on_the_podium, orders_sent, place, prompt, reading, review_of, tap_beats,
 }
 import ./music/piece { compose }
 import ./rules/score { Note }
@@ -101,6 +101,91 @@ test "a hidden tab waits in silence, and goes on from where it was" {
 
   // A hurried note would have had to wait for the one before it.
   expect orders_sent()[orders..].all(order => not (order is :play(_, delay) and delay > 20))
+}
+
+// Where the baton's tip is, to the nearest pixel.
+fn tip_of(tab: BrowserTab) -> List<Int> {
+  transform = tab.attribute(css(".wand > g"), "transform") else ""
+  numbers = transform["translate(".size..].cut(')').0.words().list()
+  numbers.filter_map(number => number.to_float()?.round().to_int_clamped())
+}
+
+test "a baton beats along in a window of any size, and the players get ready for it" {
+  tab = at_the_keyboard()
+  tap_beats(tab, 1)
+  for key in ["left", "left", "up", "up"] { tab.press(key) }
+  wait(1500ms)
+  tap_beats(tab, 1)
+  tab.click("Stop here")
+  tab.resize(400, 1000)
+  tab.set_frame_rate(20)
+  tab.click("Listen")
+  wait(200ms)
+  expect tab.count(css(".open-mouth, .demonstration, .ring")) == 0
+  wait(500ms)
+  expect tab.count(css(".tuba .open-mouth")) == 1 and tip_of(tab)[1] < 500
+  wait(310ms)
+  expect tip_of(tab) == [200, 700] and tab.count(css(".ring")) == 1
+
+  // The baton is down in the silent pause, and then lands over the violins.
+  wait(1250ms)
+  expect tab.count(css(".wand .tip")) == 0 and tab.count(css(".nameplate.lit")) == 0
+  wait(750ms)
+  expect tip_of(tab) == [40, 700] and tab.texts(css(".nameplate.lit")) == ["Violins"]
+}
+
+// A smooth wave from y = 500 down to 600 and back, whose beat comes 300 ms in.
+fn small_wave(tab: BrowserTab) {
+  for y in [510, 535, 565, 590, 600, 590, 565, 535, 510, 500] {
+    wait(50ms)
+    move_to(tab, 500, y)
+  }
+}
+
+test "a swell, a silent pause and a long hold all come again" {
+  set_time_limit(240s)
+  tab = on_the_podium(height: 700)
+  tab.set_frame_rate(4)
+
+  // The baton can get down to y = 500 without a stroke only by way of a button.
+  tab.click("Start over")
+  for y in [600, 500] { move_to(tab, 500, y) }
+  wait(1500ms)
+  for _ in 0..6 { small_wave(tab) }
+  for y in [450, 400, 350, 300, 250, 200] {
+    wait(750ms)
+    move_to(tab, 500, y)
+  }
+
+  wait(300ms)
+  for y in [600, 590] { move_to(tab, 500, y) }
+  tab.hover("Start over")
+  wait(5500ms)
+  for y in [600, 400] { move_to(tab, 500, y) }
+  wait(500ms)
+  for y in [600, 590] { move_to(tab, 500, y) }
+  tab.set_frame_rate(1)
+  wait(60s)
+  for y in [400, 600, 590] { move_to(tab, 500, y) }
+  tab.click("Stop here")
+  expect figures(tab)[3] == "60.0 s" and tab.count(css(".bead")) == 9
+
+  tab.set_frame_rate(4)
+  tab.click("Listen")
+  wait(3600ms)
+  expect place(tab) == "Bar 2, 3" and reading(tab)[1] == "p" and mood_heard().loudness == 0.17
+  wait(4800ms)
+  expect place(tab) == "Bar 2, 3" and mood_heard().loudness == 0.94 and mood_heard().presence == 1.0
+  wait(4s)
+  frame = moods_heard().size - 1
+  wait(2090ms)
+  expect place(tab) == "Bar 3, 1" and moods_heard()[frame..].all(mood => mood.presence == 0.0)
+  wait(20ms)
+  expect place(tab) == "Bar 3, 2"
+  wait(9980ms)
+  expect place(tab) == "Bar 3, 2" and mood_heard().presence == 1.0
+  wait(20ms)
+  expect place(tab) == "Bar 3, 3"
 }
 
 test "a listener can mute it, stop it and hear it again from the top" {

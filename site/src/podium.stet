@@ -14,8 +14,8 @@ pub data Ring { key beat: Int, center: Point, loudness: Int }
 // The key that gives beats, while it has the baton in place of a pointer.
 type BeatKey = unused | down | up
 
-const trail_frames = 14
-const rings_kept = 3
+pub const trail_frames = 14
+pub const rings_kept = 3
 
 pub var trail: List<Point> = []
 pub var rings: List<Ring> = []

@@ -1,6 +1,5 @@
 // The orchestra on its stage, under the lights.
 import ../concert
-import ../podium
 import ../rules/lean { middle_of }
 import ../rules/orchestra { Section }
 import ./armchair { Armchair }
@@ -9,6 +8,7 @@ import ./player { Player }
 import ./point { at, blend }
 import ./rising_notes { RisingNotes }
 import ./seating { Room, Seat }
+import ./wand
 
 pub view Stage(room: Room) {
   <svg class="layer" viewBox="0 0 {room.width} {room.height}" role="img" aria-label="The orchestra">
@@ -35,7 +35,7 @@ view Players(room: Room, section: Section) {
 
 view Seated(room: Room, seat: Seat, prominence: F64) {
   live pose = concert.ensemble.pose_of(seat.part)
-  live gaze = seat.gaze_toward(podium.tip else at(room.width / 2.0, room.height))
+  live gaze = seat.gaze_toward(wand.tip else at(room.width / 2.0, room.height))
 
   <Player seat={seat} pose={@pose} gaze={@gaze} prominence={prominence}/>
 }

@@ -1,17 +1,23 @@
 // The baton as it's drawn, with the trail of its tip and a ring where each beat landed.
 import ../concert
+import ../playback
 import ../podium
 import ./point { Point, at }
 import ./seating { Room }
 
+// In a replay the baton beats by itself, wherever the pointer is.
+pub live tip = if concert.is_listening { playback.tip } else { podium.tip }
+live trail = if concert.is_listening { playback.trail } else { podium.trail }
+live rings = if concert.is_listening { playback.rings } else { podium.rings }
+
 pub view Wand(room: Room) {
   <svg class="layer wand" viewBox="0 0 {room.width} {room.height}" aria-hidden="true">
-    if concert.beats_given == 0 { <Demonstration room={room}/> }
-    for ring in podium.rings {
+    if concert.beats_given == 0 and not concert.is_listening { <Demonstration room={room}/> }
+    for ring in @rings {
       <circle class="ring" cx={ring.center.x} cy={ring.center.y} r={24 + ring.loudness * 3 / 4}/>
     }
-    <path class="trail" d={ribbon(podium.trail)}/>
-    if podium.tip is some(tip) { <Stick room={room} tip={tip}/> }
+    <path class="trail" d={ribbon(@trail)}/>
+    if @tip is some(tip) { <Stick room={room} tip={tip}/> }
   </svg>
 }
 
