@@ -1,7 +1,5 @@
 // The piece on the stands, and how far the orchestra has got with it.
-import browser
 import router
-import widgets/toasts
 import ./music/figures { Style }
 import ./music/piece { Opus, Piece, compose, last_opus }
 import ./recording/hold { Heard }
@@ -53,14 +51,6 @@ pub fn choose(style: Style, opus: Opus) {
 // It's never the same one again.
 pub fn choose_another() {
   choose(@piece.style, 1 + (@piece.opus + Random.below(last_opus - 1)) % last_opus)
-}
-
-pub fn copy_link() {
-  if await Clipboard.write(window.location.href) {
-    toasts.show("A link to this piece is copied.", kind: :success)
-  } else {
-    toasts.show("This browser wouldn't copy it, but the link is in the address bar.", kind: :error)
-  }
 }
 
 pub fn begin() {
@@ -162,7 +152,9 @@ task take_a_bow {
   @phase = :reviewing(recorded())
 }
 
-fn recorded() -> Recording { record(@piece.style, @piece.opus, @performance.beats, @heard) }
+fn recorded() -> Recording {
+  record(@piece.style, @piece.opus, @performance.beats, @heard)
+}
 
 // It takes two strokes for a performance to have a shape.
 pub fn stop() {
@@ -170,9 +162,22 @@ pub fn stop() {
   if @beats_given >= 2 { @phase = :reviewing(recorded()) }
 }
 
+// The address may have been a link to the performance that's being left.
 pub fn back_to_program() {
-  rest()
+  put_piece_in_address()
+  show_program()
+}
+
+pub fn show_program() {
+  if @phase != :choosing { rest() }
   @phase = :choosing
+}
+
+// The recording's piece goes on the stands, for Listen and Encore.
+pub fn open_review(recording: Recording) {
+  show_program()
+  @piece = compose(recording.style, recording.opus)
+  @phase = :reviewing(recording)
 }
 
 pub fn listen(recording: Recording) {

@@ -93,6 +93,12 @@ pub fn review_of(tab: BrowserTab) -> List<Text> {
   shown
 }
 
+// The link that a review gives, without its host.
+pub fn copy_link(tab: BrowserTab) -> Text {
+  tab.click("Copy link")
+  "/#{(tab.copied() else "").cut('#').1 else panic("no link was copied")}"
+}
+
 // Thirteen beats at 120 a minute, which are loud and crisp from the seventh, and then the review.
 pub fn give_thirteen_beats(tab: BrowserTab) {
   tap_beats(tab, 6)

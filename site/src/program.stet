@@ -1,6 +1,7 @@
 // The first screen, where the piece is chosen.
 import icons { Icon }
 import ./concert
+import ./links
 import ./music/figures { Style }
 import ./podium
 
@@ -10,6 +11,13 @@ pub view Program() {
     <p>"Wave the pointer like a baton. They’ll follow you anywhere."</p>
   </hgroup>
   <section class="paper program light" aria-label="Program">
+    if links.is_damaged {
+      <p class="alert warning" role="alert">
+        <strong>"This link is damaged"</strong> <span>
+          "Ask for it again, or conduct a piece yourself."
+        </span>
+      </p>
+    }
     <hgroup class="piece">
       <h2>{concert.piece.title}</h2>
       <p>{concert.piece.subtitle()}</p>

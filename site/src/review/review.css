@@ -30,3 +30,5 @@ dd { margin: 0; font: clamp(1.05rem, 3.5vw, 1.35rem) / 1.3 var(--font-heading); 
 footer { justify-content: center; }
 footer button:not(.primary) { background: #ffffff1a; }
 footer .primary { padding-inline: clamp(0.8rem, 3vw, 2rem); }
+.link-to-copy { max-width: 36rem; margin: 1rem auto 0; color: #c9b7a4; text-align: center; }
+.link-to-copy input { color: var(--cream); }

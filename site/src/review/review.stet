@@ -1,7 +1,10 @@
 // The last screen, with the chart of the performance and the critic's notice.
+import browser
 import icons { Icon }
 import widgets/dialog
+import widgets/toasts
 import ../concert
+import ../links
 import ../playback
 import ../podium
 import ../recording/recording { Recording }
@@ -12,6 +15,16 @@ import ./critic
 import ./summary { Summary, as_clock, as_seconds }
 
 pub view Review(recording: Recording) {
+  var shows_link = false
+
+  fn copy_link() {
+    is_copied = await Clipboard.write(links.link_for(recording))
+    @shows_link = not is_copied
+    if is_copied {
+      toasts.show("A link to this performance is copied.", kind: :success)
+    }
+  }
+
   summary = recording.summary()
 
   // The chart is drawn at about its real size, so that its words can be read on a phone.
@@ -33,11 +46,12 @@ pub view Review(recording: Recording) {
     </hgroup>
     <Chart summary={summary} piece={concert.piece} width={chart_width}/>
     <Figures summary={summary}/>
+    if @shows_link { <LinkToCopy link={links.link_for(recording)}/> }
     <footer>
       <button on.click={playback.begin(recording)}>
         <Icon name={icons.play} class="wide-only"/>"Listen"
       </button>
-      <button on.click={await concert.copy_link()}>
+      <button on.click={await copy_link()}>
         <Icon name={icons.link} class="wide-only"/>"Copy link"
       </button>
       <button
@@ -48,9 +62,18 @@ pub view Review(recording: Recording) {
       >
         <Icon name={icons.dices} class="wide-only"/>"Another piece"
       </button>
-      <button class="primary" on.click={podium.begin()}>"Encore"</button>
+      <button class="primary" on.click={podium.begin()}>
+        if links.is_open { "Conduct it yourself" } else { "Encore" }
+      </button>
     </footer>
   </dialog.AlertDialog>
+}
+
+view LinkToCopy(link: Str) {
+  <label class="link-to-copy">
+    "This browser wouldn’t copy the link, so here it is."
+    <input readonly autofocus value={link} on.mount={element.select()}/>
+  </label>
 }
 
 view Figures(summary: Summary) {

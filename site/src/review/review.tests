@@ -84,11 +84,11 @@ test "an encore starts the same piece afresh" {
   expect figures(tab) == ["0:01", "120 bpm", "mf", "None", "None"]
 }
 
-test "the review gives a link to the piece, and leads back to the program" {
+test "the review gives a link to the performance, and leads back to the program" {
   tab = short_performance()
   tab.click("Copy link")
-  expect (tab.copied() else "").ends_with("/?style=waltz&opus=1")
-    and tab.is_visible("A link to this piece is copied.")
+  expect (tab.copied() else "").contains("/#performance=")
+    and tab.is_visible("A link to this performance is copied.")
   if each(true, false) { tab.click("Another piece") } else { tab.press("escape") }
   expect tab.is_visible("Pick up the baton") and tab.count(css(".review")) == 0
 }

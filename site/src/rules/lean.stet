@@ -14,7 +14,9 @@ pub fn toward(section: Section) -> Lean {
   Lean { x: middle_of(section), y: if section == :percussion { 0.2 } else { 0.6 } }
 }
 
-pub fn favoring(favorite: Section?) -> Lean { favorite.map(section => toward(section)) else Lean {} }
+pub fn favoring(favorite: Section?) -> Lean {
+  favorite.map(section => toward(section)) else Lean {}
+}
 
 pub fn Lean.drift_to(edit self, target: Lean, milliseconds: F64) {
   share = 1.0 - (-milliseconds / settling_time).exp()

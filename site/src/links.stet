@@ -1,0 +1,27 @@
+// Gives out links to performances, and opens the one that's in the address.
+import browser
+import router
+import ./concert
+import ./recording/link { Link, link_to, read_link }
+import ./recording/recording { Recording }
+
+var page_address = "{window.location.origin}{window.location.pathname}"
+var in_address = Link.to_piece
+
+pub live is_open = @in_address is :to_performance(_)
+pub live is_damaged = @in_address == :damaged
+
+pub fn link_for(recording: Recording) -> Text { link_to(@page_address, recording) }
+
+// A link that's pasted over the address, or reached by Back, may not load the page again.
+task follow_address {
+  restart on router.url
+
+  // The router leaves out a # that has nothing after it, as a link that's cut short may.
+  @in_address = read_link(window.location.href)
+  match copy @in_address {
+    :to_performance(recording) => concert.open_review(recording)
+    :damaged => concert.show_program()
+    :to_piece => if router.arrival == :back_forward { concert.show_program() }
+  }
+}

@@ -1,0 +1,138 @@
+import test_tabs { BrowserTab, css, open_blank_tab, open_tab, wait }
+import ./conductor {
+  FakeSpeakers, at_the_keyboard, copy_link, give_thirteen_beats, orders_sent, place, reading,
+  review_of, tap_beats,
+}
+import ./speakers { Speakers }
+
+with test_tabs, Speakers = FakeSpeakers {}
+
+const damaged = "This link is damaged"
+
+fn link_to_beats(count: Int, address: Str = "/?style=march&opus=12") -> Text {
+  tab = at_the_keyboard(address: address)
+  tap_beats(tab, count)
+  tab.click("Stop here")
+  copy_link(tab)
+}
+
+test "a link opens on the same review, in silence, and its piece can be conducted" {
+  tab = at_the_keyboard()
+  give_thirteen_beats(tab)
+  link = copy_link(tab)
+  (orders, wakings) = (orders_sent().size, Speakers.wake.calls.size)
+  friend = open_tab(link, browser: "friend")
+  friend.set_frame_rate(10)
+  wait(3s)
+  expect review_of(friend) == review_of(tab) and not friend.is_visible("Encore")
+  expect orders_sent().size == orders and Speakers.wake.calls.size == wakings
+  friend.reload()
+  friend.click("Listen")
+  wait(4100ms)
+  expect place(friend) == "Bar 3, 1" and reading(friend) == ["120 bpm", "ff", "crisp"]
+  friend.click("Stop listening")
+  expect copy_link(friend) == link
+
+  friend.click("Conduct it yourself")
+  expect place(friend) == "Bar 1" and friend.address() == "/?style=waltz&opus=1"
+  tap_beats(friend, 2)
+  friend.click("Stop here")
+  expect friend.is_visible("Encore") and friend.count(css(".bead")) == 2
+}
+
+test "leaving a link's review takes the link out of the address" {
+  tab = open_tab(link_to_beats(2), browser: "friend")
+  tab.press("escape")
+  tab.reload()
+  expect tab.is_visible("March of the Blue Biscuit") and tab.is_visible("Pick up the baton")
+}
+
+test "a damaged link says so on the first screen, which works" {
+  link = link_to_beats(13)
+  other = if link[80] == 'A' { "B" } else { "A" }
+  tab = open_tab(
+    each(link[..link.size - 10], "{link[..80]}{other}{link[81..]}", "/#p", "/#", "/#%ff%")
+  )
+  expect tab.is_visible(damaged) and tab.count(css(".review")) == 0
+  tab.click("Pick up the baton")
+  tap_beats(tab, 1)
+  expect place(tab) == "Bar 1, 1"
+  tab.click("Stop here")
+  expect tab.is_visible("Pick up the baton") and not tab.is_visible(damaged)
+  tab.visit("/?style=march&opus=12")
+  expect tab.is_visible("March of the Blue Biscuit") and not tab.is_visible(damaged)
+}
+
+test "a link that's pasted over another stops its replay, and Back returns to the first" {
+  (first, second) = (link_to_beats(3), link_to_beats(5, address: "/?opus=7"))
+  tab = open_tab("/", browser: "friend")
+  tab.set_frame_rate(10)
+  tab.visit(first)
+  tab.click("Listen")
+  wait(1200ms)
+  tab.visit(second)
+  wait(1s)
+  expect tab.count(css(".bead")) == 5
+  tab.back()
+  expect tab.count(css(".bead")) == 3 and tab.has_text(css(".masthead"), "Blue Biscuit")
+  tab.back()
+  expect tab.is_visible("Pick up the baton") and tab.count(css(".review")) == 0
+}
+
+// Conducts a whole march unevenly, and returns what the stand showed for each beat.
+fn conduct_march(tab: BrowserTab) -> List<List<Text>> {
+  var readings = List<List<Text>>()
+  for beat, length in march_waits {
+    tab.key_down("space")
+    readings.push([place(tab)] + reading(tab))
+
+    // The long waits take turns to be a swell and a silent pause.
+    if beat % 80 != 20 { tab.key_up("space") }
+    tab.press(if beat % 20 < 5 { "up" } else if beat % 20 < 10 { "down" } else { "c" })
+    if beat % 16 == 0 {
+      tab.press(if beat < 32 { "left" } else { "right" })
+    }
+
+    wait(length)
+    if beat % 80 == 20 { tab.key_up("space") }
+  }
+
+  tap_beats(tab, 1, each_lasting: 4s)
+  readings
+}
+
+const march_waits = List.filled_by(153, beat => {
+  Duration.from_ms(if beat % 40 == 20 { 2700 } else { 201 + beat * 37 % 190 })
+})
+
+test "a whole march fits in a link, and plays on a phone with the readings that it first had" {
+  set_time_limit(240s)
+  tab = at_the_keyboard(address: "/?style=march&opus=9999")
+  tab.resize(1000, 700)
+  tab.set_frame_rate(3)
+  title = tab.texts(css(".toolbar h1"))
+  readings = conduct_march(tab)
+  link = copy_link(tab)
+  expect (tab.copied() else "").size <= 2000 and tab.count(css(".key")) == 6
+
+  phone = open_blank_tab(browser: "phone")
+  phone.resize(390, 800)
+  phone.set_frame_rate(3)
+  orders = orders_sent().size
+  phone.visit(link)
+  expect review_of(phone) == review_of(tab) and phone.count(css(".bead")) == 153
+  expect orders_sent().size == orders
+  phone.click("Listen")
+  wait(1010ms)
+  for beat, length in march_waits {
+    expect [place(phone)] + reading(phone) == readings[beat]
+    wait(length)
+  }
+
+  expect phone.is_visible("Bravo!") and orders_sent()[orders..].has(:applaud)
+  wait(4s)
+  phone.click("Conduct it yourself")
+  wait(3s)
+  expect phone.texts(css(".toolbar h1")) == title and place(phone) == "Bar 1"
+  expect phone.stored_keys(:local).is_empty()
+}

@@ -1,0 +1,21 @@
+// A link to a performance. It's all in the fragment, which no server is sent.
+import ./packing { pack, unpack }
+import ./recording { Recording }
+
+const label = "performance="
+
+pub type Link = to_piece | to_performance(Recording) | damaged
+
+// `page` is the page's address, with no query.
+pub fn link_to(page: Str, recording: Recording) -> Text { "{page}#{label}{pack(recording)}" }
+
+// One changed character can spoil the # or the label, but not both. So an address that has either
+// was meant for a performance.
+pub fn read_link(address: Str) -> Link {
+  (_, some(fragment)) = address.cut('#') else {
+    return if address.contains(label) { :damaged } else { :to_piece }
+  }
+
+  recording = unpack(fragment.strip_prefix(label) else return :damaged) else return :damaged
+  :to_performance(recording)
+}

@@ -1,0 +1,26 @@
+#!/usr/bin/env python3
+"""A link that the browser won't copy is shown. A page test's clipboard never refuses."""
+from chromium import on_the_podium
+from listening import EAR, hold_after
+
+REFUSE = """
+navigator.clipboard.writeText = () => Promise.reject(new DOMException("Denied", "NotAllowedError"))
+document.execCommand = () => false
+"""
+REVIEW = 'document.querySelector(".review hgroup").innerText + document.querySelector(".figures").innerText'
+
+with on_the_podium(first_script=EAR + REFUSE) as tab:
+    hold_after(tab, beats=5)
+    tab.click("Stop here")
+    tab.wait_until('document.querySelector(".review")?.getAnimations().length == 0', "the review is still")
+    review = tab.run(REVIEW)
+    assert not tab.run('Boolean(document.querySelector(".review input"))')
+
+    tab.click("Copy link")
+    tab.wait_until('document.activeElement.matches(".review input")', "the link has the focus")
+    link = tab.run("document.activeElement.value")
+    assert tab.run("getSelection().toString()") == link, "it isn't selected"
+
+    tab.call("Page.navigate", url=link)
+    tab.wait_until('document.querySelector(".review .primary")?.innerText == "Conduct it yourself"', "it opens")
+    assert tab.run(REVIEW) == review
