@@ -1,5 +1,6 @@
 import widgets/toasts
 import widgets/tooltips
+import ./archive
 import ./concert
 import ./keyboard { KeysHelp }
 import ./podium
@@ -42,6 +43,10 @@ claim never uses Performance.play except [concert.play_notes]
 claim never uses Speakers.send except [concert.play_notes, concert.signal]
 claim never uses concert.play_notes except [concert.advance, concert.play_back]
 
+// Only a last stroke and Stop here keep a performance, so a link or a replay never does.
+claim never uses archive.keep except [concert.keep_performance]
+claim never uses concert.keep_performance except [concert.give_beat, concert.stop]
+
 view Page() {
   <main
     class="dark"
@@ -69,7 +74,7 @@ view Page() {
         <Stand/>
         <Wand room={window_size.room}/>
       }
-      :bowing => <Ovation room={window_size.room}/>
+      :bowing(_) => <Ovation room={window_size.room}/>
       :reviewing(recording) => <Review recording={recording}/>
       :listening(_) => {
         if concert.is_bowing {

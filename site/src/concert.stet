@@ -1,5 +1,6 @@
 // The piece on the stands, and how far the orchestra has got with it.
 import router
+import ./archive
 import ./music/figures { Style }
 import ./music/piece { Opus, Piece, compose, last_opus }
 import ./recording/hold { Heard }
@@ -11,7 +12,7 @@ import ./sound/synth { Order, orders_for }
 import ./speakers { Speakers }
 import ./stage/ensemble { Ensemble }
 
-pub type Phase = choosing | conducting | bowing | reviewing(Recording) | listening(Recording)
+pub type Phase = choosing | conducting | bowing(Recording) | reviewing(Recording) | listening(Recording)
 
 pub var phase = Phase.choosing
 pub var piece = piece_in_address()
@@ -19,6 +20,9 @@ pub var performance = Performance(@piece.score, @piece.beat_length)
 pub var performances_begun = 0
 pub var mood = Mood {}
 pub var ensemble = Ensemble()
+
+// The browser wouldn't keep the performance that's being reviewed.
+pub var is_unkept = false
 
 // What each beat's chord has done, for the recording.
 var heard: List<Heard> = []
@@ -29,7 +33,7 @@ pub var now = 0
 pub live beats_given = @performance.beats.size
 pub live is_paused = @performance.is_paused(@now)
 pub live is_listening = @phase is :listening(_)
-pub live is_bowing = @phase == :bowing or (@is_listening and @performance.is_over())
+pub live is_bowing = @phase is :bowing(_) or (@is_listening and @performance.is_over())
 pub live is_playing = @phase == :conducting or (@is_listening and not @is_bowing)
 
 // The address names the piece, so a link gives a friend the same one.
@@ -80,8 +84,8 @@ pub fn give_beat(at: Int, gesture: Gesture) {
   @performance.stroke(at, gesture)
   @heard.push(Heard {})
   if @performance.is_over() {
-    @phase = :bowing
     signal([:hush, :applaud])
+    @phase = :bowing(keep_performance())
   }
 }
 
@@ -146,20 +150,22 @@ pub fn fall_silent() {
 }
 
 task take_a_bow {
-  run while @phase == :bowing
+  run while @phase is :bowing(_)
 
   await sleep(Duration.from_ms(bow_time))
-  @phase = :reviewing(recorded())
+  if copy @phase is :bowing(recording) { @phase = :reviewing(recording) }
 }
 
-fn recorded() -> Recording {
-  record(@piece.style, @piece.opus, @performance.beats, @heard)
+fn keep_performance() -> Recording {
+  recording = record(@piece.style, @piece.opus, @performance.beats, @heard)
+  @is_unkept = not archive.keep(recording)
+  recording
 }
 
 // It takes two strokes for a performance to have a shape.
 pub fn stop() {
   back_to_program()
-  if @beats_given >= 2 { @phase = :reviewing(recorded()) }
+  if @beats_given >= 2 { @phase = :reviewing(keep_performance()) }
 }
 
 // The address may have been a link to the performance that's being left.
@@ -176,6 +182,7 @@ pub fn show_program() {
 // The recording's piece goes on the stands, for Listen and Encore.
 pub fn open_review(recording: Recording) {
   show_program()
+  @is_unkept = false
   @piece = compose(recording.style, recording.opus)
   @phase = :reviewing(recording)
 }

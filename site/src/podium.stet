@@ -154,13 +154,13 @@ fn lift() -> Int? {
 }
 
 task keep_time {
-  run while concert.phase is :conducting | :bowing
+  run while concert.phase is :conducting | :bowing(_)
 
   var last_frame = await Window.next_frame()
   loop {
     frame = await Window.next_frame()
     time = frame.to_int_clamped()
-    if concert.phase == :bowing { step_down() } else { watch_hand(time) }
+    if concert.phase is :bowing(_) { step_down() } else { watch_hand(time) }
     @lean.drift_to(@lean_target, frame - last_frame)
     concert.advance(time, stance())
     last_frame = frame

@@ -4,13 +4,14 @@ import ./conductor { at_the_keyboard, place, tap_beats }
 
 with test_tabs
 
-test "a reload in the middle of a piece goes back to its program" {
+test "a reload in the middle of a piece goes back to its program, and keeps nothing" {
   set_time_limit(120s)
   tab = at_the_keyboard(address: "/?style=march&opus=12")
   tap_beats(tab, 2)
   expect place(tab) == "Bar 1, 2"
   tab.reload()
   expect tab.is_visible("March of the Blue Biscuit") and tab.is_visible("Pick up the baton")
+  expect tab.stored_keys(:local).is_empty()
 }
 
 test "nothing that someone does at random breaks the page" {

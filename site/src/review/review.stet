@@ -46,6 +46,11 @@ pub view Review(recording: Recording) {
     </hgroup>
     <Chart summary={summary} piece={concert.piece} width={chart_width}/>
     <Figures summary={summary}/>
+    if concert.is_unkept {
+      <p class="alert warning" role="alert">
+        "This browser couldn’t keep the performance. Copy its link to save it."
+      </p>
+    }
     if @shows_link { <LinkToCopy link={links.link_for(recording)}/> }
     <footer>
       <button on.click={playback.begin(recording)}>
