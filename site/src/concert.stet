@@ -43,7 +43,7 @@ fn piece_in_address() -> Piece {
   compose(style, opus)
 }
 
-fn put_piece_in_address() {
+pub fn put_piece_in_address() {
   router.replace("?style={@piece.style.name}&opus={@piece.opus}")
 }
 

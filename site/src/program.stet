@@ -1,11 +1,15 @@
 // The first screen, where the piece is chosen.
 import icons { Icon }
+import ./archive
 import ./concert
 import ./links
 import ./music/figures { Style }
+import ./past { PastPerformances }
 import ./podium
 
 pub view Program() {
+  var shows_past = false
+
   <hgroup class="billing">
     <h1>"The Armchair Conductor"</h1>
     <p>"Wave the pointer like a baton. They’ll follow you anywhere."</p>
@@ -23,6 +27,18 @@ pub view Program() {
       <p>{concert.piece.subtitle()}</p>
     </hgroup>
     <Choices/>
+    if not archive.past.is_empty() {
+      <button
+        class="ghost small open-past"
+        on.click={
+          // A tab that was frozen hasn't heard of the others' performances.
+          archive.read_again()
+          @shows_past = true
+        }
+      >
+        <Icon name={icons.history}/>"Past performances"
+      </button>
+    }
     <ul class="tips">
       <Tip icon={icons.arrow_down_to_line} name="Beat">"Each downstroke plays one beat"</Tip>
       <Tip icon={icons.audio_waveform} name="Shape">"Big is loud, and a flick is crisp"</Tip>
@@ -32,6 +48,7 @@ pub view Program() {
       <Tip icon={icons.hand} name="Hold">"Keep still to sustain the chord"</Tip>
     </ul>
   </section>
+  if @shows_past { <PastPerformances on.close={@shows_past = false}/> }
 }
 
 view Choices() {
