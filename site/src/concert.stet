@@ -12,7 +12,12 @@ import ./sound/synth { Order, orders_for }
 import ./speakers { Speakers }
 import ./stage/ensemble { Ensemble }
 
-pub type Phase = choosing | conducting | bowing(Recording) | reviewing(Recording) | listening(Recording)
+pub type Phase =
+  | choosing
+  | conducting
+  | bowing(Recording)
+  | reviewing(Recording)
+  | listening(Recording)
 
 pub var phase = Phase.choosing
 pub var piece = piece_in_address()

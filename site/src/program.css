@@ -32,6 +32,8 @@ h2 { margin: 0; font: italic 400 clamp(1.25rem, 5vw, 1.75rem) / 1.2 var(--font-h
 .choices { display: flex; flex-wrap: wrap; justify-content: center; gap: 0.5rem; }
 .choices .primary { padding-inline: 1.6rem; }
 
+.damaged { margin: 0; padding: 0.4rem 0.8rem; border-radius: 0.4rem; background: var(--wine); color: var(--cream); font-size: 0.85rem; }
+.damaged strong { display: block; font-size: 1rem; }
 .open-past { justify-self: center; margin-block: -0.3rem; color: var(--wine); }
 
 .tips {

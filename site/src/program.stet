@@ -16,7 +16,7 @@ pub view Program() {
   </hgroup>
   <section class="paper program light" aria-label="Program">
     if links.is_damaged {
-      <p class="alert warning" role="alert">
+      <p class="damaged" role="alert">
         <strong>"This link is damaged"</strong> <span>
           "Ask for it again, or conduct a piece yourself."
         </span>

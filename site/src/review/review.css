@@ -32,3 +32,8 @@ footer button:not(.primary) { background: #ffffff1a; }
 footer .primary { padding-inline: clamp(0.8rem, 3vw, 2rem); }
 .link-to-copy { max-width: 36rem; margin: 1rem auto 0; color: #c9b7a4; text-align: center; }
 .link-to-copy input { color: var(--cream); }
+
+/* Four buttons don't fit across a phone, so they go two by two. */
+@media (max-width: 520px) {
+  footer { display: grid; grid-template-columns: 1fr 1fr; }
+}

@@ -51,7 +51,6 @@ pub view Review(recording: Recording) {
         "This browser couldn’t keep the performance. Copy its link to save it."
       </p>
     }
-    if @shows_link { <LinkToCopy link={links.link_for(recording)}/> }
     <footer>
       <button on.click={playback.begin(recording)}>
         <Icon name={icons.play} class="wide-only"/>"Listen"
@@ -71,6 +70,7 @@ pub view Review(recording: Recording) {
         if links.is_open { "Conduct it yourself" } else { "Encore" }
       </button>
     </footer>
+    if @shows_link { <LinkToCopy link={links.link_for(recording)}/> }
   </dialog.AlertDialog>
 }
 
