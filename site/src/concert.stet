@@ -200,6 +200,17 @@ pub fn listen(recording: Recording) {
 
 // Brings a replay up to `time`. At its end, the applause is left to die away over the review.
 pub fn play_back(time: Int) {
+  // It plays the recording that's being listened to, and returns to that one's review.
+  claim replay.catch_up.calls.size == if old @phase is :listening(_) { 1 } else { 0 }
+  claim play_notes.calls.size == replay.catch_up.calls.size
+  claim before replay.catch_up(played, _, until) {
+    old @phase == :listening(played) and until == time
+  }
+
+  claim if old @phase is :listening(played) and time >= replay.end_of(played) {
+    @phase == :reviewing(played)
+  }
+
   :listening(recording) = copy @phase else return
   was_over = @performance.is_over()
   replay.catch_up(recording, edit @performance, time)
@@ -220,6 +231,8 @@ pub fn resume_replay() {
 }
 
 pub fn stop_listening() {
+  claim if old @phase is :listening(played) { @phase == :reviewing(played) }
+
   :listening(recording) = copy @phase else return
   rest()
   @phase = :reviewing(recording)

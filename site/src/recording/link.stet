@@ -12,6 +12,8 @@ pub fn link_to(page: Str, recording: Recording) -> Text { "{page}#{label}{pack(r
 // One changed character can spoil the # or the label, but not both. So an address that has either
 // was meant for a performance.
 pub fn read_link(address: Str) -> Link {
+  claim never panics
+
   (_, some(fragment)) = address.cut('#') else {
     return if address.contains(label) { :damaged } else { :to_piece }
   }

@@ -53,7 +53,12 @@ pub fn record(style: Style, opus: Opus, beats: [Beat], heard: [Heard]) -> Record
 }
 
 pub fn Recording.is_finished(self) -> Bool { @entries.size == strokes_in(@style) }
-pub fn Recording.summary(self) -> Summary { summarize(@beats(), @is_finished()) }
+
+pub fn Recording.summary(self) -> Summary {
+  claim never panics
+
+  summarize(@beats(), @is_finished())
+}
 
 // The beats as the orchestra took them, with the first at 0.
 pub fn Recording.beats(self) -> List<Beat> {

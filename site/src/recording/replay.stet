@@ -4,8 +4,9 @@ import math { pi }
 import ../rules/lean { Lean }
 import ../rules/mood { Mood }
 import ../rules/performance { Gesture, Performance }
+import ../rules/tempo { Tempo }
 import ./hold { Hold, played_length }
-import ./recording { Entry, Recording }
+import ./recording { Entry, Recording, Wait }
 
 const lead_in = 1000
 const longest_upbeat = 700
@@ -112,6 +113,12 @@ pub fn Between.arc(self) -> F64 { (pi * @upbeat).sin() }
 pub fn Between.is_baton_up(self) -> Bool { not @is_silent or @upbeat > 0.0 }
 
 pub fn mood_at(recording: Recording, performance: Performance, now: Int) -> Mood {
+  // A chord that was held is held.
+  claim if recording.entries.get(performance.beats.size - 1) is some(entry)
+      and entry.hold.silent_from == entry.hold.silent_until {
+    result.presence == 1.0
+  }
+
   moment = between(recording, performance, now)
   (gesture, suspense) = (moment.entry.gesture, performance.suspense(now))
   Mood {
@@ -124,4 +131,9 @@ pub fn mood_at(recording: Recording, performance: Performance, now: Int) -> Mood
     upbeat: min(1.0, 1.5 * moment.arc()),
     lean: if performance.is_over() { Lean {} } else { lean.favoring(gesture.favorite) },
   }
+}
+
+// So a long wait that's cut short leaves the stand showing the tempo that it did.
+pub proof fn cutting_a_wait_keeps_the_tempo(tempo: Tempo, wait: Wait) {
+  claim tempo.after(played_length(wait)) == tempo.after(wait)
 }

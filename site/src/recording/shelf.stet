@@ -31,11 +31,23 @@ pub fn worth_keeping(all: [Kept]) -> List<Kept> {
     }
   }
 
-  var shelf = List<Kept>()
-  for one in all.sorted_by(kept => (-Int(kept.number), -kept.at.ms())) {
-    room = if one.is_finished() { finished_kept } else { 1 }
-    if shelf.count(kept => kept.is_finished() == one.is_finished()) < room { shelf.push(one) }
+  newest_first(latest(all, true, finished_kept) + latest(all, false, 1))
+}
+
+fn latest(all: [Kept], are_finished: Bool, most: Size) -> List<Kept> {
+  claim result.size == min(most, all.count(kept => kept.is_finished() == are_finished))
+  claim every kept in result { all.has(kept) and kept.is_finished() == are_finished }
+  claim every one in all {
+    one.is_finished() != are_finished
+      or result.has(one)
+      or every kept in result { kept.number >= one.number }
   }
 
-  shelf
+  var sorted = newest_first(all.filter(kept => kept.is_finished() == are_finished))
+  sorted.truncate(most)
+  sorted
+}
+
+fn newest_first(all: [Kept]) -> List<Kept> {
+  all.sorted_by(kept => (-Int(kept.number), -kept.at.ms()))
 }
