@@ -11,7 +11,7 @@ import ../rules/orchestra { Section }
 import ../rules/performance { Gesture }
 import ./hold { Hold }
 import ./recording { Entry, Recording, Wait, is_possible }
-import ./seal { seal, unseal, whole_is_unsealed }
+import ./seal { seal, unseal }
 
 pub fn pack(recording: Recording) -> Text {
   claim unpack(result) == recording
@@ -20,13 +20,7 @@ pub fn pack(recording: Recording) -> Text {
   claim if every entry in recording.entries { entry.wait <= 3 * 86_400_000 } { result.size <= 1864 }
 
   proof reads_back(recording.entries)
-  bytes = to_bytes(recording)
-  prove bytes[3..] == layout(recording.entries)
-  prove from_bytes(bytes) == recording
-  proof codec.base64_round_trip(bytes, codec.base64_url_safe)
-  body = codec.base64_url(bytes)
-  proof whole_is_unsealed(body)
-  seal(body)
+  seal(codec.base64_url(to_bytes(recording)))
 }
 
 // It's none for a text that's damaged, or that no conductor could have produced.
@@ -60,7 +54,6 @@ fn read_entries(bytes: [u8]) -> List<Entry>? {
 
   var entries = List<Entry>(), at = 0
   while at < bytes.size {
-    invariant 0 <= at <= bytes.size
     invariant (entries_in(bytes) is none) == (entries_in(bytes[at..]) is none)
     invariant if entries_in(bytes) is some(all) and entries_in(bytes[at..]) is some(rest) {
       all == entries + rest
@@ -150,6 +143,4 @@ proof fn entry_reads_back(entry: Entry, bytes: [u8]) {
   claim first_entry(bytes) is some((found, size))
     and found == entry
     and size == entry_layout(entry).size
-
-  leb128.reads_back(bytes[5..], u64(entry.wait))
 }
