@@ -203,6 +203,19 @@ test "a listener can mute it, stop it and hear it again from the top" {
   expect place(tab) == "Bar 1, 1"
 }
 
+test "one Escape is enough while Mute has the focus or the pointer" {
+  set_time_limit(120s)
+  tab = at_the_keyboard()
+  tap_beats(tab, 2)
+  tab.click("Stop here")
+  tab.click("Listen")
+  tab.focus("Mute")
+  tab.hover("Mute")
+  wait(1500ms)
+  tab.press("escape")
+  expect tab.count(css(".bead")) == 2
+}
+
 test "a finished performance ends with applause, which waits while hidden and Escape cuts short" {
   set_time_limit(120s)
   tab = at_the_keyboard()

@@ -31,7 +31,8 @@ view Tool(icon: icons.Drawing, label: Str, on.press) {
   <button
     class="icon"
     aria-label={label}
-    data-tip={label}
+    // A tooltip would take the Escape that's meant to stop a replay.
+    data-tip={if not concert.is_listening { label }}
     on.click={
       podium.wait_for_upbeat()
       on.press()
