@@ -2,7 +2,7 @@
 
 Wave the pointer like a baton, and a small orchestra follows your beat. It plays a waltz or a march
 that's composed from a seed, and every sound is synthesized in the page. At the end there's a chart
-of your performance, and a notice from the critic.
+of your performance, and a notice from the critic. You can hear it again, keep it and send it.
 
 It's written in Stet, whose pages are experimental. It has only been tried in Chromium.
 
@@ -37,10 +37,10 @@ comes at its own time, with its loudness, crispness and favored section. Only Mu
 listening (Escape) do anything meanwhile, and a hidden tab waits in silence. A finished performance
 ends with the applause, and one that was stopped ends 2 seconds after its last stroke.
 
-- **A swell** comes back as one even rise to the loudest that the chord was heard, and stays there.
+- **A swell** comes back as one even rise to the loudest that the chord was held at, and stays there.
 - **A lean** changes on the stroke, to that stroke's favored section, and lasts until the next.
-- **A silence** starts and ends when it did. If the sound came and went several times between two
-  strokes, only the last silence returns.
+- **A silence** starts and ends when it did, within 40 ms. If the sound came and went several times
+  between two strokes, only the last silence returns.
 - **A wait of over 10 seconds** plays as its first 8 and its last 2, and a silence that began in
   between begins at the join. The review keeps the true length.
 
@@ -57,7 +57,7 @@ that's cut short, changed or impossible gets the first screen, which says that i
 These are **proved**, for every call that returns.
 
 - **A stroke is exactly one beat,** until the score ends. Nothing on the page moves the score on but
-  a stroke that was found or a press of a key, and a key's repeats don't.
+  a stroke that was found, a press of a key, or a recorded stroke in a replay. A key's repeats don't.
 - **One stroke is never two.** Pointers that never go back up by 16 pixels give one at most between
   them, however often they hesitate, are interrupted, press buttons, take the baton from each other,
   or leave the window and come back. Each new touch of the screen may start another, and so may a
@@ -86,8 +86,8 @@ These are **proved**, for every call that returns.
   off are hurried through first, 18 ms apart.
 - **A silent pause lasts until the next stroke.** It sets in once a pause has gone half a second
   with the baton down, and no sooner. From then on, each frame tells the synthesizer to be silent,
-  and no other order tells it otherwise. That the page notices the baton going down, and the silence
-  that the synthesizer then makes, are only tested.
+  and no other order tells it otherwise. That the page notices the baton going down, the silence
+  that the synthesizer then makes, and a replay's silences are only tested.
 - **A pause of more than 2 seconds never changes the tempo,** however many come in a row. Below 53 a
   minute, a wait can be that long and not yet be a pause, as the choices below say.
 - **Notes keep their written order,** whatever the tempo does. None is skipped or repeated, and one
@@ -100,10 +100,25 @@ These are **proved**, for every call that returns.
   whose waits are all within a quarter of each other. A wait of 3½ seconds is always a pause, and so
   is one that the orchestra took for a pause if it's half as long again as those on each side.
   Drawing the summary is only tested.
+- **A recording has exactly the strokes that were given,** each with its loudness, crispness and
+  favored section, and its wait to the millisecond unless the browser stamped two out of order.
+- **What's kept or sent reads back as the same recording,** from which alone the review is made. The
+  packed text is at most 1,864 characters if no wait is over 3 days, which leaves 123 for the page's
+  own address. Putting that text in a link or the storage, and finding it there, are only tested.
+- **A packed text that's cut short, or has one byte changed, is refused.** Reading a link can't
+  panic, whatever is in it, and nor can summing up a recording for its review.
+- **In a replay, each recorded stroke is one beat,** in order and with its own gesture. None is given
+  before its time, or left waiting once the page has looked at the clock. A pointer or a key gives
+  none, the rules above about notes still hold, and ending or stopping returns to that recording's
+  review. A chord that was held throughout never fades, and cutting a wait to 10 seconds doesn't
+  change the tempo.
+- **Of the performances that are found in the storage, the ten newest finished ones stay, and the
+  newest stopped one.** They're listed newest first, and only a stroke or Stop here adds one. Reading
+  and writing the storage are only tested.
 
-The claims are in site/src/rules, where movements.stet has those about whole movements, and in
-sound/synth.stet and review/summary.stet. Those about the page are in app.stet and the functions
-that it names, and they rely on Stet's experimental model of a page.
+The claims are in site/src/rules, where movements.stet has those about whole movements, in
+site/src/recording, and in sound/synth.stet and review/summary.stet. Those about the page are in
+app.stet and the functions that it names, and they rely on Stet's experimental model of a page.
 
 These are **only tested**.
 
@@ -123,6 +138,11 @@ These are **only tested**.
   beat before the cut-off has a whole chord to hold.
 - The sound's pitch, loudness and length, which the tests measure from its samples.
 - The players' movements and their cues, and the other figures and the chart at the end.
+- That a recording's review has the tempos that the stand showed.
+- A replay's clock, its wait in a hidden tab, its swells, silences and leans, its baton and its
+  applause. test/replay_sound.py listens to a link's replay.
+- Which made-up links are refused, and what the page shows for a link that's damaged or won't copy.
+- Two tabs, a full storage and nonsense in it. test/past.py keeps eleven in the real one.
 
 Nobody has judged the sound by ear yet, and the figures for a stroke come from scripted movements
 and not from a real hand.
@@ -153,7 +173,17 @@ and not from a real hand.
   draws two like waits in a row as slow beats, down to 30 a minute.
 - After half a second of a silent pause, only a stroke brings the sound back. The stand says that
   they're waiting, and the players still get ready. After a shorter slip, the chord returns.
-- Start over, a reload and leaving the review discard a performance without asking.
+- Start over and a reload in mid-piece discard a performance without asking, and Remove does too.
+- When a replay is stopped or hidden, a struck drum and the hall's echo die away, as they do after
+  Stop here. Applause that was hidden starts again.
+- The stroke at which a performance was stopped keeps what its chord did in its first 2 seconds.
+- Any address with a `#` is taken for a link to a performance, so a stray one counts as damage.
+- A made-up link is refused for an unknown piece or section, too few or too many strokes, a swell
+  past the loudest, a silence that ends before it starts, anything after the cut-off, or a wait of
+  over 100 years. Strokes may be as quick as they like, as a key's can be.
+- Past performances go by the order that they were kept in, even if the clock has been put back.
+  One that can't be read is left in the storage, and isn't listed.
+- Opening a review puts its piece on the stands, so that's the one on the first screen afterward.
 - The advice on the stand is only advice, and nothing is scored.
 
 ## The code
@@ -165,7 +195,9 @@ and not from a real hand.
 | sound/ | The synthesizer, which runs on the audio thread |
 | stage/ | The hall, the players and the baton, in SVG |
 | review/ | The chart and the critic |
+| recording/ | What's kept of a performance, and the rules for replaying, packing and keeping it |
 | concert.stet, podium.stet, keyboard.stet, speakers.stet | The page's state, its input and its output |
+| playback.stet, links.stet, archive.stet, past.stet | A replay's clock, the address, the storage and its list |
 
-It uses Stet's look, icons, dialog, toasts, tooltips and shortcuts. It leaves out extra/data_table,
-since the five figures at the end are a list and not a table. Stet has no part for charts.
+It uses Stet's look, icons, dialog, toasts, tooltips and shortcuts, and extra/data_table for the past
+performances. The five figures at the end are a list and not a table. Stet has no part for charts.
