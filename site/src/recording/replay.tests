@@ -76,7 +76,9 @@ test "a swell is heard at its top, wherever the silence is" (from: u8, until: u8
   if hold.silent_from == 0 and hold.silent_until == 255 { return }
   wait = 700 + u32(extra)
   var loudest = 0.0
-  for elapsed in 0..played_length(wait) by 4 {
+
+  // The shortest stretch that a hold can describe is 2 ms.
+  for elapsed in 0..played_length(wait) by 2 {
     mood = mood_during(wait, hold, elapsed)
     if mood.presence == 1.0 { loudest = max(loudest, mood.loudness) }
   }
@@ -87,6 +89,11 @@ test "a swell is heard at its top, wherever the silence is" (from: u8, until: u8
 test "a swell reaches its top even if the chord is back for just one frame" {
   expect mood_during(700, Hold { swell: 60, silent_from: 0, silent_until: 250 }, 686).loudness
     == 0.8
+}
+
+test "a chord that's back for its last 3 ms is at the top of its swell" {
+  mood = mood_during(700, Hold { swell: 60, silent_from: 0, silent_until: 254 }, 697)
+  expect mood.presence == 1.0 and mood.loudness == 0.8
 }
 
 test "the favored section is forward from its stroke until the next" (favorite: Section?) {
