@@ -110,7 +110,7 @@ These are **proved**, for every call that returns.
 - **In a replay, each recorded stroke is one beat,** in order and with its own gesture. None is given
   before its time, or left waiting once the page has looked at the clock. A pointer or a key gives
   none, the rules above about notes still hold, and ending or stopping returns to that recording's
-  review. A chord that was held throughout never fades, and cutting a wait to 10 seconds doesn't
+  review. A chord that's recorded as held never fades, and cutting a wait to 10 seconds doesn't
   change the tempo.
 - **Of the performances that are found in the storage, the ten newest finished ones stay, and the
   newest stopped one.** They're listed newest first, and only a stroke or Stop here adds one. Reading
@@ -138,7 +138,8 @@ These are **only tested**.
   beat before the cut-off has a whole chord to hold.
 - The sound's pitch, loudness and length, which the tests measure from its samples.
 - The players' movements and their cues, and the other figures and the chart at the end.
-- That a recording's review has the tempos that the stand showed.
+- That a recording's review has the tempos that the stand showed, and that each chord's swell and
+  silence are noted down as they were heard.
 - A replay's clock, its wait in a hidden tab, its swells, silences and leans, its baton and its
   applause. test/replay_sound.py listens to a link's replay.
 - Which made-up links are refused, and what the page shows for a link that's damaged or won't copy.

@@ -66,7 +66,8 @@ pub view PastPerformances(on.close) {
           "actions" => <button
             class="icon ghost"
             aria-label="Remove {listing.title}, {listing.opus}, of {listing.date}"
-            on.click={archive.remove(listing.id)}
+            // The second half of a double click would land on the row that has moved up.
+            on.click={if event.click_count < 2 { archive.remove(listing.id) }}
           >
             <Icon name={icons.trash_2}/>
           </button>

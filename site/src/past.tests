@@ -63,6 +63,21 @@ test "two tabs see each other's performances, newest first, and either can remov
   expect not tab.is_visible("Past performances") and tab.stored_keys(:local).is_empty()
 }
 
+test "a double click removes just one, though the next moves up under it" {
+  set_time_limit(120s)
+  tab = finish_waltz(1)
+  saved = tab.stored(:local, tab.stored_keys(:local)[0])
+  for number in 2..=10 { tab.store(:local, "performance/{number}", saved) }
+
+  // On a phone, the list is taller than the window, so its top stays where it is.
+  tab.resize(390, 800)
+  tab.reload()
+  tab.click("Past performances")
+  wait(1s)
+  tab.double_click(in_list(1, ".icon"))
+  expect opuses(tab).size == 9
+}
+
 test "a date that's far off can still be listed" {
   tab = at_the_keyboard()
   tap_beats(tab, 2)
