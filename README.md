@@ -52,6 +52,20 @@ stroke. If the browser won't keep one, its review says so.
 2,000 characters. It opens on the review, in silence, and adds nothing to Past performances. A link
 that's cut short, changed or impossible gets the first screen, which says that it's damaged.
 
+**Dedication,** in the review of one of your own performances, takes one line of at most 120 code
+points. A line break becomes a space, and the box says so when it can't take something. Copy link
+sends what's in it, less the spaces at its ends. It's still there after Listen, but it goes when you
+leave the review, and is never stored.
+
+- **Whoever opens the link** sees it as plain text at the top of the review, and under the title
+  while they listen. They have no box, and their Copy link passes it on. It never shows on another
+  performance, such as the one that they then conduct.
+- **A link with no dedication** is just what it was before there were any.
+- **A link with one still has at most 2,000 characters.** Where a performance leaves too little room
+  for the whole line, the box takes what fits, and says why.
+
+The review's four buttons stay in view and uncovered, while the rest of it scrolls.
+
 ## The rules that it keeps
 
 These are **proved**, for every call that returns.
