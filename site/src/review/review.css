@@ -1,4 +1,6 @@
 .review {
+  display: flex;
+  flex-direction: column;
   width: min(928px, 100vw - 16px);
   max-width: none;
   max-height: calc(100dvh - 16px);
@@ -8,7 +10,10 @@
   color: var(--cream);
 }
 
-hgroup { outline: none; text-align: center; }
+/* Only this part scrolls, so that the buttons stay in view. */
+.gazette { margin: -1.4rem -24px 0; padding: 1.4rem 24px 0.8rem; overflow-y: auto; border-bottom: 1px solid #e9c07833; }
+
+hgroup { margin-bottom: 1rem; outline: none; text-align: center; }
 .masthead { margin: 0; color: #c9b7a4; font-size: 0.85rem; }
 
 h2 {
@@ -27,7 +32,7 @@ h2 {
 .figures { display: flex; flex-wrap: wrap; justify-content: space-evenly; gap: 0.5rem 1.5rem; text-align: center; }
 dt { color: #c9b7a4; font-size: 0.78rem; }
 dd { margin: 0; font: clamp(1.05rem, 3.5vw, 1.35rem) / 1.3 var(--font-heading); }
-footer { justify-content: center; }
+footer { justify-content: center; margin-top: 0.8rem; }
 footer button:not(.primary) { background: #ffffff1a; }
 footer .primary { padding-inline: clamp(0.8rem, 3vw, 2rem); }
 .link-to-copy { max-width: 36rem; margin: 1rem auto 0; color: #c9b7a4; text-align: center; }

@@ -38,14 +38,16 @@ pub view Review(recording: Recording) {
     // An Escape that's still held from stopping a replay mustn't close the review too.
     on.keydown.escape={if event.repeat { event.prevent_default() }}
   >
-    // The focus starts here, so that one stroke too many of the space bar presses no button.
-    <hgroup tabindex="-1" autofocus>
-      <p class="masthead">"The Sofa Gazette, on " <cite>{concert.piece.title}</cite></p>
-      <h2>{critic.headline(summary)}</h2>
-      <p class="notice">{critic.notice(summary)}</p>
-    </hgroup>
-    <Chart summary={summary} piece={concert.piece} width={chart_width}/>
-    <Figures summary={summary}/>
+    <div class="gazette">
+      // The focus starts here, so that one stroke too many of the space bar presses no button.
+      <hgroup tabindex="-1" autofocus>
+        <p class="masthead">"The Sofa Gazette, on " <cite>{concert.piece.title}</cite></p>
+        <h2>{critic.headline(summary)}</h2>
+        <p class="notice">{critic.notice(summary)}</p>
+      </hgroup>
+      <Chart summary={summary} piece={concert.piece} width={chart_width}/>
+      <Figures summary={summary}/>
+    </div>
     if concert.is_unkept {
       <p class="alert warning" role="alert">
         "This browser couldn’t keep the performance. Copy its link to save it."

@@ -105,3 +105,48 @@ test "a stray click beside the review doesn't throw it away" {
   wait(1s)
   expect tab.count(css(".bead")) == 2
 }
+
+fn bottom_of(tab: BrowserTab, selector: Str) -> F64 {
+  box = tab.bounding_box(css(selector))
+  box.y + box.height
+}
+
+// Whether the four buttons are wholly in the review and the window, with no toast over them.
+fn are_buttons_clear(tab: BrowserTab, height: F64) -> Bool {
+  (review, toasts) = (tab.bounding_box(css(".review")), tab.bounding_boxes(css(".toast")))
+  buttons = tab.bounding_boxes(css(".review footer button"))
+  buttons.size == 4 and buttons.all(button => {
+    button.y >= max(review.y, 0.0)
+      and button.y + button.height <= min(review.y + review.height, height)
+      and not toasts.any(toast => toast.overlaps(button))
+  })
+}
+
+test "a review that's too tall for a phone scrolls, and leaves its buttons in view and uncovered" {
+  set_time_limit(240s)
+  tab = at_the_keyboard(address: "/?style=march&opus=1")
+  tab.set_frame_rate(3)
+  tab.resize(390, 800)
+
+  // The waits let each lean arrive, and the pause makes for a long notice.
+  for i, key in ["left", "left", "right", "right", "right", "right", "right"] {
+    tab.press(key)
+    wait(if i == 3 { 6s } else { 1s })
+    for _ in 0..22 { tab.press("space") }
+  }
+
+  wait(5s)
+  expect tab.count(css(".key")) == 6 and tab.count(css(".bead")) == 153
+  tab.click("Copy link")
+  wait(1s)
+  expect tab.is_visible("A link to this performance is copied.") and are_buttons_clear(tab, 800.0)
+
+  for (width, height) in [(390, 800), (1000, 700), (800, 390)] {
+    tab.resize(width, height)
+    tab.scroll_by(css(".gazette"), 0.0, 1000.0)
+    for _ in 0..6 { tab.click("Copy link") }
+    wait(1s)
+    expect bottom_of(tab, ".figures") <= bottom_of(tab, ".gazette")
+    expect are_buttons_clear(tab, F64(height))
+  }
+}
