@@ -8,10 +8,18 @@ import leb128
 import ../music/figures { Style }
 import ../music/piece { Opus }
 import ../rules/orchestra { Section }
-import ../rules/performance { Gesture }
+import ../rules/performance { Gesture, Percent }
 import ./hold { Hold }
 import ./recording { Entry, Recording, Wait, is_possible }
 import ./seal { seal, unseal }
+
+// The brief form makes room for a dedication, by writing the two usual holds in fewer bytes. One
+// with no silence is 128 plus its swell. One with no swell, whose silence lasts until the next
+// stroke, is 127 and when that starts.
+pub type Form = full | brief
+
+const no_silence = 128
+const lasting_silence: u8 = 127
 
 pub fn pack(recording: Recording) -> Text {
   claim unpack(result) == recording
@@ -19,8 +27,8 @@ pub fn pack(recording: Recording) -> Text {
   // A wait of up to 3 days takes four bytes, and most take two.
   claim if every entry in recording.entries { entry.wait <= 3 * 86_400_000 } { result.size <= 1864 }
 
-  proof reads_back(recording.entries)
-  seal(codec.base64_url(to_bytes(recording)))
+  proof reads_back(recording.entries, :full)
+  seal(codec.base64_url(to_bytes(recording, :full)))
 }
 
 // It's none for a text that's damaged, or that no conductor could have produced.
@@ -28,38 +36,39 @@ pub fn unpack(text: [u8]) -> Recording? {
   claim never panics
   claim if unseal(text) is none { result is none }
 
-  from_bytes(try codec.from_base64_exact(try unseal(text), codec.base64_url_safe))
+  from_bytes(try codec.from_base64_exact(try unseal(text), codec.base64_url_safe), :full)
 }
 
-fn to_bytes(recording: Recording) -> List<u8> {
-  claim result.size >= 3 and result[3..] == layout(recording.entries)
+pub fn to_bytes(recording: Recording, form: Form) -> List<u8> {
+  claim result.size >= 3 and result[3..] == layout(recording.entries, form)
   claim result[0] == Int(recording.style) and result.be16(1) == recording.opus
 
   var bytes: List<u8> = [u8(Int(recording.style))]
   bytes.put_be16(u16(recording.opus))
-  for entry in recording.entries { bytes.append(entry_bytes(entry)) }
+  for entry in recording.entries { bytes.append(entry_bytes(entry, form)) }
   bytes
 }
 
-fn from_bytes(bytes: [u8]) -> Recording? {
+pub fn from_bytes(bytes: [u8], form: Form) -> Recording? {
   style = try Style.all.get(try bytes.first())
   opus = try Opus.of(try bytes.be16(1))
-  entries = try read_entries(bytes[3..])
+  entries = try read_entries(bytes[3..], form)
   if is_possible(style, entries) { Recording { style, opus, entries } } else { none }
 }
 
-fn read_entries(bytes: [u8]) -> List<Entry>? {
-  claim (result is none) == (entries_in(bytes) is none)
-  claim if result is some(entries) { entries_in(bytes) is some(all) and all == entries }
+fn read_entries(bytes: [u8], form: Form) -> List<Entry>? {
+  claim (result is none) == (entries_in(bytes, form) is none)
+  claim if result is some(entries) { entries_in(bytes, form) is some(all) and all == entries }
 
   var entries = List<Entry>(), at = 0
   while at < bytes.size {
-    invariant (entries_in(bytes) is none) == (entries_in(bytes[at..]) is none)
-    invariant if entries_in(bytes) is some(all) and entries_in(bytes[at..]) is some(rest) {
+    invariant (entries_in(bytes, form) is none) == (entries_in(bytes[at..], form) is none)
+    invariant if entries_in(bytes, form) is some(all)
+        and entries_in(bytes[at..], form) is some(rest) {
       all == entries + rest
     }
 
-    (entry, size) = try first_entry(bytes[at..])
+    (entry, size) = try first_entry(bytes[at..], form)
     entries.push(entry)
     at += size
   }
@@ -67,27 +76,50 @@ fn read_entries(bytes: [u8]) -> List<Entry>? {
   entries
 }
 
-fn entry_bytes(entry: Entry) -> List<u8> {
-  claim result == entry_layout(entry)
+fn entry_bytes(entry: Entry, form: Form) -> List<u8> {
+  claim result == entry_layout(entry, form)
 
   var bytes = List<u8>()
   bytes.put_be16(gesture_code(entry.gesture))
-  bytes.extend([u8(entry.hold.swell), entry.hold.silent_from, entry.hold.silent_until])
+  bytes.append(hold_bytes(entry.hold, form))
   leb128.put(edit bytes, u64(entry.wait))
   bytes
 }
 
 // The entry that the bytes start with, and how many of them it takes.
-fn first_entry(bytes: [u8]) -> (Entry, Size)? {
+fn first_entry(bytes: [u8], form: Form) -> (Entry, Size)? {
   claim if result is some((_, size)) { 0 < size <= bytes.size }
 
-  if bytes.size < 5 { return none }
   gesture = try gesture_of(try bytes.be16(0))
-  (swell, silent_from, silent_until) = (Int(bytes[2]), bytes[3], bytes[4])
-  if gesture.loudness + swell > 100 or silent_from > silent_until { return none }
-  var size = 5
+  (hold, hold_size) = try first_hold(bytes[2..], form)
+  if gesture.loudness + hold.swell > 100 { return none }
+  var size = 2 + hold_size
   wait = try Wait.of(try leb128.read(bytes, edit size))
-  (Entry { gesture, wait, hold: Hold { swell, silent_from, silent_until } }, size)
+  (Entry { gesture, wait, hold }, size)
+}
+
+fn hold_bytes(hold: Hold, form: Form) -> List<u8> {
+  if form == :brief and hold.silent_until == 255 {
+    if hold.silent_from == 255 { return [u8(no_silence + hold.swell)] }
+    if hold.swell == 0 { return [lasting_silence, hold.silent_from] }
+  }
+
+  [u8(hold.swell), hold.silent_from, hold.silent_until]
+}
+
+fn first_hold(bytes: [u8], form: Form) -> (Hold, Int)? {
+  first = try bytes.first()
+  if form == :brief {
+    if first >= no_silence {
+      return (Hold { swell: try Percent.of(first - no_silence) }, 1)
+    }
+
+    if first == lasting_silence { return (Hold { silent_from: try bytes.get(1) }, 2) }
+  }
+
+  (silent_from, silent_until) = (try bytes.get(1), try bytes.get(2))
+  if silent_from > silent_until { return none }
+  (Hold { swell: try Percent.of(first), silent_from, silent_until }, 3)
 }
 
 fn gesture_code(gesture: Gesture) -> u16 {
@@ -103,44 +135,54 @@ fn gesture_of(code: Int) -> Gesture? {
   Gesture { loudness: code / 101 % 101, crispness: code % 101, favorite }
 }
 
-spec fn entry_layout(entry: Entry) -> [u8] {
-  (code, hold) = (gesture_code(entry.gesture), entry.hold)
-  [u8(code / 256), u8(code % 256), u8(hold.swell), hold.silent_from, hold.silent_until]
-    + leb128.encoding(entry.wait)
+spec fn entry_layout(entry: Entry, form: Form) -> [u8] {
+  code = gesture_code(entry.gesture)
+  [u8(code / 256), u8(code % 256)] + hold_layout(entry.hold, form) + leb128.encoding(entry.wait)
 }
 
-spec fn layout(entries: [Entry]) -> [u8] { entries.flat_map(entry => entry_layout(entry)) }
+spec fn hold_layout(hold: Hold, form: Form) -> [u8] {
+  if form == :brief and hold.silent_from == 255 { return [u8(128 + hold.swell)] }
+  if form == :brief and hold.swell == 0 and hold.silent_until == 255 {
+    return [127, hold.silent_from]
+  }
 
-spec fn entries_in(bytes: [u8]) -> [Entry]? {
+  [u8(hold.swell), hold.silent_from, hold.silent_until]
+}
+
+spec fn layout(entries: [Entry], form: Form) -> [u8] {
+  entries.flat_map(entry => entry_layout(entry, form))
+}
+
+spec fn entries_in(bytes: [u8], form: Form) -> [Entry]? {
   if bytes.is_empty() { return some([]) }
-  (entry, size) = try first_entry(bytes)
-  rest = try entries_in(bytes[size..])
+  (entry, size) = try first_entry(bytes, form)
+  rest = try entries_in(bytes[size..], form)
   some([entry] + rest)
 }
 
-proof fn reads_back(entries: [Entry]) {
+proof fn reads_back(entries: [Entry], form: Form) {
   require entries.size <= 1000
-  claim layout(entries).size <= 12 * entries.size
+  claim layout(entries, form).size <= 12 * entries.size
   claim if every entry in entries { entry.wait <= 3 * 86_400_000 } {
-    layout(entries).size <= 9 * entries.size
+    layout(entries, form).size <= 9 * entries.size
   }
 
-  claim entries_in(layout(entries)) is some(found) and found == entries
+  claim entries_in(layout(entries, form), form) is some(found) and found == entries
 
   if entries.is_empty() { return }
-  reads_back(entries[1..])
-  prove layout(entries) == entry_layout(entries[0]) + layout(entries[1..])
+  reads_back(entries[1..], form)
+  prove layout(entries, form) == entry_layout(entries[0], form) + layout(entries[1..], form)
   varint_is_short(entries[0].wait)
-  entry_reads_back(entries[0], layout(entries))
+  entry_reads_back(entries[0], layout(entries, form), form)
 }
 
 proof fn varint_is_short(wait: Wait) {
   claim leb128.encoding(wait).size <= if wait <= 3 * 86_400_000 { 4 } else { 7 }
 }
 
-proof fn entry_reads_back(entry: Entry, bytes: [u8]) {
-  require entry_layout(entry).is_prefix_of(bytes)
-  claim first_entry(bytes) is some((found, size))
+proof fn entry_reads_back(entry: Entry, bytes: [u8], form: Form) {
+  require entry_layout(entry, form).is_prefix_of(bytes)
+  claim first_entry(bytes, form) is some((found, size))
     and found == entry
-    and size == entry_layout(entry).size
+    and size == entry_layout(entry, form).size
 }

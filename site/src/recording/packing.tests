@@ -25,7 +25,7 @@ test "what's packed is unpacked as it was" (style: Style, opus: Opus, first: Ent
 }
 
 test "the layout is the one that people's links have" {
-  expect codec.hex(to_bytes(two_strokes)) == "01270f" + "a67d4d66ffe0d403" + "13ba00ffffd00f"
+  expect codec.hex(to_bytes(two_strokes, :full)) == "01270f" + "a67d4d66ffe0d403" + "13ba00ffffd00f"
   expect pack(two_strokes) == "00187a3a4462AScPpn1NZv_g1AMTugD__9AP"
 }
 
@@ -78,7 +78,7 @@ test "a text that no conductor could have produced is refused, though its seal i
 }
 
 test "no bytes break the reader" (bytes: List<u8>) {
-  if from_bytes([0, 0, 1] + bytes + entry_bytes(closing)) is some(recording) {
+  if from_bytes([0, 0, 1] + bytes + entry_bytes(closing, :full), :full) is some(recording) {
     _ = recording.summary()
   }
 
