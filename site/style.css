@@ -48,6 +48,14 @@ main {
 
 .conducting .air { cursor: none; }
 
+/* It's someone else's text, so it keeps its spaces, and no word or pile of accents spills out. */
+.dedication {
+  overflow: hidden;
+  font: italic 1em / 1.35 var(--font-heading);
+  overflow-wrap: anywhere;
+  white-space: pre-wrap;
+}
+
 /* A sheet on the music stand, at the bottom of the window. */
 .paper {
   position: absolute;

@@ -1,3 +1,4 @@
+import router
 import widgets/toasts
 import widgets/tooltips
 import ./archive
@@ -75,7 +76,8 @@ view Page() {
         <Wand room={window_size.room}/>
       }
       :bowing(_) => <Ovation room={window_size.room}/>
-      :reviewing(recording) => <Review recording={recording}/>
+      // A link that's pasted over the address gets a fresh review, scrolled to its top.
+      :reviewing(showing) => <Review key={router.url} showing={showing}/>
       :listening(_) => {
         if concert.is_bowing {
           <Ovation room={window_size.room}/>

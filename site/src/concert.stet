@@ -6,6 +6,7 @@ import ./music/piece { Opus, Piece, compose, last_opus }
 import ./recording/hold { Heard }
 import ./recording/recording { Recording, record }
 import ./recording/replay { bow_time }
+import ./recording/showing { Showing }
 import ./rules/mood { Mood, Stance, mood_of }
 import ./rules/performance { Gesture, Performance }
 import ./sound/synth { Order, orders_for }
@@ -16,8 +17,8 @@ pub type Phase =
   | choosing
   | conducting
   | bowing(Recording)
-  | reviewing(Recording)
-  | listening(Recording)
+  | reviewing(Showing)
+  | listening(Showing)
 
 pub var phase = Phase.choosing
 pub var piece = piece_in_address()
@@ -158,7 +159,7 @@ task take_a_bow {
   run while @phase is :bowing(_)
 
   await sleep(Duration.from_ms(bow_time))
-  if copy @phase is :bowing(recording) { @phase = :reviewing(recording) }
+  if copy @phase is :bowing(recording) { @phase = :reviewing(Showing.own(recording)) }
 }
 
 fn keep_performance() -> Recording {
@@ -170,7 +171,7 @@ fn keep_performance() -> Recording {
 // It takes two strokes for a performance to have a shape.
 pub fn stop() {
   back_to_program()
-  if @beats_given >= 2 { @phase = :reviewing(keep_performance()) }
+  if @beats_given >= 2 { @phase = :reviewing(Showing.own(keep_performance())) }
 }
 
 // The address may have been a link to the performance that's being left.
@@ -185,17 +186,17 @@ pub fn show_program() {
 }
 
 // The recording's piece goes on the stands, for Listen and Encore.
-pub fn open_review(recording: Recording) {
+pub fn open_review(showing: Showing) {
   show_program()
   @is_unkept = false
-  @piece = compose(recording.style, recording.opus)
-  @phase = :reviewing(recording)
+  @piece = compose(showing.recording.style, showing.recording.opus)
+  @phase = :reviewing(showing)
 }
 
-pub fn listen(recording: Recording) {
+pub fn listen(showing: Showing) {
   open_score()
   @now = 0
-  @phase = :listening(recording)
+  @phase = :listening(showing)
 }
 
 // Brings a replay up to `time`. At its end, the applause is left to die away over the review.
@@ -204,21 +205,22 @@ pub fn play_back(time: Int) {
   claim replay.catch_up.calls.size == if old @phase is :listening(_) { 1 } else { 0 }
   claim play_notes.calls.size == replay.catch_up.calls.size
   claim before replay.catch_up(played, _, until) {
-    old @phase == :listening(played) and until == time
+    old @phase is :listening(shown) and shown.recording == played and until == time
   }
 
-  claim if old @phase is :listening(played) and time >= replay.end_of(played) {
+  claim if old @phase is :listening(played) and time >= replay.end_of(played.recording) {
     @phase == :reviewing(played)
   }
 
-  :listening(recording) = copy @phase else return
+  :listening(showing) = copy @phase else return
+  recording = showing.recording
   was_over = @performance.is_over()
   replay.catch_up(recording, edit @performance, time)
   if @performance.is_over() and not was_over { signal([:hush, :applaud]) }
   play_notes(time, replay.mood_at(recording, @performance, time))
   if time < replay.end_of(recording) { return }
   if not recording.is_finished() { rest() }
-  @phase = :reviewing(recording)
+  @phase = :reviewing(showing)
 }
 
 // The chord is kept, to come back when the replay goes on. The applause has to start again.
@@ -233,7 +235,7 @@ pub fn resume_replay() {
 pub fn stop_listening() {
   claim if old @phase is :listening(played) { @phase == :reviewing(played) }
 
-  :listening(recording) = copy @phase else return
+  :listening(showing) = copy @phase else return
   rest()
-  @phase = :reviewing(recording)
+  @phase = :reviewing(showing)
 }

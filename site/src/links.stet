@@ -3,15 +3,14 @@ import browser
 import router
 import ./concert
 import ./recording/link { Link, link_to, read_link }
-import ./recording/recording { Recording }
+import ./recording/showing { Showing }
 
 var page_address = "{window.location.origin}{window.location.pathname}"
 var in_address = Link.to_piece
 
-pub live is_open = @in_address is :to_performance(_)
 pub live is_damaged = @in_address == :damaged
 
-pub fn link_for(recording: Recording) -> Text { link_to(@page_address, recording) }
+pub fn link_for(showing: Showing) -> Text { link_to(@page_address, showing.to_send()) }
 
 // A link that's pasted over the address, or reached by Back, may not load the page again.
 task follow_address {
@@ -20,7 +19,7 @@ task follow_address {
   // The router leaves out a # that has nothing after it, as a link that's cut short may.
   @in_address = read_link(window.location.href)
   match copy @in_address {
-    :to_performance(recording) => concert.open_review(recording)
+    :to_performance(parcel) => concert.open_review(Showing.received(parcel))
     :damaged => concert.show_program()
     :to_piece => if router.arrival == :back_forward { concert.show_program() }
   }

@@ -8,6 +8,7 @@ import ./archive
 import ./concert
 import ./music/piece { compose }
 import ./recording/shelf { Kept }
+import ./recording/showing { Showing }
 import ./review/critic
 import ./review/summary { as_clock }
 
@@ -29,7 +30,7 @@ fn listing_of(kept: Kept) -> Listing {
 // Another tab may have just removed it.
 fn open(id: Str) {
   kept = copy archive.past.first_where(one => one.id == id) else return
-  concert.open_review(kept.recording)
+  concert.open_review(Showing.own(kept.recording))
   concert.put_piece_in_address()
 }
 

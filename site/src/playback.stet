@@ -1,8 +1,8 @@
 // Keeps time for a replay and moves its baton, as the podium does for a conductor.
 import ./concert
 import ./podium { Ring, rings_kept, trail_frames }
-import ./recording/recording { Recording }
 import ./recording/replay
+import ./recording/showing { Showing }
 import ./stage/mime
 import ./stage/point { Point }
 import ./window_size
@@ -15,8 +15,8 @@ live is_running = concert.is_listening and @hidden_at is none
 
 pub var trail: List<Point> = []
 
-pub live tip: Point? = if concert.phase is :listening(recording) {
-  mime.tip_at(replay.between(recording, concert.performance, concert.now), window_size.room)
+pub live tip: Point? = if concert.phase is :listening(showing) {
+  mime.tip_at(replay.between(showing.recording, concert.performance, concert.now), window_size.room)
 } else {
   none
 }
@@ -27,11 +27,11 @@ pub live rings = List.filled_by(min(concert.beats_given, rings_kept), back => {
   Ring { beat, center: mime.landing_of(gesture, window_size.room), loudness: gesture.loudness }
 })
 
-pub fn begin(recording: Recording) {
+pub fn begin(showing: Showing) {
   @started_at = Clock.monotonic()
   @hidden_at = none
   @trail = []
-  concert.listen(recording)
+  concert.listen(showing)
 }
 
 fn position() -> Int { (Clock.monotonic() - @started_at).ms() }
@@ -51,8 +51,10 @@ task follow_frames {
 task strike_on_time {
   run while @is_running
 
-  while concert.phase is :listening(recording) {
-    await sleep(Duration.from_ms(replay.next_time(recording, concert.beats_given) - position()))
+  while concert.phase is :listening(showing) {
+    await sleep(
+      Duration.from_ms(replay.next_time(showing.recording, concert.beats_given) - position())
+    )
     concert.play_back(position())
   }
 }

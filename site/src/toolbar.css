@@ -2,8 +2,9 @@
   position: absolute;
   inset: 0 0 auto;
   display: flex;
+  flex-wrap: wrap;
   align-items: start;
-  gap: 0.4rem;
+  gap: 0.1rem 0.4rem;
   padding: 0.8rem 1rem 1.6rem;
   background: linear-gradient(#190c17cc, transparent);
   pointer-events: none;
@@ -17,6 +18,7 @@ h1 {
   text-shadow: 0 1px 6px #000;
 }
 
+.dedication { flex-basis: 100%; margin: 0; font-size: 1rem; text-shadow: 0 1px 6px #000; }
 small { display: block; color: var(--gold); font: 0.78rem / 1.6 var(--font-sans); }
 
 button {

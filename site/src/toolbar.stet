@@ -24,6 +24,9 @@ pub view Toolbar() {
       <Tool icon={icons.rotate_ccw} label="Start over" on.press={podium.begin()}/>
       <Tool icon={icons.circle_stop} label="Stop here" on.press={concert.stop()}/>
     }
+    if concert.phase is :listening(showing) and showing.inscription() is some(line) {
+      <p class="dedication"><bdi>{line}</bdi></p>
+    }
   </header>
 }
 

@@ -1,12 +1,13 @@
 import ../rules/performance { Gesture }
-import ./recording { Entry, last_wait }
+import ./recording { Entry, Recording, last_wait }
 
 const stroke = Entry { gesture: Gesture { loudness: 50, crispness: 0 }, wait: last_wait }
 const two_strokes = Recording { style: :march, opus: 12, entries: [stroke, stroke] }
 
 test "a link is damaged once it's cut or changed anywhere past the page's own address" {
-  link = link_to("/", two_strokes)
-  expect read_link(link) == :to_performance(two_strokes)
+  parcel = Parcel { recording: two_strokes, dedication: each("", "For Zoë #1") }
+  link = link_to("/", parcel)
+  expect read_link(link) == :to_performance(parcel)
   for at in 1..link.size {
     (before, after) = (link[..at], link[at + 1..])
     expect read_link(before) == if at == 1 { :to_piece } else { :damaged }

@@ -14,6 +14,15 @@
 .gazette { margin: -1.4rem -24px 0; padding: 1.4rem 24px 0.8rem; overflow-y: auto; border-bottom: 1px solid #e9c07833; }
 
 hgroup { margin-bottom: 1rem; outline: none; text-align: center; }
+.dedication {
+  max-width: 46rem;
+  margin: 0 auto 0.6rem;
+  padding-bottom: 0.5rem;
+  border-bottom: 3px double #e9c07866;
+  color: var(--cream);
+  font-size: clamp(1.05rem, 3.5vw, 1.3rem);
+}
+
 .masthead { margin: 0; color: #c9b7a4; font-size: 0.85rem; }
 
 h2 {

@@ -7,25 +7,25 @@ import ../concert
 import ../links
 import ../playback
 import ../podium
-import ../recording/recording { Recording }
+import ../recording/showing { Showing }
 import ../rules/expression { dynamic_mark }
 import ../window_size
 import ./chart { Chart }
 import ./critic
 import ./summary { Summary, as_clock, as_seconds }
 
-pub view Review(recording: Recording) {
+pub view Review(showing: Showing) {
   var shows_link = false
 
   fn copy_link() {
-    is_copied = await Clipboard.write(links.link_for(recording))
+    is_copied = await Clipboard.write(links.link_for(showing))
     @shows_link = not is_copied
     if is_copied {
       toasts.show("A link to this performance is copied.", kind: :success)
     }
   }
 
-  summary = recording.summary()
+  summary = showing.recording.summary()
 
   // The chart is drawn at about its real size, so that its words can be read on a phone.
   chart_width = (window_size.room.width - 64.0).clamp(280.0, 880.0)
@@ -41,6 +41,7 @@ pub view Review(recording: Recording) {
     <div class="gazette">
       // The focus starts here, so that one stroke too many of the space bar presses no button.
       <hgroup tabindex="-1" autofocus>
+        if showing.inscription() is some(line) { <p class="dedication" dir="auto">{line}</p> }
         <p class="masthead">"The Sofa Gazette, on " <cite>{concert.piece.title}</cite></p>
         <h2>{critic.headline(summary)}</h2>
         <p class="notice">{critic.notice(summary)}</p>
@@ -54,7 +55,7 @@ pub view Review(recording: Recording) {
       </p>
     }
     <footer>
-      <button on.click={playback.begin(recording)}>
+      <button on.click={playback.begin(showing)}>
         <Icon name={icons.play} class="wide-only"/>"Listen"
       </button>
       <button on.click={await copy_link()}>
@@ -69,10 +70,10 @@ pub view Review(recording: Recording) {
         <Icon name={icons.dices} class="wide-only"/>"Another piece"
       </button>
       <button class="primary" on.click={podium.begin()}>
-        if links.is_open { "Conduct it yourself" } else { "Encore" }
+        if showing.is_own { "Encore" } else { "Conduct it yourself" }
       </button>
     </footer>
-    if @shows_link { <LinkToCopy link={links.link_for(recording)}/> }
+    if @shows_link { <LinkToCopy link={links.link_for(showing)}/> }
   </dialog.AlertDialog>
 }
 

@@ -1,0 +1,25 @@
+// A performance that's being reviewed or listened to. Its dedication is held here and nowhere else,
+// so it can't outlast the review or turn up on another performance.
+import ./dedication { Dedication, trimmed }
+import ./parcel { Parcel }
+import ./recording { Recording }
+
+// For one's own performance, `dedication` is what's been typed. Otherwise it's what was sent.
+pub data Showing { recording: Recording, is_own: Bool, dedication: Dedication }
+
+pub fn Showing.own(recording: Recording) -> Showing {
+  Showing { recording, is_own: true, dedication: "" }
+}
+
+pub fn Showing.received(parcel: Parcel) -> Showing {
+  Showing { recording: parcel.recording, is_own: false, dedication: parcel.dedication }
+}
+
+pub fn Showing.to_send(self) -> Parcel {
+  Parcel { recording: @recording, dedication: trimmed(@dedication) }
+}
+
+// The dedication that came with it, if one did.
+pub fn Showing.inscription(self) -> Text? {
+  if @is_own or @dedication.is_empty() { none } else { @dedication }
+}
