@@ -14,10 +14,10 @@ with on_the_podium(first_script=EAR + REFUSE) as tab:
     tab.click("Stop here")
     tab.wait_until('document.querySelector(".review")?.getAnimations().length == 0', "the review is still")
     review = tab.run(REVIEW)
-    assert not tab.run('Boolean(document.querySelector(".review input"))')
+    assert not tab.run('Boolean(document.querySelector(".link-to-copy input"))')
 
     tab.click("Copy link")
-    tab.wait_until('document.activeElement.matches(".review input")', "the link has the focus")
+    tab.wait_until('document.activeElement.matches(".link-to-copy input")', "the link has the focus")
     link = tab.run("document.activeElement.value")
     assert tab.run("getSelection().toString()") == link, "it isn't selected"
 

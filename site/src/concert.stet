@@ -3,6 +3,7 @@ import router
 import ./archive
 import ./music/figures { Style }
 import ./music/piece { Opus, Piece, compose, last_opus }
+import ./recording/dedication { Dedication }
 import ./recording/hold { Heard }
 import ./recording/recording { Recording, record }
 import ./recording/replay { bow_time }
@@ -13,12 +14,7 @@ import ./sound/synth { Order, orders_for }
 import ./speakers { Speakers }
 import ./stage/ensemble { Ensemble }
 
-pub type Phase =
-  | choosing
-  | conducting
-  | bowing(Recording)
-  | reviewing(Showing)
-  | listening(Showing)
+pub type Phase = choosing | conducting | bowing(Recording) | reviewing(Showing) | listening(Showing)
 
 pub var phase = Phase.choosing
 pub var piece = piece_in_address()
@@ -191,6 +187,10 @@ pub fn open_review(showing: Showing) {
   @is_unkept = false
   @piece = compose(showing.recording.style, showing.recording.opus)
   @phase = :reviewing(showing)
+}
+
+pub fn dedicate(typed: Dedication) {
+  if edit @phase is :reviewing(showing) and showing.is_own { showing.dedication = typed }
 }
 
 pub fn listen(showing: Showing) {

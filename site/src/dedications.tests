@@ -1,5 +1,5 @@
 import test_tabs { BrowserTab, css, open_blank_tab, wait }
-import ./conductor { FakeSpeakers, copy_link, figures, place, reading, tap_beats }
+import ./conductor { FakeSpeakers, copy_link, figures, place, reading, review_of, tap_beats }
 import ./recording/dedication { Dedication }
 import ./recording/link { link_to, read_link }
 import ./recording/parcel { Parcel }
@@ -9,6 +9,7 @@ with test_tabs, Speakers = FakeSpeakers {}
 
 // This was sent before there were dedications.
 const old_link = "/#performance=0020b106b00cAAABB-QA___0Az0nAP__9ANPsQD__9AP"
+const too_long = "The box holds 120 characters, so it couldn’t take the rest."
 const motley = "<b>Zoë</b> & 100% #1 生日快乐 🎻"
 
 fn open_in(browser: Str, address: Str, width: Int = 1000, height: Int = 700) -> BrowserTab {
@@ -24,10 +25,24 @@ fn link_with(dedication: Dedication) -> Text {
   link_to("/", Parcel { ..parcel, dedication })
 }
 
+fn give_three_beats(tab: BrowserTab) {
+  tap_beats(tab, 3)
+  tab.click("Stop here")
+}
+
+fn short_performance(width: Int = 1000, height: Int = 700) -> BrowserTab {
+  tab = open_in("own", "/?opus=1", width: width, height: height)
+  tab.click("Pick up the baton")
+  give_three_beats(tab)
+  tab
+}
+
 fn dedications(tab: BrowserTab) -> List<Text> { tab.texts(css(".dedication")) }
 
 test "a friend sees the dedication as plain text and passes it on, but not on their own performance" {
-  link = link_with(motley)
+  tab = short_performance()
+  tab.paste("Dedication", motley)
+  link = copy_link(tab)
   friend = open_in("friend", link)
   expect friend.texts(css(".review hgroup > :first-child")) == [motley]
   expect friend.count(css(".dedication b")) == 0
@@ -41,7 +56,7 @@ test "a friend sees the dedication as plain text and passes it on, but not on th
   tap_beats(friend, 3)
   expect place(friend) == "Bar 1, 3" and dedications(friend).is_empty()
   friend.click("Stop here")
-  expect dedications(friend).is_empty()
+  expect dedications(friend).is_empty() and friend.value("Dedication") == ""
   expect dedications(open_in("third", copy_link(friend))).is_empty()
 }
 
@@ -72,4 +87,98 @@ test "two links to one performance each show their own dedication, by Back too" 
   expect dedications(tab) == ["For Mum"]
   tab.click("Another piece")
   expect tab.is_visible("Pick up the baton") and not tab.screen().contains("For Mum")
+}
+
+test "each link has what was in the box when it was copied, less the spaces at its ends" {
+  tab = short_performance()
+  tab.press("space")
+  expect tab.value("Dedication") == "" and not tab.is_focused("Dedication")
+  bare = copy_link(tab)
+  tab.type("Dedication", "  For Mum, from Cam?  ")
+  expect tab.value("Dedication") == "  For Mum, from Cam?  " and tab.count(css("dialog")) == 1
+  first = copy_link(tab)
+  tab.type("Dedication", "For Dad")
+  second = copy_link(tab)
+  tab.type("Dedication", "   ")
+  expect copy_link(tab) == bare and open_in("third", bare).count(css(".dedication")) == 0
+  expect dedications(open_in("second", second)) == ["For Dad"]
+
+  friend = open_in("friend", first)
+  expect review_of(friend) == ["For Mum, from Cam?"] + review_of(tab)
+  expect friend.texts(css("h2")) == ["Maestro Leaves to Put the Kettle On"]
+  expect friend.count(css("input")) == 0
+  expect read_link(first) is :to_performance(sent) and sent.dedication == "For Mum, from Cam?"
+
+  tab.type("Dedication", "m")
+  tab.click("Listen")
+  expect tab.is_visible("Mute")
+}
+
+test "what's typed outlasts Listen, but not the review, and is never stored" {
+  tab = short_performance()
+  stored = tab.stored_keys(:local).map(key => tab.stored(:local, key))
+  tab.type("Dedication", "For Mum ")
+  tab.click("Listen")
+  wait(1200ms)
+  expect dedications(tab).is_empty()
+  if each(true, false) { tab.click("Stop listening") } else { wait(3s) }
+  expect tab.value("Dedication") == "For Mum " and not tab.is_focused("Dedication")
+  expect tab.stored_keys(:local).map(key => tab.stored(:local, key)) == stored
+  expect tab.stored_keys(:session).is_empty()
+
+  tab.click("Encore")
+  give_three_beats(tab)
+  expect tab.value("Dedication") == ""
+  tab.type("Dedication", "For Dad")
+  if each(true, false) { tab.click("Another piece") } else { tab.press("escape") }
+  expect not tab.screen().contains("For Dad")
+  tab.click("Past performances")
+  tab.click("Waltz of the Threadbare Lampshade")
+  expect tab.value("Dedication") == ""
+  tab.type("Dedication", "For Gran")
+  expect dedications(open_in("friend", copy_link(tab))) == ["For Gran"]
+}
+
+test "a link that's pasted over one's own review takes nothing from its box" {
+  tab = short_performance()
+  tab.type("Dedication", "For Mum")
+  tab.visit("/?style=waltz&opus=1{old_link[1..]}")
+  expect not tab.screen().contains("For Mum") and tab.count(css("input")) == 0
+  expect copy_link(tab) == old_link
+}
+
+test "the box takes 120 characters on one line, and says when it can't take more" {
+  tab = short_performance()
+  c = each("W", "🎻")
+  tab.paste("Dedication", c.repeat(120))
+  expect not tab.is_visible(too_long)
+  tab.press("x")
+  expect tab.value("Dedication") == c.repeat(120) and tab.is_visible(too_long)
+  tab.type("Dedication", "")
+  expect not tab.is_visible(too_long)
+  tab.paste("Dedication", "For Mum\nfrom Cam")
+  expect tab.value("Dedication") == "For Mum from Cam" and not tab.is_visible(too_long)
+  tab.paste("Dedication", "\r\nand Zoë\n")
+  expect tab.value("Dedication") == "For Mum from Cam and Zoë "
+}
+
+test "the longest dedication fits a phone, on the review and while it's heard" {
+  set_time_limit(120s)
+  tab = short_performance(width: 390, height: 800)
+  tab.paste("Dedication", "W".repeat(121))
+  expect tab.value("Dedication") == "W".repeat(120) and tab.is_visible(too_long)
+  wait(1s)
+  friend = open_in("friend", copy_link(tab), width: 390, height: 800)
+  wait(1s)
+  expect dedications(friend) == ["W".repeat(120)]
+  expect not friend.overflows_horizontally(css("html, .review, .gazette, .dedication"))
+  expect friend.bounding_box(css(".dedication")).y >= friend.bounding_box(css(".gazette")).y
+
+  friend.click("Listen")
+  wait(1200ms)
+  (line, title) = (friend.bounding_box(css(".dedication")), friend.bounding_box(css("h1")))
+  expect dedications(friend) == ["W".repeat(120)] and line.y >= title.y + title.height
+  expect not friend.overflows_horizontally(css("html, .toolbar, .dedication"))
+  expect not line.overlaps(friend.bounding_box("Stop listening"))
+  friend.click("Stop listening")
 }

@@ -8,7 +8,29 @@ pub type Dedication = Text where it.char_count() <= most_characters and is_one_l
 
 fn is_line_break(c: Char) -> Bool { c is '\n'..='\r' | '\u{85}' | '\u{2028}' | '\u{2029}' }
 
-fn is_one_line(text: Str) -> Bool { not text.char_list().any(is_line_break) }
+pub fn is_one_line(text: Str) -> Bool { not text.char_list().any(is_line_break) }
+
+// What the box holds after an edit, and the byte that its caret goes before.
+pub data Fitted { text: Dedication, caret: Int, is_cut: Bool }
+
+// Takes the text on each side of the caret. What has just been entered ends there, so that's what
+// gives way, and not what was in the box already.
+pub fn fit(before: Str, after: Str) -> Fitted {
+  (head, tail) = (as_one_line(before), as_one_line(after))
+  kept_tail = tail.first_chars(most_characters)
+  kept_head = head.first_chars(most_characters - kept_tail.char_count())
+  text = kept_head + kept_tail
+  Fitted { text, caret: kept_head.size, is_cut: text.size < head.size + tail.size }
+}
+
+fn as_one_line(text: Str) -> Text {
+  var line = ""
+  for c in text.replace("\r\n", "\n").chars {
+    line.push_char(if is_line_break(c) { ' ' } else { c })
+  }
+
+  line
+}
 
 // What's sent, of what was typed.
 pub fn trimmed(typed: Dedication) -> Dedication { unicode.trim(typed) }

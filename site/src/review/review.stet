@@ -12,6 +12,7 @@ import ../rules/expression { dynamic_mark }
 import ../window_size
 import ./chart { Chart }
 import ./critic
+import ./dedication_box { DedicationBox }
 import ./summary { Summary, as_clock, as_seconds }
 
 pub view Review(showing: Showing) {
@@ -54,6 +55,7 @@ pub view Review(showing: Showing) {
         "This browser couldn’t keep the performance. Copy its link to save it."
       </p>
     }
+    if showing.is_own { <DedicationBox typed={showing.dedication}/> }
     <footer>
       <button on.click={playback.begin(showing)}>
         <Icon name={icons.play} class="wide-only"/>"Listen"
