@@ -17,7 +17,7 @@ dialog { --popover: #2b1421; --card: #2b1421; --background: #2b1421; }
 dialog h2 { font-family: var(--font-heading); }
 
 /* A review's buttons are at the bottom, where a toast would cover them. */
-:root:has(.review) .toasts { --toasts-inset: 1rem 1rem auto auto; }
+.reviewing .toasts { --toasts-inset: 1rem 1rem auto auto; }
 
 body { background: var(--night); }
 

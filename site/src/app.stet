@@ -54,6 +54,7 @@ view Page() {
     class.conducting={concert.phase == :conducting}
     class.playing={concert.is_playing}
     class.bowing={concert.is_bowing}
+    class.reviewing={concert.phase is :reviewing(_)}
     on.keydown={keyboard.press(event)}
     on.keyup={keyboard.release(event)}
   >
