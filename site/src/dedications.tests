@@ -1,8 +1,12 @@
 import test_tabs { BrowserTab, css, open_blank_tab, wait }
 import ./conductor { FakeSpeakers, copy_link, figures, place, reading, review_of, tap_beats }
 import ./recording/dedication { Dedication }
+import ./recording/hold { Hold }
 import ./recording/link { link_to, read_link }
+import ./recording/packing { pack }
 import ./recording/parcel { Parcel }
+import ./recording/recording { Entry, Recording, Wait, last_wait }
+import ./rules/performance { Gesture }
 import ./speakers { Speakers }
 
 with test_tabs, Speakers = FakeSpeakers {}
@@ -181,4 +185,36 @@ test "the longest dedication fits a phone, on the review and while it's heard" {
   expect not friend.overflows_horizontally(css("html, .toolbar, .dedication"))
   expect not line.overlaps(friend.bounding_box("Stop listening"))
   friend.click("Stop listening")
+}
+
+// The review of a whole march, from Past performances, whose beats are all alike.
+fn past_march(length: Wait, hold: Hold) -> BrowserTab {
+  closing = Entry { gesture: Gesture { loudness: 50, crispness: 0 }, wait: last_wait }
+  entries = List.filled(153, Entry { ..closing, wait: length, hold }) + [closing]
+  packed = pack(Recording { style: :march, opus: 12, entries })
+  tab = open_in("own", "/")
+  tab.store(
+    :local,
+    "performance/1",
+    "\{\"number\":1,\"at\":\"2027-01-01T00:00:00Z\",\"packed\":\"{packed}\"}",
+  )
+  tab.click("Past performances")
+  tab.click("March of the Blue Biscuit")
+  tab
+}
+
+test "a whole march and 120 emoji fit in a link" {
+  tab = past_march(3000, Hold { silent_from: 80 })
+  tab.paste("Dedication", "🎻".repeat(120))
+  friend = open_in("friend", copy_link(tab))
+  expect (tab.copied() else "").size <= 2000 and tab.count(css(".dedication-box p")) == 0
+  expect review_of(friend) == ["🎻".repeat(120)] + review_of(tab)
+}
+
+test "where a performance nearly fills its link, the box takes what fits and says why" {
+  tab = past_march(60_000, Hold { swell: 20, silent_from: 80 })
+  tab.paste("Dedication", "🎻".repeat(120))
+  expect tab.is_visible("This performance’s link is full, so it couldn’t take the rest.")
+  expect dedications(open_in("friend", copy_link(tab))) == [tab.value("Dedication")]
+  expect 1995 <= (tab.copied() else "").size <= 2000
 }

@@ -2,7 +2,7 @@
 import browser
 import router
 import ./concert
-import ./recording/link { Link, link_to, read_link }
+import ./recording/link { Link, link_to, read_link, room_in_link }
 import ./recording/showing { Showing }
 
 var page_address = "{window.location.origin}{window.location.pathname}"
@@ -11,6 +11,8 @@ var in_address = Link.to_piece
 pub live is_damaged = @in_address == :damaged
 
 pub fn link_for(showing: Showing) -> Text { link_to(@page_address, showing.to_send()) }
+
+pub fn room_for(showing: Showing) -> Size { room_in_link(@page_address, showing.recording) }
 
 // A link that's pasted over the address, or reached by Back, may not load the page again.
 task follow_address {

@@ -10,17 +10,25 @@ fn is_line_break(c: Char) -> Bool { c is '\n'..='\r' | '\u{85}' | '\u{2028}' | '
 
 pub fn is_one_line(text: Str) -> Bool { not text.char_list().any(is_line_break) }
 
-// What the box holds after an edit, and the byte that its caret goes before.
-pub data Fitted { text: Dedication, caret: Int, is_cut: Bool }
+pub type Cut = box_is_full | link_is_full
+
+// What the box holds after an edit, the byte that its caret goes before, and why any was left out.
+pub data Fitted { text: Dedication, caret: Int, cut: Cut? = none }
 
 // Takes the text on each side of the caret. What has just been entered ends there, so that's what
-// gives way, and not what was in the box already.
-pub fn fit(before: Str, after: Str) -> Fitted {
+// gives way, and not what was in the box already. `room` is how many bytes the link can take.
+pub fn fit(before: Str, after: Str, room: Size) -> Fitted {
   (head, tail) = (as_one_line(before), as_one_line(after))
-  kept_tail = tail.first_chars(most_characters)
-  kept_head = head.first_chars(most_characters - kept_tail.char_count())
+  kept_tail = tail.first_chars(most_characters).first_bytes(room)
+  kept_head =
+    head.first_chars(most_characters - kept_tail.char_count()).first_bytes(room - kept_tail.size)
   text = kept_head + kept_tail
-  Fitted { text, caret: kept_head.size, is_cut: text.size < head.size + tail.size }
+  cut: Cut = if text.char_count() == most_characters { :box_is_full } else { :link_is_full }
+  Fitted {
+    text,
+    caret: kept_head.size,
+    cut: if text.size < head.size + tail.size { cut } else { none },
+  }
 }
 
 fn as_one_line(text: Str) -> Text {

@@ -1,12 +1,19 @@
 // A link to a performance. It's all in the fragment, which no server is sent.
-import ./parcel { Parcel, unwrap, wrap }
+import ./parcel { Parcel, room_beside, unwrap, wrap }
+import ./recording { Recording }
 
 const label = "performance="
+const longest_link = 2000
 
 pub type Link = to_piece | to_performance(Parcel) | damaged
 
 // `page` is the page's address, with no query.
 pub fn link_to(page: Str, parcel: Parcel) -> Text { "{page}#{label}{wrap(parcel)}" }
+
+// How many bytes of dedication a link to the recording has room for.
+pub fn room_in_link(page: Str, recording: Recording) -> Size {
+  room_beside(recording, longest_link - "{page}#{label}".size)
+}
 
 // One changed character can spoil the # or the label, but not both. So an address that has either
 // was meant for a performance.

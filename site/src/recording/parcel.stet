@@ -6,7 +6,7 @@ import codec
 import ./dedication { Dedication, trimmed }
 import ./packing { from_bytes, pack, to_bytes, unpack }
 import ./recording { Recording }
-import ./seal { seal, unseal }
+import ./seal { seal, seal_size, unseal }
 
 const dedicated_mark: u8 = 255
 const header_size = 3
@@ -20,6 +20,11 @@ pub fn wrap(parcel: Parcel) -> Text {
   bytes.extend(parcel.dedication)
   bytes.append(to_bytes(parcel.recording, :brief))
   seal(codec.base64_url(bytes))
+}
+
+// How many bytes of dedication can be wrapped with the recording, in a text of at most `size`.
+pub fn room_beside(recording: Recording, size: Int) -> Size {
+  max(0, (size - seal_size) * 3 / 4 - header_size - to_bytes(recording, :brief).size)
 }
 
 // It's none for a text that's damaged, or that Copy link couldn't have given.

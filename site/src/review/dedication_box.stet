@@ -1,21 +1,21 @@
 // The box where the conductor types a dedication.
 import browser
 import ../concert
-import ../recording/dedication { Dedication, fit, is_one_line, most_characters }
+import ../recording/dedication { Cut, Dedication, fit, is_one_line, most_characters }
 
-pub view DedicationBox(typed: Dedication) {
+pub view DedicationBox(typed: Dedication, room: Size) {
   var field: HTMLInputElement? = none
-  var is_cut = false
+  var cut: Cut? = none
 
   // An input method spells a word out at greater length than it ends up, so that's left uncut.
   var composing: Text? = none
 
   // Takes the text on each side of the caret, after an edit.
   fn enter(before: Str, after: Str, is_composing: Bool = false) {
-    fitted = fit(before, after)
+    fitted = fit(before, after, room)
     concert.dedicate(fitted.text)
     @composing = if is_composing { before + after } else { none }
-    @is_cut = fitted.is_cut and not is_composing
+    @cut = if is_composing { none } else { fitted.cut }
     if is_composing or box().value == fitted.text { return }
 
     // Changing the text would send the caret to its end.
@@ -52,12 +52,15 @@ pub view DedicationBox(typed: Dedication) {
         on.paste={take_paste(event)}
       />
     </label>
-    if @is_cut {
-      <p role="alert">
-        "The box holds {most_characters} characters, so it couldn’t take the rest."
-      </p>
-    }
+    if @cut is some(cut) { <p role="alert">"{reason_for(cut)}, so it couldn’t take the rest."</p> }
   </div>
+}
+
+fn reason_for(cut: Cut) -> Text {
+  match cut {
+    :box_is_full => "The box holds {most_characters} characters"
+    :link_is_full => "This performance’s link is full"
+  }
 }
 
 // A box's text before its selection, in it and after it.
