@@ -56,6 +56,9 @@ main {
   white-space: pre-wrap;
 }
 
+/* Bravo! goes below a dedication, and not behind it. */
+.ovation:has(~ .toolbar .dedication) p { margin-top: max(34vh, 9rem); }
+
 /* A sheet on the music stand, at the bottom of the window. */
 .paper {
   position: absolute;

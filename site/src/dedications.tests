@@ -164,6 +164,8 @@ test "the box takes 120 characters on one line, and says when it can't take more
   expect tab.value("Dedication") == "For Mum from Cam" and not tab.is_visible(too_long)
   tab.paste("Dedication", "\r\nand Zoë\n")
   expect tab.value("Dedication") == "For Mum from Cam and Zoë "
+  tab.paste("Dedication", "", html: "<img src=\"violin.png\">")
+  expect tab.is_visible("The box takes only text.")
 }
 
 test "the longest dedication fits a phone, on the review and while it's heard" {
@@ -217,4 +219,19 @@ test "where a performance nearly fills its link, the box takes what fits and say
   expect tab.is_visible("This performance’s link is full, so it couldn’t take the rest.")
   expect dedications(open_in("friend", copy_link(tab))) == [tab.value("Dedication")]
   expect 1995 <= (tab.copied() else "").size <= 2000
+}
+
+test "the applause leaves a dedication readable" {
+  set_time_limit(120s)
+  closing = Entry { gesture: Gesture { loudness: 50, crispness: 0 }, wait: last_wait }
+  entries = List.filled(115, Entry { ..closing, wait: 1 }) + [closing]
+  recording = Recording { style: :waltz, opus: 1, entries }
+  tab = open_in("friend", link_to("/", Parcel { recording, dedication: "生🎻".repeat(60) }))
+  wait(1s)
+  tab.click("Listen")
+  wait(2500ms)
+  for (width, height) in [(390, 800), (800, 390), (1000, 700)] {
+    tab.resize(width, height)
+    expect not tab.bounding_box(css(".ovation p")).overlaps(tab.bounding_box(css(".dedication")))
+  }
 }

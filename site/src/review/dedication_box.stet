@@ -5,7 +5,7 @@ import ../recording/dedication { Cut, Dedication, fit, is_one_line, most_charact
 
 pub view DedicationBox(typed: Dedication, room: Size) {
   var field: HTMLInputElement? = none
-  var cut: Cut? = none
+  var refusal: Text? = none
 
   // An input method spells a word out at greater length than it ends up, so that's left uncut.
   var composing: Text? = none
@@ -15,7 +15,7 @@ pub view DedicationBox(typed: Dedication, room: Size) {
     fitted = fit(before, after, room)
     concert.dedicate(fitted.text)
     @composing = if is_composing { before + after } else { none }
-    @cut = if is_composing { none } else { fitted.cut }
+    @refusal = if is_composing { none } else { fitted.cut.map(refusal_for) }
     if is_composing or box().value == fitted.text { return }
 
     // Changing the text would send the caret to its end.
@@ -31,8 +31,10 @@ pub view DedicationBox(typed: Dedication, room: Size) {
     enter(before + selected, after, is_composing: is_composing)
   }
 
-  // Browsers differ in what they make of a line break, and some drop one at the end.
   fn take_paste(event: TextEvent) {
+    if event.text.is_empty() { @refusal = "The box takes only text." }
+
+    // Browsers differ in what they make of a line break, and some drop one at the end.
     if is_one_line(event.text) { return }
     event.prevent_default()
     (before, _, after) = around_selection(box())
@@ -52,14 +54,14 @@ pub view DedicationBox(typed: Dedication, room: Size) {
         on.paste={take_paste(event)}
       />
     </label>
-    if @cut is some(cut) { <p role="alert">"{reason_for(cut)}, so it couldn’t take the rest."</p> }
+    if @refusal is some(refusal) { <p role="alert">{refusal}</p> }
   </div>
 }
 
-fn reason_for(cut: Cut) -> Text {
+fn refusal_for(cut: Cut) -> Text {
   match cut {
-    :box_is_full => "The box holds {most_characters} characters"
-    :link_is_full => "This performance’s link is full"
+    :box_is_full => "The box holds {most_characters} characters, so it couldn’t take the rest."
+    :link_is_full => "This performance’s link is full, so it couldn’t take the rest."
   }
 }
 

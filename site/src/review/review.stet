@@ -55,7 +55,9 @@ pub view Review(showing: Showing) {
         "This browser couldn’t keep the performance. Copy its link to save it."
       </p>
     }
-    if showing.is_own { <DedicationBox typed={showing.dedication} room={links.room_for(showing)}/> }
+    if showing.is_own {
+      <DedicationBox typed={showing.dedication} room={links.room_for(showing)}/>
+    }
     <footer>
       <button on.click={playback.begin(showing)}>
         <Icon name={icons.play} class="wide-only"/>"Listen"

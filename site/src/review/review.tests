@@ -140,6 +140,7 @@ test "a review that's too tall for a phone scrolls, and leaves its buttons in vi
   tab.click("Copy link")
   wait(1s)
   expect tab.is_visible("A link to this performance is copied.") and are_buttons_clear(tab, 800.0)
+  expect bottom_of(tab, ".figures") > bottom_of(tab, ".gazette")
 
   for (width, height) in [(390, 800), (1000, 700), (800, 390)] {
     tab.resize(width, height)
