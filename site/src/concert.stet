@@ -190,6 +190,13 @@ pub fn open_review(showing: Showing) {
 }
 
 pub fn dedicate(typed: Dedication) {
+  // It changes neither the performance, nor a dedication that came with one.
+  claim if old @phase is :reviewing(shown) and shown.is_own {
+    @phase == :reviewing(Showing { ..shown, dedication: typed })
+  } else {
+    @phase == old @phase
+  }
+
   if edit @phase is :reviewing(showing) and showing.is_own { showing.dedication = typed }
 }
 

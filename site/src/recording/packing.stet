@@ -42,7 +42,9 @@ pub fn unpack(text: [u8]) -> Recording? {
 pub fn to_bytes(recording: Recording, form: Form) -> List<u8> {
   claim result.size >= 3 and result[3..] == layout(recording.entries, form)
   claim result[0] == Int(recording.style) and result.be16(1) == recording.opus
+  claim from_bytes(result, form) == recording and result.size <= 2000
 
+  proof reads_back(recording.entries, form)
   var bytes: List<u8> = [u8(Int(recording.style))]
   bytes.put_be16(u16(recording.opus))
   for entry in recording.entries { bytes.append(entry_bytes(entry, form)) }
@@ -176,7 +178,24 @@ proof fn reads_back(entries: [Entry], form: Form) {
   entry_reads_back(entries[0], layout(entries, form), form)
 }
 
+// A stroke that may take more than five bytes in the brief form.
+pub spec fn is_drawn_out(entry: Entry) -> Bool {
+  entry.wait > 16_000 or entry.hold.silent_from < 255
+}
+
+pub proof fn brief_is_short(entries: [Entry]) {
+  require entries.size <= 1000 and every entry in entries { entry.wait <= 3 * 86_400_000 }
+  claim layout(entries, :brief).size
+    <= 5 * entries.size + 4 * entries.count(entry => is_drawn_out(entry))
+
+  if entries.is_empty() { return }
+  brief_is_short(entries[1..])
+  prove layout(entries, :brief) == entry_layout(entries[0], :brief) + layout(entries[1..], :brief)
+  varint_is_short(entries[0].wait)
+}
+
 proof fn varint_is_short(wait: Wait) {
+  claim if wait <= 16_000 { leb128.encoding(wait).size <= 2 }
   claim leb128.encoding(wait).size <= if wait <= 3 * 86_400_000 { 4 } else { 7 }
 }
 

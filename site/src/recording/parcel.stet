@@ -3,7 +3,7 @@
 // With one, it's sealed base64 of a byte that no style has, the dedication's size in two bytes, its
 // UTF-8, and then the recording in its brief form. One seal covers both, so neither opens alone.
 import codec
-import ./dedication { Dedication, trimmed }
+import ./dedication { Dedication, is_trimmed }
 import ./packing { from_bytes, pack, to_bytes, unpack }
 import ./recording { Recording }
 import ./seal { seal, seal_size, unseal }
@@ -14,6 +14,9 @@ const header_size = 3
 pub data Parcel { recording: Recording, dedication: Dedication = "" }
 
 pub fn wrap(parcel: Parcel) -> Text {
+  claim if is_trimmed(parcel.dedication) { unwrap(result) == parcel }
+  claim if parcel.dedication.is_empty() { result == pack(parcel.recording) }
+
   if parcel.dedication.is_empty() { return pack(parcel.recording) }
   var bytes: List<u8> = [dedicated_mark]
   bytes.put_be16(u16(parcel.dedication.size))
@@ -29,10 +32,16 @@ pub fn room_beside(recording: Recording, size: Int) -> Size {
 
 // It's none for a text that's damaged, or that Copy link couldn't have given.
 pub fn unwrap(text: [u8]) -> Parcel? {
+  claim never panics
+  claim if unseal(text) is none { result is none }
+
+  // A link from before there were dedications opens as it did, with none.
+  claim if unpack(text) is some(recording) { result == Parcel { recording } }
+
   if unpack(text) is some(recording) { return Parcel { recording } }
   parcel = try read_dedicated(try codec.from_base64_exact(try unseal(text), codec.base64_url_safe))
   line = parcel.dedication
-  if line.is_empty() or trimmed(line) != line { none } else { parcel }
+  if line.is_empty() or not is_trimmed(line) { none } else { parcel }
 }
 
 fn read_dedicated(bytes: [u8]) -> Parcel? {

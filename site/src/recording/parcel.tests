@@ -1,6 +1,7 @@
 import ../music/figures { Style }
 import ../music/piece { Opus }
 import ../rules/performance { Gesture }
+import ./dedication { trimmed }
 import ./hold { Hold }
 import ./recording { Entry, last_wait }
 

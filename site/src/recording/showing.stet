@@ -1,7 +1,8 @@
 // A performance that's being reviewed or listened to. Its dedication is held here and nowhere else,
 // so it can't outlast the review or turn up on another performance.
+import unicode
 import ./dedication { Dedication, trimmed }
-import ./parcel { Parcel }
+import ./parcel { Parcel, unwrap, wrap }
 import ./recording { Recording }
 
 // For one's own performance, `dedication` is what's been typed. Otherwise it's what was sent.
@@ -16,6 +17,9 @@ pub fn Showing.received(parcel: Parcel) -> Showing {
 }
 
 pub fn Showing.to_send(self) -> Parcel {
+  claim result.recording == @recording and result.dedication == unicode.trim(@dedication)
+  claim unwrap(wrap(result)) == result
+
   Parcel { recording: @recording, dedication: trimmed(@dedication) }
 }
 
