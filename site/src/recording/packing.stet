@@ -190,7 +190,6 @@ pub proof fn brief_is_short(entries: [Entry]) {
 
   if entries.is_empty() { return }
   brief_is_short(entries[1..])
-  prove layout(entries, :brief) == entry_layout(entries[0], :brief) + layout(entries[1..], :brief)
   varint_is_short(entries[0].wait)
 }
 
