@@ -61,10 +61,11 @@ leave the review, and is never stored.
   while they listen. They have no box, and their Copy link passes it on. It never shows on another
   performance, such as the one that they then conduct.
 - **A link with no dedication** is just what it was before there were any.
-- **A link with one still has at most 2,000 characters.** Where a performance leaves too little room
-  for the whole line, the box takes what fits, and says why.
+- **A link with one still has at most 2,000 characters.** A march with dozens of long or silent
+  pauses may leave too little room for a long line. The box then takes what fits, and says why.
 
-The review's four buttons stay in view and uncovered, while the rest of it scrolls.
+The review's four buttons stay in view and uncovered, while the rest of it scrolls. Its
+messages come at the top of the window.
 
 ## The rules that it keeps
 
@@ -119,8 +120,20 @@ These are **proved**, for every call that returns.
 - **What's kept or sent reads back as the same recording,** from which alone the review is made. The
   packed text is at most 1,864 characters if no wait is over 3 days, which leaves 123 for the page's
   own address. Putting that text in a link or the storage, and finding it there, are only tested.
-- **A packed text that's cut short, or has one byte changed, is refused.** Reading a link can't
-  panic, whatever is in it, and nor can summing up a recording for its review.
+- **A packed text that's cut short, or has one byte changed, is refused,** with a dedication or
+  without. Reading a link can't panic, whatever is in it, and nor can summing up a recording for its
+  review.
+- **A dedication reads back as it was typed,** less the spaces at its ends, with its own recording.
+  A text that was packed with none reads back with none. Typing changes only the dedication of one's
+  own review, and a replay returns with the one that it had. Showing it, and that each new review
+  starts with an empty box, are only tested.
+- **The rule for the box takes all of a line that fits, and otherwise reports a cut.** What it gives
+  is one line, within 120 code points and the room that it's told of. That a line break becomes a
+  space, which part is cut, and that the page says so are only tested.
+- **A link has at most 2,000 characters if its dedication is within the room that's worked out.**
+  That's enough for any 120 characters if no more than 33 strokes have a silence or a wait of over
+  16 seconds, no wait is over 3 days, and the page's address is at most 123 characters. That the box
+  is told that room is only tested.
 - **In a replay, each recorded stroke is one beat,** in order and with its own gesture. None is given
   before its time, or left waiting once the page has looked at the clock. A pointer or a key gives
   none, the rules above about notes still hold, and ending or stopping returns to that recording's
@@ -157,6 +170,8 @@ These are **only tested**.
 - A replay's clock, its wait in a hidden tab, its swells, silences and leans, its baton and its
   applause. test/replay_sound.py listens to a link's replay.
 - Which made-up links are refused, and what the page shows for a link that's damaged or won't copy.
+- That a dedication is never stored, and that it and the review's buttons fit a phone.
+  test/dedication_box.py tries the box's caret and an input method.
 - Two tabs, a full storage and nonsense in it. test/past.py keeps eleven in the real one.
 
 Nobody has judged the sound by ear yet, and the figures for a stroke come from scripted movements
@@ -196,6 +211,13 @@ and not from a real hand.
 - A made-up link is refused for an unknown piece or section, too few or too many strokes, a swell
   past the loudest, a silence that ends before it starts, anything after the cut-off, or a wait of
   over 100 years. Strokes may be as quick as they like, as a key's can be.
+- A made-up link is also refused for a dedication that Copy link couldn't have sent.
+- When too much goes into the dedication's box, what's being entered is cut, and not what was there.
+  The cut is between code points, so it can split an emoji that's made of several. A word from an
+  input method is cut only once it's finished.
+- The spaces that a dedication loses at its ends are any of Unicode's. Those within it are all shown.
+- Your own dedication shows only in its box, and not while you listen. Escape leaves the review from
+  the box too.
 - Past performances go by the order that they were kept in, even if the clock has been put back.
   One that can't be read is left in the storage, and isn't listed.
 - Opening a review puts its piece on the stands, so that's the one on the first screen afterward.
@@ -210,7 +232,7 @@ and not from a real hand.
 | sound/ | The synthesizer, which runs on the audio thread |
 | stage/ | The hall, the players and the baton, in SVG |
 | review/ | The chart and the critic |
-| recording/ | What's kept of a performance, and the rules for replaying, packing and keeping it |
+| recording/ | What's kept of a performance, and the rules for replaying, dedicating, packing and keeping it |
 | concert.stet, podium.stet, keyboard.stet, speakers.stet | The page's state, its input and its output |
 | playback.stet, links.stet, archive.stet, past.stet | A replay's clock, the address, the storage and its list |
 

@@ -21,6 +21,14 @@ with on_the_podium(first_script=EAR + REFUSE) as tab:
     link = tab.run("document.activeElement.value")
     assert tab.run("getSelection().toString()") == link, "it isn't selected"
 
+    # The link that's shown keeps up with the dedication.
+    tab.run('document.querySelector(".dedication-box input").focus()')
+    tab.call("Input.insertText", text="For Mum")
+    tab.wait_frames(2)
+    tab.call("Page.navigate", url=tab.run('document.querySelector(".link-to-copy input").value'))
+    tab.wait_until('document.querySelector(".dedication")?.innerText == "For Mum"', "the dedication shows")
+
     tab.call("Page.navigate", url=link)
+    tab.wait_until('!document.querySelector(".dedication")', "the dedication has gone")
     tab.wait_until('document.querySelector(".review .primary")?.innerText == "Conduct it yourself"', "it opens")
     assert tab.run(REVIEW) == review
