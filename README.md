@@ -61,8 +61,8 @@ leave the review, and is never stored.
   while they listen. They have no box, and their Copy link passes it on. It never shows on another
   performance, such as the one that they then conduct.
 - **A link with no dedication** is just what it was before there were any.
-- **A link with one still has at most 2,000 characters.** A march with dozens of long or silent
-  pauses may leave too little room for a long line. The box then takes what fits, and says why.
+- **A link with one still has at most 2,000 characters.** A performance with dozens of long or
+  silent pauses may leave too little room for a long line. The box then takes what fits, and says why.
 
 The review's four buttons stay in view and uncovered, while the rest of it scrolls. Its
 messages come at the top of the window.
@@ -117,9 +117,10 @@ These are **proved**, for every call that returns.
   Drawing the summary is only tested.
 - **A recording has exactly the strokes that were given,** each with its loudness, crispness and
   favored section, and its wait to the millisecond unless the browser stamped two out of order.
-- **What's kept or sent reads back as the same recording,** from which alone the review is made. The
-  packed text is at most 1,864 characters if no wait is over 3 days, which leaves 123 for the page's
-  own address. Putting that text in a link or the storage, and finding it there, are only tested.
+- **What's kept or sent reads back as the same recording,** from which alone the review is made. With
+  no dedication, the packed text is at most 1,864 characters if no wait is over 3 days, which leaves
+  123 for the page's own address. Putting that text in a link or the storage, and finding it there,
+  are only tested.
 - **A packed text that's cut short, or has one byte changed, is refused,** with a dedication or
   without. Reading a link can't panic, whatever is in it, and nor can summing up a recording for its
   review.
