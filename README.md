@@ -71,6 +71,10 @@ messages come at the top of the window.
 
 These are **proved**, for every call that returns.
 
+The rules about strokes are proved of the positions that have reached the page. If those come over
+60 ms late, as they can on a slow device, a moving baton seems to have stopped. Its beat then comes
+early and too quiet, as REVIEWS.md shows.
+
 - **A stroke is exactly one beat,** until the score ends. Nothing on the page moves the score on but
   a stroke that was found, a press of a key, or a recorded stroke in a replay. A key's repeats don't.
 - **One stroke is never two.** Pointers that never go back up by 16 pixels give one at most between
@@ -86,25 +90,26 @@ These are **proved**, for every call that returns.
   outside may swipe into it. Nor does a baton that never sinks 32 pixels within a second, however
   far it droops.
 - **A real stroke isn't missed.** A baton that rises 16 pixels, and then sinks 32 within a second,
-  gives a stroke, whatever it does on the way and however often the frames repeat its position. It
-  has done so once it's 4 pixels back up, has stopped for a quarter of a second, or has left the
-  stage. Another pointer can take the baton before those 32 pixels, and the stroke is then lost.
-  After them only an interruption drops it: Space, a lost focus, a touch that the browser cancels,
-  or starting over.
+  gives a stroke, whatever it does on the way and however often the frames repeat its position. The
+  beat has come by the time that the baton is 4 pixels back up, has stopped for a quarter of a
+  second, or has left the stage. Another pointer can take the baton before those 32 pixels, and the
+  stroke is then lost. After them only an interruption drops it: Space, a lost focus, a touch that
+  the browser cancels, or starting over.
 - **The beat waits for the bottom.** A baton on the stage gives none while it sinks 2 pixels in
   every 60 ms, and never goes back up by 4.
 - **The orchestra never passes the next beat.** No note is given a start before the stroke for its
   beat, and the page sends the speakers just the notes that come due, with their starts.
-- **Nor does it hang back.** A note comes out on the first frame that's within 20 ms of its share of
-  the beat, or later. It starts at that share, or at once if that has passed, unless that's less
-  than 18 ms after a note that's written earlier. If a stroke comes early, the notes that it cuts
-  off are hurried through first, 18 ms apart.
+- **Nor does it hang back.** Each note has its time within the beat, and is sent on the first frame
+  that's no more than 20 ms before that. It starts on time, or at once if the frame was late, but
+  at least 18 ms after any note that's written earlier. If a stroke comes early, the notes that it
+  cuts off are hurried through first, 18 ms apart.
 - **A silent pause lasts until the next stroke.** It sets in once a pause has gone half a second
   with the baton down, and no sooner. From then on, each frame tells the synthesizer to be silent,
   and no other order tells it otherwise. That the page notices the baton going down, the silence
   that the synthesizer then makes, and a replay's silences are only tested.
-- **A pause of more than 2 seconds never changes the tempo,** however many come in a row. Below 53 a
-  minute, a wait can be that long and not yet be a pause, as the choices below say.
+- **A pause of more than 2 seconds never changes the tempo,** however many come in a row. A wait is
+  a pause only once it's 1¾ beats long, so below 53 a minute, one of over 2 seconds can still slow
+  the tempo.
 - **Notes keep their written order,** whatever the tempo does. None is skipped or repeated, and one
   that's written later starts later. The synthesizer takes them from its queue in the order that
   they came, each once. Stopping, starting over and the last stroke empty that queue, and the proof
@@ -117,32 +122,31 @@ These are **proved**, for every call that returns.
   Drawing the summary is only tested.
 - **A recording has exactly the strokes that were given,** each with its loudness, crispness and
   favored section, and its wait to the millisecond unless the browser stamped two out of order.
-- **What's kept or sent reads back as the same recording,** from which alone the review is made. With
-  no dedication, the packed text is at most 1,864 characters if no wait is over 3 days, which leaves
-  123 for the page's own address. Putting that text in a link or the storage, and finding it there,
-  are only tested.
+- **A recording is packed into a text that reads back as the same recording,** from which alone the
+  review is made. Its dedication reads back with it, less the spaces at its ends, and one that was
+  packed with none reads back with none. Putting that text in a link or the storage, and finding it
+  there, are only tested.
 - **A packed text that's cut short, or has one byte changed, is refused,** with a dedication or
   without. Reading a link can't panic, whatever is in it, and nor can summing up a recording for its
   review.
-- **A dedication reads back as it was typed,** less the spaces at its ends, with its own recording.
-  A text that was packed with none reads back with none. Typing changes only the dedication of one's
-  own review, and a replay returns with the one that it had. Showing it, and that each new review
-  starts with an empty box, are only tested.
-- **The rule for the box takes all of a line that fits, and otherwise reports a cut.** What it gives
-  is one line, within 120 code points and the room that it's told of. That a line break becomes a
-  space, which part is cut, and that the page says so are only tested.
-- **A link has at most 2,000 characters if its dedication is within the room that's worked out.**
-  That's enough for any 120 characters if no more than 33 strokes have a silence or a wait of over
-  16 seconds, no wait is over 3 days, and the page's address is at most 123 characters. That the box
-  is told that room is only tested.
-- **In a replay, each recorded stroke is one beat,** in order and with its own gesture. None is given
-  before its time, or left waiting once the page has looked at the clock. A pointer or a key gives
-  none, the rules above about notes still hold, and ending or stopping returns to that recording's
-  review. A chord that's recorded as held never fades, and cutting a wait to 10 seconds doesn't
-  change the tempo.
-- **Of the performances that are found in the storage, the ten newest finished ones stay, and the
-  newest stopped one.** They're listed newest first, and only a stroke or Stop here adds one. Reading
-  and writing the storage are only tested.
+- **A link has at most 2,000 characters,** if no wait is over 3 days, the page's own address has at
+  most 123, and any dedication fits the room that's left. There's room for any 120 characters if no
+  more than 33 strokes have a silence or a wait of over 16 seconds. That the box is told the right
+  room is only tested.
+- **The box holds one line, of at most 120 code points, that fits that room.** Once line breaks have
+  been made spaces, it takes all of a line that fits, and otherwise reports a cut. That this first
+  step changes only the line breaks, which part is cut, and that the page says so are only tested.
+- **Typing changes only the dedication of one's own review.** That a dedication is shown, that it's
+  still there after Listen, and that each new review starts with an empty box are only tested.
+- **In a replay, each recorded stroke is one beat,** in order and with its own gesture. It comes the
+  first time that the page looks at the clock once it's due. A pointer or a key gives none, the rules
+  above about notes still hold, and ending or stopping returns to that recording's review. Cutting a
+  wait to 10 seconds doesn't change the tempo. No fade is worked out for a chord that was held, but
+  that the speakers then hold it is only tested.
+- **Past performances holds ten finished ones and one stopped one, if there are that many,** newest
+  first. None is dropped while an older one of its kind stays, and only a stroke or Stop here adds
+  one. That none is listed twice in place of another, and reading and writing the storage, are only
+  tested.
 
 The claims are in site/src/rules, where movements.stet has those about whole movements, in
 site/src/recording, and in sound/synth.stet and review/summary.stet. Those about the page are in
