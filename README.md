@@ -30,6 +30,13 @@ Choose a piece and pick up the baton. A mouse needs no button held, and a finger
 
 The address names the piece, as in `?style=march&opus=12`, so a link gives a friend the same one.
 
+**On a slow device,** positions reach the page late. With a steady delay, each beat is still at its
+stroke's bottom, with the usual loudness. A quick stroke has stopped once it has been still for
+60 ms, and if its latest position was over 25 ms late, the page first allows for the next to be twice
+as late. It allows no more than 150 ms for that, unless the delay itself is longer. So a sudden delay
+looks like a stop if it holds the next position up for 60 ms beyond the allowance, and that beat then
+comes early and too quiet.
+
 ## Hearing it again, keeping it and sending it
 
 **Listen,** in any review, plays the performance back from one second after the press. Each stroke
@@ -71,9 +78,9 @@ messages come at the top of the window.
 
 These are **proved**, for every call that returns.
 
-The rules about strokes are proved of the positions that have reached the page. If those come over
-60 ms late, as they can on a slow device, a moving baton seems to have stopped. Its beat then comes
-early and too quiet, as REVIEWS.md shows.
+The rules about strokes are proved of the positions that have reached the page, and of the time for
+which the baton is known to have been still. On a slow device that's less than the clock says, as
+"On a slow device" explains.
 
 - **A stroke is exactly one beat,** until the score ends. Nothing on the page moves the score on but
   a stroke that was found, a press of a key, or a recorded stroke in a replay. A key's repeats don't.
@@ -156,6 +163,8 @@ These are **only tested**.
 
 - That the browser's events and frames reach those rules with the right positions and times, that
   Space is the key, and that a finger or a pen coming down is a touch and a click isn't.
+- That positions which come late give the same strokes. test/late_positions.py tries delays of up to
+  150 ms on a clock of its own, and slow/slowed_processor.py slows Chromium down in real time.
 - That a finger which has rested through a stroke neither leans nor sustains.
 - That holding a key is the same as pressing it, but for the arrows.
 - The way from the speakers' port to the ear. test/sound.py listens in Chromium to the chords, their

@@ -22,12 +22,16 @@ class Tab:
         target = self.call("Target.createTarget", url="about:blank")["targetId"]
         self.session = self.call("Target.attachToTarget", targetId=target, flatten=True)["sessionId"]
 
-    def call(self, method, **params):
+    def send(self, method, **params):
+        """It doesn't wait for the reply."""
         self.last_id += 1
         message = {"id": self.last_id, "method": method, "params": params}
         if self.session:
             message["sessionId"] = self.session
         os.write(self.commands, json.dumps(message).encode() + b"\0")
+
+    def call(self, method, **params):
+        self.send(method, **params)
         while (reply := self.read()).get("id") != self.last_id:
             pass
         assert "error" not in reply, reply

@@ -106,6 +106,13 @@ with on_the_podium(first_script=Path("test/device.js").read_text()) as tab:
         if delay == 150:
             assert late == [{**beat, "at": beat["at"] + delay} for beat in prompt], case
 
+    print("a delay that grows in mid-stroke isn't a stop, unless it grows by too much")
+    for before, after, bottom in [(0, 50, 600), (0, 70, 500), (70, 190, 600), (70, 210, 500)]:
+        events = [(stamp, stamp + (before if y <= 500 else after), kind, x, y) for stamp, kind, x, y in swipe(0)]
+        press(tab, '[aria-label="Start over"]')
+        beats = tab.run(f"conduct(...{json.dumps(['touch', events, list(range(0, 400, 4))])})")
+        assert [beat["y"] for beat in beats] == [bottom], (before, after, beats)
+
     print("on a device that keeps up, a dead stop is a beat on the first frame that's 60 ms past its stamp")
     flick = [(8 * step, "pointermove", 500, y) for step, y in enumerate([300, 200, 300, 400, 500])]
     for delay in range(KEEPING_UP + 1):

@@ -1,6 +1,8 @@
 // Turns what the conductor does into beats.
+import browser
 import ./concert
 import ./rules/baton { Sample, Stroke }
+import ./rules/delay { Arrival }
 import ./rules/expression { crispness_of, loudness_of }
 import ./rules/hand { Hand, Move, Pointer }
 import ./rules/lean { Lean }
@@ -21,6 +23,7 @@ pub var trail: List<Point> = []
 pub var rings: List<Ring> = []
 var hand = Hand()
 var positions = Map<Pointer, Point>()
+var arrival = Arrival {}
 var beat_key = BeatKey.unused
 var key_loudness: Percent = 0
 var lean = Lean {}
@@ -50,6 +53,8 @@ pub fn follow(event: PointerEvent, is_touching_down: Bool = false) {
     at: event.time_stamp.to_int_clamped(),
   }
 
+  now = window.performance.now().to_int_clamped()
+  @arrival = Arrival { stamped_at: sample.at, delay: now - sample.at }
   move_hand(
     if is_touching_down { :touch(pointer, sample) } else { :point(pointer, sample) },
     sample.at,
@@ -175,7 +180,8 @@ fn step_down() {
 fn watch_hand(time: Int) {
   if @trail.size >= trail_frames { _ = @trail.remove(0) }
   if @tip is some(tip) { @trail.push(tip) } else { @trail = [] }
-  move_hand(:frame(time), time)
+  still_until = @arrival.still_until(time)
+  move_hand(:frame(still_until), still_until)
 }
 
 task notice_absence {
