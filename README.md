@@ -30,6 +30,10 @@ Choose a piece and pick up the baton. A mouse needs no button held, and a finger
 
 The address names the piece, as in `?style=march&opus=12`, so a link gives a friend the same one.
 
+**After a beat by Space,** a pointer that stays within 8 pixels of where it was, across and down,
+changes neither the loudness, the hold nor the lean. Beyond that it takes over, and swells the chord
+only by how far it has risen since that beat.
+
 **On a slow device,** positions reach the page late. With a steady delay, each beat is still at its
 stroke's bottom, with the usual loudness. A quick stroke has stopped once it has been still for
 60 ms, and if its latest position was over 25 ms late, the page first allows for the next to be twice
@@ -166,6 +170,7 @@ These are **only tested**.
 - That positions which come late give the same strokes. test/late_positions.py tries delays of up to
   150 ms on a clock of its own, and slow/slowed_processor.py slows Chromium down in real time.
 - That a finger which has rested through a stroke neither leans nor sustains.
+- That a nudge after Space changes nothing, and how a pointer takes over.
 - That holding a key is the same as pressing it, but for the arrows.
 - The way from the speakers' port to the ear. test/sound.py listens in Chromium to the chords, their
   order within a batch, the mute, the echo and the limiter. test/missed_sound.py tries an
@@ -205,7 +210,10 @@ and not from a real hand.
 - A finger or a pen coming down is a cue. The players get ready as for a full upbeat, until the
   stroke is given or the touch ends, and nothing swells. A thumb that rests while another finger
   beats is no cue.
-- The lean follows the pointer or the arrow keys, whichever was used last.
+- The lean follows the pointer or the arrow keys, whichever was used last. Space takes its lean from
+  the arrow keys, even if none has been pressed, and they start by favoring nobody.
+- A mouse that was off the window at Space's beat has its 8 pixels from where it comes back. A finger
+  that comes down after that beat takes over at once.
 - The middle of the stage favors nobody, since that's where most people beat. The percussion takes a
   high beat in the middle, as the first screen says.
 - The keys give crisp and smooth beats, and nothing in between.
@@ -247,7 +255,7 @@ and not from a real hand.
 | stage/ | The hall, the players and the baton, in SVG |
 | review/ | The chart and the critic |
 | recording/ | What's kept of a performance, and the rules for replaying, dedicating, packing and keeping it |
-| concert.stet, podium.stet, keyboard.stet, speakers.stet | The page's state, its input and its output |
+| concert.stet, podium.stet, handover.stet, keyboard.stet, speakers.stet | The page's state, its input and its output |
 | playback.stet, links.stet, archive.stet, past.stet | A replay's clock, the address, the storage and its list |
 
 It uses Stet's look, icons, dialog, toasts, tooltips and shortcuts, and extra/data_table for the past

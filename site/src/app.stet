@@ -57,6 +57,8 @@ view Page() {
     class.reviewing={concert.phase is :reviewing(_)}
     on.keydown={keyboard.press(event)}
     on.keyup={keyboard.release(event)}
+    on.pointermove={podium.locate(event)}
+    on.pointerleave={podium.lose_sight(event)}
   >
     <Hall room={window_size.room}/>
     <div

@@ -1,4 +1,5 @@
 // What the pointer may do after a beat by Space.
+import random
 import test_tabs { BrowserTab, css, wait }
 import ./conductor {
   FakeSpeakers, at_the_keyboard, mood_heard, moods_heard, move_to, place, prompt, stage, tap_beats,
@@ -82,10 +83,11 @@ fn approach(tab: BrowserTab, way: Approach) -> (Int, Int) {
   if way == :mouse_left_by_click {
     tab.click("Stop here")
     button = tab.bounding_box(css(".program .primary"))
-    tab.point_at("Pick up the baton", 20.0, 20.0)
-    tab.click("Pick up the baton")
+    tab.point_at("Pick up the baton", 700.0 - button.x, 570.0 - button.y)
+    tab.pointer_down()
+    tab.pointer_up()
     for _ in 0..3 { tab.press("down") }
-    return ((button.x + 20.0).to_int_clamped(), (button.y + 20.0).to_int_clamped())
+    return (700, 570)
   }
 
   if way == :raised_finger { tab.finger_down(stage(), 100.0, 650.0) }
@@ -100,14 +102,12 @@ fn slide(tab: BrowserTab, way: Approach, x: Int, y: Int) {
   if way == :raised_finger { tab.finger_move(stage(), F64(x), F64(y)) } else { move_to(tab, x, y) }
 }
 
-type Nudge = Int where -8 <= it <= 8
-
-test "no pointer changes the loudness, the hold or the lean from within 8 pixels" (
-  way: Approach,
-  is_held: Bool,
-  nudges: [(Nudge, Nudge); 3],
-) {
+// A run takes seconds in Chromium, so these two draw their own movements, several to a run.
+test "no pointer changes the loudness, the hold or the lean from within 8 pixels" {
   set_time_limit(120s)
+  way = each(Approach.raised_mouse, :mouse_after_stroke, :mouse_left_by_click, :raised_finger)
+  is_held = each(true, false)
+  var draw = random.new(1)
   tab = with_keys_at_pp()
   tab.set_frame_rate(4)
   (x, y) = approach(tab, way)
@@ -115,7 +115,8 @@ test "no pointer changes the loudness, the hold or the lean from within 8 pixels
   if not is_held { tab.key_up("space") }
   wait(1250ms)
   frame = moods_heard().size
-  for (across, down) in nudges {
+  for (across, down) in [(8, -8), (-8, 8)]
+      + List.filled_by(4, _ => (draw.below(17) - 8, draw.below(17) - 8)) {
     slide(tab, way, x + across, y + down)
     wait(250ms)
   }
@@ -126,25 +127,45 @@ test "no pointer changes the loudness, the hold or the lean from within 8 pixels
   }
 }
 
-data Reach { across: Int, up: Int }
-  where -20 <= across <= 20 and -20 <= up <= 420 and max(across.abs(), up.abs()) > 8
-
-test "a pointer that goes further holds the chord, leans, and swells by what it has risen since" (
-  way: Approach,
-  reach: Reach,
-) {
+test "a pointer that goes further holds the chord, leans, and swells by what it has risen since" {
   set_time_limit(120s)
+  way = each(Approach.raised_mouse, :mouse_after_stroke, :mouse_left_by_click, :raised_finger)
+  var draw = random.new(1)
   tab = with_keys_at_pp()
   tab.set_frame_rate(4)
-  (x, y) = approach(tab, way)
-  tab.key_down("space")
-  wait(1250ms)
-  slide(tab, way, x + reach.across, y - reach.up)
-  tab.key_up("space")
-  wait(1250ms)
+  var (x, y) = approach(tab, way)
+  for (across, up) in [(9, 0), (0, -9), (0, 9)]
+      + List.filled_by(2, _ => (draw.below(17) - 8, 40 + draw.below(160))) {
+    tab.key_down("space")
+    wait(1250ms)
+    (x, y) = (x + across, y - up)
+    slide(tab, way, x, y)
+    tab.key_up("space")
+    wait(1250ms)
 
-  // At this height, a stroke of 32 pixels is the quietest and one of 420 the loudest.
-  expect mood_heard().loudness == F64(max(0, reach.up - 32) * 100 / 388) / 100.0
-  expect mood_heard().presence == 1.0
-  expect mood_heard().lean.favorite() == if way == :mouse_left_by_click { :brass } else { :violins }
+    // At this height, a stroke of 32 pixels is the quietest and one of 420 the loudest.
+    expect mood_heard().loudness == F64(max(0, up - 32) * 100 / 388) / 100.0
+    expect mood_heard().presence == 1.0
+    expect mood_heard().lean.favorite() == if x > 500 { :brass } else { :violins }
+  }
+}
+
+test "a nudge of the mouse doesn't take the chord from a finger that has taken it over" {
+  set_time_limit(120s)
+  tab = holding_pp()
+  tab.finger_down(stage(), 100.0, 450.0)
+  tab.key_up("space")
+  move_to(tab, 501, 100)
+  wait(1s)
+  expect mood_heard().presence == 1.0 and mood_heard().lean.favorite() == :violins
+  tab.finger_up()
+  wait(200ms)
+  expect mood_heard().presence == 0.0
+}
+
+test "the smallest stroke counts from where the mouse was at Space's beat" {
+  set_time_limit(120s)
+  tab = holding_pp()
+  for y in [101, 108, 133, 120] { move_to(tab, 500, y) }
+  expect place(tab) == "Bar 2, 2"
 }

@@ -1,6 +1,7 @@
 // Turns what the conductor does into beats.
 import browser
 import ./concert
+import ./handover { Handover }
 import ./rules/baton { Sample, Stroke }
 import ./rules/delay { Arrival }
 import ./rules/expression { crispness_of, loudness_of }
@@ -29,24 +30,49 @@ var key_loudness: Percent = 0
 var lean = Lean {}
 var lean_target = Lean {}
 
+// There's one from a beat by key until a pointer's stroke.
+var handover: Handover? = none
+
+// The pointer that leans and sustains.
+live leader: Pointer? = match @hand.leader() {
+  some(pointer) if not is_parked(pointer) => pointer
+  else => none
+}
+
 // Where the baton is, while a pointer has it on the stage.
-pub live tip: Point? = @hand.leader().map(position_of)
+pub live tip: Point? = @leader.map(position_of)
 pub live is_key_held = @beat_key == :down
 live stage_height = window_size.room.height.to_int_clamped()
 
 pub fn begin() {
   step_down()
   @hand = Hand()
+  @handover = none
   @trail = []
   @rings = []
   @lean = Lean {}
   concert.begin()
 }
 
+// A pointer's place is known on every screen, since a click may leave it there for a whole piece.
+pub fn locate(event: PointerEvent, is_touching_down: Bool = false) {
+  (pointer, position) = (pointer_of(event), at(event.client_x, event.client_y))
+  @positions[pointer] = position
+  if edit @handover is some(handover) {
+    if is_touching_down { handover.touch_down(pointer, position) }
+    handover.follow(pointer, position)
+  }
+}
+
+pub fn lose_sight(event: PointerEvent) { _ = @positions.swap_remove(pointer_of(event)) }
+
 pub fn follow(event: PointerEvent, is_touching_down: Bool = false) {
   pointer = pointer_of(event)
   if concert.phase != :conducting { return }
-  @positions[pointer] = at(event.client_x, event.client_y)
+  locate(event, is_touching_down: is_touching_down)
+
+  // A nudge may start a stroke, so the hand gets it, unless another pointer has taken over.
+  if is_parked(pointer) and @leader is not none and not is_touching_down { return }
   sample = Sample {
     x: event.client_x.to_int_clamped(),
     y: event.client_y.to_int_clamped(),
@@ -60,7 +86,7 @@ pub fn follow(event: PointerEvent, is_touching_down: Bool = false) {
     sample.at,
   )
 
-  if @hand.leader() != pointer { return }
+  if @leader != pointer { return }
   room = window_size.room
   @lean_target = Lean { x: event.client_x / room.width, y: event.client_y / room.height }
   @beat_key = :unused
@@ -76,9 +102,7 @@ pub fn lift_off(event: PointerEvent) {
 
 // A stroke may end by running off the window, or with the finger leaving the screen.
 pub fn leave(event: PointerEvent) {
-  pointer = pointer_of(event)
-  move_hand(:leave(pointer), event.time_stamp.to_int_clamped())
-  _ = @positions.swap_remove(pointer)
+  move_hand(:leave(pointer_of(event)), event.time_stamp.to_int_clamped())
 }
 
 pub fn cancel(event: PointerEvent) {
@@ -95,6 +119,7 @@ pub fn press_key(time: Int, loudness: Percent, crispness: Percent) {
   claim concert.give_beat.calls.size == 1
 
   interrupt()
+  @handover = Handover(@positions)
   @beat_key = :down
   @key_loudness = loudness
   concert.give_beat(time, Gesture { loudness, crispness, favorite: @lean.favorite() })
@@ -106,7 +131,7 @@ pub fn release_key() {
 
 pub fn swell_by_key(loudness: Percent) { @key_loudness = loudness }
 
-// It lasts until the pointer next moves.
+// It lasts until a pointer that isn't parked next moves.
 pub fn lean_by_key(target: Lean) { @lean_target = target }
 
 fn pointer_of(event: PointerEvent) -> Pointer {
@@ -120,6 +145,8 @@ fn position_of(pointer: Pointer) -> Point {
   @positions.get(pointer) else panic("a pointer that's on the stage has a position")
 }
 
+fn is_parked(pointer: Pointer) -> Bool { @handover?.is_parked(pointer) else false }
+
 fn move_hand(move: Move, time: Int) {
   claim Hand.follow.calls.size == 1
   claim concert.give_beat.calls.size == if Hand.follow(_, move) returned some(_) { 1 } else { 0 }
@@ -128,6 +155,7 @@ fn move_hand(move: Move, time: Int) {
 }
 
 fn give_stroke(stroke: Stroke, time: Int) {
+  @handover = none
   loudness = loudness_of(stroke.size, @stage_height)
   crispness = crispness_of(stroke.landing, concert.performance.tempo().beat_length)
   concert.give_beat(time, Gesture { loudness, crispness, favorite: @lean.favorite() })
@@ -141,6 +169,7 @@ fn give_stroke(stroke: Stroke, time: Int) {
 fn stance() -> Stance {
   Stance {
     lift: lift(),
+    rise: rise(),
     lean: @lean,
     stage_height: @stage_height,
     key_loudness: if @beat_key != :unused { @key_loudness } else { none },
@@ -150,12 +179,17 @@ fn stance() -> Stance {
 
 // Letting the key go is the upbeat, and leaving it for too long puts the baton down.
 fn lift() -> Int? {
-  if @hand.lift() is some(pixels) { return pixels }
+  if @leader is not none { return @hand.lift() }
   match @beat_key {
     :down => 0
     :up if concert.mood.suspense == 0.0 => @stage_height / 5
     else => none
   }
+}
+
+fn rise() -> Int? {
+  pointer = try @leader
+  @handover?.rise(pointer, position_of(pointer))
 }
 
 task keep_time {

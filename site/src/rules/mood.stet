@@ -4,10 +4,12 @@ import ./lean { Lean }
 import ./performance { Gesture, Percent, Performance }
 
 // `lift` is how many pixels the baton is above its last beat, and is none if it's been put down.
-// `key_loudness` is what the keys are set to, while they have the baton. `is_cueing` says that a
-// finger or a pen has come down for the next stroke.
+// After a beat by key, `rise` is how far a pointer has risen since. `key_loudness` is what the keys
+// are set to, while they have the baton. `is_cueing` says that a finger or a pen has come down for
+// the next stroke.
 pub data Stance {
   lift: Int?,
+  rise: Int? = none,
   lean: Lean = Lean {},
   stage_height: Int,
   key_loudness: Percent? = none,
@@ -40,7 +42,7 @@ pub fn mood_of(performance: Performance, now: Int, stance: Stance) -> Mood {
   fade = if stance.lift is none { suspense } else { 0.0 }
 
   // A held chord swells to the loudness that the next stroke would have.
-  next_loudness = stance.key_loudness else loudness_of(lift, stance.stage_height)
+  next_loudness = stance.key_loudness else loudness_of(stance.rise else lift, stance.stage_height)
   swell = max(0, next_loudness - gesture.loudness)
   Mood {
     loudness: (F64(gesture.loudness) + F64(swell) * suspense) / 100.0,
