@@ -63,6 +63,18 @@ pub fn smooth_waves(tab: BrowserTab, count: Int) {
   }
 }
 
+// An upbeat, and then waves that take half a second each. Each beat comes 300 ms in, and the baton
+// ends at the top.
+pub fn waves_between(tab: BrowserTab, top: Int, bottom: Int, count: Int, x: Int = 500) {
+  for y in [bottom, top] { move_to(tab, x, y) }
+  for _ in 0..count {
+    for percent in [10, 35, 65, 90, 100, 90, 65, 35, 10, 0] {
+      wait(50ms)
+      move_to(tab, x, top + (bottom - top) * percent / 100)
+    }
+  }
+}
+
 // What the stand shows, as in "Bar 2, 3". It's "Bar 1" alone until the first stroke.
 pub fn place(tab: BrowserTab) -> Text {
   (tab.texts(css(".place .bar")) + tab.texts(css(".count.lit"))).join(", ")
