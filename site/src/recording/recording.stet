@@ -3,6 +3,7 @@
 import ../music/figures { Style }
 import ../music/piece { Opus, strokes_in, written_beat }
 import ../review/summary { Summary, summarize }
+import ../rules/mood { Mood }
 import ../rules/performance { Beat, Gesture }
 import ../rules/tempo { Tempo }
 import ./hold { Heard, Hold }
@@ -50,6 +51,33 @@ pub fn record(style: Style, opus: Opus, beats: [Beat], heard: [Heard]) -> Record
   })
 
   Recording { style, opus, entries }
+}
+
+// Nothing that the last chord does after its first 2 seconds gets into the recording.
+pub proof fn late_sounds_are_left_out(
+  style: Style,
+  opus: Opus,
+  beats: [Beat],
+  before: [Heard],
+  after: [Heard],
+  elapsed: Int,
+  mood: Mood,
+) {
+  require 2 <= beats.size <= strokes_in(style) and before.size == after.size == beats.size
+
+  spec last = beats.size - 1
+
+  require elapsed >= 2000 and after[last] == having_heard(before[last], elapsed, mood)
+
+  claim record(style, opus, beats, after).entries[last]
+    == record(style, opus, beats, before).entries[last]
+}
+
+// This is Heard.listen in a form that a claim can call.
+fn having_heard(before: Heard, elapsed: Int, mood: Mood) -> Heard {
+  var heard = before
+  heard.listen(elapsed, mood)
+  heard
 }
 
 pub fn Recording.is_finished(self) -> Bool { @entries.size == strokes_in(@style) }

@@ -1,5 +1,5 @@
 import ../music/piece { compose }
-import ../rules/performance { Performance }
+import ../rules/performance { Percent, Performance }
 import ../rules/score { Score }
 
 const plain = Gesture { loudness: 50, crispness: 0 }
@@ -51,4 +51,26 @@ test "each stroke keeps its own hold, and the last has 2 seconds for it" {
   heard = [Heard { loudest: 90, faded_at: 3000 }, Heard {}, Heard { faded_at: 400 }]
   expect record(:waltz, 1, beats, heard).entries.map(entry => entry.hold)
     == [Hold { swell: 40, silent_from: 150 }, Hold {}, Hold { silent_from: 51 }]
+}
+
+data Frame { after: u8, loudness: Percent, is_silent: Bool }
+
+test "the last chord is kept as it would be if another stroke had come after 2 seconds" (
+  frames: List<Frame>,
+) {
+  var until_stopped = Heard {}, until_next = Heard {}, elapsed = 0
+  for frame in frames {
+    elapsed += 10 * Int(frame.after)
+    mood = Mood {
+      loudness: F64(frame.loudness) / 100.0,
+      presence: if frame.is_silent { 0.0 } else { 1.0 },
+    }
+
+    until_stopped.listen(elapsed, mood)
+    if elapsed < 2000 { until_next.listen(elapsed, mood) }
+  }
+
+  beats = conducted(:waltz, [(0, plain), (2000, plain)]).beats
+  entries = record(:waltz, 1, beats, [until_next, until_stopped]).entries
+  expect entries[1] == entries[0]
 }
