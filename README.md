@@ -133,6 +133,8 @@ which the baton is known to have been still. On a slow device that's less than t
   Drawing the summary is only tested.
 - **A recording has exactly the strokes that were given,** each with its loudness, crispness and
   favored section, and its wait to the millisecond unless the browser stamped two out of order.
+- **Nothing that a last chord does after its first 2 seconds gets into the recording.** That it keeps
+  what it did within them is only tested.
 - **A recording is packed into a text that reads back as the same recording,** from which alone the
   review is made. Its dedication reads back with it, less the spaces at its ends, and one that was
   packed with none reads back with none. Putting that text in a link or the storage, and finding it
@@ -228,7 +230,7 @@ and not from a real hand.
 - Start over and a reload in mid-piece discard a performance without asking, and Remove does too.
 - When a replay is stopped or hidden, a struck drum and the hall's echo die away, as they do after
   Stop here. Applause that was hidden starts again.
-- The stroke at which a performance was stopped keeps what its chord did in its first 2 seconds.
+- The stroke at which a performance was stopped keeps just what its chord did in its first 2 seconds.
 - Any address with a `#` is taken for a link to a performance, so a stray one counts as damage.
 - A made-up link is refused for an unknown piece or section, too few or too many strokes, a swell
   past the loudest, a silence that ends before it starts, anything after the cut-off, or a wait of

@@ -4,8 +4,7 @@ import ./archive
 import ./music/figures { Style }
 import ./music/piece { Opus, Piece, compose, last_opus }
 import ./recording/dedication { Dedication }
-import ./recording/hold { Heard }
-import ./recording/recording { Recording, record }
+import ./recording/recording { Heard, Recording, record }
 import ./recording/replay { bow_time }
 import ./recording/showing { Showing }
 import ./rules/mood { Mood, Stance, mood_of }

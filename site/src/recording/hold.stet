@@ -16,11 +16,11 @@ const whole: Share = 255
 pub data Hold { swell: Percent = 0, silent_from: Share = whole, silent_until: Share = whole }
   where silent_from <= silent_until
 
-// What the chord has done so far, while the next stroke is still to come.
-pub data Heard { loudest: Percent = 0, faded_at: Int? = none, back_at: Int? = none }
+// What the chord did over some time from its stroke.
+pub data Span { loudest: Percent = 0, faded_at: Int? = none, back_at: Int? = none }
 
 // Takes the mood that the speakers were given `elapsed` after the stroke.
-pub fn Heard.listen(edit self, elapsed: Int, mood: Mood) {
+pub fn Span.listen(edit self, elapsed: Int, mood: Mood) {
   if mood.presence < 1.0 {
     if @faded_at is none or @back_at is not none { @faded_at = elapsed }
     @back_at = none
@@ -31,7 +31,7 @@ pub fn Heard.listen(edit self, elapsed: Int, mood: Mood) {
 }
 
 // The hold of a stroke that was this loud, once the next has come after `wait`.
-pub fn Heard.hold(self, loudness: Percent, wait: Int) -> Hold {
+pub fn Span.hold(self, loudness: Percent, wait: Int) -> Hold {
   require wait >= 0
   claim loudness + result.swell == max(loudness, @loudest)
 

@@ -6,7 +6,7 @@ import ../review/summary { Summary, summarize }
 import ../rules/mood { Mood }
 import ../rules/performance { Beat, Gesture }
 import ../rules/tempo { Tempo }
-import ./hold { Heard, Hold }
+import ./hold { Hold, Span }
 
 // No conductor has waited a hundred years.
 pub type Wait = Int where 0 <= it <= 100 * 366 * 86_400_000
@@ -28,6 +28,14 @@ pub fn is_possible(style: Style, entries: [Entry]) -> Bool {
   last.wait == last_wait and (entries.size < strokes_in(style) or last.hold == Hold {})
 }
 
+// What a chord has done so far. Its `opening` is all that's kept if no stroke follows.
+pub data Heard { whole: Span = Span {}, opening: Span = Span {} }
+
+pub fn Heard.listen(edit self, elapsed: Int, mood: Mood) {
+  @whole.listen(elapsed, mood)
+  if elapsed < last_wait { @opening.listen(elapsed, mood) }
+}
+
 pub fn record(style: Style, opus: Opus, beats: [Beat], heard: [Heard]) -> Recording {
   require 2 <= beats.size <= strokes_in(style) and heard.size == beats.size
   claim result.style == style and result.opus == opus and result.entries.size == beats.size
@@ -42,42 +50,34 @@ pub fn record(style: Style, opus: Opus, beats: [Beat], heard: [Heard]) -> Record
     // A key's event can be stamped a little earlier than a frame that has already given a stroke.
     wait = if i + 1 < beats.size { max(0, beats[i + 1].at - beats[i].at) } else { last_wait }
     gesture = beats[i].gesture
+    span = if i + 1 < beats.size { heard[i].whole } else { heard[i].opening }
     is_cut_off = i + 1 == strokes_in(style)
     Entry {
       gesture,
       wait,
-      hold: if is_cut_off { Hold {} } else { heard[i].hold(gesture.loudness, wait) },
+      hold: if is_cut_off { Hold {} } else { span.hold(gesture.loudness, wait) },
     }
   })
 
   Recording { style, opus, entries }
 }
 
-// Nothing that the last chord does after its first 2 seconds gets into the recording.
-pub proof fn late_sounds_are_left_out(
+// Nothing that the last chord does after its first 2 seconds gets into the recording. The page has
+// no need to call this.
+pub fn is_changed_by_late_sound(
   style: Style,
-  opus: Opus,
   beats: [Beat],
-  before: [Heard],
-  after: [Heard],
+  take heard: List<Heard>,
   elapsed: Int,
   mood: Mood,
-) {
-  require 2 <= beats.size <= strokes_in(style) and before.size == after.size == beats.size
+) -> Bool {
+  require elapsed >= 2000
+  claim not result
 
-  spec last = beats.size - 1
-
-  require elapsed >= 2000 and after[last] == having_heard(before[last], elapsed, mood)
-
-  claim record(style, opus, beats, after).entries[last]
-    == record(style, opus, beats, before).entries[last]
-}
-
-// This is Heard.listen in a form that a claim can call.
-fn having_heard(before: Heard, elapsed: Int, mood: Mood) -> Heard {
-  var heard = before
-  heard.listen(elapsed, mood)
-  heard
+  last = beats.size - 1
+  before = record(style, 1, beats, heard)
+  heard[last].listen(elapsed, mood)
+  record(style, 1, beats, heard).entries[last] != before.entries[last]
 }
 
 pub fn Recording.is_finished(self) -> Bool { @entries.size == strokes_in(@style) }

@@ -48,7 +48,11 @@ test "a stroke that's stamped before the last one comes with it, and the tempo i
 
 test "each stroke keeps its own hold, and the last has 2 seconds for it" {
   beats = conducted(:waltz, [(0, plain), (5100, plain), (500, plain)]).beats
-  heard = [Heard { loudest: 90, faded_at: 3000 }, Heard {}, Heard { faded_at: 400 }]
+  heard = [
+    Heard { whole: Span { loudest: 90, faded_at: 3000 } },
+    Heard {},
+    Heard { opening: Span { faded_at: 400 } },
+  ]
   expect record(:waltz, 1, beats, heard).entries.map(entry => entry.hold)
     == [Hold { swell: 40, silent_from: 150 }, Hold {}, Hold { silent_from: 51 }]
 }
