@@ -164,3 +164,15 @@ test "a held chord is as loud as the next beat would be, but never softer than i
   tap_beats(tab, 1)
   expect held == max(own, mood_heard().loudness)
 }
+
+test "Shift and Space does nothing after a click on Start over, which Enter still works" {
+  tab = at_the_keyboard()
+  tab.click("Start over")
+  tap_beats(tab, 10)
+  tab.press("shift+space")
+  expect place(tab) == "Bar 4, 1"
+  tap_beats(tab, 1)
+  expect place(tab) == "Bar 4, 2"
+  for key in ["shift+tab", "tab", "enter"] { tab.press(key) }
+  expect place(tab) == "Bar 1"
+}
