@@ -176,3 +176,45 @@ test "Shift and Space does nothing after a click on Start over, which Enter stil
   for key in ["shift+tab", "tab", "enter"] { tab.press(key) }
   expect place(tab) == "Bar 1"
 }
+
+test "Space presses no toolbar button, whatever other keys are down and whenever they come down" {
+  button = each("Mute", "Conduct by keyboard", "Start over", "Stop here")
+  tab = at_the_keyboard()
+  tap_beats(tab, 1)
+  tab.focus(button)
+  var beats = 1
+  for choice in 1..16 {
+    keys = ["shift", "ctrl", "alt", "meta"]
+    others = List.filled_by(4, i => i).filter(i => (choice >> i) & 1 == 1).map(i => keys[i])
+    for is_space_first in [false, true] {
+      if is_space_first {
+        tab.key_down("space")
+        beats += 1
+      }
+
+      for key in others { tab.key_down(key) }
+      if is_space_first { tab.key_repeat("space") } else { tab.key_down("space") }
+      tab.key_up("space")
+      for key in others { tab.key_up(key) }
+      expect place(tab) == "Bar {(beats - 1) / 3 + 1}, {(beats - 1) % 3 + 1}"
+      expect tab.count(css("[aria-label=Mute]")) == 1 and tab.count(css("dialog")) == 0
+    }
+  }
+}
+
+test "nor does it press one that the mouse is down on" {
+  set_time_limit(120s)
+  tab = at_the_keyboard()
+  tap_beats(tab, 2)
+  tab.point_at("Start over", 18.0, 18.0)
+  tab.pointer_down()
+  tap_beats(tab, 1)
+  expect place(tab) == "Bar 1, 3"
+}
+
+test "Space still presses the button that closes the list of keys" {
+  tab = at_the_keyboard()
+  tab.press("?")
+  tab.press_in("Back to the podium", "space")
+  expect tab.count(css("dialog")) == 0 and place(tab) == "Bar 1"
+}
