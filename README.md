@@ -28,6 +28,9 @@ Choose a piece and pick up the baton. A mouse needs no button held, and a finger
 | Pause in silence | Take the baton off the window | Let Space go |
 | Finish | Hold the last chord, and cut it off with one more stroke | Space |
 
+While you conduct, Space never presses a toolbar button, and with Shift, Ctrl, Alt or ⌘ it does
+nothing. Tab and Enter work the buttons.
+
 The address names the piece, as in `?style=march&opus=12`, so a link gives a friend the same one.
 
 **After a beat by Space,** a pointer that stays within 8 pixels of where it was, across and down,
@@ -168,7 +171,8 @@ app.stet and the functions that it names, and they rely on Stet's experimental m
 These are **only tested**.
 
 - That the browser's events and frames reach those rules with the right positions and times, that
-  Space is the key, and that a finger or a pen coming down is a touch and a click isn't.
+  Space is the key and presses no button, and that a finger or a pen coming down is a touch and a
+  click isn't.
 - That positions which come late give the same strokes. test/late_positions.py tries delays of up to
   150 ms on a clock of its own, and slow/slowed_processor.py slows Chromium down in real time.
 - That a finger which has rested through a stroke neither leans nor sustains.

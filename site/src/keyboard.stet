@@ -42,6 +42,7 @@ pub fn show_help() { @shows_help = true }
 pub fn press(event: KeyEvent) {
   if concert.is_listening { return press_while_listening(event) }
   if concert.phase != :conducting { return }
+  keep_space_from_buttons(event)
   command = @listener.press(event, commands) else return
   match command {
     :beat => beat(event)
@@ -66,7 +67,14 @@ fn press_while_listening(event: KeyEvent) {
 }
 
 pub fn release(event: KeyEvent) {
+  keep_space_from_buttons(event)
   if event.key == " " { podium.release_key() }
+}
+
+// A button keeps the focus after a click, and the browser would press it when Space came up.
+fn keep_space_from_buttons(event: KeyEvent) {
+  is_conducting = concert.phase == :conducting and not @shows_help
+  if is_conducting and event.key == " " { event.prevent_default() }
 }
 
 fn beat(event: KeyEvent) {
