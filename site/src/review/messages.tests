@@ -1,0 +1,39 @@
+// A review's messages, which mustn't outlast it.
+import test_tabs { BrowserTab, css, wait }
+import ../conductor {
+  FakeSpeakers, at_the_keyboard, mood_heard, move_to, place, tap_beats, waves_between,
+}
+import ../speakers { Speakers }
+
+with test_tabs, Speakers = FakeSpeakers {}
+
+const copied = "A link to this performance is copied."
+
+fn after_copying(width: Int = 1000, height: Int = 700) -> BrowserTab {
+  tab = at_the_keyboard()
+  tab.resize(width, height)
+  tap_beats(tab, 2)
+  tab.click("Stop here")
+  tab.click("Copy link")
+  expect tab.is_visible(copied)
+  tab
+}
+
+test "after Copy link and Encore, a baton in the bottom corner holds its chord" {
+  set_time_limit(120s)
+  tab = after_copying()
+  tab.click("Encore")
+  expect not tab.is_visible(copied)
+  waves_between(tab, 450, 660, 1, x: 850)
+  move_to(tab, 850, 660)
+  wait(4s)
+  expect place(tab) == "Bar 1, 2" and mood_heard().presence == 1.0
+}
+
+test "after Copy link and Listen, nothing covers a phone's stand" {
+  set_time_limit(120s)
+  tab = after_copying(width: 390, height: 800)
+  tab.click("Listen")
+  stand = tab.bounding_box(css(".stand"))
+  expect not tab.bounding_boxes(css(".toast, .toasts")).any(toast => toast.overlaps(stand))
+}
