@@ -48,6 +48,9 @@ claim never uses concert.play_notes except [concert.advance, concert.play_back]
 claim never uses archive.keep except [concert.keep_performance]
 claim never uses concert.keep_performance except [concert.give_beat, concert.stop]
 
+// A toast that's just shown outlasts its screen, which suits only the news that there's no sound.
+claim never uses toasts.show except [speakers.report_silence]
+
 view Page() {
   <main
     class="dark"

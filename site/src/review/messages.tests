@@ -1,7 +1,7 @@
 // A review's messages, which mustn't outlast it.
 import test_tabs { BrowserTab, css, wait }
 import ../conductor {
-  FakeSpeakers, at_the_keyboard, mood_heard, move_to, place, tap_beats, waves_between,
+  FakeSpeakers, at_the_keyboard, copy_link, mood_heard, move_to, place, tap_beats, waves_between,
 }
 import ../speakers { Speakers }
 
@@ -36,4 +36,29 @@ test "after Copy link and Listen, nothing covers a phone's stand" {
   tab.click("Listen")
   stand = tab.bounding_box(css(".stand"))
   expect not tab.bounding_boxes(css(".toast, .toasts")).any(toast => toast.overlaps(stand))
+}
+
+test "however a review is left, its messages go at once, and don't come back with the next" {
+  way_out = each("Encore", "Listen", "Another piece", "escape", "a pasted link")
+  tab = after_copying()
+  link = copy_link(tab)
+  match way_out {
+    "escape" => tab.press("escape")
+    "a pasted link" => tab.visit(link)
+    else => tab.click(way_out)
+  }
+
+  expect tab.count(css(".toast")) == 0
+  if way_out == "Listen" { tab.press("escape") } else { tab.visit(link) }
+  expect tab.count(css(".review")) == 1 and tab.count(css(".toast")) == 0
+}
+
+test "the message goes by itself 5 seconds after the latest copy" {
+  tab = after_copying()
+  wait(3s)
+  tab.click("Copy link")
+  wait(4900ms)
+  expect tab.is_visible(copied)
+  wait(200ms)
+  expect not tab.is_visible(copied)
 }
