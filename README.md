@@ -79,7 +79,7 @@ leave the review, and is never stored.
   silent pauses may leave too little room for a long line. The box then takes what fits, and says why.
 
 The review's four buttons stay in view and uncovered, while the rest of it scrolls. Its
-messages come at the top of the window.
+messages come at the top of the window, and go when it does.
 
 ## The rules that it keeps
 

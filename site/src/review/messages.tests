@@ -49,7 +49,15 @@ test "however a review is left, its messages go at once, and don't come back wit
   }
 
   expect tab.count(css(".toast")) == 0
-  if way_out == "Listen" { tab.press("escape") } else { tab.visit(link) }
+  match way_out {
+    "Encore" => {
+      tap_beats(tab, 2)
+      tab.click("Stop here")
+    }
+    "Listen" => tab.press("escape")
+    else => tab.visit(link)
+  }
+
   expect tab.count(css(".review")) == 1 and tab.count(css(".toast")) == 0
 }
 

@@ -17,13 +17,25 @@ import ./summary { Summary, as_clock, as_seconds }
 
 pub view Review(showing: Showing) {
   var shows_link = false
+  var copies_made = 0
 
   fn copy_link() {
     is_copied = await Clipboard.write(links.link_for(showing))
     @shows_link = not is_copied
-    if is_copied {
-      toasts.show("A link to this performance is copied.", kind: :success)
-    }
+    if is_copied { @copies_made += 1 }
+  }
+
+  // Only a toast with a button goes when its task stops, as this one does when the review goes.
+  task confirm_copy {
+    run while @copies_made > 0
+    restart on @copies_made
+
+    _ = await toasts.show_with_button(
+      "A link to this performance is copied.",
+      "OK",
+      kind: :success,
+      duration: 5s,
+    )
   }
 
   summary = showing.recording.summary()
