@@ -1,0 +1,45 @@
+// Raising the baton in the middle of the stage, under the percussion.
+import test_tabs { BrowserTab, css, wait }
+import ./conductor {
+  FakeSpeakers, at_the_keyboard, mood_heard, moods_heard, move_to, waves_between,
+}
+import ./rules/mood { Mood }
+import ./speakers { Speakers }
+
+with test_tabs, Speakers = FakeSpeakers {}
+
+fn lit(tab: BrowserTab) -> List<Text> { tab.texts(css(".nameplate.lit")) }
+
+fn after_waves(top: Int, bottom: Int, count: Int) -> BrowserTab {
+  tab = at_the_keyboard()
+  tab.resize(1000, 700)
+  waves_between(tab, top, bottom, count)
+  tab
+}
+
+// How loud the violins are, who hold a note of every chord.
+fn level_of(mood: Mood) -> F64 { mood.loudness * mood.lean.gain(:violins) }
+
+test "a chord swells all the way in the middle, and no section lights up" {
+  set_time_limit(120s)
+  tab = after_waves(500, 600, 6)
+  wait(1500ms)
+  frame = moods_heard().size
+  for step in 1..=10 {
+    wait(200ms)
+    move_to(tab, 500, 500 - 42 * step)
+    expect lit(tab).is_empty()
+  }
+
+  wait(2s)
+  levels = moods_heard()[frame..].map(level_of)
+  expect lit(tab).is_empty() and levels == levels.sorted() and levels.last() == 1.0
+}
+
+test "high waves favor the percussion, who keep it through a pause" {
+  set_time_limit(120s)
+  tab = after_waves(130, 250, 6)
+  expect lit(tab) == ["Percussion"]
+  wait(3s)
+  expect lit(tab) == ["Percussion"]
+}
