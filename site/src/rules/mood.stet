@@ -11,6 +11,7 @@ pub data Stance {
   lift: Int?,
   rise: Int? = none,
   lean: Lean = Lean {},
+  is_lean_by_key: Bool = false,
   stage_height: Int,
   key_loudness: Percent? = none,
   is_cueing: Bool = false,
@@ -34,6 +35,14 @@ pub data Mood {
 pub fn mood_of(performance: Performance, now: Int, stance: Stance) -> Mood {
   claim if performance.is_hushed { result.presence == 0.0 }
   claim if not performance.is_hushed and stance.lift is not none { result.presence == 1.0 }
+
+  // During a pause, a pointer favors the percussion only if the last stroke did.
+  claim if performance.is_paused(now)
+      and not stance.is_lean_by_key
+      and performance.beats.last() is some(last)
+      and last.gesture.favorite != :percussion {
+    result.lean.attention(:percussion) == 0.0
+  }
 
   gesture = performance.beats.last()?.gesture else Gesture { loudness: 50, crispness: 0 }
   suspense = performance.suspense(now)

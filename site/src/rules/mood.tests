@@ -1,3 +1,4 @@
+import ./orchestra { Section }
 import ./score { Score }
 
 // The mood at `now`, after one quiet stroke at 0.
@@ -21,4 +22,31 @@ test "a chord lasts while the baton is held, and dies away if it's put down" {
 test "a cue is a full upbeat, and changes nothing else" (now: u16, lift: u8) {
   mood = mood_at(now, Int(lift))
   expect mood_at(now, Int(lift), is_cueing: true) == Mood { ..mood, upbeat: 1.0 }
+}
+
+type Across = Int where 0 <= it <= 1000
+type Height = Int where 0 <= it <= 700
+
+// How loud a section is when the baton is this high, some time after a stroke at the very bottom.
+fn level_at(section: Section, x: Across, height: Height, now: Int, gesture: Gesture) -> F64 {
+  var performance = Performance(Score([], 8), 400)
+  performance.stroke(0, gesture)
+  lean = Lean { x: F64(x) / 1000.0, y: 1.0 - F64(height) / 700.0 }
+  mood = mood_of(performance, now, Stance { lift: height, lean, stage_height: 700 })
+  mood.loudness * mood.lean.gain(section)
+}
+
+test "raising the baton over a held chord makes no section quieter, wherever it's raised" (
+  gesture: Gesture,
+  heights: (Height, Height),
+  overdue: u16,
+) {
+  // A beat for the percussion has already pushed the others back.
+  if gesture.favorite == :percussion { return }
+  (low, high, now) = (min(heights.0, heights.1), max(heights.0, heights.1), 501 + Int(overdue))
+  for x in 0..=1000 by 50 {
+    for section in Section.all {
+      expect level_at(section, x, high, now, gesture) >= level_at(section, x, low, now, gesture)
+    }
+  }
 }
