@@ -121,6 +121,8 @@ which the baton is known to have been still. On a slow device that's less than t
   with the baton down, and no sooner. From then on, each frame tells the synthesizer to be silent,
   and no other order tells it otherwise. That the page notices the baton going down, the silence
   that the synthesizer then makes, and a replay's silences are only tested.
+- **During a pause, a pointer favors the percussion only if the last stroke did.** That the page tells
+  a pointer's lean from the keys', and that a swell then never sinks, are only tested.
 - **A pause of more than 2 seconds never changes the tempo,** however many come in a row. A wait is
   a pause only once it's 1¾ beats long, so below 53 a minute, one of over 2 seconds can still slow
   the tempo.
@@ -222,6 +224,9 @@ and not from a real hand.
   that comes down after that beat takes over at once.
 - The middle of the stage favors nobody, since that's where most people beat. The percussion takes a
   high beat in the middle, as the first screen says.
+- While a chord is held, a pointer favors the percussion only if the last stroke did. That starts with
+  the swell, once the next stroke is a quarter of a beat late. The stroke that then comes favors them
+  only if its own middle is high enough. The arrow keys can choose them at any time.
 - The keys give crisp and smooth beats, and nothing in between.
 - The synthesizer takes a moment to load, and then comes in on the chord that has been reached. It
   does the same after the browser has interrupted the sound.

@@ -29,6 +29,7 @@ var beat_key = BeatKey.unused
 var key_loudness: Percent = 0
 var lean = Lean {}
 var lean_target = Lean {}
+var is_lean_by_key = false
 
 // There's one from a beat by key until a pointer's stroke.
 var handover: Handover? = none
@@ -89,6 +90,7 @@ pub fn follow(event: PointerEvent, is_touching_down: Bool = false) {
   if @leader != pointer { return }
   room = window_size.room
   @lean_target = Lean { x: event.client_x / room.width, y: event.client_y / room.height }
+  @is_lean_by_key = false
   @beat_key = :unused
 }
 
@@ -131,8 +133,13 @@ pub fn release_key() {
 
 pub fn swell_by_key(loudness: Percent) { @key_loudness = loudness }
 
-// It lasts until a pointer that isn't parked next moves.
-pub fn lean_by_key(target: Lean) { @lean_target = target }
+// It starts from the lean that's being heard, and lasts until a pointer that isn't parked next
+// moves.
+pub fn lean_by_key(target: Lean) {
+  @lean = concert.mood.lean
+  @lean_target = target
+  @is_lean_by_key = true
+}
 
 fn pointer_of(event: PointerEvent) -> Pointer {
   Pointer {
@@ -156,6 +163,11 @@ fn move_hand(move: Move, time: Int) {
 
 fn give_stroke(stroke: Stroke, time: Int) {
   @handover = none
+
+  // A height that only swelled the chord is no lean, so this stroke has to be a high one itself.
+  middle = F64(stroke.bottom - stroke.size / 2) / window_size.room.height
+  if @lean != concert.mood.lean { @lean.y = max(@lean.y, middle) }
+
   loudness = loudness_of(stroke.size, @stage_height)
   crispness = crispness_of(stroke.landing, concert.performance.tempo().beat_length)
   concert.give_beat(time, Gesture { loudness, crispness, favorite: @lean.favorite() })
@@ -171,6 +183,7 @@ fn stance() -> Stance {
     lift: lift(),
     rise: rise(),
     lean: @lean,
+    is_lean_by_key: @is_lean_by_key,
     stage_height: @stage_height,
     key_loudness: if @beat_key != :unused { @key_loudness } else { none },
     is_cueing: @hand.is_cueing(),

@@ -112,7 +112,7 @@ test "leaning lights up the section under the baton" {
   tab = on_the_podium()
   wait(2s)
   expect tab.texts(css(".nameplate.lit")).is_empty()
-  for (x, y, name) in [(80, 500, "Violins"), (700, 500, "Brass"), (500, 150, "Percussion")] {
+  for (x, y, name) in [(500, 150, "Percussion"), (80, 500, "Violins"), (700, 500, "Brass")] {
     move_to(tab, x, y)
     wait(2s)
     expect tab.texts(css(".nameplate.lit")) == [name]

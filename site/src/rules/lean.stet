@@ -4,6 +4,9 @@ import ./orchestra { Section }
 
 const settling_time = 400.0
 
+// A lean has to be above this for the percussion to get any of it.
+const percussion_edge = 0.4
+
 // The middle of the stage favors nobody.
 pub data Lean { x: F64 = 0.5, y: F64 = 0.6 }
 
@@ -28,8 +31,10 @@ pub fn Lean.drift_to(edit self, target: Lean, milliseconds: F64) {
 pub fn Lean.attention(self, section: Section) -> F64 {
   distance = (@x.clamp(0.1, 0.9) - middle_of(section)).abs()
   across = ((0.14 - distance) / 0.08).clamp(0.0, 1.0)
-  if section == :percussion { across * ((0.4 - @y) / 0.1).clamp(0.0, 1.0) } else { across }
+  if section == :percussion { across * ((percussion_edge - @y) / 0.1).clamp(0.0, 1.0) } else { across }
 }
+
+pub fn Lean.below_percussion(self) -> Lean { Lean { x: @x, y: max(@y, percussion_edge) } }
 
 pub fn Lean.favorite(self) -> Section? {
   Section.all.first_where(section => @attention(section) > 0.5)

@@ -41,7 +41,7 @@ pub fn mood_of(performance: Performance, now: Int, stance: Stance) -> Mood {
       and not stance.is_lean_by_key
       and performance.beats.last() is some(last)
       and last.gesture.favorite != :percussion {
-    result.lean.attention(:percussion) == 0.0
+    not (result.lean.attention(:percussion) > 0.0)
   }
 
   gesture = performance.beats.last()?.gesture else Gesture { loudness: 50, crispness: 0 }
@@ -53,6 +53,10 @@ pub fn mood_of(performance: Performance, now: Int, stance: Stance) -> Mood {
   // A held chord swells to the loudness that the next stroke would have.
   next_loudness = stance.key_loudness else loudness_of(stance.rise else lift, stance.stage_height)
   swell = max(0, next_loudness - gesture.loudness)
+
+  // The percussion holds nothing, so a baton that's raised to swell the chord mustn't turn to them.
+  is_swelling =
+    performance.is_late(now) and not stance.is_lean_by_key and gesture.favorite != :percussion
   Mood {
     loudness: (F64(gesture.loudness) + F64(swell) * suspense) / 100.0,
     crispness: F64(gesture.crispness) / 100.0,
@@ -61,6 +65,6 @@ pub fn mood_of(performance: Performance, now: Int, stance: Stance) -> Mood {
     presence: if performance.is_hushed { 0.0 } else { 1.0 - fade },
     is_baton_up: stance.lift is not none,
     upbeat: if stance.is_cueing { 1.0 } else { min(1.0, F64(lift) / full_upbeat) },
-    lean: stance.lean,
+    lean: if is_swelling { stance.lean.below_percussion() } else { stance.lean },
   }
 }

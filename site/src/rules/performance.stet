@@ -191,6 +191,7 @@ fn Performance.earliest_onset(self, note: Note) -> Int? {
 // How long it's been since the last stroke.
 pub fn Performance.wait(self, now: Int) -> Int { now - (@beats.last()?.at else now) }
 
+pub fn Performance.is_late(self, now: Int) -> Bool { @wait(now) > @tempo().late_after() }
 pub fn Performance.is_paused(self, now: Int) -> Bool { @wait(now) >= @tempo().pause_length() }
 
 // Rises from 0, when the next stroke is a little late, to 1, when the wait has become a pause.
