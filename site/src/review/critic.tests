@@ -1,0 +1,36 @@
+import test_tabs { BrowserTab, css, open_tab }
+import ../conductor { FakeSpeakers, at_the_keyboard, figures, tap_beats }
+import ../speakers { Speakers }
+
+fn words_of(tab: BrowserTab) -> Text {
+  tab.texts(css(".review h2, .notice")).join(" ").lower_ascii()
+}
+
+// Thirteen beats, with some keys pressed before the first and others after the sixth.
+fn review_after(first: [Str], halfway: [Str]) -> BrowserTab {
+  tab = at_the_keyboard()
+  for key in first { tab.press(key) }
+  tap_beats(tab, 6)
+  for key in halfway { tab.press(key) }
+  tap_beats(tab, 7)
+  tab.click("Stop here")
+  tab
+}
+
+test "there are no whispers in mf to ff" with test_tabs, Speakers = FakeSpeakers {} {
+  tab = review_after([], ["up", "up"])
+  expect figures(tab)[2] == "mf to ff" and not words_of(tab).contains("whisper")
+}
+
+test "there are no storms in pp to mf" with test_tabs, Speakers = FakeSpeakers {} {
+  tab = review_after(["down", "down", "down"], ["up", "up", "up"])
+  expect figures(tab)[2] == "pp to mf"
+  expect not words_of(tab).contains("storm") and not words_of(tab).contains("thunder")
+}
+
+test "an old link that has both keeps its figures and its notice"
+    with test_tabs, Speakers = FakeSpeakers {} {
+  tab = open_tab("/#performance=0020b106b00cAAABB-QA___0Az0nAP__9ANPsQD__9AP")
+  expect figures(tab) == ["0:01", "120 bpm", "p to ff", "None", "Violins"]
+  expect words_of(tab).contains("there were whispers and there were storms")
+}
