@@ -220,8 +220,8 @@ and not from a real hand.
   beats is no cue.
 - The lean follows the pointer or the arrow keys, whichever was used last. Space takes its lean from
   the arrow keys, even if none has been pressed, and they start by favoring nobody.
-- A mouse that was off the window at Space's beat has its 8 pixels from where it comes back. A finger
-  that comes down after that beat takes over at once.
+- A mouse that was off the window or on a button at Space's beat has its 8 pixels from where it comes
+  back. A finger that comes down after that beat takes over at once.
 - The middle of the stage favors nobody, since that's where most people beat. The percussion takes a
   high beat in the middle, as the first screen says.
 - While a chord is held, a pointer favors the percussion only if the last stroke did. That starts with

@@ -60,12 +60,11 @@ view Page() {
     class.reviewing={concert.phase is :reviewing(_)}
     on.keydown={keyboard.press(event)}
     on.keyup={keyboard.release(event)}
-    on.pointermove={podium.locate(event)}
-    on.pointerleave={podium.lose_sight(event)}
   >
     <Hall room={window_size.room}/>
     <div
       class="layer air"
+      on.pointerenter={podium.enter(event)}
       on.pointerdown={podium.follow(event, is_touching_down: event.touch or event.pen)}
       on.pointermove={podium.follow(event)}
       on.pointerup={podium.lift_off(event)}

@@ -11,7 +11,7 @@ pub fn Handover.new(take origins: Map<Pointer, Point>) -> Handover { Handover { 
 
 pub fn Handover.is_parked(self, pointer: Pointer) -> Bool { not @strayed.has(pointer) }
 
-// A pointer that wasn't on the page at the beat is parked where it's first seen.
+// A pointer that wasn't on the stage at the beat is parked where it's first seen.
 pub fn Handover.follow(edit self, pointer: Pointer, position: Point) {
   offset = position - @origins.get_or_insert(pointer, position)
   if max(offset.x.abs(), offset.y.abs()) > parked_reach { @strayed.add(pointer) }

@@ -55,8 +55,12 @@ pub fn begin() {
   concert.begin()
 }
 
-// A pointer's place is known on every screen, since a click may leave it there for a whole piece.
-pub fn locate(event: PointerEvent, is_touching_down: Bool = false) {
+// A mouse that has just clicked "Pick up the baton" is on the stage, though it may never move.
+pub fn enter(event: PointerEvent) {
+  if pointer_of(event).device == :mouse { locate(event) }
+}
+
+fn locate(event: PointerEvent, is_touching_down: Bool = false) {
   (pointer, position) = (pointer_of(event), at(event.client_x, event.client_y))
   @positions[pointer] = position
   if edit @handover is some(handover) {
@@ -65,12 +69,10 @@ pub fn locate(event: PointerEvent, is_touching_down: Bool = false) {
   }
 }
 
-pub fn lose_sight(event: PointerEvent) { _ = @positions.swap_remove(pointer_of(event)) }
-
 pub fn follow(event: PointerEvent, is_touching_down: Bool = false) {
   pointer = pointer_of(event)
-  if concert.phase != :conducting { return }
   locate(event, is_touching_down: is_touching_down)
+  if concert.phase != :conducting { return }
 
   // A nudge may start a stroke, so the hand gets it, unless another pointer has taken over.
   if is_parked(pointer) and @leader is not none and not is_touching_down { return }
@@ -104,7 +106,9 @@ pub fn lift_off(event: PointerEvent) {
 
 // A stroke may end by running off the window, or with the finger leaving the screen.
 pub fn leave(event: PointerEvent) {
-  move_hand(:leave(pointer_of(event)), event.time_stamp.to_int_clamped())
+  pointer = pointer_of(event)
+  move_hand(:leave(pointer), event.time_stamp.to_int_clamped())
+  _ = @positions.swap_remove(pointer)
 }
 
 pub fn cancel(event: PointerEvent) {
