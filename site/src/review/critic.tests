@@ -1,6 +1,9 @@
 import test_tabs { BrowserTab, css, open_tab }
 import ../conductor { FakeSpeakers, at_the_keyboard, figures, tap_beats }
+import ../rules/expression { dynamic_mark }
+import ../rules/performance { Gesture, Percent }
 import ../speakers { Speakers }
+import ./summary { Mark, Timing }
 
 fn words_of(tab: BrowserTab) -> Text {
   tab.texts(css(".review h2, .notice")).join(" ").lower_ascii()
@@ -33,4 +36,26 @@ test "an old link that has both keeps its figures and its notice"
   tab = open_tab("/#performance=0020b106b00cAAABB-QA___0Az0nAP__9ANPsQD__9AP")
   expect figures(tab) == ["0:01", "120 bpm", "p to ff", "None", "Violins"]
   expect words_of(tab).contains("there were whispers and there were storms")
+}
+
+// The notice and the headline of a finished performance, beside the ends of its Loudness.
+fn expect_true_words(loudnesses: [Percent], timing: Timing) {
+  marks = loudnesses.map(loudness => Mark { gesture: Gesture { loudness, crispness: 0 }, timing })
+  summary = Summary { marks, duration: 1000, is_complete: true }
+  words = "{headline(summary)} {notice(summary)}".lower_ascii()
+  if words.contains("whisper") { expect dynamic_mark(summary.softest()) is "pp" | "p" }
+  if words.contains("storm") or words.contains("thunder") {
+    expect dynamic_mark(summary.loudest()) is "f" | "ff"
+  }
+}
+
+test "at any pace and any two loudnesses, whispers take pp or p, and storms take f or ff" {
+  timing = each(Timing.pause(3000), :tempo(60), :tempo(120), :tempo(200))
+  for softest in 0..=100 {
+    for loudest in softest..=100 { expect_true_words([softest, loudest], timing) }
+  }
+}
+
+test "so they do in any performance" (first: Percent, others: List<Percent>) {
+  expect_true_words([first] + others, :tempo(120))
 }
