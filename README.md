@@ -191,7 +191,8 @@ These are **only tested**.
 - The music: that a seed repeats, that the parts stay in range and within the score, and that every
   beat before the cut-off has a whole chord to hold.
 - The sound's pitch, loudness and length, which the tests measure from its samples.
-- The players' movements and their cues, and the other figures and the chart at the end.
+- The players' movements and their cues, and the other figures, the chart and the critic's words
+  at the end.
 - That a recording's review has the tempos that the stand showed, and that each chord's swell and
   silence are noted down as they were heard.
 - A replay's clock, its wait in a hidden tab, its swells, silences and leans, its baton and its
@@ -254,6 +255,8 @@ and not from a real hand.
 - Past performances go by the order that they were kept in, even if the clock has been put back.
   One that can't be read is left in the storage, and isn't listed.
 - Opening a review puts its piece on the stands, so that's the one on the first screen afterward.
+- The critic speaks of whispers only if the review's Loudness starts at pp or p, and of storms or
+  thunder only if it reaches f or ff.
 - The advice on the stand is only advice, and nothing is scored.
 
 ## The code

@@ -1,8 +1,9 @@
 // Writes the morning's notice. The critic describes, and never gives marks.
+import ../rules/expression { dynamic_mark }
 import ./summary { Summary, as_seconds }
 
 type Pace = halting | slow | moderate | fast
-type Volume = quiet | middling | loud | varied
+type Volume = quiet | middling | loud | varied | extreme
 
 pub fn headline(summary: Summary) -> Str {
   if not summary.is_complete { return "Maestro Leaves to Put the Kettle On" }
@@ -27,8 +28,16 @@ fn pace_of(summary: Summary) -> Pace {
 
 fn volume_of(summary: Summary) -> Volume {
   (softest, loudest) = middle_range(summary.marks.map(mark => Int(mark.gesture.loudness)))
-  if loudest - softest >= 45 { return :varied }
+  if loudest - softest >= 45 {
+    return if has_both_extremes(summary) { :extreme } else { :varied }
+  }
+
   if loudest < 35 { :quiet } else if softest > 60 { :loud } else { :middling }
+}
+
+// It goes by the marks that the review shows as its Loudness.
+fn has_both_extremes(summary: Summary) -> Bool {
+  dynamic_mark(summary.softest()) is "pp" | "p" and dynamic_mark(summary.loudest()) is "f" | "ff"
 }
 
 // The lowest and the highest, leaving out a tenth at each end as slips of the hand.
@@ -47,7 +56,8 @@ table headline_for(pace: Pace, volume: Volume) -> Str {
   :fast    | _         => "A Gallop Round the Living Room"
   _        | :quiet    => "Elegance, Without Waking the Cat"
   _        | :loud     => "Teacups Rattle in Triumph"
-  _        | :varied   => "Thunder and Whispers from the Upholstery"
+  _        | :varied   => "Light and Shade on the Chaise Longue"
+  _        | :extreme  => "Thunder and Whispers from the Upholstery"
   _        | :middling => "A Safe Pair of Slippers"
 }
 
@@ -63,7 +73,8 @@ table on_volume(volume: Volume) -> Str {
   :quiet    => "The playing seldom rose above a murmur,"
   :middling => "The volume was kept civil,"
   :loud     => "Hardly a bar was less than tremendous,"
-  :varied   => "There were whispers and there were storms,"
+  :varied   => "The volume rose and sank like a soufflé,"
+  :extreme  => "There were whispers and there were storms,"
 }
 
 fn on_touch(summary: Summary) -> Str {

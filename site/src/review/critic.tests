@@ -23,6 +23,7 @@ fn review_after(first: [Str], halfway: [Str]) -> BrowserTab {
 test "there are no whispers in mf to ff" with test_tabs, Speakers = FakeSpeakers {} {
   tab = review_after([], ["up", "up"])
   expect figures(tab)[2] == "mf to ff" and not words_of(tab).contains("whisper")
+  expect words_of(tab).contains("the volume rose and sank")
 }
 
 test "there are no storms in pp to mf" with test_tabs, Speakers = FakeSpeakers {} {
