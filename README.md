@@ -38,11 +38,10 @@ changes neither the loudness, the hold nor the lean. Beyond that it takes over, 
 only by how far it has risen since that beat.
 
 **On a slow device,** positions reach the page late. With a steady delay, each beat is still at its
-stroke's bottom, with the usual loudness. A quick stroke has stopped once it has been still for
-60 ms, and if its latest position was over 25 ms late, the page first allows for the next to be twice
-as late. It allows no more than 150 ms for that, unless the delay itself is longer. So a sudden delay
-looks like a stop if it holds the next position up for 60 ms beyond the allowance, and that beat then
-comes early and too quiet.
+stroke's bottom, with the usual loudness. A sudden delay can look like a stop, and that beat then
+comes early and too quiet. The limit is that a quick stroke has stopped once no position has come for
+60 ms. If the last one was over 25 ms late, the page waits longer, as if the next could be twice as
+late, up to 150 ms. So after a position that was 70 ms late, it takes a gap of 130 ms.
 
 ## Hearing it again, keeping it and sending it
 
@@ -121,8 +120,9 @@ which the baton is known to have been still. On a slow device that's less than t
   with the baton down, and no sooner. From then on, each frame tells the synthesizer to be silent,
   and no other order tells it otherwise. That the page notices the baton going down, the silence
   that the synthesizer then makes, and a replay's silences are only tested.
-- **During a pause, a pointer favors the percussion only if the last stroke did.** That the page tells
-  a pointer's lean from the keys', and that a swell then never sinks, are only tested.
+- **During a pause, a pointer favors the percussion only if the last stroke did.** That the page
+  tells a pointer's lean from the keys', and that a swell after any other stroke never sinks, are
+  only tested.
 - **A pause of more than 2 seconds never changes the tempo,** however many come in a row. A wait is
   a pause only once it's 1¾ beats long, so below 53 a minute, one of over 2 seconds can still slow
   the tempo.
@@ -273,4 +273,6 @@ and not from a real hand.
 | playback.stet, links.stet, archive.stet, past.stet | A replay's clock, the address, the storage and its list |
 
 It uses Stet's look, icons, dialog, toasts, tooltips and shortcuts, and extra/data_table for the past
-performances. The five figures at the end are a list and not a table. Stet has no part for charts.
+performances. The message that a link is copied has an OK button, since only such a toast can be
+taken back when its review goes. The five figures at the end are a list and not a table. Stet has
+no part for charts.

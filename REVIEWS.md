@@ -1,5 +1,7 @@
 # Reviews
 
+Bugs 1, 2, 6, 7 and 9 have since been fixed, and 8 is now the rule in README.md. The rest are open.
+
 ## 2027-01-09, of 2a9f77b
 
 I read the rules, the recordings and the page's state, and drove the built site in Chromium, in real

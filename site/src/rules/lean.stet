@@ -31,7 +31,11 @@ pub fn Lean.drift_to(edit self, target: Lean, milliseconds: F64) {
 pub fn Lean.attention(self, section: Section) -> F64 {
   distance = (@x.clamp(0.1, 0.9) - middle_of(section)).abs()
   across = ((0.14 - distance) / 0.08).clamp(0.0, 1.0)
-  if section == :percussion { across * ((percussion_edge - @y) / 0.1).clamp(0.0, 1.0) } else { across }
+  if section == :percussion {
+    across * ((percussion_edge - @y) / 0.1).clamp(0.0, 1.0)
+  } else {
+    across
+  }
 }
 
 pub fn Lean.below_percussion(self) -> Lean { Lean { x: @x, y: max(@y, percussion_edge) } }
