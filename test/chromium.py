@@ -14,6 +14,9 @@ import time
 # A wait ends as soon as its condition holds, so this only matters when a test fails.
 PATIENCE = 40
 
+# A first script for a tab whose `copy_link` is used.
+CLIPBOARD = "\nnavigator.clipboard.writeText = async text => { window.copied = text }"
+
 
 class Tab:
     def __init__(self, commands, replies):
@@ -56,6 +59,13 @@ class Tab:
             assert time.monotonic() < deadline, f"gave up waiting until {what}"
             time.sleep(0.05)
 
+    def wait_until_still(self, selector):
+        """A dialog moves as it opens, and a click could miss its button meanwhile."""
+        self.wait_until(f'document.querySelector("{selector}")?.getAnimations().length == 0', f"{selector} is still")
+
+    def wait_for_review(self):
+        self.wait_until_still(".review")
+
     def wait_frames(self, count):
         for _ in range(count):
             self.run("new Promise(requestAnimationFrame)")
@@ -72,6 +82,11 @@ class Tab:
         self.move_to(x, y)
         for kind in ["mousePressed", "mouseReleased"]:
             self.call("Input.dispatchMouseEvent", type=kind, x=x, y=y, button="left", clickCount=1)
+
+    def copy_link(self):
+        self.click("Copy link")
+        self.wait_until("window.copied", "the link is copied")
+        return self.run("copied")
 
     def place(self):
         """What the stand shows, as in "Bar 2, 3"."""

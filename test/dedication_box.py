@@ -1,10 +1,9 @@
 #!/usr/bin/env python3
 """Types in the dedication's box with a caret and an input method, which a page test doesn't have."""
-from chromium import on_the_podium
+from chromium import CLIPBOARD, on_the_podium
 from listening import EAR, hold_after
 
 BOX = 'document.querySelector(".dedication-box input")'
-CLIPBOARD = "\nnavigator.clipboard.writeText = async text => { window.copied = text }"
 
 
 def select(tab, start, end):
@@ -29,7 +28,7 @@ def expect(tab, text, caret, is_cut):
 with on_the_podium(first_script=EAR + CLIPBOARD) as tab:
     hold_after(tab, beats=3)
     tab.click("Stop here")
-    tab.wait_until('document.querySelector(".review")?.getAnimations().length == 0', "the review is still")
+    tab.wait_for_review()
     rest = "W" * 116
 
     # Only what's being entered is turned away, and the caret stays with it.
@@ -58,8 +57,6 @@ with on_the_podium(first_script=EAR + CLIPBOARD) as tab:
     select(tab, 0, 120)
     enter(tab, "For   ")
     compose(tab, "Mum")
-    tab.click("Copy link")
-    tab.wait_until("window.copied", "the link is copied")
-    tab.call("Page.navigate", url=tab.run("copied"))
+    tab.call("Page.navigate", url=tab.copy_link())
     tab.wait_until('document.querySelector(".dedication")', "the link opens")
     assert (shown := tab.run('document.querySelector(".dedication").innerText')) == "For   Mum", shown

@@ -21,14 +21,14 @@ def conduct(tab, opus, strokes):
 
 
 def review(tab):
-    tab.wait_until('document.querySelector(".review")?.getAnimations().length == 0', "the review is still")
+    tab.wait_for_review()
     return tab.run(REVIEW)
 
 
 def listed_after_reload(tab):
     load(tab, tab.run("location.href"))
     tab.click("Past performances")
-    tab.wait_until('document.querySelector(".past")?.getAnimations().length == 0', "the list is still")
+    tab.wait_until_still(".past")
     return [int(opus) for opus in tab.run(OPUSES)]
 
 

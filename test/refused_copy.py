@@ -12,7 +12,7 @@ REVIEW = 'document.querySelector(".review hgroup").innerText + document.querySel
 with on_the_podium(first_script=EAR + REFUSE) as tab:
     hold_after(tab, beats=5)
     tab.click("Stop here")
-    tab.wait_until('document.querySelector(".review")?.getAnimations().length == 0', "the review is still")
+    tab.wait_for_review()
     review = tab.run(REVIEW)
     assert not tab.run('Boolean(document.querySelector(".link-to-copy input"))')
 

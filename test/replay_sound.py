@@ -1,14 +1,7 @@
 #!/usr/bin/env python3
 """Listens to a link's replay at the real speakers, in a page that has made no sound before."""
-from chromium import on_the_podium
+from chromium import CLIPBOARD, on_the_podium
 from listening import AUDIBLE, EAR, SILENT, chord, hold_after, listen, peak, send_keys
-
-CLIPBOARD = "\nnavigator.clipboard.writeText = async text => { window.copied = text }"
-
-
-def wait_for_review(tab):
-    tab.wait_until('document.querySelector(".review")?.getAnimations().length == 0', "the review is still")
-
 
 with on_the_podium(first_script=EAR + CLIPBOARD) as tab:
     # The first chord is held for long enough to be made out.
@@ -17,12 +10,10 @@ with on_the_podium(first_script=EAR + CLIPBOARD) as tab:
     listen(tab, 10.0)
     hold_after(tab, beats=1)
     tab.click("Stop here")
-    wait_for_review(tab)
-    tab.click("Copy link")
-    tab.wait_until("window.copied", "the link is copied")
-    tab.call("Page.navigate", url=tab.run("copied"))
+    tab.wait_for_review()
+    tab.call("Page.navigate", url=tab.copy_link())
     tab.wait_until("!window.copied", "the link has loaded")
-    wait_for_review(tab)
+    tab.wait_for_review()
     assert not tab.run("Boolean(window.ear)"), "it's connected to the speakers before Listen"
 
     tab.click("Listen")
@@ -36,4 +27,4 @@ with on_the_podium(first_script=EAR + CLIPBOARD) as tab:
 
     tab.call("Input.dispatchKeyEvent", type="rawKeyDown", key="Escape", code="Escape", windowsVirtualKeyCode=27)
     tab.wait_until("ear.blocks.at(-1).played == 0", "it's silent")
-    wait_for_review(tab)
+    tab.wait_for_review()
