@@ -5,14 +5,12 @@ import ./recording/hold { Hold }
 import ./recording/link { link_to, read_link }
 import ./recording/packing { pack }
 import ./recording/parcel { Parcel }
-import ./recording/recording { Entry, Recording, Wait, last_wait }
-import ./rules/performance { Gesture }
+import ./recording/recording { Entry, Recording, Wait }
+import ./recording/samples { closing, old_link }
 import ./speakers { Speakers }
 
 with test_tabs, Speakers = FakeSpeakers {}
 
-// This was sent before there were dedications.
-const old_link = "/#performance=0020b106b00cAAABB-QA___0Az0nAP__9ANPsQD__9AP"
 const too_long = "The box holds 120 characters, so it couldn’t take the rest."
 const motley = "<b>Zoë</b> & 100% #1 生日快乐 🎻"
 
@@ -191,7 +189,6 @@ test "the longest dedication fits a phone, on the review and while it's heard" {
 
 // The review of a whole march, from Past performances, whose beats are all alike.
 fn past_march(length: Wait, hold: Hold) -> BrowserTab {
-  closing = Entry { gesture: Gesture { loudness: 50, crispness: 0 }, wait: last_wait }
   entries = List.filled(153, Entry { ..closing, wait: length, hold }) + [closing]
   packed = pack(Recording { style: :march, opus: 12, entries })
   tab = open_in("own", "/")
@@ -223,7 +220,6 @@ test "where a performance nearly fills its link, the box takes what fits and say
 
 test "the applause leaves a dedication readable" {
   set_time_limit(120s)
-  closing = Entry { gesture: Gesture { loudness: 50, crispness: 0 }, wait: last_wait }
   entries = List.filled(115, Entry { ..closing, wait: 1 }) + [closing]
   recording = Recording { style: :waltz, opus: 1, entries }
   tab = open_in("friend", link_to("/", Parcel { recording, dedication: "生🎻".repeat(60) }))

@@ -1,10 +1,9 @@
-import ../rules/performance { Gesture }
 import ./dedication { fit }
 import ./hold { Hold }
-import ./recording { Entry, Wait, last_wait }
+import ./recording { Entry, Wait }
+import ./samples { closing }
 
-const stroke = Entry { gesture: Gesture { loudness: 50, crispness: 0 }, wait: last_wait }
-const two_strokes = Recording { style: :march, opus: 12, entries: [stroke, stroke] }
+const two_strokes = Recording { style: :march, opus: 12, entries: [closing, closing] }
 
 test "a link is damaged once it's cut or changed anywhere past the page's own address" {
   parcel = Parcel { recording: two_strokes, dedication: each("", "For Zoë #1") }
@@ -27,7 +26,7 @@ test "a link to a piece isn't damaged, whatever its query" {
 }
 
 fn whole_march(wait: Wait, hold: Hold) -> Recording {
-  entries = List.filled(153, Entry { ..stroke, wait, hold }) + [stroke]
+  entries = List.filled(153, Entry { ..closing, wait, hold }) + [closing]
   Recording { style: :march, opus: 9999, entries }
 }
 

@@ -1,7 +1,4 @@
-import ./recording { last_wait }
-
-const plain = Gesture { loudness: 50, crispness: 0 }
-const closing = Entry { gesture: plain, wait: last_wait }
+import ./samples { closing, plain }
 
 const two_strokes = Recording {
   style: :march,

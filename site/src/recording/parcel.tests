@@ -1,12 +1,9 @@
 import ../music/figures { Style }
 import ../music/piece { Opus }
-import ../rules/performance { Gesture }
 import ./dedication { trimmed }
 import ./hold { Hold }
-import ./recording { Entry, last_wait }
-
-const plain = Gesture { loudness: 50, crispness: 0 }
-const closing = Entry { gesture: plain, wait: last_wait }
+import ./recording { Entry }
+import ./samples { closing, plain }
 
 const each_kind_of_hold = Recording {
   style: :march,

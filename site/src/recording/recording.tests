@@ -1,8 +1,7 @@
 import ../music/piece { compose }
 import ../rules/performance { Percent, Performance }
 import ../rules/score { Score }
-
-const plain = Gesture { loudness: 50, crispness: 0 }
+import ./samples { plain }
 
 // Each stroke comes with the time since the one before.
 fn conducted(style: Style, strokes: [(Int, Gesture)]) -> Performance {

@@ -1,9 +1,7 @@
-import ../rules/performance { Gesture }
-import ./recording { Entry, last_wait }
+import ./samples { closing }
 
 fn waltz(number: u32, is_finished: Bool, at: u32 = 0) -> Kept {
-  stroke = Entry { gesture: Gesture { loudness: 50, crispness: 0 }, wait: last_wait }
-  entries = List.filled(if is_finished { 116 } else { 115 }, stroke)
+  entries = List.filled(if is_finished { 116 } else { 115 }, closing)
   Kept {
     id: "{number} at {at}",
     number,

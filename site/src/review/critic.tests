@@ -1,5 +1,6 @@
 import test_tabs { BrowserTab, css, open_tab }
 import ../conductor { FakeSpeakers, at_the_keyboard, figures, tap_beats }
+import ../recording/samples { old_link }
 import ../rules/expression { dynamic_mark }
 import ../rules/performance { Gesture, Percent }
 import ../speakers { Speakers }
@@ -34,7 +35,7 @@ test "there are no storms in pp to mf" with test_tabs, Speakers = FakeSpeakers {
 
 test "an old link that has both keeps its figures and its notice"
     with test_tabs, Speakers = FakeSpeakers {} {
-  tab = open_tab("/#performance=0020b106b00cAAABB-QA___0Az0nAP__9ANPsQD__9AP")
+  tab = open_tab(old_link)
   expect figures(tab) == ["0:01", "120 bpm", "p to ff", "None", "Violins"]
   expect words_of(tab).contains("there were whispers and there were storms")
 }
