@@ -1,6 +1,7 @@
-import test_tabs { BrowserTab, css, open_blank_tab, wait }
+import test_tabs { BrowserTab, css, wait }
 import ./conductor {
-  FakeSpeakers, at_the_keyboard, copy_link, give_thirteen_beats, place, review_of, tap_beats,
+  FakeSpeakers, copy_link, give_thirteen_beats, on_the_podium, open_page, place, review_of,
+  tap_beats,
 }
 import ./speakers { Speakers }
 
@@ -21,7 +22,7 @@ fn stop_after(tab: BrowserTab, strokes: Int) {
 }
 
 test "a performance is kept if it had a review, and listening doesn't keep it again" {
-  tab = at_the_keyboard()
+  tab = on_the_podium()
   stop_after(tab, 1)
   expect strokes_kept(tab).is_empty()
   tab.click("Pick up the baton")
@@ -40,7 +41,7 @@ test "a performance is kept if it had a review, and listening doesn't keep it ag
 
 test "two tabs that finish together keep both, from their last strokes" {
   set_time_limit(120s)
-  (first, second) = (at_the_keyboard(), at_the_keyboard(address: "/?style=march&opus=1"))
+  (first, second) = (on_the_podium(), on_the_podium(address: "/?style=march&opus=1"))
   for tab in [first, second] { tab.set_frame_rate(1) }
   for _ in 0..115 { first.press("space") }
   for _ in 0..153 { second.press("space") }
@@ -50,7 +51,7 @@ test "two tabs that finish together keep both, from their last strokes" {
 }
 
 test "with the storage full, the review says so, and everything else works" {
-  tab = at_the_keyboard()
+  tab = on_the_podium()
   stop_after(tab, 2)
   tab.set_storage_full(true)
   tab.click("Encore")
@@ -60,8 +61,7 @@ test "with the storage full, the review says so, and everything else works" {
   wait(4100ms)
   expect place(tab) == "Bar 3, 1"
   tab.press("escape")
-  friend = open_blank_tab(browser: "friend")
-  friend.visit(copy_link(tab))
+  friend = open_page(copy_link(tab), browser: "friend")
   expect review_of(friend) == review_of(tab)
 
   tab.set_storage_full(false)
@@ -72,7 +72,7 @@ test "with the storage full, the review says so, and everything else works" {
 
 test "with nonsense in place of what was kept, the page opens and keeps the next" {
   set_time_limit(120s)
-  tab = at_the_keyboard()
+  tab = on_the_podium()
   stop_after(tab, 2)
   id = tab.stored_keys(:local)[0]
   saved = tab.stored(:local, id) else panic("it's among the keys")

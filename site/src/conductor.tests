@@ -1,6 +1,6 @@
 // The movements that the page's tests conduct with, and the ears that they listen with.
 import math { tau }
-import test_tabs { BrowserTab, css, open_blank_tab, open_tab, role, wait }
+import test_tabs { BrowserTab, css, open_blank_tab, role, wait }
 import ./rules/mood { Mood }
 import ./rules/score { Note }
 import ./sound/synth { Order }
@@ -25,15 +25,40 @@ pub fn moods_heard() -> List<Mood> {
 
 pub fn mood_heard() -> Mood { moods_heard().last() else panic("no mood was sent") }
 
-// A tab that's 1000 pixels wide, with the baton in hand at the top of its middle.
-pub fn on_the_podium(height: Int = 800) -> BrowserTab {
-  tab = open_blank_tab()
+pub data Device { width: Int, height: Int, has_touch_screen: Bool = false }
+
+pub const laptop = Device { width: 1000, height: 700 }
+pub const tablet = Device { ..laptop, has_touch_screen: true }
+pub const narrow_window = Device { width: 390, height: 800 }
+pub const phone = Device { ..narrow_window, has_touch_screen: true }
+
+// It has few frames, since each takes time to test. Tabs of one `browser` share their storage.
+pub fn open_page(address: Str, browser: Str = "own", device: Device = laptop) -> BrowserTab {
+  tab = open_blank_tab(browser: browser)
+  if device.has_touch_screen { tab.add_touch_screen() }
+  tab.resize(device.width, device.height)
+  tab.set_frame_rate(10)
+  tab.visit(address)
+  tab
+}
+
+// The baton has just been picked up, for the keys, the mouse or a finger.
+pub fn on_the_podium(address: Str = "/?opus=1", device: Device = laptop) -> BrowserTab {
+  tab = open_page(address, device: device)
+  if device.has_touch_screen {
+    tab.tap("Pick up the baton")
+  } else {
+    tab.click("Pick up the baton")
+  }
+
+  tab
+}
+
+// The mouse has then made its upbeat, to (500, 300), and there are frames enough to follow it.
+pub fn with_mouse_raised(height: Int = 800) -> BrowserTab {
+  tab = on_the_podium(device: Device { ..laptop, height })
   tab.set_frame_rate(25)
-  tab.resize(1000, height)
-  tab.visit("/?opus=1")
-  tab.click("Pick up the baton")
-  move_to(tab, 500, 400)
-  move_to(tab, 500, 300)
+  for y in [400, 300] { move_to(tab, 500, y) }
   tab
 }
 
@@ -117,11 +142,4 @@ pub fn give_thirteen_beats(tab: BrowserTab) {
   for key in ["up", "up", "c"] { tab.press(key) }
   tap_beats(tab, 7)
   tab.click("Stop here")
-}
-
-pub fn at_the_keyboard(address: Str = "/?opus=1") -> BrowserTab {
-  tab = open_tab(address)
-  tab.set_frame_rate(10)
-  tab.click("Pick up the baton")
-  tab
 }

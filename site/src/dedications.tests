@@ -1,5 +1,8 @@
-import test_tabs { BrowserTab, css, open_blank_tab, wait }
-import ./conductor { FakeSpeakers, copy_link, figures, place, reading, review_of, tap_beats }
+import test_tabs { BrowserTab, css, wait }
+import ./conductor {
+  Device, FakeSpeakers, copy_link, figures, laptop, narrow_window, on_the_podium, open_page, place,
+  reading, review_of, tap_beats,
+}
 import ./recording/dedication { Dedication }
 import ./recording/hold { Hold }
 import ./recording/link { link_to, read_link }
@@ -14,14 +17,6 @@ with test_tabs, Speakers = FakeSpeakers {}
 const too_long = "The box holds 120 characters, so it couldn’t take the rest."
 const motley = "<b>Zoë</b> & 100% #1 生日快乐 🎻"
 
-fn open_in(browser: Str, address: Str, width: Int = 1000, height: Int = 700) -> BrowserTab {
-  tab = open_blank_tab(browser: browser)
-  tab.resize(width, height)
-  tab.set_frame_rate(10)
-  tab.visit(address)
-  tab
-}
-
 fn link_with(dedication: Dedication) -> Text {
   :to_performance(parcel) = read_link(old_link) else panic("it's a good link")
   link_to("/", Parcel { ..parcel, dedication })
@@ -32,9 +27,8 @@ fn give_three_beats(tab: BrowserTab) {
   tab.click("Stop here")
 }
 
-fn short_performance(width: Int = 1000, height: Int = 700) -> BrowserTab {
-  tab = open_in("own", "/?opus=1", width: width, height: height)
-  tab.click("Pick up the baton")
+fn after_three_beats(device: Device = laptop) -> BrowserTab {
+  tab = on_the_podium(device: device)
   give_three_beats(tab)
   tab
 }
@@ -42,10 +36,10 @@ fn short_performance(width: Int = 1000, height: Int = 700) -> BrowserTab {
 fn dedications(tab: BrowserTab) -> List<Text> { tab.texts(css(".dedication")) }
 
 test "a friend sees the dedication as plain text and passes it on, but not on their own performance" {
-  tab = short_performance()
+  tab = after_three_beats()
   tab.paste("Dedication", motley)
   link = copy_link(tab)
-  friend = open_in("friend", link)
+  friend = open_page(link, browser: "friend")
   expect friend.texts(css(".review hgroup > :first-child")) == [motley]
   expect friend.count(css(".dedication b")) == 0
   friend.click("Listen")
@@ -59,11 +53,11 @@ test "a friend sees the dedication as plain text and passes it on, but not on th
   expect place(friend) == "Bar 1, 3" and dedications(friend).is_empty()
   friend.click("Stop here")
   expect dedications(friend).is_empty() and friend.value("Dedication") == ""
-  expect dedications(open_in("third", copy_link(friend))).is_empty()
+  expect dedications(open_page(copy_link(friend), browser: "third")).is_empty()
 }
 
 test "an old link opens as it did, and leaves nothing of a dedication that it's pasted over" {
-  tab = open_in("friend", link_with(motley))
+  tab = open_page(link_with(motley), browser: "friend")
   if each(false, true) { tab.click("Listen") }
   tab.visit(old_link)
   if each(false, true) { tab.reload() }
@@ -82,7 +76,7 @@ test "an old link opens as it did, and leaves nothing of a dedication that it's 
 }
 
 test "two links to one performance each show their own dedication, by Back too" {
-  tab = open_in("friend", link_with("For Mum"))
+  tab = open_page(link_with("For Mum"), browser: "friend")
   tab.visit(link_with("For Dad"))
   expect dedications(tab) == ["For Dad"]
   tab.back()
@@ -92,7 +86,7 @@ test "two links to one performance each show their own dedication, by Back too" 
 }
 
 test "each link has what was in the box when it was copied, less the spaces at its ends" {
-  tab = short_performance()
+  tab = after_three_beats()
   tab.press("space")
   expect tab.value("Dedication") == "" and not tab.is_focused("Dedication")
   bare = copy_link(tab)
@@ -102,10 +96,10 @@ test "each link has what was in the box when it was copied, less the spaces at i
   tab.type("Dedication", "For Dad")
   second = copy_link(tab)
   tab.type("Dedication", "   ")
-  expect copy_link(tab) == bare and open_in("third", bare).count(css(".dedication")) == 0
-  expect dedications(open_in("second", second)) == ["For Dad"]
+  expect copy_link(tab) == bare and open_page(bare, browser: "third").count(css(".dedication")) == 0
+  expect dedications(open_page(second, browser: "second")) == ["For Dad"]
 
-  friend = open_in("friend", first)
+  friend = open_page(first, browser: "friend")
   expect review_of(friend) == ["For Mum, from Cam?"] + review_of(tab)
   expect friend.texts(css("h2")) == ["Maestro Leaves to Put the Kettle On"]
   expect friend.count(css("input")) == 0
@@ -117,7 +111,7 @@ test "each link has what was in the box when it was copied, less the spaces at i
 }
 
 test "what's typed outlasts Listen, but not the review, and is never stored" {
-  tab = short_performance()
+  tab = after_three_beats()
   stored = tab.stored_keys(:local).map(key => tab.stored(:local, key))
   tab.type("Dedication", "For Mum ")
   tab.click("Listen")
@@ -138,11 +132,11 @@ test "what's typed outlasts Listen, but not the review, and is never stored" {
   tab.click("Waltz of the Threadbare Lampshade")
   expect tab.value("Dedication") == ""
   tab.type("Dedication", "For Gran")
-  expect dedications(open_in("friend", copy_link(tab))) == ["For Gran"]
+  expect dedications(open_page(copy_link(tab), browser: "friend")) == ["For Gran"]
 }
 
 test "a link that's pasted over one's own review takes nothing from its box" {
-  tab = short_performance()
+  tab = after_three_beats()
   tab.type("Dedication", "For Mum")
   tab.visit("/?style=waltz&opus=1{old_link[1..]}")
   expect not tab.screen().contains("For Mum") and tab.count(css("input")) == 0
@@ -150,7 +144,7 @@ test "a link that's pasted over one's own review takes nothing from its box" {
 }
 
 test "the box takes 120 characters on one line, and says when it can't take more" {
-  tab = short_performance()
+  tab = after_three_beats()
   c = each("W", "🎻")
   tab.paste("Dedication", c.repeat(120))
   expect not tab.is_visible(too_long)
@@ -168,11 +162,11 @@ test "the box takes 120 characters on one line, and says when it can't take more
 
 test "the longest dedication fits a phone, on the review and while it's heard" {
   set_time_limit(120s)
-  tab = short_performance(width: 390, height: 800)
+  tab = after_three_beats(device: narrow_window)
   tab.paste("Dedication", "W".repeat(121))
   expect tab.value("Dedication") == "W".repeat(120) and tab.is_visible(too_long)
   wait(1s)
-  friend = open_in("friend", copy_link(tab), width: 390, height: 800)
+  friend = open_page(copy_link(tab), browser: "friend", device: narrow_window)
   wait(1s)
   expect dedications(friend) == ["W".repeat(120)]
   expect not friend.overflows_horizontally(css("html, .review, .gazette, .dedication"))
@@ -191,7 +185,7 @@ test "the longest dedication fits a phone, on the review and while it's heard" {
 fn past_march(length: Wait, hold: Hold) -> BrowserTab {
   entries = List.filled(153, Entry { ..closing, wait: length, hold }) + [closing]
   packed = pack(Recording { style: :march, opus: 12, entries })
-  tab = open_in("own", "/")
+  tab = open_page("/")
   tab.store(
     :local,
     "performance/1",
@@ -205,7 +199,7 @@ fn past_march(length: Wait, hold: Hold) -> BrowserTab {
 test "a whole march and 120 emoji fit in a link" {
   tab = past_march(3000, Hold { silent_from: 80 })
   tab.paste("Dedication", "🎻".repeat(120))
-  friend = open_in("friend", copy_link(tab))
+  friend = open_page(copy_link(tab), browser: "friend")
   expect (tab.copied() else "").size <= 2000 and tab.count(css(".dedication-box p")) == 0
   expect review_of(friend) == ["🎻".repeat(120)] + review_of(tab)
 }
@@ -214,7 +208,7 @@ test "where a performance nearly fills its link, the box takes what fits and say
   tab = past_march(60_000, Hold { swell: 20, silent_from: 80 })
   tab.paste("Dedication", "🎻".repeat(120))
   expect tab.is_visible("This performance’s link is full, so it couldn’t take the rest.")
-  expect dedications(open_in("friend", copy_link(tab))) == [tab.value("Dedication")]
+  expect dedications(open_page(copy_link(tab), browser: "friend")) == [tab.value("Dedication")]
   expect 1995 <= (tab.copied() else "").size <= 2000
 }
 
@@ -222,7 +216,10 @@ test "the applause leaves a dedication readable" {
   set_time_limit(120s)
   entries = List.filled(115, Entry { ..closing, wait: 1 }) + [closing]
   recording = Recording { style: :waltz, opus: 1, entries }
-  tab = open_in("friend", link_to("/", Parcel { recording, dedication: "生🎻".repeat(60) }))
+  tab = open_page(
+    link_to("/", Parcel { recording, dedication: "生🎻".repeat(60) }),
+    browser: "friend",
+  )
   wait(1s)
   tab.click("Listen")
   wait(2500ms)

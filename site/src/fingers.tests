@@ -1,22 +1,14 @@
 // Conducting on a phone, where the hand that holds it may touch the screen too.
-import test_tabs { BrowserTab, css, open_blank_tab, wait }
-import ./conductor { FakeSpeakers, mood_heard, move_to, notes_heard, place, stage }
+import test_tabs { BrowserTab, css, wait }
+import ./conductor {
+  FakeSpeakers, mood_heard, move_to, notes_heard, on_the_podium, phone, place, stage,
+}
 import ./rules/orchestra { Part }
 import ./speakers { Speakers }
 
 with test_tabs, Speakers = FakeSpeakers {}
 
 const thumb = 2
-
-fn on_a_phone() -> BrowserTab {
-  tab = open_blank_tab()
-  tab.add_touch_screen()
-  tab.set_frame_rate(10)
-  tab.resize(390, 800)
-  tab.visit("/?opus=1")
-  tab.tap("Pick up the baton")
-  tab
-}
 
 fn rest_thumb(tab: BrowserTab) { tab.finger_down(stage(), 12.0, 560.0, finger: thumb) }
 
@@ -35,7 +27,7 @@ fn lit(tab: BrowserTab) -> List<Text> { tab.texts(css(".nameplate.lit")) }
 
 test "a resting thumb doesn't block swipes, and neither leans nor sustains after them" {
   set_time_limit(120s)
-  tab = on_a_phone()
+  tab = on_the_podium(device: phone)
   rest_thumb(tab)
   wait(1s)
   expect lit(tab) == ["Violins"]
@@ -53,7 +45,7 @@ test "a resting thumb doesn't block swipes, and neither leans nor sustains after
 
 test "a thumb that lands during a wave doesn't disturb it, or take over when it ends" {
   set_time_limit(120s)
-  tab = on_a_phone()
+  tab = on_the_podium(device: phone)
   tab.finger_down(stage(), 195.0, 400.0)
   for turn in 0..6 {
     tab.finger_move(stage(), 195.0, 600.0)
@@ -73,7 +65,7 @@ test "a thumb that lands during a wave doesn't disturb it, or take over when it 
 
 test "a finger that's held still by itself sustains the chord" {
   set_time_limit(120s)
-  tab = on_a_phone()
+  tab = on_the_podium(device: phone)
   swipe(tab)
   tab.finger_down(stage(), 195.0, 400.0)
   wait(3s)
@@ -94,7 +86,7 @@ fn raise_mouse(tab: BrowserTab) {
 
 test "a finger coming down is a cue, until it's taken off" {
   set_time_limit(120s)
-  tab = on_a_phone()
+  tab = on_the_podium(device: phone)
   raise_mouse(tab)
   wait(500ms)
   for_mouse = breathing(tab)
@@ -112,7 +104,7 @@ test "a finger coming down is a cue, until it's taken off" {
 
 test "the cue swells nothing and ends with its stroke, and a resting thumb is then no cue" {
   set_time_limit(120s)
-  tab = on_a_phone()
+  tab = on_the_podium(device: phone)
   rest_thumb(tab)
   swipe(tab)
   wait(200ms)
@@ -157,7 +149,7 @@ fn give_stroke(tab: BrowserTab, way: Way) {
 test "however the beats are given, there's a full upbeat before each, and none just after" {
   set_time_limit(120s)
   way = each(Way.mouse, :key, :swipes, :swipes_beside_thumb)
-  tab = on_a_phone()
+  tab = on_the_podium(device: phone)
   if way == :key { tab.key_down("space") }
   if way == :swipes_beside_thumb { rest_thumb(tab) }
   wait(200ms)

@@ -2,15 +2,14 @@
 import random
 import test_tabs { BrowserTab, css, wait }
 import ./conductor {
-  FakeSpeakers, at_the_keyboard, mood_heard, moods_heard, move_to, place, prompt, stage, tap_beats,
+  FakeSpeakers, mood_heard, moods_heard, move_to, on_the_podium, place, prompt, stage, tap_beats,
 }
 import ./speakers { Speakers }
 
 with test_tabs, Speakers = FakeSpeakers {}
 
 fn with_keys_at_pp() -> BrowserTab {
-  tab = at_the_keyboard()
-  tab.resize(1000, 700)
+  tab = on_the_podium()
   for _ in 0..3 { tab.press("down") }
   tab
 }

@@ -1,13 +1,13 @@
 import test_tabs { BrowserTab, css, wait }
 import ./conductor {
-  FakeSpeakers, at_the_keyboard, mood_heard, orders_sent, place, prompt, reading, tap_beats,
+  FakeSpeakers, mood_heard, on_the_podium, orders_sent, place, prompt, reading, tap_beats,
 }
 import ./speakers { Speakers }
 
 with test_tabs, Speakers = FakeSpeakers {}
 
 test "holding Space is one beat that's sustained, and letting go ends the chord" {
-  tab = at_the_keyboard()
+  tab = on_the_podium()
   tab.key_down("space")
   for _ in 0..4 {
     wait(500ms)
@@ -22,7 +22,7 @@ test "holding Space is one beat that's sustained, and letting go ends the chord"
 }
 
 test "the up arrow swells a chord that Space is holding" {
-  tab = at_the_keyboard()
+  tab = on_the_podium()
   tab.key_down("space")
   wait(2s)
   expect mood_heard().loudness == 0.54
@@ -32,7 +32,7 @@ test "the up arrow swells a chord that Space is holding" {
 }
 
 test "holding M mutes once, and doesn't unmute again" {
-  tab = at_the_keyboard()
+  tab = on_the_podium()
   tab.key_down("m")
   tab.key_repeat("m")
   expect tab.is_visible("Unmute")
@@ -40,7 +40,7 @@ test "holding M mutes once, and doesn't unmute again" {
 
 // What the page shows a beat after a key has been held for some repeats.
 fn after_holding(key: Str, repeats: Int) -> Text {
-  tab = at_the_keyboard()
+  tab = on_the_podium()
   tab.key_down(key)
   for _ in 0..repeats { tab.key_repeat(key) }
   tab.key_up(key)
@@ -64,7 +64,7 @@ test "holding a key is the same as pressing it, but for the arrows, which go on 
 }
 
 test "the arrows step through every dynamic mark, and stop at the ends" {
-  tab = at_the_keyboard()
+  tab = on_the_podium()
   for _ in 0..9 { tab.press("down") }
   for mark in ["pp", "p", "mp", "mf", "f", "ff", "ff"] {
     tap_beats(tab, 1, each_lasting: 480ms)
@@ -74,7 +74,7 @@ test "the arrows step through every dynamic mark, and stop at the ends" {
 }
 
 test "a lean reaches the sound, and starting over forgets it" {
-  tab = at_the_keyboard()
+  tab = on_the_podium()
   for key in ["left", "left", "left", "c"] { tab.press(key) }
   tap_beats(tab, 4)
   expect mood_heard().lean.favorite() == :violins and mood_heard().crispness == 1.0
@@ -86,14 +86,14 @@ test "a lean reaches the sound, and starting over forgets it" {
 }
 
 test "Space goes on beating after a button has been used" {
-  tab = at_the_keyboard()
+  tab = on_the_podium()
   tab.click("Mute")
   tap_beats(tab, 3)
   expect place(tab) == "Bar 1, 3" and tab.is_visible("Unmute")
 }
 
 test "the keys are listed, and give no beats while they are" {
-  tab = at_the_keyboard()
+  tab = on_the_podium()
   tab.press("?")
   expect tab.has_text(css("dialog"), "Crisp or smooth")
   tap_beats(tab, 1)
@@ -101,7 +101,7 @@ test "the keys are listed, and give no beats while they are" {
 }
 
 test "the demonstration ends at the first stroke, and the cat wakes only for a fortissimo" {
-  tab = at_the_keyboard()
+  tab = on_the_podium()
   expect tab.count(css(".demonstration")) == 1
   for is_awake in [false, false, true] {
     tap_beats(tab, 1)
@@ -113,7 +113,7 @@ test "the demonstration ends at the first stroke, and the cat wakes only for a f
 }
 
 test "two strokes within one frame are still heard one after the other" {
-  tab = at_the_keyboard()
+  tab = on_the_podium()
   tab.press("space")
   tab.press("space")
   wait(150ms)
@@ -129,7 +129,7 @@ fn transform_of(tab: BrowserTab, selector: Str) -> List<F64> {
 }
 
 test "a section that's leaned toward comes forward" {
-  tab = at_the_keyboard()
+  tab = on_the_podium()
   (tuba, timpani) = (transform_of(tab, ".tuba"), transform_of(tab, ".timpani"))
   for _ in 0..2 { tab.press("right") }
   wait(3s)
@@ -145,7 +145,7 @@ test "a held chord is as loud as the next beat would be, but never softer than i
   during: Arrows,
 ) {
   set_time_limit(120s)
-  tab = at_the_keyboard()
+  tab = on_the_podium()
   tab.set_frame_rate(4)
   for is_up in before {
     tab.press(if is_up { "up" } else { "down" })
@@ -166,7 +166,7 @@ test "a held chord is as loud as the next beat would be, but never softer than i
 }
 
 test "Shift and Space does nothing after a click on Start over, which Enter still works" {
-  tab = at_the_keyboard()
+  tab = on_the_podium()
   tab.click("Start over")
   tap_beats(tab, 10)
   tab.press("shift+space")
@@ -179,7 +179,7 @@ test "Shift and Space does nothing after a click on Start over, which Enter stil
 
 test "Space presses no toolbar button, whatever other keys are down and whenever they come down" {
   button = each("Mute", "Conduct by keyboard", "Start over", "Stop here")
-  tab = at_the_keyboard()
+  tab = on_the_podium()
   tap_beats(tab, 1)
   tab.focus(button)
   var beats = 1
@@ -204,7 +204,7 @@ test "Space presses no toolbar button, whatever other keys are down and whenever
 
 test "nor does it press one that the mouse is down on" {
   set_time_limit(120s)
-  tab = at_the_keyboard()
+  tab = on_the_podium()
   tap_beats(tab, 2)
   tab.point_at("Start over", 18.0, 18.0)
   tab.pointer_down()
@@ -213,7 +213,7 @@ test "nor does it press one that the mouse is down on" {
 }
 
 test "Space still presses the button that closes the list of keys" {
-  tab = at_the_keyboard()
+  tab = on_the_podium()
   tab.press("?")
   tab.press_in("Back to the podium", "space")
   expect tab.count(css("dialog")) == 0 and place(tab) == "Bar 1"

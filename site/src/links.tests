@@ -1,7 +1,7 @@
-import test_tabs { BrowserTab, css, open_blank_tab, open_tab, wait }
+import test_tabs { BrowserTab, css, open_tab, wait }
 import ./conductor {
-  FakeSpeakers, at_the_keyboard, copy_link, give_thirteen_beats, orders_sent, place, reading,
-  review_of, tap_beats,
+  FakeSpeakers, copy_link, give_thirteen_beats, narrow_window, on_the_podium, open_page,
+  orders_sent, place, reading, review_of, tap_beats,
 }
 import ./speakers { Speakers }
 
@@ -10,19 +10,18 @@ with test_tabs, Speakers = FakeSpeakers {}
 const damaged = "This link is damaged"
 
 fn link_to_beats(count: Int, address: Str = "/?style=march&opus=12") -> Text {
-  tab = at_the_keyboard(address: address)
+  tab = on_the_podium(address: address)
   tap_beats(tab, count)
   tab.click("Stop here")
   copy_link(tab)
 }
 
 test "a link opens on the same review, in silence, and its piece can be conducted" {
-  tab = at_the_keyboard()
+  tab = on_the_podium()
   give_thirteen_beats(tab)
   link = copy_link(tab)
   (orders, wakings) = (orders_sent().size, Speakers.wake.calls.size)
-  friend = open_tab(link, browser: "friend")
-  friend.set_frame_rate(10)
+  friend = open_page(link, browser: "friend")
   wait(3s)
   expect review_of(friend) == review_of(tab) and not friend.is_visible("Encore")
   expect orders_sent().size == orders and Speakers.wake.calls.size == wakings
@@ -65,8 +64,7 @@ test "a damaged link says so on the first screen, which works" {
 
 test "a link that's pasted over another stops its replay, and Back returns to the first" {
   (first, second) = (link_to_beats(3), link_to_beats(5, address: "/?opus=7"))
-  tab = open_tab("/", browser: "friend")
-  tab.set_frame_rate(10)
+  tab = open_page("/", browser: "friend")
   tab.visit(first)
   tab.click("Listen")
   wait(1200ms)
@@ -107,32 +105,29 @@ const march_waits = List.filled_by(153, beat => {
 
 test "a whole march fits in a link, and plays on a phone with the readings that it first had" {
   set_time_limit(240s)
-  tab = at_the_keyboard(address: "/?style=march&opus=9999")
-  tab.resize(1000, 700)
+  tab = on_the_podium(address: "/?style=march&opus=9999")
   tab.set_frame_rate(3)
   title = tab.texts(css(".toolbar h1"))
   readings = conduct_march(tab)
   link = copy_link(tab)
   expect (tab.copied() else "").size <= 2000 and tab.count(css(".key")) == 6
 
-  phone = open_blank_tab(browser: "phone")
-  phone.resize(390, 800)
-  phone.set_frame_rate(3)
   orders = orders_sent().size
-  phone.visit(link)
-  expect review_of(phone) == review_of(tab) and phone.count(css(".bead")) == 153
+  friend = open_page(link, browser: "friend", device: narrow_window)
+  friend.set_frame_rate(3)
+  expect review_of(friend) == review_of(tab) and friend.count(css(".bead")) == 153
   expect orders_sent().size == orders
-  phone.click("Listen")
+  friend.click("Listen")
   wait(1010ms)
   for beat, length in march_waits {
-    expect [place(phone)] + reading(phone) == readings[beat]
+    expect [place(friend)] + reading(friend) == readings[beat]
     wait(length)
   }
 
-  expect phone.is_visible("Bravo!") and orders_sent()[orders..].has(:applaud)
+  expect friend.is_visible("Bravo!") and orders_sent()[orders..].has(:applaud)
   wait(4s)
-  phone.click("Conduct it yourself")
+  friend.click("Conduct it yourself")
   wait(3s)
-  expect phone.texts(css(".toolbar h1")) == title and place(phone) == "Bar 1"
-  expect phone.stored_keys(:local).is_empty()
+  expect friend.texts(css(".toolbar h1")) == title and place(friend) == "Bar 1"
+  expect friend.stored_keys(:local).is_empty()
 }

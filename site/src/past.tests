@@ -1,6 +1,6 @@
 import test_tabs { BrowserTab, css, wait }
 import ./conductor {
-  FakeSpeakers, at_the_keyboard, copy_link, give_thirteen_beats, place, review_of, tap_beats,
+  FakeSpeakers, copy_link, give_thirteen_beats, on_the_podium, place, review_of, tap_beats,
 }
 import ./speakers { Speakers }
 
@@ -10,7 +10,7 @@ fn opuses(tab: BrowserTab) -> List<Text> { tab.texts(css(".past tbody td:nth-chi
 fn in_list(row: Int, button: Str) -> Text { css(".past tbody tr:nth-child({row}) {button}") }
 
 fn finish_waltz(opus: Int) -> BrowserTab {
-  tab = at_the_keyboard(address: "/?opus={opus}")
+  tab = on_the_podium(address: "/?opus={opus}")
   tab.set_frame_rate(1)
   for _ in 0..116 { tab.press("space") }
   wait(4s)
@@ -18,7 +18,7 @@ fn finish_waltz(opus: Int) -> BrowserTab {
 }
 
 test "a past performance is listed, and opens the review that it first had" {
-  tab = at_the_keyboard()
+  tab = on_the_podium()
   tab.click("Stop here")
   expect not tab.is_visible("Past performances")
   tab.click("Pick up the baton")
@@ -43,7 +43,7 @@ test "a past performance is listed, and opens the review that it first had" {
 
 test "two tabs see each other's performances, newest first, and either can remove one" {
   set_time_limit(120s)
-  other = at_the_keyboard(address: "/?opus=2")
+  other = on_the_podium(address: "/?opus=2")
   tap_beats(other, 2)
   other.hide()
   tab = finish_waltz(1)
@@ -79,7 +79,7 @@ test "a double click removes just one, though the next moves up under it" {
 }
 
 test "a date that's far off can still be listed" {
-  tab = at_the_keyboard()
+  tab = on_the_podium()
   tap_beats(tab, 2)
   tab.click("Stop here")
   id = tab.stored_keys(:local)[0]

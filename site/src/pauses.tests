@@ -1,8 +1,8 @@
 // What a pause does to the sound and to the tempo.
 import test_tabs { BrowserTab, css, wait }
 import ./conductor {
-  FakeSpeakers, at_the_keyboard, mood_heard, moods_heard, move_to, notes_heard, on_the_podium,
-  place, prompt, reading, smooth_waves, stage, tap_beats,
+  FakeSpeakers, mood_heard, moods_heard, move_to, notes_heard, on_the_podium, place, prompt,
+  reading, smooth_waves, stage, tap_beats, with_mouse_raised,
 }
 import ./music/piece { compose }
 import ./speakers { Speakers }
@@ -21,7 +21,7 @@ fn is_silent_since(frame: Int) -> Bool {
 
 test "a silent pause lasts through the upbeat, for which the players get ready" {
   set_time_limit(120s)
-  tab = on_the_podium(height: 700)
+  tab = with_mouse_raised(height: 700)
   bow = css(".viola:nth-child(1 of .viola) .bow")
   smooth_waves(tab, 6)
   leave_stage(tab)
@@ -42,7 +42,7 @@ test "a silent pause lasts through the upbeat, for which the players get ready" 
 
 test "a nudge of the mouse and an arrow key don't end the keyboard's silent pause" {
   set_time_limit(120s)
-  tab = on_the_podium(height: 700)
+  tab = with_mouse_raised(height: 700)
   tap_beats(tab, 6)
   wait(4s)
   frame = moods_heard().size
@@ -54,7 +54,7 @@ test "a nudge of the mouse and an arrow key don't end the keyboard's silent paus
 
 test "a held chord comes back after a short slip off the stage" {
   set_time_limit(120s)
-  tab = on_the_podium(height: 700)
+  tab = with_mouse_raised(height: 700)
   smooth_waves(tab, 6)
   wait(2s)
   leave_stage(tab)
@@ -92,7 +92,7 @@ test "however a silence began, nothing but a stroke ends it" {
   exit = each(Exit.leave_stage, :release_space, :lift_finger, :hide_tab)
   var fidgets = Fidget.all
   if each(true, false) { fidgets.reverse() }
-  tab = on_the_podium()
+  tab = with_mouse_raised()
   tab.set_frame_rate(4)
   fall_silent(tab, exit)
   frame = moods_heard().size
@@ -117,7 +117,7 @@ test "however a silence began, nothing but a stroke ends it" {
 
 test "two long holds in a row leave the tempo alone, and smooth waves still read as smooth" {
   set_time_limit(120s)
-  tab = on_the_podium(height: 700)
+  tab = with_mouse_raised(height: 700)
   smooth_waves(tab, 7)
   for hold in [0s, 2500ms, 2500ms, 0s, 0s, 0s] {
     wait(hold)
@@ -127,7 +127,7 @@ test "two long holds in a row leave the tempo alone, and smooth waves still read
 }
 
 test "two shorter pauses in a row settle into a slow beat" {
-  tab = at_the_keyboard()
+  tab = on_the_podium()
   tap_beats(tab, 8)
   wait(1s)
   for tempo in ["120 bpm", "40 bpm", "40 bpm"] {

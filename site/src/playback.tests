@@ -1,7 +1,7 @@
 import test_tabs { BrowserTab, css, wait }
 import ./conductor {
-  FakeSpeakers, at_the_keyboard, figures, give_thirteen_beats, mood_heard, moods_heard, move_to,
-  notes_heard, on_the_podium, orders_sent, place, prompt, reading, review_of, tap_beats,
+  FakeSpeakers, figures, give_thirteen_beats, mood_heard, moods_heard, move_to, notes_heard,
+  on_the_podium, orders_sent, place, prompt, reading, review_of, tap_beats, with_mouse_raised,
 }
 import ./music/piece { compose }
 import ./rules/score { Note }
@@ -10,8 +10,7 @@ import ./speakers { Speakers }
 with test_tabs, Speakers = FakeSpeakers {}
 
 fn after_thirteen_beats() -> BrowserTab {
-  tab = at_the_keyboard()
-  tab.resize(1000, 700)
+  tab = on_the_podium()
   give_thirteen_beats(tab)
   tab
 }
@@ -44,7 +43,7 @@ test "a replay starts after a second, gives each stroke as it was, and returns t
 }
 
 test "a stroke comes at its own time, however few frames there are" {
-  tab = at_the_keyboard()
+  tab = on_the_podium()
   waits = [333ms, 871ms, 129ms, 1204ms]
   for each_lasting in waits { tap_beats(tab, 1, each_lasting: each_lasting) }
   tab.click("Stop here")
@@ -111,7 +110,7 @@ fn tip_of(tab: BrowserTab) -> List<Int> {
 }
 
 test "a baton beats along in a window of any size, and the players get ready for it" {
-  tab = at_the_keyboard()
+  tab = on_the_podium()
   tap_beats(tab, 1)
   for key in ["left", "left", "up", "up"] { tab.press(key) }
   wait(1500ms)
@@ -144,7 +143,7 @@ fn small_wave(tab: BrowserTab) {
 
 test "a swell, a silent pause and a long hold all come again" {
   set_time_limit(240s)
-  tab = on_the_podium(height: 700)
+  tab = with_mouse_raised(height: 700)
   tab.set_frame_rate(4)
 
   // The baton can get down to y = 500 without a stroke only by way of a button.
@@ -205,7 +204,7 @@ test "a listener can mute it, stop it and hear it again from the top" {
 
 test "one Escape is enough while Mute has the focus or the pointer" {
   set_time_limit(120s)
-  tab = at_the_keyboard()
+  tab = on_the_podium()
   tap_beats(tab, 2)
   tab.click("Stop here")
   tab.click("Listen")
@@ -218,7 +217,7 @@ test "one Escape is enough while Mute has the focus or the pointer" {
 
 test "a finished performance ends with applause, which waits while hidden and Escape cuts short" {
   set_time_limit(120s)
-  tab = at_the_keyboard()
+  tab = on_the_podium()
   tab.set_frame_rate(5)
   tap_beats(tab, 116, each_lasting: 200ms)
   wait(4s)

@@ -1,9 +1,9 @@
-import test_tabs { BoundingBox, css, open_blank_tab, open_tab, wait }
+import test_tabs { BoundingBox, css, wait }
 import ./music/piece { compose }
 import ./speakers { Speakers }
 import ./conductor {
-  FakeSpeakers, mood_heard, notes_heard, flick, move_to, on_the_podium, place, prompt, reading,
-  stage, wave,
+  FakeSpeakers, flick, mood_heard, move_to, notes_heard, on_the_podium, open_page, place, prompt,
+  reading, stage, tablet, wave, with_mouse_raised,
 }
 
 // The pointer needs Chromium, which paints the whole hall after each move. So these take a while.
@@ -11,7 +11,7 @@ with test_tabs, Speakers = FakeSpeakers {}
 
 test "each stroke is one beat, and nothing moves without one" {
   set_time_limit(120s)
-  tab = on_the_podium()
+  tab = with_mouse_raised()
   wait(3s)
   expect place(tab) == "Bar 1" and prompt(tab) == "Lift the baton, then bring it down to begin"
   for expected in ["Bar 1, 1", "Bar 1, 2", "Bar 1, 3", "Bar 2, 1"] {
@@ -25,7 +25,7 @@ test "each stroke is one beat, and nothing moves without one" {
 
 test "tremors and sideways sweeps don't count" {
   set_time_limit(120s)
-  tab = on_the_podium()
+  tab = with_mouse_raised()
   flick(tab)
   for _ in 0..4 { flick(tab, size: 31, then_wait: 30ms) }
   for x in [100, 900, 100] { move_to(tab, x, 300) }
@@ -35,8 +35,7 @@ test "tremors and sideways sweeps don't count" {
 
 test "moving down from the button isn't a stroke" {
   set_time_limit(120s)
-  tab = open_tab("/")
-  tab.click("Pick up the baton")
+  tab = on_the_podium()
   for y in [200, 300, 400] { move_to(tab, 500, y) }
   wait(500ms)
   expect place(tab) == "Bar 1"
@@ -44,7 +43,7 @@ test "moving down from the button isn't a stroke" {
 
 test "a stroke that stops at its bottom counts without waiting for the lift" {
   set_time_limit(120s)
-  tab = on_the_podium()
+  tab = with_mouse_raised()
   move_to(tab, 500, 500)
   wait(100ms)
   expect place(tab) == "Bar 1, 1"
@@ -55,7 +54,7 @@ test "a stroke that stops at its bottom counts without waiting for the lift" {
 
 test "the stand shows the tempo, loudness and touch of the strokes" {
   set_time_limit(120s)
-  tab = on_the_podium()
+  tab = with_mouse_raised()
   expect reading(tab) == ["Try about 125 bpm"]
   for _ in 0..5 { flick(tab, size: 480, then_wait: 750ms) }
   expect reading(tab) == ["80 bpm", "ff", "crisp"]
@@ -65,14 +64,14 @@ test "the stand shows the tempo, loudness and touch of the strokes" {
 
 test "an even wave is smooth" {
   set_time_limit(120s)
-  tab = on_the_podium()
+  tab = with_mouse_raised()
   for _ in 0..2 { wave(tab) }
   expect reading(tab) == ["125 bpm", "mp", "smooth"]
 }
 
 test "the stand follows the passages, and notices a pause" {
   set_time_limit(120s)
-  tab = on_the_podium()
+  tab = with_mouse_raised()
   for _ in 0..12 { flick(tab, then_wait: 300ms) }
   expect tab.texts(css(".passages [aria-current]")) == ["Theme"]
   expect tab.attribute(css("[aria-current] .track span"), "style") == "width: 25%;"
@@ -86,10 +85,7 @@ test "the stand follows the passages, and notices a pause" {
 
 test "a swipe is a stroke, even a second finger's, but not if it's canceled" {
   set_time_limit(120s)
-  tab = open_blank_tab()
-  tab.add_touch_screen()
-  tab.visit("/")
-  tab.tap("Pick up the baton")
+  tab = on_the_podium(device: tablet)
   tab.finger_down(stage(), 500.0, 200.0)
   tab.finger_move(stage(), 500.0, 400.0)
   tab.finger_up()
@@ -109,7 +105,7 @@ test "a swipe is a stroke, even a second finger's, but not if it's canceled" {
 
 test "leaning lights up the section under the baton" {
   set_time_limit(120s)
-  tab = on_the_podium()
+  tab = with_mouse_raised()
   wait(2s)
   expect tab.texts(css(".nameplate.lit")).is_empty()
   for (x, y, name) in [(500, 150, "Percussion"), (80, 500, "Violins"), (700, 500, "Brass")] {
@@ -121,7 +117,7 @@ test "leaning lights up the section under the baton" {
 
 test "on the upbeat the trumpets breathe and the violas lift their bows, but the flutes rest" {
   set_time_limit(120s)
-  tab = on_the_podium()
+  tab = with_mouse_raised()
   bow = css(".viola:nth-child(1 of .viola) .bow")
   wait(2s)
   half_lifted = tab.bounding_box(bow)
@@ -136,7 +132,7 @@ test "on the upbeat the trumpets breathe and the violas lift their bows, but the
 
 test "the speakers get the notes of the beats that were given, and no others" {
   set_time_limit(120s)
-  tab = on_the_podium()
+  tab = with_mouse_raised()
   wait(1s)
   expect notes_heard().is_empty()
   for gap in [480ms, 50ms, 3s] { flick(tab, then_wait: gap) }
@@ -145,7 +141,7 @@ test "the speakers get the notes of the beats that were given, and no others" {
 
 test "a held chord swells as the baton rises, and stops when the tab is hidden" {
   set_time_limit(120s)
-  tab = on_the_podium()
+  tab = with_mouse_raised()
   flick(tab, size: 256, then_wait: 2s)
   expect mood_heard().suspense == 1.0 and mood_heard().loudness == 0.5
   move_to(tab, 500, 76)
@@ -157,7 +153,7 @@ test "a held chord swells as the baton rises, and stops when the tab is hidden" 
 
 test "coming back down from a button in the middle of the piece isn't a stroke" {
   set_time_limit(120s)
-  tab = on_the_podium()
+  tab = with_mouse_raised()
   flick(tab)
   tab.click("Mute")
   for y in [100, 300] { move_to(tab, 500, y) }
@@ -173,9 +169,7 @@ test "coming back down from a button in the middle of the piece isn't a stroke" 
 
 test "a finger takes the baton from a mouse that was left on the stage" {
   set_time_limit(120s)
-  tab = open_blank_tab()
-  tab.add_touch_screen()
-  tab.visit("/")
+  tab = open_page("/", device: tablet)
   tab.click("Pick up the baton")
   move_to(tab, 300, 300)
   tab.finger_down(stage(), 500.0, 200.0)
@@ -186,7 +180,7 @@ test "a finger takes the baton from a mouse that was left on the stage" {
 
 test "the review remembers which section the baton was over" {
   set_time_limit(120s)
-  tab = on_the_podium()
+  tab = with_mouse_raised()
   move_to(tab, 900, 300)
   wait(2s)
   for y in [500, 300, 500, 300] { move_to(tab, 900, y) }
@@ -196,7 +190,7 @@ test "the review remembers which section the baton was over" {
 
 test "a stroke that leaves the stage on its way down, and comes back, is one beat" {
   set_time_limit(120s)
-  tab = on_the_podium()
+  tab = with_mouse_raised()
   for y in [2, 40] { move_to(tab, 500, y) }
   tab.point_at("Mute", 18.0, 30.0)
   expect place(tab) == "Bar 1, 1" and tab.count(css(".wand .tip")) == 0
@@ -211,7 +205,7 @@ test "a stroke that leaves the stage on its way down, and comes back, is one bea
 
 test "a key that's pressed halfway down a stroke doesn't make it two" {
   set_time_limit(120s)
-  tab = on_the_podium()
+  tab = with_mouse_raised()
   move_to(tab, 500, 400)
   wait(200ms)
   tab.press("left")
@@ -221,10 +215,7 @@ test "a key that's pressed halfway down a stroke doesn't make it two" {
 
 test "a swipe still counts if some other pointer is canceled, as a resting palm is" {
   set_time_limit(120s)
-  tab = open_blank_tab()
-  tab.add_touch_screen()
-  tab.visit("/")
-  tab.tap("Pick up the baton")
+  tab = on_the_podium(device: tablet)
   tab.finger_down(stage(), 500.0, 200.0)
   tab.finger_move(stage(), 500.0, 400.0)
   tab.fire_event(css(".air"), "pointercancel")
@@ -234,7 +225,7 @@ test "a swipe still counts if some other pointer is canceled, as a resting palm 
 
 test "a small, slow wave is one beat, though the frames repeat each position" {
   set_time_limit(120s)
-  tab = on_the_podium()
+  tab = with_mouse_raised()
   for y in [308, 316, 324, 332, 340, 332] {
     wait(160ms)
     move_to(tab, 500, y)
@@ -245,7 +236,7 @@ test "a small, slow wave is one beat, though the frames repeat each position" {
 
 test "a flick is still crisp if the hand settles by a few pixels after it" {
   set_time_limit(120s)
-  tab = on_the_podium()
+  tab = with_mouse_raised()
   for y in [500, 502, 504] {
     move_to(tab, 500, y)
     wait(55ms)
@@ -257,7 +248,7 @@ test "a flick is still crisp if the hand settles by a few pixels after it" {
 
 test "a click isn't an upbeat" {
   set_time_limit(120s)
-  tab = on_the_podium()
+  tab = with_mouse_raised()
   move_to(tab, 500, 400)
   wait(200ms)
   tab.pointer_down()
@@ -267,10 +258,7 @@ test "a click isn't an upbeat" {
 
 test "a swipe with two fingers is one beat, though one of them leaves first" {
   set_time_limit(120s)
-  tab = open_blank_tab()
-  tab.add_touch_screen()
-  tab.visit("/")
-  tab.tap("Pick up the baton")
+  tab = on_the_podium(device: tablet)
   tab.finger_down(stage(), 500.0, 200.0)
   tab.finger_down(stage(), 560.0, 200.0, finger: 2)
   tab.finger_move(stage(), 500.0, 400.0)
@@ -283,7 +271,7 @@ test "a swipe with two fingers is one beat, though one of them leaves first" {
 
 test "leaning by key neither drops the pointer's stroke nor cuts off its held chord" {
   set_time_limit(120s)
-  tab = on_the_podium()
+  tab = with_mouse_raised()
   move_to(tab, 500, 500)
   tab.press("left")
   wait(2s)

@@ -1,12 +1,12 @@
 // These use the page's real speakers, where the other page tests listen through fake ones.
 import test_tabs { open_tab }
-import ./conductor { at_the_keyboard, place, tap_beats }
+import ./conductor { on_the_podium, place, tap_beats }
 
 with test_tabs
 
 test "a reload in the middle of a piece goes back to its program, and keeps nothing" {
   set_time_limit(120s)
-  tab = at_the_keyboard(address: "/?style=march&opus=12")
+  tab = on_the_podium(address: "/?style=march&opus=12")
   tap_beats(tab, 2)
   expect place(tab) == "Bar 1, 2"
   tab.reload()

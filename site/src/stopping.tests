@@ -1,6 +1,6 @@
 // What's kept of the chord at which a performance was stopped.
 import test_tabs { BrowserTab, open_tab, role, wait }
-import ./conductor { FakeSpeakers, at_the_keyboard, copy_link, mood_heard, move_to, waves_between }
+import ./conductor { FakeSpeakers, copy_link, mood_heard, move_to, on_the_podium, waves_between }
 import ./rules/mood { Mood }
 import ./speakers { Speakers }
 
@@ -8,8 +8,7 @@ with test_tabs, Speakers = FakeSpeakers {}
 
 // The last of them was given 200 ms ago.
 fn after_four_quiet_waves() -> BrowserTab {
-  tab = at_the_keyboard()
-  tab.resize(1000, 700)
+  tab = on_the_podium()
   waves_between(tab, 500, 600, 4)
   tab
 }

@@ -1,8 +1,6 @@
 // Raising the baton in the middle of the stage, under the percussion.
 import test_tabs { BrowserTab, css, wait }
-import ./conductor {
-  FakeSpeakers, at_the_keyboard, mood_heard, moods_heard, move_to, waves_between,
-}
+import ./conductor { FakeSpeakers, mood_heard, moods_heard, move_to, on_the_podium, waves_between }
 import ./rules/mood { Mood }
 import ./speakers { Speakers }
 
@@ -11,8 +9,7 @@ with test_tabs, Speakers = FakeSpeakers {}
 fn lit(tab: BrowserTab) -> List<Text> { tab.texts(css(".nameplate.lit")) }
 
 fn after_waves(top: Int, bottom: Int, count: Int) -> BrowserTab {
-  tab = at_the_keyboard()
-  tab.resize(1000, 700)
+  tab = on_the_podium()
   waves_between(tab, top, bottom, count)
   tab
 }

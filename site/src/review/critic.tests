@@ -1,5 +1,5 @@
 import test_tabs { BrowserTab, css, open_tab }
-import ../conductor { FakeSpeakers, at_the_keyboard, figures, tap_beats }
+import ../conductor { FakeSpeakers, figures, on_the_podium, tap_beats }
 import ../recording/samples { old_link }
 import ../rules/expression { dynamic_mark }
 import ../rules/performance { Gesture, Percent }
@@ -12,7 +12,7 @@ fn words_of(tab: BrowserTab) -> Text {
 
 // Thirteen beats, with some keys pressed before the first and others after the sixth.
 fn review_after(first: [Str], halfway: [Str]) -> BrowserTab {
-  tab = at_the_keyboard()
+  tab = on_the_podium()
   for key in first { tab.press(key) }
   tap_beats(tab, 6)
   for key in halfway { tab.press(key) }

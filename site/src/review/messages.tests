@@ -1,7 +1,8 @@
 // A review's messages, which mustn't outlast it.
 import test_tabs { BrowserTab, css, wait }
 import ../conductor {
-  FakeSpeakers, at_the_keyboard, copy_link, mood_heard, move_to, place, tap_beats, waves_between,
+  Device, FakeSpeakers, copy_link, laptop, mood_heard, move_to, narrow_window, on_the_podium, place,
+  tap_beats, waves_between,
 }
 import ../speakers { Speakers }
 
@@ -9,9 +10,8 @@ with test_tabs, Speakers = FakeSpeakers {}
 
 const copied = "A link to this performance is copied."
 
-fn after_copying(width: Int = 1000, height: Int = 700) -> BrowserTab {
-  tab = at_the_keyboard()
-  tab.resize(width, height)
+fn after_copying(device: Device = laptop) -> BrowserTab {
+  tab = on_the_podium(device: device)
   tap_beats(tab, 2)
   tab.click("Stop here")
   tab.click("Copy link")
@@ -32,7 +32,7 @@ test "after Copy link and Encore, a baton in the bottom corner holds its chord" 
 
 test "after Copy link and Listen, nothing covers a phone's stand" {
   set_time_limit(120s)
-  tab = after_copying(width: 390, height: 800)
+  tab = after_copying(device: narrow_window)
   tab.click("Listen")
   stand = tab.bounding_box(css(".stand"))
   expect not tab.bounding_boxes(css(".toast, .toasts")).any(toast => toast.overlaps(stand))

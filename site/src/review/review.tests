@@ -1,6 +1,7 @@
 import test_tabs { BrowserTab, css, wait }
 import ../conductor {
-  FakeSpeakers, at_the_keyboard, figures, notes_heard, orders_sent, place, prompt, tap_beats,
+  Device, FakeSpeakers, figures, narrow_window, notes_heard, on_the_podium, orders_sent, place,
+  prompt, tap_beats,
 }
 import ../music/piece { compose }
 import ../speakers { Speakers }
@@ -14,9 +15,8 @@ fn bead(tab: BrowserTab, number: Int, attribute: Str) -> Text {
 // Eight beats: four at 120 a minute, one that's held for 2.5 s, and then three at 150 that are
 // louder, crisp and for the woodwinds. It's stopped there, in a window that gives each beat 60
 // pixels.
-fn short_performance() -> BrowserTab {
-  tab = at_the_keyboard()
-  tab.resize(830, 800)
+fn after_eight_uneven_beats() -> BrowserTab {
+  tab = on_the_podium(device: Device { width: 830, height: 800 })
   tap_beats(tab, 4)
   tab.press("space")
   for key in ["up", "up", "c", "left"] { tab.press(key) }
@@ -27,13 +27,13 @@ fn short_performance() -> BrowserTab {
 }
 
 test "the figures are those of the performance" {
-  tab = short_performance()
+  tab = after_eight_uneven_beats()
   expect figures(tab) == ["0:05", "120 bpm", "mf to ff", "2.5 s", "Woodwinds"]
   expect tab.texts(css(".review h2")) == ["Maestro Leaves to Put the Kettle On"]
 }
 
 test "the chart draws each beat where it belongs" {
-  tab = short_performance()
+  tab = after_eight_uneven_beats()
   expect tab.texts(css(".passage")) == ["Intro", "Theme"]
   expect tab.texts(css(".tempo-scale")) == ["100", "160"]
   expect tab.attribute(css("path.tempo"), "d")
@@ -49,7 +49,7 @@ test "the chart draws each beat where it belongs" {
 }
 
 test "a steady, slow beat has no pauses in it" {
-  tab = at_the_keyboard()
+  tab = on_the_podium()
   tap_beats(tab, 6, each_lasting: 1500ms)
   tab.click("Stop here")
   expect figures(tab) == ["0:08", "40 bpm", "mf", "None", "None"]
@@ -58,7 +58,7 @@ test "a steady, slow beat has no pauses in it" {
 
 test "a whole waltz plays every note, waits for its cut-off, and ends in applause" {
   set_time_limit(120s)
-  tab = at_the_keyboard()
+  tab = on_the_podium()
   tap_beats(tab, 84, each_lasting: 200ms)
   expect prompt(tab) == "Hold it right there…"
   tap_beats(tab, 31, each_lasting: 200ms)
@@ -76,7 +76,7 @@ test "a whole waltz plays every note, waits for its cut-off, and ends in applaus
 }
 
 test "an encore starts the same piece afresh" {
-  tab = short_performance()
+  tab = after_eight_uneven_beats()
   tab.click("Encore")
   expect place(tab) == "Bar 1" and tab.address() == "/?style=waltz&opus=1"
   tap_beats(tab, 2)
@@ -85,7 +85,7 @@ test "an encore starts the same piece afresh" {
 }
 
 test "the review gives a link to the performance, and leads back to the program" {
-  tab = short_performance()
+  tab = after_eight_uneven_beats()
   tab.click("Copy link")
   expect (tab.copied() else "").contains("/#performance=")
     and tab.is_visible("A link to this performance is copied.")
@@ -95,7 +95,7 @@ test "the review gives a link to the performance, and leads back to the program"
 
 test "a stray click beside the review doesn't throw it away" {
   set_time_limit(120s)
-  tab = at_the_keyboard()
+  tab = on_the_podium()
   tap_beats(tab, 2)
   tab.click("Stop here")
   wait(1s)
@@ -124,9 +124,8 @@ fn are_buttons_clear(tab: BrowserTab, height: F64) -> Bool {
 
 test "a review that's too tall for a phone scrolls, and leaves its buttons in view and uncovered" {
   set_time_limit(240s)
-  tab = at_the_keyboard(address: "/?style=march&opus=1")
+  tab = on_the_podium(address: "/?style=march&opus=1", device: narrow_window)
   tab.set_frame_rate(3)
-  tab.resize(390, 800)
 
   // The waits let each lean arrive, and the pause makes for a long notice.
   for i, key in ["left", "left", "right", "right", "right", "right", "right"] {
