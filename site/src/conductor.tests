@@ -71,33 +71,31 @@ pub fn flick(tab: BrowserTab, size: Int = 200, then_wait: Duration = 480ms) {
   wait(then_wait)
 }
 
-// A stroke of 200 pixels at an even speed, which takes 480 ms there and back.
-pub fn wave(tab: BrowserTab) {
-  for step in 1..=10 {
-    wait(48ms)
-    move_to(tab, 500, 500 - 40 * (step - 5).abs())
+// Strokes from `top` down to `bottom` and back, which are rounded unless they're at an even speed.
+// Each beat comes three fifths of the way through its wave.
+pub fn wave(
+  tab: BrowserTab,
+  top: Int,
+  bottom: Int,
+  times: Int,
+  x: Int = 500,
+  each_lasting: Duration = 500ms,
+  is_even: Bool = false,
+) {
+  for step in 1..=times * 10 {
+    turn = F64(step % 10) / 10.0
+    depth = if is_even { 2.0 * min(turn, 1.0 - turn) } else { (1.0 - (tau * turn).cos()) / 2.0 }
+    wait(each_lasting / 10)
+    tab.point_at(stage(), F64(x), F64(top) + F64(bottom - top) * depth)
   }
 }
 
-// Rounded strokes from y = 200 down to 500 and back, which take half a second each.
-pub fn smooth_waves(tab: BrowserTab, count: Int) {
-  move_to(tab, 500, 200)
-  for step in 1..=count * 10 {
-    wait(50ms)
-    tab.point_at(stage(), 500.0, 350.0 - 150.0 * (tau * F64(step) / 10.0).cos())
-  }
-}
-
-// An upbeat, and then waves that take half a second each. Each beat comes 300 ms in, and the baton
-// ends at the top.
-pub fn waves_between(tab: BrowserTab, top: Int, bottom: Int, count: Int, x: Int = 500) {
-  for y in [bottom, top] { move_to(tab, x, y) }
-  for _ in 0..count {
-    for percent in [10, 35, 65, 90, 100, 90, 65, 35, 10, 0] {
-      wait(50ms)
-      move_to(tab, x, top + (bottom - top) * percent / 100)
-    }
-  }
+// The mouse has made an upbeat and then waved. The last beat was 200 ms ago.
+pub fn after_waves(top: Int, bottom: Int, times: Int) -> BrowserTab {
+  tab = on_the_podium()
+  for y in [bottom, top] { move_to(tab, 500, y) }
+  wave(tab, top, bottom, times)
+  tab
 }
 
 // What the stand shows, as in "Bar 2, 3". It's "Bar 1" alone until the first stroke.
@@ -107,6 +105,11 @@ pub fn place(tab: BrowserTab) -> Text {
 
 pub fn reading(tab: BrowserTab) -> List<Text> { tab.texts(css(".reading > *")) }
 pub fn prompt(tab: BrowserTab) -> Text { tab.texts(css(".prompt")).join("") }
+
+pub const waiting = "They're waiting for your next stroke"
+
+// The sections whose names are lit up.
+pub fn lit(tab: BrowserTab) -> List<Text> { tab.texts(css(".nameplate.lit")) }
 
 // Gives beats with the space bar. That needs no layout, so it's far quicker to test than a pointer.
 pub fn tap_beats(tab: BrowserTab, count: Int, each_lasting: Duration = 500ms) {
@@ -136,10 +139,11 @@ pub fn copy_link(tab: BrowserTab) -> Text {
   "/#{(tab.copied() else "").cut('#').1 else panic("no link was copied")}"
 }
 
-// Thirteen beats at 120 a minute, which are loud and crisp from the seventh, and then the review.
-pub fn give_thirteen_beats(tab: BrowserTab) {
+// Thirteen beats at 120 a minute, and then the review. Some keys are pressed after the sixth, and
+// the usual ones make the rest loud and crisp.
+pub fn give_thirteen_beats(tab: BrowserTab, halfway: [Str] = ["up", "up", "c"]) {
   tap_beats(tab, 6)
-  for key in ["up", "up", "c"] { tab.press(key) }
+  for key in halfway { tab.press(key) }
   tap_beats(tab, 7)
   tab.click("Stop here")
 }

@@ -1,7 +1,7 @@
 // Conducting on a phone, where the hand that holds it may touch the screen too.
 import test_tabs { BrowserTab, css, wait }
 import ./conductor {
-  FakeSpeakers, mood_heard, move_to, notes_heard, on_the_podium, phone, place, stage,
+  FakeSpeakers, lit, mood_heard, move_to, notes_heard, on_the_podium, phone, place, stage,
 }
 import ./rules/orchestra { Part }
 import ./speakers { Speakers }
@@ -22,8 +22,6 @@ fn swipe(tab: BrowserTab) {
   tab.finger_move(stage(), 195.0, 600.0)
   tab.finger_up()
 }
-
-fn lit(tab: BrowserTab) -> List<Text> { tab.texts(css(".nameplate.lit")) }
 
 test "a resting thumb doesn't block swipes, and neither leans nor sustains after them" {
   set_time_limit(120s)

@@ -3,6 +3,7 @@ import random
 import test_tabs { BrowserTab, css, wait }
 import ./conductor {
   FakeSpeakers, mood_heard, moods_heard, move_to, on_the_podium, place, prompt, stage, tap_beats,
+  waiting,
 }
 import ./speakers { Speakers }
 
@@ -68,7 +69,7 @@ test "a nudge doesn't bring back a chord that's dying away, and a stroke is then
   move_to(tab, 501, 450)
   wait(300ms)
   expect moods_heard()[frame..].all(mood => mood.presence == 0.0)
-  expect prompt(tab) == "They're waiting for your next stroke"
+  expect prompt(tab) == waiting
   for y in [350, 450] { move_to(tab, 501, y) }
   wait(500ms)
   expect place(tab) == "Bar 3, 1"

@@ -1,6 +1,6 @@
 import test_tabs { BrowserTab, css, wait }
 import ./conductor {
-  FakeSpeakers, mood_heard, on_the_podium, orders_sent, place, prompt, reading, tap_beats,
+  FakeSpeakers, mood_heard, on_the_podium, orders_sent, place, prompt, reading, tap_beats, waiting,
 }
 import ./speakers { Speakers }
 
@@ -18,7 +18,7 @@ test "holding Space is one beat that's sustained, and letting go ends the chord"
   expect mood_heard().presence == 1.0
   tab.key_up("space")
   wait(200ms)
-  expect prompt(tab) == "They're waiting for your next stroke" and mood_heard().presence == 0.0
+  expect prompt(tab) == waiting and mood_heard().presence == 0.0
 }
 
 test "the up arrow swells a chord that Space is holding" {

@@ -2,14 +2,12 @@
 import test_tabs { BrowserTab, css, wait }
 import ./conductor {
   FakeSpeakers, mood_heard, moods_heard, move_to, notes_heard, on_the_podium, place, prompt,
-  reading, smooth_waves, stage, tap_beats, with_mouse_raised,
+  reading, stage, tap_beats, waiting, wave, with_mouse_raised,
 }
 import ./music/piece { compose }
 import ./speakers { Speakers }
 
 with test_tabs, Speakers = FakeSpeakers {}
-
-const waiting = "They're waiting for your next stroke"
 
 // A page test's mouse can't leave the window, but to the stage a button is just as far away.
 fn leave_stage(tab: BrowserTab) { tab.hover("Start over") }
@@ -23,7 +21,8 @@ test "a silent pause lasts through the upbeat, for which the players get ready" 
   set_time_limit(120s)
   tab = with_mouse_raised(height: 700)
   bow = css(".viola:nth-child(1 of .viola) .bow")
-  smooth_waves(tab, 6)
+  move_to(tab, 500, 200)
+  wave(tab, 200, 500, 6)
   leave_stage(tab)
   wait(4s)
   (frame, in_lap) = (moods_heard().size, tab.bounding_box(bow))
@@ -34,7 +33,7 @@ test "a silent pause lasts through the upbeat, for which the players get ready" 
   expect is_silent_since(frame) and prompt(tab) == waiting and place(tab) == "Bar 2, 3"
   expect tab.count(css(".tuba .open-mouth")) == 1 and tab.bounding_box(bow).y < in_lap.y - 10.0
 
-  smooth_waves(tab, 1)
+  wave(tab, 200, 500, 1)
   expect place(tab) == "Bar 3, 1" and mood_heard().presence == 1.0
   wait(500ms)
   expect notes_heard() == compose(:waltz, 1).score.notes.filter(note => note.beat() < 7)
@@ -55,7 +54,8 @@ test "a nudge of the mouse and an arrow key don't end the keyboard's silent paus
 test "a held chord comes back after a short slip off the stage" {
   set_time_limit(120s)
   tab = with_mouse_raised(height: 700)
-  smooth_waves(tab, 6)
+  move_to(tab, 500, 200)
+  wave(tab, 200, 500, 6)
   wait(2s)
   leave_stage(tab)
   wait(200ms)
@@ -118,10 +118,11 @@ test "however a silence began, nothing but a stroke ends it" {
 test "two long holds in a row leave the tempo alone, and smooth waves still read as smooth" {
   set_time_limit(120s)
   tab = with_mouse_raised(height: 700)
-  smooth_waves(tab, 7)
+  move_to(tab, 500, 200)
+  wave(tab, 200, 500, 7)
   for hold in [0s, 2500ms, 2500ms, 0s, 0s, 0s] {
     wait(hold)
-    smooth_waves(tab, 1)
+    wave(tab, 200, 500, 1)
     expect reading(tab) == ["120 bpm", "f", "smooth"]
   }
 }

@@ -1,7 +1,7 @@
 import test_tabs { BrowserTab, css, wait }
 import ./conductor {
-  FakeSpeakers, figures, give_thirteen_beats, mood_heard, moods_heard, move_to, notes_heard,
-  on_the_podium, orders_sent, place, prompt, reading, review_of, tap_beats, with_mouse_raised,
+  FakeSpeakers, figures, give_thirteen_beats, lit, mood_heard, moods_heard, move_to, notes_heard,
+  on_the_podium, orders_sent, place, prompt, reading, review_of, tap_beats, wave, with_mouse_raised,
 }
 import ./music/piece { compose }
 import ./rules/score { Note }
@@ -70,7 +70,7 @@ test "a listener's pointer and keys change nothing, and Escape returns to the re
     for key in ["space", "down", "left"] { tab.press(key) }
     wait(500ms)
     expect place(tab) == expected and reading(tab)[1..] == ["mf", "smooth"]
-    expect tab.count(css(".nameplate.lit")) == 0 and mood_heard().loudness == 0.54
+    expect lit(tab).is_empty() and mood_heard().loudness == 0.54
   }
 
   tab.key_down("escape")
@@ -128,17 +128,9 @@ test "a baton beats along in a window of any size, and the players get ready for
 
   // The baton is down in the silent pause, and then lands over the violins.
   wait(1250ms)
-  expect tab.count(css(".wand .tip")) == 0 and tab.count(css(".nameplate.lit")) == 0
+  expect tab.count(css(".wand .tip")) == 0 and lit(tab).is_empty()
   wait(750ms)
-  expect tip_of(tab) == [40, 700] and tab.texts(css(".nameplate.lit")) == ["Violins"]
-}
-
-// A smooth wave from y = 500 down to 600 and back, whose beat comes 300 ms in.
-fn small_wave(tab: BrowserTab) {
-  for y in [510, 535, 565, 590, 600, 590, 565, 535, 510, 500] {
-    wait(50ms)
-    move_to(tab, 500, y)
-  }
+  expect tip_of(tab) == [40, 700] and lit(tab) == ["Violins"]
 }
 
 test "a swell, a silent pause and a long hold all come again" {
@@ -150,7 +142,7 @@ test "a swell, a silent pause and a long hold all come again" {
   tab.click("Start over")
   for y in [600, 500] { move_to(tab, 500, y) }
   wait(1500ms)
-  for _ in 0..6 { small_wave(tab) }
+  wave(tab, 500, 600, 6)
   for y in [450, 400, 350, 300, 250, 200] {
     wait(750ms)
     move_to(tab, 500, y)

@@ -2,8 +2,8 @@ import test_tabs { BoundingBox, css, wait }
 import ./music/piece { compose }
 import ./speakers { Speakers }
 import ./conductor {
-  FakeSpeakers, flick, mood_heard, move_to, notes_heard, on_the_podium, open_page, place, prompt,
-  reading, stage, tablet, wave, with_mouse_raised,
+  FakeSpeakers, flick, lit, mood_heard, move_to, notes_heard, on_the_podium, open_page, place,
+  prompt, reading, stage, tablet, waiting, wave, with_mouse_raised,
 }
 
 // The pointer needs Chromium, which paints the whole hall after each move. So these take a while.
@@ -65,7 +65,7 @@ test "the stand shows the tempo, loudness and touch of the strokes" {
 test "an even wave is smooth" {
   set_time_limit(120s)
   tab = with_mouse_raised()
-  for _ in 0..2 { wave(tab) }
+  wave(tab, 300, 500, 2, each_lasting: 480ms, is_even: true)
   expect reading(tab) == ["125 bpm", "mp", "smooth"]
 }
 
@@ -80,7 +80,7 @@ test "the stand follows the passages, and notices a pause" {
   expect prompt(tab) == "Holding the chord. Raise the baton to swell it"
   tab.hide()
   tab.show()
-  expect prompt(tab) == "They're waiting for your next stroke"
+  expect prompt(tab) == waiting
 }
 
 test "a swipe is a stroke, even a second finger's, but not if it's canceled" {
@@ -107,11 +107,11 @@ test "leaning lights up the section under the baton" {
   set_time_limit(120s)
   tab = with_mouse_raised()
   wait(2s)
-  expect tab.texts(css(".nameplate.lit")).is_empty()
+  expect lit(tab).is_empty()
   for (x, y, name) in [(500, 150, "Percussion"), (80, 500, "Violins"), (700, 500, "Brass")] {
     move_to(tab, x, y)
     wait(2s)
-    expect tab.texts(css(".nameplate.lit")) == [name]
+    expect lit(tab) == [name]
   }
 }
 

@@ -1,17 +1,10 @@
 // What's kept of the chord at which a performance was stopped.
 import test_tabs { BrowserTab, open_tab, role, wait }
-import ./conductor { FakeSpeakers, copy_link, mood_heard, move_to, on_the_podium, waves_between }
+import ./conductor { FakeSpeakers, after_waves, copy_link, mood_heard, move_to }
 import ./rules/mood { Mood }
 import ./speakers { Speakers }
 
 with test_tabs, Speakers = FakeSpeakers {}
-
-// The last of them was given 200 ms ago.
-fn after_four_quiet_waves() -> BrowserTab {
-  tab = on_the_podium()
-  waves_between(tab, 500, 600, 4)
-  tab
-}
 
 fn reach_for_stop(tab: BrowserTab) {
   move_to(tab, 900, 70)
@@ -39,7 +32,7 @@ fn last_chord(tab: BrowserTab, is_from_link: Bool) -> List<Mood> {
 
 test "reaching for Stop here after a long hold puts no swell in the replay" {
   set_time_limit(120s)
-  tab = after_four_quiet_waves()
+  tab = after_waves(500, 600, 4)
   wait(5s)
   reach_for_stop(tab)
   expect last_chord(tab, each(false, true))
@@ -48,7 +41,7 @@ test "reaching for Stop here after a long hold puts no swell in the replay" {
 
 test "a silence in the last chord's first 2 seconds is kept, though another came after them" {
   set_time_limit(120s)
-  tab = after_four_quiet_waves()
+  tab = after_waves(500, 600, 4)
   wait(400ms)
   tab.hover("Start over")
   wait(800ms)

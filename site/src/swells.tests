@@ -1,18 +1,10 @@
 // Raising the baton in the middle of the stage, under the percussion.
 import test_tabs { BrowserTab, css, wait }
-import ./conductor { FakeSpeakers, mood_heard, moods_heard, move_to, on_the_podium, waves_between }
+import ./conductor { FakeSpeakers, after_waves, lit, mood_heard, moods_heard, move_to }
 import ./rules/mood { Mood }
 import ./speakers { Speakers }
 
 with test_tabs, Speakers = FakeSpeakers {}
-
-fn lit(tab: BrowserTab) -> List<Text> { tab.texts(css(".nameplate.lit")) }
-
-fn after_waves(top: Int, bottom: Int, count: Int) -> BrowserTab {
-  tab = on_the_podium()
-  waves_between(tab, top, bottom, count)
-  tab
-}
 
 // How loud the violins are, who hold a note of every chord.
 fn level_of(mood: Mood) -> F64 { mood.loudness * mood.lean.gain(:violins) }

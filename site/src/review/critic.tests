@@ -1,5 +1,5 @@
 import test_tabs { BrowserTab, css, open_tab }
-import ../conductor { FakeSpeakers, figures, on_the_podium, tap_beats }
+import ../conductor { FakeSpeakers, figures, give_thirteen_beats, on_the_podium }
 import ../recording/samples { old_link }
 import ../rules/expression { dynamic_mark }
 import ../rules/performance { Gesture, Percent }
@@ -10,25 +10,17 @@ fn words_of(tab: BrowserTab) -> Text {
   tab.texts(css(".review h2, .notice")).join(" ").lower_ascii()
 }
 
-// Thirteen beats, with some keys pressed before the first and others after the sixth.
-fn review_after(first: [Str], halfway: [Str]) -> BrowserTab {
-  tab = on_the_podium()
-  for key in first { tab.press(key) }
-  tap_beats(tab, 6)
-  for key in halfway { tab.press(key) }
-  tap_beats(tab, 7)
-  tab.click("Stop here")
-  tab
-}
-
 test "there are no whispers in mf to ff" with test_tabs, Speakers = FakeSpeakers {} {
-  tab = review_after([], ["up", "up"])
+  tab = on_the_podium()
+  give_thirteen_beats(tab, halfway: ["up", "up"])
   expect figures(tab)[2] == "mf to ff" and not words_of(tab).contains("whisper")
   expect words_of(tab).contains("the volume rose and sank")
 }
 
 test "there are no storms in pp to mf" with test_tabs, Speakers = FakeSpeakers {} {
-  tab = review_after(["down", "down", "down"], ["up", "up", "up"])
+  tab = on_the_podium()
+  for _ in 0..3 { tab.press("down") }
+  give_thirteen_beats(tab, halfway: ["up", "up", "up"])
   expect figures(tab)[2] == "pp to mf"
   expect not words_of(tab).contains("storm") and not words_of(tab).contains("thunder")
 }

@@ -2,7 +2,7 @@
 import test_tabs { BrowserTab, css, wait }
 import ../conductor {
   Device, FakeSpeakers, copy_link, laptop, mood_heard, move_to, narrow_window, on_the_podium, place,
-  tap_beats, waves_between,
+  tap_beats, wave,
 }
 import ../speakers { Speakers }
 
@@ -24,7 +24,8 @@ test "after Copy link and Encore, a baton in the bottom corner holds its chord" 
   tab = after_copying()
   tab.click("Encore")
   expect not tab.is_visible(copied)
-  waves_between(tab, 450, 660, 1, x: 850)
+  for y in [660, 450] { move_to(tab, 850, y) }
+  wave(tab, 450, 660, 1, x: 850)
   move_to(tab, 850, 660)
   wait(4s)
   expect place(tab) == "Bar 1, 2" and mood_heard().presence == 1.0
