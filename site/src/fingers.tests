@@ -1,7 +1,8 @@
-// Conducting on a phone, where the hand that holds it may touch the screen too.
+// Conducting on a touch screen, which the hand that holds it may touch too.
 import test_tabs { BrowserTab, css, wait }
 import ./conductor {
-  FakeSpeakers, lit, mood_heard, move_to, notes_heard, on_the_podium, phone, place, stage,
+  FakeSpeakers, lit, mood_heard, move_to, notes_heard, on_the_podium, open_page, phone, place,
+  stage, tablet,
 }
 import ./rules/orchestra { Part }
 import ./speakers { Speakers }
@@ -159,4 +160,58 @@ test "however the beats are given, there's a full upbeat before each, and none j
     wait(200ms)
     expect mood_heard().upbeat == 0.0
   }
+}
+
+test "a swipe is a stroke, even a second finger's, but not if it's canceled" {
+  set_time_limit(120s)
+  tab = on_the_podium(device: tablet)
+  tab.finger_down(stage(), 500.0, 200.0)
+  tab.finger_move(stage(), 500.0, 400.0)
+  tab.finger_up()
+  expect place(tab) == "Bar 1, 1"
+
+  tab.finger_down(stage(), 500.0, 200.0)
+  tab.finger_down(stage(), 600.0, 500.0, finger: 2)
+  tab.finger_move(stage(), 600.0, 100.0, finger: 2)
+  tab.finger_move(stage(), 600.0, 500.0, finger: 2)
+  tab.finger_up(finger: 2)
+  expect place(tab) == "Bar 1, 2"
+  tab.finger_move(stage(), 500.0, 400.0)
+  tab.cancel_touch()
+  wait(500ms)
+  expect place(tab) == "Bar 1, 2"
+}
+
+test "a finger takes the baton from a mouse that was left on the stage" {
+  set_time_limit(120s)
+  tab = open_page("/", device: tablet)
+  tab.click("Pick up the baton")
+  move_to(tab, 300, 300)
+  tab.finger_down(stage(), 500.0, 200.0)
+  tab.finger_move(stage(), 500.0, 400.0)
+  tab.finger_up()
+  expect place(tab) == "Bar 1, 1"
+}
+
+test "a swipe still counts if some other pointer is canceled, as a resting palm is" {
+  set_time_limit(120s)
+  tab = on_the_podium(device: tablet)
+  tab.finger_down(stage(), 500.0, 200.0)
+  tab.finger_move(stage(), 500.0, 400.0)
+  tab.fire_event(css(".air"), "pointercancel")
+  tab.finger_up()
+  expect place(tab) == "Bar 1, 1"
+}
+
+test "a swipe with two fingers is one beat, though one of them leaves first" {
+  set_time_limit(120s)
+  tab = on_the_podium(device: tablet)
+  tab.finger_down(stage(), 500.0, 200.0)
+  tab.finger_down(stage(), 560.0, 200.0, finger: 2)
+  tab.finger_move(stage(), 500.0, 400.0)
+  tab.finger_move(stage(), 560.0, 400.0, finger: 2)
+  tab.finger_up()
+  tab.finger_move(stage(), 560.0, 460.0, finger: 2)
+  tab.finger_up(finger: 2)
+  expect place(tab) == "Bar 1, 1"
 }

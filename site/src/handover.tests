@@ -1,9 +1,9 @@
-// What the pointer may do after a beat by Space.
+// The keys and a pointer together, and above all what the pointer may do after a beat by Space.
 import random
 import test_tabs { BrowserTab, css, wait }
 import ./conductor {
   FakeSpeakers, mood_heard, moods_heard, move_to, on_the_podium, place, prompt, stage, tap_beats,
-  waiting,
+  waiting, with_mouse_raised,
 }
 import ./speakers { Speakers }
 
@@ -168,4 +168,26 @@ test "the smallest stroke counts from where the mouse was at Space's beat" {
   tab = holding_pp()
   for y in [101, 108, 133, 120] { move_to(tab, 500, y) }
   expect place(tab) == "Bar 2, 2"
+}
+
+test "a key that's pressed halfway down a stroke doesn't make it two" {
+  set_time_limit(120s)
+  tab = with_mouse_raised()
+  move_to(tab, 500, 400)
+  wait(200ms)
+  tab.press("left")
+  for y in [420, 600, 300] { move_to(tab, 500, y) }
+  expect place(tab) == "Bar 1, 1"
+}
+
+test "leaning by key neither drops the pointer's stroke nor cuts off its held chord" {
+  set_time_limit(120s)
+  tab = with_mouse_raised()
+  move_to(tab, 500, 500)
+  tab.press("left")
+  wait(2s)
+  expect place(tab) == "Bar 1, 1" and mood_heard().lean.favorite() == :woodwinds
+  tab.press("left")
+  wait(2s)
+  expect mood_heard().presence == 1.0 and mood_heard().lean.favorite() == :violins
 }

@@ -4,7 +4,8 @@ import ../recording/samples { old_link }
 import ../rules/expression { dynamic_mark }
 import ../rules/performance { Gesture, Percent }
 import ../speakers { Speakers }
-import ./summary { Mark, Timing }
+import ./beats { beat, example }
+import ./summary { Mark, Timing, summarize }
 
 fn words_of(tab: BrowserTab) -> Text {
   tab.texts(css(".review h2, .notice")).join(" ").lower_ascii()
@@ -52,4 +53,23 @@ test "at any pace and any two loudnesses, whispers take pp or p, and storms take
 
 test "so they do in any performance" (first: Percent, others: List<Percent>) {
   expect_true_words([first] + others, :tempo(120))
+}
+
+test "the critic describes what was done" {
+  expect headline(example(true)) == "Thunder and Whispers from the Upholstery"
+  expect notice(example(true))
+    == "The tempo went wherever it pleased, with the players in pursuit. "
+      + "There were whispers and there were storms, and the strokes poured like warm custard. "
+      + "The hall held its breath for 2.5 s. The brass will be insufferable for weeks."
+
+  racing = summarize(List.filled_by(20, i => beat(i * 300, loudness: 90)), true)
+  expect headline(racing) == "Neighbors Bang on the Wall"
+  expect notice(racing).starts_with("One could have set a clock by the beat. Hardly a bar")
+}
+
+test "the critic has words for a performance that's all pauses, or all at once" {
+  halting = summarize([beat(0), beat(9000)], true)
+  expect halting.usual_tempo() is none and headline(halting) == "One Chord at a Time"
+  expect notice(halting).contains("During a pause of 9.0 s")
+  expect summarize([beat(0), beat(0)], false).usual_tempo() == 300
 }

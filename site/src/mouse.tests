@@ -1,9 +1,10 @@
+// Conducting with a mouse alone.
 import test_tabs { BoundingBox, css, wait }
 import ./music/piece { compose }
 import ./speakers { Speakers }
 import ./conductor {
-  FakeSpeakers, flick, lit, mood_heard, move_to, notes_heard, on_the_podium, open_page, place,
-  prompt, reading, stage, tablet, waiting, wave, with_mouse_raised,
+  FakeSpeakers, flick, lit, mood_heard, move_to, notes_heard, on_the_podium, place, prompt, reading,
+  waiting, wave, with_mouse_raised,
 }
 
 // The pointer needs Chromium, which paints the whole hall after each move. So these take a while.
@@ -83,26 +84,6 @@ test "the stand follows the passages, and notices a pause" {
   expect prompt(tab) == waiting
 }
 
-test "a swipe is a stroke, even a second finger's, but not if it's canceled" {
-  set_time_limit(120s)
-  tab = on_the_podium(device: tablet)
-  tab.finger_down(stage(), 500.0, 200.0)
-  tab.finger_move(stage(), 500.0, 400.0)
-  tab.finger_up()
-  expect place(tab) == "Bar 1, 1"
-
-  tab.finger_down(stage(), 500.0, 200.0)
-  tab.finger_down(stage(), 600.0, 500.0, finger: 2)
-  tab.finger_move(stage(), 600.0, 100.0, finger: 2)
-  tab.finger_move(stage(), 600.0, 500.0, finger: 2)
-  tab.finger_up(finger: 2)
-  expect place(tab) == "Bar 1, 2"
-  tab.finger_move(stage(), 500.0, 400.0)
-  tab.cancel_touch()
-  wait(500ms)
-  expect place(tab) == "Bar 1, 2"
-}
-
 test "leaning lights up the section under the baton" {
   set_time_limit(120s)
   tab = with_mouse_raised()
@@ -167,17 +148,6 @@ test "coming back down from a button in the middle of the piece isn't a stroke" 
   expect place(tab) == "Bar 1, 2"
 }
 
-test "a finger takes the baton from a mouse that was left on the stage" {
-  set_time_limit(120s)
-  tab = open_page("/", device: tablet)
-  tab.click("Pick up the baton")
-  move_to(tab, 300, 300)
-  tab.finger_down(stage(), 500.0, 200.0)
-  tab.finger_move(stage(), 500.0, 400.0)
-  tab.finger_up()
-  expect place(tab) == "Bar 1, 1"
-}
-
 test "the review remembers which section the baton was over" {
   set_time_limit(120s)
   tab = with_mouse_raised()
@@ -201,26 +171,6 @@ test "a stroke that leaves the stage on its way down, and comes back, is one bea
   expect place(tab) == "Bar 1, 1"
   for y in [300, 500, 300] { move_to(tab, 500, y) }
   expect place(tab) == "Bar 1, 2"
-}
-
-test "a key that's pressed halfway down a stroke doesn't make it two" {
-  set_time_limit(120s)
-  tab = with_mouse_raised()
-  move_to(tab, 500, 400)
-  wait(200ms)
-  tab.press("left")
-  for y in [420, 600, 300] { move_to(tab, 500, y) }
-  expect place(tab) == "Bar 1, 1"
-}
-
-test "a swipe still counts if some other pointer is canceled, as a resting palm is" {
-  set_time_limit(120s)
-  tab = on_the_podium(device: tablet)
-  tab.finger_down(stage(), 500.0, 200.0)
-  tab.finger_move(stage(), 500.0, 400.0)
-  tab.fire_event(css(".air"), "pointercancel")
-  tab.finger_up()
-  expect place(tab) == "Bar 1, 1"
 }
 
 test "a small, slow wave is one beat, though the frames repeat each position" {
@@ -254,29 +204,4 @@ test "a click isn't an upbeat" {
   tab.pointer_down()
   for y in [600, 590] { move_to(tab, 500, y) }
   expect place(tab) == "Bar 1, 1"
-}
-
-test "a swipe with two fingers is one beat, though one of them leaves first" {
-  set_time_limit(120s)
-  tab = on_the_podium(device: tablet)
-  tab.finger_down(stage(), 500.0, 200.0)
-  tab.finger_down(stage(), 560.0, 200.0, finger: 2)
-  tab.finger_move(stage(), 500.0, 400.0)
-  tab.finger_move(stage(), 560.0, 400.0, finger: 2)
-  tab.finger_up()
-  tab.finger_move(stage(), 560.0, 460.0, finger: 2)
-  tab.finger_up(finger: 2)
-  expect place(tab) == "Bar 1, 1"
-}
-
-test "leaning by key neither drops the pointer's stroke nor cuts off its held chord" {
-  set_time_limit(120s)
-  tab = with_mouse_raised()
-  move_to(tab, 500, 500)
-  tab.press("left")
-  wait(2s)
-  expect place(tab) == "Bar 1, 1" and mood_heard().lean.favorite() == :woodwinds
-  tab.press("left")
-  wait(2s)
-  expect mood_heard().presence == 1.0 and mood_heard().lean.favorite() == :violins
 }
