@@ -70,6 +70,11 @@ class Tab:
         for _ in range(count):
             self.run("new Promise(requestAnimationFrame)")
 
+    def resize(self, width, height):
+        self.call("Emulation.setDeviceMetricsOverride", width=width, height=height, deviceScaleFactor=1, mobile=False)
+        self.wait_until(f'document.querySelector(".air svg").getAttribute("viewBox") == "0 0 {width} {height}"',
+                        "it's resized")
+
     def move_to(self, x, y):
         self.call("Input.dispatchMouseEvent", type="mouseMoved", x=x, y=y)
 

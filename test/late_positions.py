@@ -52,11 +52,6 @@ def drawn_strokes(draw, device):
     return movement, bottoms
 
 
-def resize(tab, width, height):
-    tab.call("Emulation.setDeviceMetricsOverride", width=width, height=height, deviceScaleFactor=1, mobile=False)
-    tab.wait_until(f'document.querySelector(".air svg").viewBox.baseVal.width == {width}', "it's resized")
-
-
 def press(tab, button):
     tab.run(f"document.querySelector({json.dumps(button)}).click()")
 
@@ -79,7 +74,7 @@ def review_loudness(tab):
 with on_the_podium(first_script=Path("test/device.js").read_text()) as tab:
     tab.move_to(-1, -1)  # The real mouse would be a second pointer.
 
-    resize(tab, 390, 800)
+    tab.resize(390, 800)
     for delay in [0, 70, 150]:
         print(f"twelve swipes that are {delay} ms late")
         beats = conduct(tab, "touch", [event for i in range(12) for event in swipe(500 * i)], delay)
@@ -87,7 +82,7 @@ with on_the_podium(first_script=Path("test/device.js").read_text()) as tab:
         assert review_loudness(tab) == "mp"
 
     print("eight waves that are 150 ms late")
-    resize(tab, 1000, 700)
+    tab.resize(1000, 700)
     beats = conduct(tab, "mouse", waves(8), 150)
     assert [beat["y"] for beat in beats] == [500] * 8, beats
     assert review_loudness(tab) == "f"

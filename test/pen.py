@@ -1,6 +1,7 @@
 #!/usr/bin/env python3
 """Conducts with a pen that hovers and touches. A page test has no pen."""
 from chromium import on_the_podium
+from listening import AUDIBLE, EAR, SILENT, SPACE_UP, hold_after, listen, peak, send_keys
 
 
 def send(tab, kind, x, y, **more):
@@ -48,3 +49,23 @@ with on_the_podium() as tab:
     send(tab, "mouseReleased", 500, 400, button="left", clickCount=1)
     tab.wait_until(f"!{breathing}", "they relax")
     assert tab.place() == "Bar 1", tab.place()
+
+with on_the_podium(first_script=EAR) as tab:
+    tab.resize(1000, 700)
+    tab.wait_until("window.ear", "something is connected to the speakers")
+    for slides in [False, True]:
+        print(f"a hovering pen that touches down {'and slides takes' if slides else 'leaves'} Space's chord")
+        tab.click("Start over")
+        tab.move_to(-1, -1)
+        hover(tab, 400)
+        hold_after(tab, beats=1)
+        listen(tab, 2.0)
+        send(tab, "mousePressed", 500, 400, button="left", clickCount=1)
+        if slides:
+            send(tab, "mouseMoved", 500, 380, button="left", buttons=1)
+        tab.wait_frames(3)
+        send_keys(tab, SPACE_UP)
+        played = peak(listen(tab, 0.3, after=2.0), of="played")
+        assert played > AUDIBLE if slides else played < SILENT, played
+        assert tab.place() == "Bar 1, 1", tab.place()
+        send(tab, "mouseReleased", 500, 400, button="left", clickCount=1)

@@ -2,9 +2,10 @@
 import random
 import test_tabs { BrowserTab, css, wait }
 import ./conductor {
-  FakeSpeakers, mood_heard, moods_heard, move_to, on_the_podium, place, prompt, stage, tap_beats,
-  waiting, with_mouse_raised,
+  FakeSpeakers, copy_link, mood_heard, moods_heard, move_to, on_the_podium, place, prompt, stage,
+  tap_beats, waiting, with_mouse_raised,
 }
+import ./recording/link { read_link }
 import ./speakers { Speakers }
 
 with test_tabs, Speakers = FakeSpeakers {}
@@ -190,4 +191,30 @@ test "leaning by key neither drops the pointer's stroke nor cuts off its held ch
   tab.press("left")
   wait(2s)
   expect mood_heard().presence == 1.0 and mood_heard().lean.favorite() == :violins
+}
+
+test "a mouse that was on a button at Space's beat has its 8 pixels from where it comes back" {
+  set_time_limit(120s)
+  (x, is_held) = each((508, false), (509, true))
+  tab = on_the_podium()
+  tab.click("Start over")
+  tab.key_down("space")
+  wait(2s)
+  for across in [500, x] { move_to(tab, across, 400) }
+  tab.key_up("space")
+  wait(2s)
+  expect mood_heard().presence == if is_held { 1.0 } else { 0.0 }
+  expect (prompt(tab) == waiting) == not is_held and place(tab) == "Bar 1, 1"
+}
+
+test "Space starts from the pointer's lean, which then drifts to the middle" {
+  set_time_limit(120s)
+  tab = on_the_podium()
+  move_to(tab, 100, 450)
+  wait(2s)
+  tap_beats(tab, 8)
+  tab.click("Stop here")
+  :to_performance(parcel) = read_link(copy_link(tab)) else panic("it's a good link")
+  favorites = parcel.recording.entries.map(entry => entry.gesture.favorite)
+  expect favorites == [:violins, :woodwinds, none, none, none, none, none, none]
 }

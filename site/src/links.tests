@@ -1,6 +1,6 @@
 import test_tabs { BrowserTab, css, open_tab, wait }
 import ./conductor {
-  FakeSpeakers, copy_link, give_thirteen_beats, narrow_window, on_the_podium, open_page,
+  FakeSpeakers, copy_link, figures, give_thirteen_beats, narrow_window, on_the_podium, open_page,
   orders_sent, place, reading, review_of, tap_beats,
 }
 import ./speakers { Speakers }
@@ -130,4 +130,15 @@ test "a whole march fits in a link, and plays on a phone with the readings that 
   wait(3s)
   expect friend.texts(css(".toolbar h1")) == title and place(friend) == "Bar 1"
   expect friend.stored_keys(:local).is_empty()
+}
+
+test "a link with two pauses and a tie for the favorite shows the longer, and the one on the left" {
+  tab = open_page(
+    "/#performance=003c03db2f07AAABtOQA___0A7TkAP__oB89WQD___QDPVkA___YNhWAAP__9AMVgAD__9AP"
+  )
+  expect figures(tab) == ["0:13", "120 bpm", "mf", "7.0 s", "Violins"]
+  expect tab.count(css(".fermata")) == 2 and tab.texts(css(".pause-length")) == ["7.0 s"]
+  tab.click("Listen")
+  wait(1100ms)
+  expect place(tab) == "Bar 1, 1" and reading(tab) == ["125 bpm", "mf", "firm"]
 }

@@ -1,5 +1,6 @@
 import test_tabs { BrowserTab, css, open_tab }
 import ../conductor { FakeSpeakers, figures, give_thirteen_beats, on_the_podium }
+import ../recording/recording { Entry, Recording, Wait, last_wait }
 import ../recording/samples { old_link }
 import ../rules/expression { dynamic_mark }
 import ../rules/performance { Gesture, Percent }
@@ -72,4 +73,26 @@ test "the critic has words for a performance that's all pauses, or all at once" 
   expect halting.usual_tempo() is none and headline(halting) == "One Chord at a Time"
   expect notice(halting).contains("During a pause of 9.0 s")
   expect summarize([beat(0), beat(0)], false).usual_tempo() == 300
+}
+
+// The headline of a whole waltz, whose 116 strokes change their loudness halfway.
+fn headline_of_waltz(beat_length: Wait, first: Percent, second: Percent) -> Str {
+  entries = List.filled_by(116, i => {
+    gesture = Gesture { loudness: if i < 58 { first } else { second }, crispness: 0 }
+    Entry { gesture, wait: if i < 115 { beat_length } else { last_wait } }
+  })
+
+  headline(Recording { style: :waltz, opus: 1, entries }.summary())
+}
+
+test "each pace and each loudness has its headline" {
+  // These are what the keys give for pp, mf and ff.
+  (pp, mf, ff) = (Percent(0), Percent(54), Percent(100))
+  expect [pp, mf, ff].map(level => headline_of_waltz(1000, level, level))
+    == ["A Lullaby for the Ages", "Every Note Savored", "Monumental, and in No Hurry"]
+  expect [pp, mf, ff].map(level => headline_of_waltz(500, level, level))
+    == ["Elegance, Without Waking the Cat", "A Safe Pair of Slippers", "Teacups Rattle in Triumph"]
+  expect [pp, mf, ff].map(level => headline_of_waltz(300, level, level))
+    == ["Mice in the Attic", "A Gallop Round the Living Room", "Neighbors Bang on the Wall"]
+  expect headline_of_waltz(500, mf, ff) == "Light and Shade on the Chaise Longue"
 }
