@@ -7,6 +7,7 @@ import ./rules/delay { Arrival }
 import ./rules/expression { crispness_of, loudness_of }
 import ./rules/hand { Hand, Move, Pointer }
 import ./rules/lean { Lean }
+import ./rules/leaning { Leaning }
 import ./rules/mood { Stance }
 import ./rules/performance { Gesture, Percent }
 import ./stage/point { Point, at }
@@ -27,9 +28,7 @@ var positions = Map<Pointer, Point>()
 var arrival = Arrival {}
 var beat_key = BeatKey.unused
 var key_loudness: Percent = 0
-var lean = Lean {}
-var lean_target = Lean {}
-var is_lean_by_key = false
+var leaning = Leaning(Lean {})
 
 // There's one from a beat by key until a pointer's stroke.
 var handover: Handover? = none
@@ -51,7 +50,7 @@ pub fn begin() {
   @handover = none
   @trail = []
   @rings = []
-  @lean = Lean {}
+  @leaning = Leaning(Lean {})
   concert.begin()
 }
 
@@ -91,8 +90,7 @@ pub fn follow(event: PointerEvent, is_touching_down: Bool = false) {
 
   if @leader != pointer { return }
   room = window_size.room
-  @lean_target = Lean { x: event.client_x / room.width, y: event.client_y / room.height }
-  @is_lean_by_key = false
+  @leaning.aim_by_pointer(Lean { x: event.client_x / room.width, y: event.client_y / room.height })
   @beat_key = :unused
 }
 
@@ -128,7 +126,7 @@ pub fn press_key(time: Int, loudness: Percent, crispness: Percent) {
   @handover = Handover(@positions)
   @beat_key = :down
   @key_loudness = loudness
-  concert.give_beat(time, Gesture { loudness, crispness, favorite: @lean.favorite() })
+  concert.give_beat(time, Gesture { loudness, crispness, favorite: @leaning.favorite() })
 }
 
 pub fn release_key() {
@@ -137,13 +135,8 @@ pub fn release_key() {
 
 pub fn swell_by_key(loudness: Percent) { @key_loudness = loudness }
 
-// It starts from the lean that's being heard, and lasts until a pointer that isn't parked next
-// moves.
-pub fn lean_by_key(target: Lean) {
-  @lean = concert.mood.lean
-  @lean_target = target
-  @is_lean_by_key = true
-}
+// It lasts until a pointer that isn't parked next moves.
+pub fn lean_by_key(target: Lean) { @leaning.aim_by_key(target) }
 
 fn pointer_of(event: PointerEvent) -> Pointer {
   Pointer {
@@ -167,14 +160,10 @@ fn move_hand(move: Move, time: Int) {
 
 fn give_stroke(stroke: Stroke, time: Int) {
   @handover = none
-
-  // A height that only swelled the chord is no lean, so this stroke has to be a high one itself.
-  middle = F64(stroke.bottom - stroke.size / 2) / window_size.room.height
-  if @lean != concert.mood.lean { @lean.y = max(@lean.y, middle) }
-
+  @leaning.take_stroke(F64(stroke.bottom - stroke.size / 2) / window_size.room.height)
   loudness = loudness_of(stroke.size, @stage_height)
   crispness = crispness_of(stroke.landing, concert.performance.tempo().beat_length)
-  concert.give_beat(time, Gesture { loudness, crispness, favorite: @lean.favorite() })
+  concert.give_beat(time, Gesture { loudness, crispness, favorite: @leaning.favorite() })
 
   holder = @hand.holder else panic("a stroke is the holder's")
   center = at(position_of(holder).x, F64(stroke.bottom))
@@ -186,8 +175,7 @@ fn stance() -> Stance {
   Stance {
     lift: lift(),
     rise: rise(),
-    lean: @lean,
-    is_lean_by_key: @is_lean_by_key,
+    leaning: @leaning,
     stage_height: @stage_height,
     key_loudness: if @beat_key != :unused { @key_loudness } else { none },
     is_cueing: @hand.is_cueing(),
@@ -217,7 +205,7 @@ task keep_time {
     frame = await Window.next_frame()
     time = frame.to_int_clamped()
     if concert.phase is :bowing(_) { step_down() } else { watch_hand(time) }
-    @lean.drift_to(@lean_target, frame - last_frame)
+    @leaning.drift(frame - last_frame, concert.performance, time)
     concert.advance(time, stance())
     last_frame = frame
   }
@@ -225,7 +213,7 @@ task keep_time {
 
 fn step_down() {
   interrupt()
-  @lean_target = Lean {}
+  @leaning.aim_at_nobody()
 }
 
 fn watch_hand(time: Int) {

@@ -3,7 +3,7 @@
 import math { pi }
 import ../rules/lean { Lean }
 import ../rules/mood { Mood }
-import ../rules/performance { Gesture, Performance }
+import ../rules/performance { Gesture, Performance, gesture_before_first }
 import ../rules/tempo { Tempo }
 import ./hold { Hold, played_length }
 import ./recording { Entry, Recording, Wait }
@@ -17,8 +17,7 @@ const shortest_top = 50
 // How long the players bow for, live or played back.
 pub const bow_time = 3500
 
-// The players wait for the first stroke as if one had come before it.
-const before_first = Entry { gesture: Gesture { loudness: 50, crispness: 0 }, wait: lead_in }
+const before_first = Entry { gesture: gesture_before_first, wait: lead_in }
 
 // When the stroke comes that has `given` others before it.
 pub fn time_of(recording: Recording, given: Int) -> Int {

@@ -5,7 +5,7 @@ import ./orchestra { Section }
 const settling_time = 400.0
 
 // A lean has to be above this for the percussion to get any of it.
-const percussion_edge = 0.4
+pub const percussion_edge = 0.4
 
 // The middle of the stage favors nobody.
 pub data Lean { x: F64 = 0.5, y: F64 = 0.6 }
@@ -37,8 +37,6 @@ pub fn Lean.attention(self, section: Section) -> F64 {
     across
   }
 }
-
-pub fn Lean.below_percussion(self) -> Lean { Lean { x: @x, y: max(@y, percussion_edge) } }
 
 pub fn Lean.favorite(self) -> Section? {
   Section.all.first_where(section => @attention(section) > 0.5)

@@ -1,7 +1,8 @@
 // What the orchestra takes from the conductor at one moment, for both its sound and its picture.
 import ./expression { loudness_of }
 import ./lean { Lean }
-import ./performance { Gesture, Percent, Performance }
+import ./leaning { Leaning }
+import ./performance { Percent, Performance }
 
 // `lift` is how many pixels the baton is above its last beat, and is none if it's been put down.
 // After a beat by key, `rise` is how far a pointer has risen since. `key_loudness` is what the keys
@@ -10,8 +11,7 @@ import ./performance { Gesture, Percent, Performance }
 pub data Stance {
   lift: Int?,
   rise: Int? = none,
-  lean: Lean = Lean {},
-  is_lean_by_key: Bool = false,
+  leaning: Leaning = Leaning(Lean {}),
   stage_height: Int,
   key_loudness: Percent? = none,
   is_cueing: Bool = false,
@@ -38,13 +38,13 @@ pub fn mood_of(performance: Performance, now: Int, stance: Stance) -> Mood {
 
   // During a pause, a pointer favors the percussion only if the last stroke did.
   claim if performance.is_paused(now)
-      and not stance.is_lean_by_key
+      and not stance.leaning.is_by_key
       and performance.beats.last() is some(last)
       and last.gesture.favorite != :percussion {
     not (result.lean.attention(:percussion) > 0.0)
   }
 
-  gesture = performance.beats.last()?.gesture else Gesture { loudness: 50, crispness: 0 }
+  gesture = performance.gesture()
   suspense = performance.suspense(now)
   lift = stance.lift else 0
   full_upbeat = 0.2 * F64(stance.stage_height)
@@ -53,10 +53,6 @@ pub fn mood_of(performance: Performance, now: Int, stance: Stance) -> Mood {
   // A held chord swells to the loudness that the next stroke would have.
   next_loudness = stance.key_loudness else loudness_of(stance.rise else lift, stance.stage_height)
   swell = max(0, next_loudness - gesture.loudness)
-
-  // The percussion holds nothing, so a baton that's raised to swell the chord mustn't turn to them.
-  is_swelling =
-    performance.is_late(now) and not stance.is_lean_by_key and gesture.favorite != :percussion
   Mood {
     loudness: (F64(gesture.loudness) + F64(swell) * suspense) / 100.0,
     crispness: F64(gesture.crispness) / 100.0,
@@ -65,6 +61,6 @@ pub fn mood_of(performance: Performance, now: Int, stance: Stance) -> Mood {
     presence: if performance.is_hushed { 0.0 } else { 1.0 - fade },
     is_baton_up: stance.lift is not none,
     upbeat: if stance.is_cueing { 1.0 } else { min(1.0, F64(lift) / full_upbeat) },
-    lean: if is_swelling { stance.lean.below_percussion() } else { stance.lean },
+    lean: stance.leaning.heard(performance, now),
   }
 }

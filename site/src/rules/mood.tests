@@ -1,4 +1,5 @@
 import ./orchestra { Section }
+import ./performance { Gesture }
 import ./score { Score }
 
 // The mood at `now`, after one quiet stroke at 0.
@@ -32,7 +33,8 @@ fn level_at(section: Section, x: Across, height: Height, now: Int, gesture: Gest
   var performance = Performance(Score([], 8), 400)
   performance.stroke(0, gesture)
   lean = Lean { x: F64(x) / 1000.0, y: 1.0 - F64(height) / 700.0 }
-  mood = mood_of(performance, now, Stance { lift: height, lean, stage_height: 700 })
+  mood =
+    mood_of(performance, now, Stance { lift: height, leaning: Leaning(lean), stage_height: 700 })
   mood.loudness * mood.lean.gain(section)
 }
 

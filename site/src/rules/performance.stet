@@ -17,6 +17,9 @@ pub type Percent = Int where 0 <= it <= 100
 // What one stroke asks for. `favorite` is the section that the conductor is leaning toward.
 pub data Gesture { loudness: Percent, crispness: Percent, favorite: Section? = none }
 
+// The players wait for the first stroke as if this one had come before it.
+pub const gesture_before_first = Gesture { loudness: 50, crispness: 0 }
+
 pub data Beat { at: Int, gesture: Gesture, tempo: Tempo }
 
 // A note, and when it starts.
@@ -61,6 +64,7 @@ pub fn Performance.new(take score: Score, beat_length: BeatLength) -> Performanc
 
 pub fn Performance.is_over(self) -> Bool { @beats.size == @score.beat_count }
 pub fn Performance.tempo(self) -> Tempo { @beats.last()?.tempo else @written_tempo }
+pub fn Performance.gesture(self) -> Gesture { @beats.last()?.gesture else gesture_before_first }
 
 // The notes that are still to be played.
 pub fn Performance.unplayed(self) -> [Note] { @score.notes[@onsets.size..] }
