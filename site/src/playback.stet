@@ -4,7 +4,7 @@ import ./podium { Ring, rings_kept, trail_frames }
 import ./recording/replay
 import ./recording/showing { Showing }
 import ./stage/mime
-import ./stage/point { Point }
+import ./rules/point { Point }
 import ./window_size
 
 // When Listen was pressed, moved on by however long the tab has been hidden since.

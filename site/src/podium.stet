@@ -1,7 +1,7 @@
 // Turns what the conductor does into beats.
 import browser
 import ./concert
-import ./handover { Handover }
+import ./rules/handover { Handover }
 import ./rules/baton { Sample, Stroke }
 import ./rules/delay { Arrival }
 import ./rules/expression { crispness_of, loudness_of }
@@ -10,7 +10,7 @@ import ./rules/lean { Lean }
 import ./rules/leaning { Leaning }
 import ./rules/mood { Stance }
 import ./rules/performance { Gesture, Percent }
-import ./stage/point { Point, at }
+import ./rules/point { Point, at }
 import ./window_size
 
 pub data Ring { key beat: Int, center: Point, loudness: Int }

@@ -1,5 +1,5 @@
 // How an instrument is held. A player's hips are at the origin, and their mouth is 62 units up.
-import ./point { Point, at, blend }
+import ../rules/point { Point, at, blend }
 
 pub data Grip { anchor: Point, angle: F64 }
 

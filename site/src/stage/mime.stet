@@ -2,7 +2,7 @@
 import ../recording/replay { Between }
 import ../rules/lean
 import ../rules/performance { Gesture }
-import ./point { Point, at, blend }
+import ../rules/point { Point, at, blend }
 import ./seating { Room }
 
 // A beat lands over its favored section, which for the percussion is high up.

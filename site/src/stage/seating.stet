@@ -1,7 +1,7 @@
 // Where everyone sits. The stage fills the window, and is measured in CSS pixels.
 import ../rules/lean
 import ../rules/orchestra { Part, Section }
-import ./point { Point, at, blend }
+import ../rules/point { Point, at, blend }
 
 pub data Room { width: F64, height: F64 }
 

@@ -5,7 +5,7 @@ import ../rules/orchestra { Section }
 import ./armchair { Armchair }
 import ./hall { front_edge }
 import ./player { Player }
-import ./point { at, blend }
+import ../rules/point { at, blend }
 import ./rising_notes { RisingNotes }
 import ./seating { Room, Seat }
 import ./wand

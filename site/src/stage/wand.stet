@@ -2,7 +2,7 @@
 import ../concert
 import ../playback
 import ../podium
-import ./point { Point, at }
+import ../rules/point { Point, at }
 import ./seating { Room }
 
 // In a replay the baton beats by itself, wherever the pointer is.

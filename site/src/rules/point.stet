@@ -1,4 +1,5 @@
-// A position in a drawing, with y pointing down. Angles are in degrees, clockwise from the right.
+// A position on the stage or in a drawing, with y pointing down. Angles are in degrees, clockwise
+// from the right.
 pub data Point { x: F64 = 0.0, y: F64 = 0.0 }
 pub Point is vector
 

@@ -1,6 +1,6 @@
 // After a beat by key, each pointer is parked where it was, and has to move off to take over.
-import ./rules/hand { Pointer }
-import ./stage/point { Point }
+import ./hand { Pointer }
+import ./point { Point }
 
 // A pointer is parked until it strays further than this, either way.
 const parked_reach = 8.0
