@@ -65,7 +65,7 @@ view Page() {
     <div
       class="layer air"
       on.pointerenter={podium.enter(event)}
-      on.pointerdown={podium.follow(event, is_touching_down: event.touch or event.pen)}
+      on.pointerdown={podium.press(event)}
       on.pointermove={podium.follow(event)}
       on.pointerup={podium.lift_off(event)}
       on.pointerleave={podium.leave(event)}

@@ -3,8 +3,8 @@ import ./concert
 import ./podium { Ring, rings_kept, trail_frames }
 import ./recording/replay
 import ./recording/showing { Showing }
-import ./stage/mime
 import ./rules/point { Point }
+import ./stage/mime
 import ./window_size
 
 // When Listen was pressed, moved on by however long the tab has been hidden since.

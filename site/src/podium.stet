@@ -1,22 +1,17 @@
 // Turns what the conductor does into beats.
 import browser
 import ./concert
-import ./rules/handover { Handover }
 import ./rules/baton { Sample, Stroke }
+import ./rules/control { Control }
 import ./rules/delay { Arrival }
 import ./rules/expression { crispness_of, loudness_of }
 import ./rules/hand { Hand, Move, Pointer }
 import ./rules/lean { Lean }
-import ./rules/leaning { Leaning }
-import ./rules/mood { Stance }
 import ./rules/performance { Gesture, Percent }
 import ./rules/point { Point, at }
 import ./window_size
 
 pub data Ring { key beat: Int, center: Point, loudness: Int }
-
-// The key that gives beats, while it has the baton in place of a pointer.
-type BeatKey = unused | down | up
 
 pub const trail_frames = 14
 pub const rings_kept = 3
@@ -24,89 +19,63 @@ pub const rings_kept = 3
 pub var trail: List<Point> = []
 pub var rings: List<Ring> = []
 var hand = Hand()
-var positions = Map<Pointer, Point>()
+var control = Control()
 var arrival = Arrival {}
-var beat_key = BeatKey.unused
-var key_loudness: Percent = 0
-var leaning = Leaning(Lean {})
 
-// There's one from a beat by key until a pointer's stroke.
-var handover: Handover? = none
-
-// The pointer that leans and sustains.
-live leader: Pointer? = match @hand.leader() {
-  some(pointer) if not is_parked(pointer) => pointer
-  else => none
-}
+live leader = @control.leader(@hand)
 
 // Where the baton is, while a pointer has it on the stage.
-pub live tip: Point? = @leader.map(position_of)
-pub live is_key_held = @beat_key == :down
+pub live tip: Point? = @leader.map(pointer => @control.position_of(pointer))
+pub live is_key_held = @control.is_key_held()
 live stage_height = window_size.room.height.to_int_clamped()
 
 pub fn begin() {
-  step_down()
   @hand = Hand()
-  @handover = none
+  @control.start_over()
   @trail = []
   @rings = []
-  @leaning = Leaning(Lean {})
   concert.begin()
 }
 
 // A mouse that has just clicked "Pick up the baton" is on the stage, though it may never move.
 pub fn enter(event: PointerEvent) {
-  if pointer_of(event).device == :mouse { locate(event) }
-}
-
-fn locate(event: PointerEvent, is_touching_down: Bool = false) {
-  (pointer, position) = (pointer_of(event), at(event.client_x, event.client_y))
-  @positions[pointer] = position
-  if edit @handover is some(handover) {
-    if is_touching_down { handover.touch_down(pointer, position) }
-    handover.follow(pointer, position)
-  }
-}
-
-pub fn follow(event: PointerEvent, is_touching_down: Bool = false) {
   pointer = pointer_of(event)
-  locate(event, is_touching_down: is_touching_down)
+  if pointer.device == :mouse { @control.locate(pointer, position_of(event)) }
+}
+
+pub fn follow(event: PointerEvent) {
+  pointer = pointer_of(event)
+  @control.locate(pointer, position_of(event))
+  if @control.heeds(pointer, @hand) { wield(:point(pointer, sample_of(event)), event) }
+}
+
+// A finger or a pen coming down is a touch, and a click isn't.
+pub fn press(event: PointerEvent) {
+  pointer = pointer_of(event)
+  if pointer.device == :mouse { return follow(event) }
+  @control.touch_down(pointer, position_of(event))
+  wield(:touch(pointer, sample_of(event)), event)
+}
+
+// Gives the hand a pointer's new position. If that pointer then leads, it takes charge.
+fn wield(move: Move, event: PointerEvent) {
   if concert.phase != :conducting { return }
-
-  // A nudge may start a stroke, so the hand gets it, unless another pointer has taken over.
-  if is_parked(pointer) and @leader is not none and not is_touching_down { return }
-  sample = Sample {
-    x: event.client_x.to_int_clamped(),
-    y: event.client_y.to_int_clamped(),
-    at: event.time_stamp.to_int_clamped(),
-  }
-
-  now = window.performance.now().to_int_clamped()
-  @arrival = Arrival { stamped_at: sample.at, delay: now - sample.at }
-  move_hand(
-    if is_touching_down { :touch(pointer, sample) } else { :point(pointer, sample) },
-    sample.at,
-  )
-
-  if @leader != pointer { return }
-  room = window_size.room
-  @leaning.aim_by_pointer(Lean { x: event.client_x / room.width, y: event.client_y / room.height })
-  @beat_key = :unused
+  @arrival = arrival_of(event)
+  move_hand(move, time_of(event))
+  if @leader == pointer_of(event) { @control.pass_to_pointer(lean_of(event)) }
 }
 
 // After a button has been pressed, bringing the pointer back down from it mustn't count as a
 // stroke.
 pub fn wait_for_upbeat() { _ = @hand.follow(:press_button) }
 
-pub fn lift_off(event: PointerEvent) {
-  move_hand(:lift_off(pointer_of(event)), event.time_stamp.to_int_clamped())
-}
+pub fn lift_off(event: PointerEvent) { move_hand(:lift_off(pointer_of(event)), time_of(event)) }
 
 // A stroke may end by running off the window, or with the finger leaving the screen.
 pub fn leave(event: PointerEvent) {
   pointer = pointer_of(event)
-  move_hand(:leave(pointer), event.time_stamp.to_int_clamped())
-  _ = @positions.swap_remove(pointer)
+  move_hand(:leave(pointer), time_of(event))
+  @control.forget(pointer)
 }
 
 pub fn cancel(event: PointerEvent) {
@@ -116,40 +85,20 @@ pub fn cancel(event: PointerEvent) {
 // Puts the baton down without finishing its stroke.
 fn interrupt() {
   _ = @hand.follow(:interrupt)
-  @beat_key = :unused
+  @control.put_down_keys()
 }
 
 pub fn press_key(time: Int, loudness: Percent, crispness: Percent) {
   claim concert.give_beat.calls.size == 1
 
   interrupt()
-  @handover = Handover(@positions)
-  @beat_key = :down
-  @key_loudness = loudness
-  concert.give_beat(time, Gesture { loudness, crispness, favorite: @leaning.favorite() })
+  @control.beat_by_key(loudness)
+  concert.give_beat(time, Gesture { loudness, crispness, favorite: @control.leaning.favorite() })
 }
 
-pub fn release_key() {
-  if @beat_key == :down { @beat_key = :up }
-}
-
-pub fn swell_by_key(loudness: Percent) { @key_loudness = loudness }
-
-// It lasts until a pointer that isn't parked next moves.
-pub fn lean_by_key(target: Lean) { @leaning.aim_by_key(target) }
-
-fn pointer_of(event: PointerEvent) -> Pointer {
-  Pointer {
-    id: event.id,
-    device: if event.touch { :finger } else if event.pen { :pen } else { :mouse },
-  }
-}
-
-fn position_of(pointer: Pointer) -> Point {
-  @positions.get(pointer) else panic("a pointer that's on the stage has a position")
-}
-
-fn is_parked(pointer: Pointer) -> Bool { @handover?.is_parked(pointer) else false }
+pub fn release_key() { @control.release_key() }
+pub fn swell_by_key(loudness: Percent) { @control.swell_by_key(loudness) }
+pub fn lean_by_key(target: Lean) { @control.leaning.aim_by_key(target) }
 
 fn move_hand(move: Move, time: Int) {
   claim Hand.follow.calls.size == 1
@@ -159,42 +108,15 @@ fn move_hand(move: Move, time: Int) {
 }
 
 fn give_stroke(stroke: Stroke, time: Int) {
-  @handover = none
-  @leaning.take_stroke(F64(stroke.bottom - stroke.size / 2) / window_size.room.height)
+  @control.beat_by_pointer(F64(stroke.bottom - stroke.size / 2) / window_size.room.height)
   loudness = loudness_of(stroke.size, @stage_height)
   crispness = crispness_of(stroke.landing, concert.performance.tempo().beat_length)
-  concert.give_beat(time, Gesture { loudness, crispness, favorite: @leaning.favorite() })
+  concert.give_beat(time, Gesture { loudness, crispness, favorite: @control.leaning.favorite() })
 
   holder = @hand.holder else panic("a stroke is the holder's")
-  center = at(position_of(holder).x, F64(stroke.bottom))
+  center = at(@control.position_of(holder).x, F64(stroke.bottom))
   @rings.push(Ring { beat: concert.beats_given, center, loudness })
   if @rings.size > rings_kept { _ = @rings.remove(0) }
-}
-
-fn stance() -> Stance {
-  Stance {
-    lift: lift(),
-    rise: rise(),
-    leaning: @leaning,
-    stage_height: @stage_height,
-    key_loudness: if @beat_key != :unused { @key_loudness } else { none },
-    is_cueing: @hand.is_cueing(),
-  }
-}
-
-// Letting the key go is the upbeat, and leaving it for too long puts the baton down.
-fn lift() -> Int? {
-  if @leader is not none { return @hand.lift() }
-  match @beat_key {
-    :down => 0
-    :up if concert.mood.suspense == 0.0 => @stage_height / 5
-    else => none
-  }
-}
-
-fn rise() -> Int? {
-  pointer = try @leader
-  @handover?.rise(pointer, position_of(pointer))
 }
 
 task keep_time {
@@ -205,15 +127,15 @@ task keep_time {
     frame = await Window.next_frame()
     time = frame.to_int_clamped()
     if concert.phase is :bowing(_) { step_down() } else { watch_hand(time) }
-    @leaning.drift(frame - last_frame, concert.performance, time)
-    concert.advance(time, stance())
+    @control.leaning.drift(frame - last_frame, concert.performance, time)
+    concert.advance(time, @control.stance(@hand, concert.mood.suspense > 0.0, @stage_height))
     last_frame = frame
   }
 }
 
 fn step_down() {
   interrupt()
-  @leaning.aim_at_nobody()
+  @control.leaning.aim_at_nobody()
 }
 
 fn watch_hand(time: Int) {
@@ -231,4 +153,31 @@ task notice_absence {
     interrupt()
     if not Window.is_visible() { concert.fall_silent() }
   }
+}
+
+fn pointer_of(event: PointerEvent) -> Pointer {
+  Pointer {
+    id: event.id,
+    device: if event.touch { :finger } else if event.pen { :pen } else { :mouse },
+  }
+}
+
+fn position_of(event: PointerEvent) -> Point { at(event.client_x, event.client_y) }
+fn time_of(event: PointerEvent) -> Int { event.time_stamp.to_int_clamped() }
+
+fn sample_of(event: PointerEvent) -> Sample {
+  Sample {
+    x: event.client_x.to_int_clamped(),
+    y: event.client_y.to_int_clamped(),
+    at: time_of(event),
+  }
+}
+
+fn arrival_of(event: PointerEvent) -> Arrival {
+  now = window.performance.now().to_int_clamped()
+  Arrival { stamped_at: time_of(event), delay: now - time_of(event) }
+}
+
+fn lean_of(event: PointerEvent) -> Lean {
+  Lean { x: event.client_x / window_size.room.width, y: event.client_y / window_size.room.height }
 }

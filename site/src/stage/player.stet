@@ -1,7 +1,7 @@
 // One musician, drawn with their hips at the origin.
 import ../rules/orchestra { Part }
-import ./drums
 import ../rules/point { Point, at }
+import ./drums
 import ./pose { Pose }
 import ./seating { Seat }
 import ./strings

@@ -1,7 +1,7 @@
 // Notes drift up from whoever has the tune, or the conductor's attention.
 import ../concert
-import ./ensemble { RisingNote }
 import ../rules/point { at }
+import ./ensemble { RisingNote }
 import ./seating { Room }
 
 pub view RisingNotes(room: Room) {

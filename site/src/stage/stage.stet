@@ -2,10 +2,10 @@
 import ../concert
 import ../rules/lean { middle_of }
 import ../rules/orchestra { Section }
+import ../rules/point { at, blend }
 import ./armchair { Armchair }
 import ./hall { front_edge }
 import ./player { Player }
-import ../rules/point { at, blend }
 import ./rising_notes { RisingNotes }
 import ./seating { Room, Seat }
 import ./wand

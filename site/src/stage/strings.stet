@@ -1,6 +1,6 @@
 // The bowed instruments. Each is drawn along the x axis, from its tail to its scroll.
-import ./grip { Arm, Grip, Hands, grip }
 import ../rules/point { Point, at }
+import ./grip { Arm, Grip, Hands, grip }
 import ./pose { Pose }
 
 pub view Violin(pose: Pose, size: F64) {
