@@ -3,6 +3,7 @@
 // A beat by key gives the keys the baton, and parks every pointer. A pointer that moves off takes
 // the baton and the lean back, and its stroke frees the others too. The lean alone goes to the keys
 // whenever they choose one.
+import ./expression { loudness_of }
 import ./hand { Hand, Pointer }
 import ./handover { Handover }
 import ./lean { Lean }
@@ -90,8 +91,7 @@ fn Control.is_parked(self, pointer: Pointer) -> Bool { @handover?.is_parked(poin
 pub fn Control.stance(self, hand: Hand, is_overdue: Bool, stage_height: Int) -> Stance {
   Stance {
     lift: if @leader(hand) is none { @key_lift(is_overdue, stage_height) } else { hand.lift() },
-    rise: @rise(hand),
-    key_loudness: @keys?.loudness,
+    next_loudness: @next_loudness(hand, stage_height),
     leaning: @leaning,
     stage_height,
     is_cueing: hand.is_cueing(),
@@ -104,7 +104,10 @@ fn Control.key_lift(self, is_overdue: Bool, stage_height: Int) -> Int? {
   if keys.is_beat_held { 0 } else if is_overdue { none } else { stage_height / 5 }
 }
 
-fn Control.rise(self, hand: Hand) -> Int? {
-  pointer = try @leader(hand)
-  @handover?.rise(pointer, @position_of(pointer))
+// After a beat by key, a pointer has only as much of an upbeat as it has risen since.
+fn Control.next_loudness(self, hand: Hand, stage_height: Int) -> Percent {
+  if @keys is some(keys) { return keys.loudness }
+  pointer = @leader(hand) else return 0
+  rise = @handover?.rise(pointer, @position_of(pointer))
+  loudness_of(rise else hand.lift() else panic("a leader has a lift"), stage_height)
 }

@@ -1,19 +1,16 @@
 // What the orchestra takes from the conductor at one moment, for both its sound and its picture.
-import ./expression { loudness_of }
 import ./lean { Lean }
 import ./leaning { Leaning }
 import ./performance { Percent, Performance }
 
-// `lift` is how many pixels the baton is above its last beat, and is none if it's been put down.
-// After a beat by key, `rise` is how far a pointer has risen since. `key_loudness` is what the keys
-// are set to, while they have the baton. `is_cueing` says that a finger or a pen has come down for
-// the next stroke.
 pub data Stance {
+  // How many pixels the baton is above its last beat. It's none if it's been put down.
   lift: Int?,
-  rise: Int? = none,
+  // How loud the next stroke would be, which is what a held chord swells to.
+  next_loudness: Percent,
   leaning: Leaning = Leaning(Lean {}),
   stage_height: Int,
-  key_loudness: Percent? = none,
+  // A finger or a pen has come down for the next stroke.
   is_cueing: Bool = false,
 }
 
@@ -49,10 +46,7 @@ pub fn mood_of(performance: Performance, now: Int, stance: Stance) -> Mood {
   lift = stance.lift else 0
   full_upbeat = 0.2 * F64(stance.stage_height)
   fade = if stance.lift is none { suspense } else { 0.0 }
-
-  // A held chord swells to the loudness that the next stroke would have.
-  next_loudness = stance.key_loudness else loudness_of(stance.rise else lift, stance.stage_height)
-  swell = max(0, next_loudness - gesture.loudness)
+  swell = max(0, stance.next_loudness - gesture.loudness)
   Mood {
     loudness: (F64(gesture.loudness) + F64(swell) * suspense) / 100.0,
     crispness: F64(gesture.crispness) / 100.0,

@@ -1,3 +1,4 @@
+import ./expression { loudness_of }
 import ./orchestra { Section }
 import ./performance { Gesture }
 import ./score { Score }
@@ -6,7 +7,8 @@ import ./score { Score }
 fn mood_at(now: Int, lift: Int?, is_cueing: Bool = false) -> Mood {
   var performance = Performance(Score([], 8), 400)
   performance.stroke(0, Gesture { loudness: 20, crispness: 70 })
-  mood_of(performance, now, Stance { lift, stage_height: 800, is_cueing })
+  next_loudness = loudness_of(lift else 0, 800)
+  mood_of(performance, now, Stance { lift, next_loudness, stage_height: 800, is_cueing })
 }
 
 test "raising the baton swells a held chord, and not one that's in time" {
@@ -33,8 +35,9 @@ fn level_at(section: Section, x: Across, height: Height, now: Int, gesture: Gest
   var performance = Performance(Score([], 8), 400)
   performance.stroke(0, gesture)
   lean = Lean { x: F64(x) / 1000.0, y: 1.0 - F64(height) / 700.0 }
-  mood =
-    mood_of(performance, now, Stance { lift: height, leaning: Leaning(lean), stage_height: 700 })
+  next_loudness = loudness_of(height, 700)
+  stance = Stance { lift: height, next_loudness, leaning: Leaning(lean), stage_height: 700 }
+  mood = mood_of(performance, now, stance)
   mood.loudness * mood.lean.gain(section)
 }
 
