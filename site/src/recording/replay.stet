@@ -119,13 +119,11 @@ pub fn mood_at(recording: Recording, performance: Performance, now: Int) -> Mood
   }
 
   moment = between(recording, performance, now)
-  (gesture, suspense) = (moment.entry.gesture, performance.suspense(now))
+  gesture = moment.entry.gesture
+  held = Mood.after(gesture, F64(moment.entry.hold.swell) * moment.swollen, performance, now)
   Mood {
-    loudness: (F64(gesture.loudness) + F64(moment.entry.hold.swell) * moment.swollen) / 100.0,
-    crispness: F64(gesture.crispness) / 100.0,
-    beat_length: F64(performance.tempo().beat_length) / 1000.0,
-    suspense,
-    presence: if moment.is_silent { 1.0 - suspense } else { 1.0 },
+    ..held,
+    presence: if moment.is_silent { 1.0 - held.suspense } else { 1.0 },
     is_baton_up: moment.is_baton_up(),
     upbeat: min(1.0, 1.5 * moment.arc()),
     lean: if performance.is_over() { Lean {} } else { lean.favoring(gesture.favorite) },

@@ -1,7 +1,7 @@
 // What the orchestra takes from the conductor at one moment, for both its sound and its picture.
 import ./lean { Lean }
 import ./leaning { Leaning }
-import ./performance { Percent, Performance }
+import ./performance { Gesture, Percent, Performance }
 
 pub data Stance {
   // How many pixels the baton is above its last beat. It's none if it's been put down.
@@ -29,6 +29,17 @@ pub data Mood {
   lean: Lean = Lean {},
 }
 
+// What a stroke and the clock alone make of the mood, live or played back. `swell` is how many
+// percent louder than its stroke the chord has grown.
+pub fn Mood.after(gesture: Gesture, swell: F64, performance: Performance, now: Int) -> Mood {
+  Mood {
+    loudness: (F64(gesture.loudness) + swell) / 100.0,
+    crispness: F64(gesture.crispness) / 100.0,
+    beat_length: F64(performance.tempo().beat_length) / 1000.0,
+    suspense: performance.suspense(now),
+  }
+}
+
 pub fn mood_of(performance: Performance, now: Int, stance: Stance) -> Mood {
   claim if performance.is_hushed { result.presence == 0.0 }
   claim if not performance.is_hushed and stance.lift is not none { result.presence == 1.0 }
@@ -48,10 +59,7 @@ pub fn mood_of(performance: Performance, now: Int, stance: Stance) -> Mood {
   fade = if stance.lift is none { suspense } else { 0.0 }
   swell = max(0, stance.next_loudness - gesture.loudness)
   Mood {
-    loudness: (F64(gesture.loudness) + F64(swell) * suspense) / 100.0,
-    crispness: F64(gesture.crispness) / 100.0,
-    beat_length: F64(performance.tempo().beat_length) / 1000.0,
-    suspense,
+    ..Mood.after(gesture, F64(swell) * suspense, performance, now),
     presence: if performance.is_hushed { 0.0 } else { 1.0 - fade },
     is_baton_up: stance.lift is not none,
     upbeat: if stance.is_cueing { 1.0 } else { min(1.0, F64(lift) / full_upbeat) },
