@@ -1,10 +1,10 @@
 // Keeps time for a replay and moves its baton, as the podium does for a conductor.
 import ./concert
-import ./podium { Ring, rings_kept, trail_frames }
 import ./recording/replay
 import ./recording/showing { Showing }
 import ./rules/point { Point }
 import ./stage/mime
+import ./stage/trace { Ring, Trace, extend_trail, rings_kept }
 import ./window_size
 
 // When Listen was pressed, moved on by however long the tab has been hidden since.
@@ -13,19 +13,21 @@ var hidden_at: MonotonicTime? = none
 
 live is_running = concert.is_listening and @hidden_at is none
 
-pub var trail: List<Point> = []
+var trail: List<Point> = []
 
-pub live tip: Point? = if concert.phase is :listening(showing) {
+live tip: Point? = if concert.phase is :listening(showing) {
   mime.tip_at(replay.between(showing.recording, concert.performance, concert.now), window_size.room)
 } else {
   none
 }
 
-pub live rings = List.filled_by(min(concert.beats_given, rings_kept), back => {
+live rings = List.filled_by(min(concert.beats_given, rings_kept), back => {
   beat = concert.beats_given - 1 - back
   gesture = concert.performance.beats[beat].gesture
   Ring { beat, center: mime.landing_of(gesture, window_size.room), loudness: gesture.loudness }
 })
+
+pub live trace = Trace { tip: @tip, trail: @trail, rings: @rings }
 
 pub fn begin(showing: Showing) {
   @started_at = Clock.monotonic()
@@ -42,8 +44,7 @@ task follow_frames {
   loop {
     _ = await Window.next_frame()
     concert.play_back(position())
-    if @trail.size >= trail_frames { _ = @trail.remove(0) }
-    if @tip is some(tip) { @trail.push(tip) } else { @trail = [] }
+    extend_trail(edit @trail, @tip)
   }
 }
 

@@ -9,15 +9,11 @@ import ./rules/hand { Hand, Move, Pointer }
 import ./rules/lean { Lean }
 import ./rules/performance { Gesture, Percent }
 import ./rules/point { Point, at }
+import ./stage/trace { Ring, Trace, extend_trail, rings_kept }
 import ./window_size
 
-pub data Ring { key beat: Int, center: Point, loudness: Int }
-
-pub const trail_frames = 14
-pub const rings_kept = 3
-
-pub var trail: List<Point> = []
-pub var rings: List<Ring> = []
+var trail: List<Point> = []
+var rings: List<Ring> = []
 var hand = Hand()
 var control = Control()
 var arrival = Arrival {}
@@ -26,6 +22,7 @@ live leader = @control.leader(@hand)
 
 // Where the baton is, while a pointer has it on the stage.
 pub live tip: Point? = @leader.map(pointer => @control.position_of(pointer))
+pub live trace = Trace { tip: @tip, trail: @trail, rings: @rings }
 pub live is_key_held = @control.is_key_held()
 live stage_height = window_size.room.height.to_int_clamped()
 
@@ -139,8 +136,7 @@ fn step_down() {
 }
 
 fn watch_hand(time: Int) {
-  if @trail.size >= trail_frames { _ = @trail.remove(0) }
-  if @tip is some(tip) { @trail.push(tip) } else { @trail = [] }
+  extend_trail(edit @trail, @tip)
   still_until = @arrival.still_until(time)
   move_hand(:frame(still_until), still_until)
 }

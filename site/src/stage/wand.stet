@@ -6,9 +6,12 @@ import ../rules/point { Point, at }
 import ./seating { Room }
 
 // In a replay the baton beats by itself, wherever the pointer is.
-pub live tip = if concert.is_listening { playback.tip } else { podium.tip }
-live trail = if concert.is_listening { playback.trail } else { podium.trail }
-live rings = if concert.is_listening { playback.rings } else { podium.rings }
+live trace = if concert.is_listening { playback.trace } else { podium.trace }
+
+// These change at different times, so each is drawn again only when it has.
+pub live tip = @trace.tip
+live trail = @trace.trail
+live rings = @trace.rings
 
 pub view Wand(room: Room) {
   <svg class="layer wand" viewBox="0 0 {room.width} {room.height}" aria-hidden="true">
