@@ -1,12 +1,10 @@
-// The piece on the stands, and how far the orchestra has got with it.
-import router
+// How far the orchestra has got with the piece.
 import ./archive
-import ./music/figures { Style }
-import ./music/piece { Opus, Piece, compose, last_opus }
 import ./recording/dedication { Dedication }
 import ./recording/recording { Heard, Recording, record }
 import ./recording/replay { bow_time }
 import ./recording/showing { Showing }
+import ./repertoire
 import ./rules/mood { Mood, Stance, mood_of }
 import ./rules/performance { Gesture, Performance }
 import ./sound/synth { Order, orders_for }
@@ -16,8 +14,7 @@ import ./stage/ensemble { Ensemble }
 pub type Phase = choosing | conducting | bowing(Recording) | reviewing(Showing) | listening(Showing)
 
 pub var phase = Phase.choosing
-pub var piece = piece_in_address()
-pub var performance = Performance(@piece.score, @piece.beat_length)
+pub var performance = Performance(repertoire.piece.score, repertoire.piece.beat_length)
 pub var performances_begun = 0
 pub var mood = Mood {}
 pub var ensemble = Ensemble()
@@ -37,29 +34,8 @@ pub live is_listening = @phase is :listening(_)
 pub live is_bowing = @phase is :bowing(_) or (@is_listening and @performance.is_over())
 pub live is_playing = @phase == :conducting or (@is_listening and not @is_bowing)
 
-// The address names the piece, so a link gives a friend the same one.
-fn piece_in_address() -> Piece {
-  style = Style.from_name(router.query("style") else "") else Style.waltz
-  opus = Opus.of(router.query("opus")?.to_int() else 0) else (1 + Random.below(last_opus))
-  compose(style, opus)
-}
-
-pub fn put_piece_in_address() {
-  router.replace("?style={@piece.style.name}&opus={@piece.opus}")
-}
-
-pub fn choose(style: Style, opus: Opus) {
-  @piece = compose(style, opus)
-  put_piece_in_address()
-}
-
-// It's never the same one again.
-pub fn choose_another() {
-  choose(@piece.style, 1 + (@piece.opus + Random.below(last_opus - 1)) % last_opus)
-}
-
 pub fn begin() {
-  put_piece_in_address()
+  repertoire.put_piece_in_address()
   open_score()
   @heard = []
   @phase = :conducting
@@ -67,7 +43,7 @@ pub fn begin() {
 }
 
 fn open_score() {
-  @performance = Performance(@piece.score, @piece.beat_length)
+  @performance = Performance(repertoire.piece.score, repertoire.piece.beat_length)
   Speakers.wake()
   rest()
 }
@@ -158,7 +134,7 @@ task take_a_bow {
 }
 
 fn keep_performance() -> Recording {
-  recording = record(@piece.style, @piece.opus, @performance.beats, @heard)
+  recording = record(repertoire.piece.style, repertoire.piece.opus, @performance.beats, @heard)
   @is_unkept = not archive.keep(recording)
   recording
 }
@@ -171,7 +147,7 @@ pub fn stop() {
 
 // The address may have been a link to the performance that's being left.
 pub fn back_to_program() {
-  put_piece_in_address()
+  repertoire.put_piece_in_address()
   show_program()
 }
 
@@ -184,7 +160,7 @@ pub fn show_program() {
 pub fn open_review(showing: Showing) {
   show_program()
   @is_unkept = false
-  @piece = compose(showing.recording.style, showing.recording.opus)
+  repertoire.put_on_stands(showing.recording.style, showing.recording.opus)
   @phase = :reviewing(showing)
 }
 

@@ -9,6 +9,7 @@ import ./concert
 import ./music/piece { compose }
 import ./recording/shelf { Kept }
 import ./recording/showing { Showing }
+import ./repertoire
 import ./review/critic
 import ./review/summary { as_clock }
 
@@ -31,7 +32,7 @@ fn listing_of(kept: Kept) -> Listing {
 fn open(id: Str) {
   kept = copy archive.past.first_where(one => one.id == id) else return
   concert.open_review(Showing.own(kept.recording))
-  concert.put_piece_in_address()
+  repertoire.put_piece_in_address()
 }
 
 pub view PastPerformances(on.close) {

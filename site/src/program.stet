@@ -1,11 +1,11 @@
 // The first screen, where the piece is chosen.
 import icons { Icon }
 import ./archive
-import ./concert
 import ./links
 import ./music/figures { Style }
 import ./past { PastPerformances }
 import ./podium
+import ./repertoire
 
 pub view Program() {
   var shows_past = false
@@ -23,8 +23,8 @@ pub view Program() {
       </p>
     }
     <hgroup class="piece">
-      <h2>{concert.piece.title}</h2>
-      <p>{concert.piece.subtitle()}</p>
+      <h2>{repertoire.piece.title}</h2>
+      <p>{repertoire.piece.subtitle()}</p>
     </hgroup>
     <Choices/>
     if not archive.past.is_empty() {
@@ -56,14 +56,16 @@ view Choices() {
     <div class="segmented" role="group" aria-label="Style">
       for style in Style.all {
         <button
-          aria-pressed={concert.piece.style == style}
-          on.click={concert.choose(style, concert.piece.opus)}
+          aria-pressed={repertoire.piece.style == style}
+          on.click={repertoire.choose(style, repertoire.piece.opus)}
         >
           {style.label}
         </button>
       }
     </div>
-    <button on.click={concert.choose_another()}><Icon name={icons.dices}/>"Another piece"</button>
+    <button on.click={repertoire.choose_another()}>
+      <Icon name={icons.dices}/>"Another piece"
+    </button>
     <button class="primary" autofocus on.click={podium.begin()}>"Pick up the baton"</button>
   </div>
 }

@@ -2,6 +2,7 @@
 import ./concert
 import ./music/form { Passage }
 import ./podium
+import ./repertoire
 import ./rules/expression { dynamic_mark, touch_name }
 import ./rules/tempo { per_minute }
 
@@ -23,7 +24,7 @@ live prompt = if concert.is_listening {
   "Playing it back"
 } else if concert.beats_given == 0 {
   "Lift the baton, then bring it down to begin"
-} else if @beat == concert.piece.closing_beat() {
+} else if @beat == repertoire.piece.closing_beat() {
   "Hold it… then one last stroke to cut them off"
 } else if concert.is_paused and podium.is_key_held {
   "Holding the chord"
@@ -31,10 +32,10 @@ live prompt = if concert.is_listening {
   "They're waiting for your next stroke"
 } else if concert.is_paused {
   "Holding the chord. Raise the baton to swell it"
-} else if concert.piece.has_fermata(@beat) {
+} else if repertoire.piece.has_fermata(@beat) {
   "Hold it right there…"
 } else {
-  concert.piece.passage_at(@beat).advice
+  repertoire.piece.passage_at(@beat).advice
 }
 
 view Progress() {
@@ -44,12 +45,12 @@ view Progress() {
 }
 
 view PassageProgress(passage: Passage) {
-  beats = concert.piece.beats_in(passage)
-  given = (concert.beats_given - concert.piece.first_beat_of(passage)).clamp(0, beats)
+  beats = repertoire.piece.beats_in(passage)
+  given = (concert.beats_given - repertoire.piece.first_beat_of(passage)).clamp(0, beats)
 
   <li
     style.flex-grow={passage.bars + 3}
-    aria-current={if concert.piece.passage_at(@beat) == passage { "step" }}
+    aria-current={if repertoire.piece.passage_at(@beat) == passage { "step" }}
   >
     {passage.label}
     <span class="track"><span style.width="{given * 100 / beats}%"></span></span>
@@ -57,7 +58,7 @@ view PassageProgress(passage: Passage) {
 }
 
 view Place() {
-  beats_in_bar = concert.piece.style.beats_in_bar
+  beats_in_bar = repertoire.piece.style.beats_in_bar
 
   <p class="place">
     <span class="bar">"Bar {@beat / beats_in_bar + 1}"</span>
@@ -76,7 +77,7 @@ view Reading() {
       <i class="dynamic">{dynamic_mark(last.gesture.loudness)}</i>
       <span>{touch_name(last.gesture.crispness)}</span>
     } else if not concert.is_listening {
-      <span>"Try about {(per_minute(concert.piece.beat_length) + 2) / 5 * 5} bpm"</span>
+      <span>"Try about {(per_minute(repertoire.piece.beat_length) + 2) / 5 * 5} bpm"</span>
     }
   </p>
 }

@@ -3,11 +3,12 @@ import icons { Icon }
 import ./concert
 import ./keyboard
 import ./podium
+import ./repertoire
 import ./speakers
 
 pub view Toolbar() {
   <header class="toolbar">
-    <h1>{concert.piece.title} <small>{concert.piece.subtitle()}</small></h1>
+    <h1>{repertoire.piece.title} <small>{repertoire.piece.subtitle()}</small></h1>
     <Tool
       icon={if speakers.is_muted { icons.volume_x } else { icons.volume_2 }}
       label={if speakers.is_muted { "Unmute" } else { "Mute" }}

@@ -8,6 +8,7 @@ import ../links
 import ../playback
 import ../podium
 import ../recording/showing { Showing }
+import ../repertoire
 import ../rules/expression { dynamic_mark }
 import ../window_size
 import ./chart { Chart }
@@ -55,11 +56,11 @@ pub view Review(showing: Showing) {
       // The focus starts here, so that one stroke too many of the space bar presses no button.
       <hgroup tabindex="-1" autofocus>
         if showing.inscription() is some(line) { <p class="dedication" dir="auto">{line}</p> }
-        <p class="masthead">"The Sofa Gazette, on " <cite>{concert.piece.title}</cite></p>
+        <p class="masthead">"The Sofa Gazette, on " <cite>{repertoire.piece.title}</cite></p>
         <h2>{critic.headline(summary)}</h2>
         <p class="notice">{critic.notice(summary)}</p>
       </hgroup>
-      <Chart summary={summary} piece={concert.piece} width={chart_width}/>
+      <Chart summary={summary} piece={repertoire.piece} width={chart_width}/>
       <Figures summary={summary}/>
     </div>
     if concert.is_unkept {
@@ -79,7 +80,7 @@ pub view Review(showing: Showing) {
       </button>
       <button
         on.click={
-          concert.choose_another()
+          repertoire.choose_another()
           concert.back_to_program()
         }
       >

@@ -2,6 +2,7 @@
 import ../concert
 import ../playback
 import ../podium
+import ../repertoire
 import ../rules/point { Point, at }
 import ./seating { Room }
 
@@ -31,7 +32,7 @@ view Demonstration(room: Room) {
     transform="translate({room.width / 2.0} {room.height * 0.74}) scale({room.height / 800.0})"
   >
     <path d="M 0 -190 V 0 M -12 -14 L 0 0 L 12 -14 M -30 12 H 30"/>
-    <circle r="10" style.animation-duration="{concert.piece.beat_length / 2}ms"/>
+    <circle r="10" style.animation-duration="{repertoire.piece.beat_length / 2}ms"/>
   </g>
 }
 
