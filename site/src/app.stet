@@ -4,6 +4,7 @@ import widgets/tooltips
 import ./archive
 import ./concert
 import ./keyboard { KeysHelp }
+import ./musicians
 import ./podium
 import ./program { Program }
 import ./recording/replay
@@ -40,9 +41,9 @@ claim never uses Hand.follow except [
 ]
 
 // The speakers get no notes but those that the performance gives out.
-claim never uses Performance.play except [concert.play_notes]
-claim never uses Speakers.send except [concert.play_notes, concert.signal]
-claim never uses concert.play_notes except [concert.advance, concert.play_back]
+claim never uses Performance.play except [musicians.play_notes]
+claim never uses Speakers.send except [musicians.play_notes, musicians.signal]
+claim never uses musicians.play_notes except [concert.advance, concert.play_back]
 
 // Only a last stroke and Stop here keep a performance, so a link or a replay never does.
 claim never uses archive.keep except [concert.keep_performance]

@@ -1,5 +1,6 @@
 // Keeps time for a replay and moves its baton, as the podium does for a conductor.
 import ./concert
+import ./musicians
 import ./recording/replay
 import ./recording/showing { Showing }
 import ./rules/point { Point }
@@ -16,14 +17,17 @@ live is_running = concert.is_listening and @hidden_at is none
 var trail: List<Point> = []
 
 live tip: Point? = if concert.phase is :listening(showing) {
-  mime.tip_at(replay.between(showing.recording, concert.performance, concert.now), window_size.room)
+  mime.tip_at(
+    replay.between(showing.recording, musicians.performance, musicians.now),
+    window_size.room,
+  )
 } else {
   none
 }
 
-live rings = List.filled_by(min(concert.beats_given, rings_kept), back => {
-  beat = concert.beats_given - 1 - back
-  gesture = concert.performance.beats[beat].gesture
+live rings = List.filled_by(min(musicians.beats_given, rings_kept), back => {
+  beat = musicians.beats_given - 1 - back
+  gesture = musicians.performance.beats[beat].gesture
   Ring { beat, center: mime.landing_of(gesture, window_size.room), loudness: gesture.loudness }
 })
 
@@ -54,7 +58,7 @@ task strike_on_time {
 
   while concert.phase is :listening(showing) {
     await sleep(
-      Duration.from_ms(replay.next_time(showing.recording, concert.beats_given) - position())
+      Duration.from_ms(replay.next_time(showing.recording, musicians.beats_given) - position())
     )
     concert.play_back(position())
   }
@@ -66,11 +70,11 @@ task wait_while_hidden {
   loop {
     if not Window.is_visible() and @hidden_at is none {
       @hidden_at = Clock.monotonic()
-      concert.suspend_replay()
+      musicians.fall_silent()
     } else if Window.is_visible() and @hidden_at is some(since) {
       @started_at += Clock.monotonic() - since
       @hidden_at = none
-      concert.resume_replay()
+      musicians.resume_applause()
     }
 
     await Window.wait_for(["visibilitychange"])

@@ -1,6 +1,7 @@
 // Turns what the conductor does into beats.
 import browser
 import ./concert
+import ./musicians
 import ./rules/baton { Sample, Stroke }
 import ./rules/control { Control }
 import ./rules/delay { Arrival }
@@ -107,12 +108,12 @@ fn move_hand(move: Move, time: Int) {
 fn give_stroke(stroke: Stroke, time: Int) {
   @control.beat_by_pointer(F64(stroke.bottom - stroke.size / 2) / window_size.room.height)
   loudness = loudness_of(stroke.size, @stage_height)
-  crispness = crispness_of(stroke.landing, concert.performance.tempo().beat_length)
+  crispness = crispness_of(stroke.landing, musicians.performance.tempo().beat_length)
   concert.give_beat(time, Gesture { loudness, crispness, favorite: @control.leaning.favorite() })
 
   holder = @hand.holder else panic("a stroke is the holder's")
   center = at(@control.position_of(holder).x, F64(stroke.bottom))
-  @rings.push(Ring { beat: concert.beats_given, center, loudness })
+  @rings.push(Ring { beat: musicians.beats_given, center, loudness })
   if @rings.size > rings_kept { _ = @rings.remove(0) }
 }
 
@@ -124,8 +125,8 @@ task keep_time {
     frame = await Window.next_frame()
     time = frame.to_int_clamped()
     if concert.phase is :bowing(_) { step_down() } else { watch_hand(time) }
-    @control.leaning.drift(frame - last_frame, concert.performance, time)
-    concert.advance(time, @control.stance(@hand, concert.mood.suspense > 0.0, @stage_height))
+    @control.leaning.drift(frame - last_frame, musicians.performance, time)
+    concert.advance(time, @control.stance(@hand, musicians.mood.suspense > 0.0, @stage_height))
     last_frame = frame
   }
 }

@@ -1,6 +1,7 @@
 // The conductor's music stand, which shows the place in the score and how the last stroke was read.
 import ./concert
 import ./music/form { Passage }
+import ./musicians
 import ./podium
 import ./repertoire
 import ./rules/expression { dynamic_mark, touch_name }
@@ -18,19 +19,19 @@ pub view Stand() {
 }
 
 // The beat that's sounding, counting from 0. Before the first stroke, it's the one to come.
-live beat = max(concert.beats_given - 1, 0)
+live beat = max(musicians.beats_given - 1, 0)
 
 live prompt = if concert.is_listening {
   "Playing it back"
-} else if concert.beats_given == 0 {
+} else if musicians.beats_given == 0 {
   "Lift the baton, then bring it down to begin"
 } else if @beat == repertoire.piece.closing_beat() {
   "Hold it… then one last stroke to cut them off"
-} else if concert.is_paused and podium.is_key_held {
+} else if musicians.is_paused and podium.is_key_held {
   "Holding the chord"
-} else if concert.performance.is_hushed or (concert.is_paused and podium.tip is none) {
+} else if musicians.performance.is_hushed or (musicians.is_paused and podium.tip is none) {
   "They're waiting for your next stroke"
-} else if concert.is_paused {
+} else if musicians.is_paused {
   "Holding the chord. Raise the baton to swell it"
 } else if repertoire.piece.has_fermata(@beat) {
   "Hold it right there…"
@@ -46,7 +47,7 @@ view Progress() {
 
 view PassageProgress(passage: Passage) {
   beats = repertoire.piece.beats_in(passage)
-  given = (concert.beats_given - repertoire.piece.first_beat_of(passage)).clamp(0, beats)
+  given = (musicians.beats_given - repertoire.piece.first_beat_of(passage)).clamp(0, beats)
 
   <li
     style.flex-grow={passage.bars + 3}
@@ -63,7 +64,7 @@ view Place() {
   <p class="place">
     <span class="bar">"Bar {@beat / beats_in_bar + 1}"</span>
     for count in 0..beats_in_bar {
-      <span class="count" class.lit={concert.beats_given > 0 and @beat % beats_in_bar == count}>
+      <span class="count" class.lit={musicians.beats_given > 0 and @beat % beats_in_bar == count}>
         "{count + 1}"
       </span>
     }
@@ -72,7 +73,7 @@ view Place() {
 
 view Reading() {
   <p class="reading">
-    if concert.performance.beats.last() is some(last) {
+    if musicians.performance.beats.last() is some(last) {
       <span>"{per_minute(last.tempo.beat_length)} bpm"</span>
       <i class="dynamic">{dynamic_mark(last.gesture.loudness)}</i>
       <span>{touch_name(last.gesture.crispness)}</span>

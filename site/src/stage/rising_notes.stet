@@ -1,11 +1,11 @@
 // Notes drift up from whoever has the tune, or the conductor's attention.
-import ../concert
+import ../musicians
 import ../rules/point { at }
 import ./ensemble { RisingNote }
 import ./seating { Room }
 
 pub view RisingNotes(room: Room) {
-  live rising = concert.ensemble.rising
+  live rising = musicians.ensemble.rising
 
   for note in @rising { <Quaver note={note} room={room}/> }
 }

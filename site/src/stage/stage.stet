@@ -1,5 +1,5 @@
 // The orchestra on its stage, under the lights.
-import ../concert
+import ../musicians
 import ../rules/lean { middle_of }
 import ../rules/orchestra { Section }
 import ../rules/point { at, blend }
@@ -25,7 +25,7 @@ pub view Stage(room: Room) {
 
 view Players(room: Room, section: Section) {
   live seats = room.seats(section)
-  live attention = concert.mood.lean.attention(section).round_to(2)
+  live attention = musicians.mood.lean.attention(section).round_to(2)
 
   for seat in @seats {
     <Seated room={room} seat={seat} prominence={@attention}/>
@@ -34,7 +34,7 @@ view Players(room: Room, section: Section) {
 }
 
 view Seated(room: Room, seat: Seat, prominence: F64) {
-  live pose = concert.ensemble.pose_of(seat.part)
+  live pose = musicians.ensemble.pose_of(seat.part)
   live gaze = seat.gaze_toward(wand.tip else at(room.width / 2.0, room.height))
 
   <Player seat={seat} pose={@pose} gaze={@gaze} prominence={prominence}/>
@@ -42,7 +42,7 @@ view Seated(room: Room, seat: Seat, prominence: F64) {
 
 // The rest of the hall dims as the light comes up.
 view Spotlight(room: Room, section: Section) {
-  live brightness = concert.mood.lean.attention(section).round_to(2)
+  live brightness = musicians.mood.lean.attention(section).round_to(2)
 
   if @brightness > 0.0 {
     beam = beam_on(room, section)
@@ -66,7 +66,7 @@ fn beam_on(room: Room, section: Section) -> Text {
 // The percussion's name is in the aisle, under its players. The others' are at the stage's edge.
 view Nameplate(room: Room, section: Section, is_lit: Bool) {
   // The demonstration stroke has the aisle at first.
-  if section == :percussion and concert.beats_given == 0 and not is_lit { return }
+  if section == :percussion and musicians.beats_given == 0 and not is_lit { return }
 
   row = if section == :percussion {
     F64(room.row_count()) / 2.0 + 0.3

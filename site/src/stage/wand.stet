@@ -1,5 +1,6 @@
 // The baton as it's drawn, with the trail of its tip and a ring where each beat landed.
 import ../concert
+import ../musicians
 import ../playback
 import ../podium
 import ../repertoire
@@ -16,7 +17,7 @@ live rings = @trace.rings
 
 pub view Wand(room: Room) {
   <svg class="layer wand" viewBox="0 0 {room.width} {room.height}" aria-hidden="true">
-    if concert.beats_given == 0 and not concert.is_listening { <Demonstration room={room}/> }
+    if musicians.beats_given == 0 and not concert.is_listening { <Demonstration room={room}/> }
     for ring in @rings {
       <circle class="ring" cx={ring.center.x} cy={ring.center.y} r={24 + ring.loudness * 3 / 4}/>
     }
