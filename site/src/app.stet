@@ -7,6 +7,7 @@ import ./keyboard { KeysHelp }
 import ./musicians
 import ./podium
 import ./program { Program }
+import ./recorder
 import ./recording/replay
 import ./review/review { Review }
 import ./rules/hand { Hand }
@@ -46,8 +47,8 @@ claim never uses Speakers.send except [musicians.play_notes, musicians.signal]
 claim never uses musicians.play_notes except [concert.advance, concert.play_back]
 
 // Only a last stroke and Stop here keep a performance, so a link or a replay never does.
-claim never uses archive.keep except [concert.keep_performance]
-claim never uses concert.keep_performance except [concert.give_beat, concert.stop]
+claim never uses archive.keep except [recorder.keep_performance]
+claim never uses recorder.keep_performance except [concert.give_beat, concert.stop]
 
 // A toast that's just shown outlasts its screen, which suits only the news that there's no sound.
 claim never uses toasts.show except [speakers.report_silence]

@@ -1,8 +1,7 @@
 // What the page is doing, from the choice of a piece to its review.
-import ./archive
 import ./musicians
+import ./recorder
 import ./recording/dedication { Dedication }
-import ./recording/recording { Heard, Recording, record }
 import ./recording/replay { bow_time }
 import ./recording/showing { Showing }
 import ./repertoire
@@ -10,16 +9,10 @@ import ./rules/mood { Mood, Stance, mood_of }
 import ./rules/performance { Gesture, Performance }
 import ./speakers { Speakers }
 
-pub type Phase = choosing | conducting | bowing(Recording) | reviewing(Showing) | listening(Showing)
+pub type Phase = choosing | conducting | bowing(Showing) | reviewing(Showing) | listening(Showing)
 
 pub var phase = Phase.choosing
 pub var performances_begun = 0
-
-// The browser wouldn't keep the performance that's being reviewed.
-pub var is_unkept = false
-
-// What each beat's chord has done, for the recording.
-var heard: List<Heard> = []
 
 pub live is_listening = @phase is :listening(_)
 pub live is_bowing = @phase is :bowing(_) or (@is_listening and musicians.performance.is_over())
@@ -28,7 +21,7 @@ pub live is_playing = @phase == :conducting or (@is_listening and not @is_bowing
 pub fn begin() {
   repertoire.put_piece_in_address()
   musicians.open_score()
-  @heard = []
+  recorder.begin()
   @phase = :conducting
   @performances_begun += 1
 }
@@ -38,8 +31,8 @@ pub fn give_beat(at: Int, gesture: Gesture) {
 
   if @phase != :conducting { return }
   musicians.take_stroke(at, gesture)
-  @heard.push(Heard {})
-  if musicians.performance.is_over() { @phase = :bowing(keep_performance()) }
+  recorder.start_chord()
+  if musicians.performance.is_over() { @phase = :bowing(recorder.keep_performance()) }
 }
 
 pub fn advance(frame_time: Int, stance: Stance) {
@@ -55,18 +48,13 @@ pub fn advance(frame_time: Int, stance: Stance) {
 
   musicians.watch_baton(frame_time, stance.lift is not none)
   musicians.play_notes(frame_time, mood_of(musicians.performance, frame_time, stance))
-  note_down(musicians.mood)
-}
-
-fn note_down(sounding: Mood) {
-  if @heard.is_empty() { return }
-  @heard[@heard.size - 1].listen(musicians.performance.wait(musicians.now), sounding)
+  recorder.note_down(musicians.mood)
 }
 
 // The tab has been hidden, which puts the baton down.
 pub fn fall_silent() {
   musicians.watch_baton(musicians.now, false)
-  note_down(Mood { ..musicians.mood, presence: 0.0 })
+  recorder.note_down(Mood { ..musicians.mood, presence: 0.0 })
   musicians.fall_silent()
 }
 
@@ -74,20 +62,13 @@ task take_a_bow {
   run while @phase is :bowing(_)
 
   await sleep(Duration.from_ms(bow_time))
-  if copy @phase is :bowing(recording) { @phase = :reviewing(Showing.own(recording)) }
-}
-
-fn keep_performance() -> Recording {
-  recording =
-    record(repertoire.piece.style, repertoire.piece.opus, musicians.performance.beats, @heard)
-  @is_unkept = not archive.keep(recording)
-  recording
+  if copy @phase is :bowing(showing) { @phase = :reviewing(showing) }
 }
 
 // It takes two strokes for a performance to have a shape.
 pub fn stop() {
   back_to_program()
-  if musicians.beats_given >= 2 { @phase = :reviewing(Showing.own(keep_performance())) }
+  if musicians.beats_given >= 2 { @phase = :reviewing(recorder.keep_performance()) }
 }
 
 // The address may have been a link to the performance that's being left.
@@ -104,7 +85,6 @@ pub fn show_program() {
 // The recording's piece goes on the stands, for Listen and Encore.
 pub fn open_review(showing: Showing) {
   show_program()
-  @is_unkept = false
   repertoire.put_on_stands(showing.recording.style, showing.recording.opus)
   @phase = :reviewing(showing)
 }

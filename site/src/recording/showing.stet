@@ -5,8 +5,14 @@ import ./dedication { Dedication, trimmed }
 import ./parcel { Parcel, unwrap, wrap }
 import ./recording { Recording }
 
-// For one's own performance, `dedication` is what's been typed. Otherwise it's what was sent.
-pub data Showing { recording: Recording, is_own: Bool, dedication: Dedication }
+pub data Showing {
+  recording: Recording,
+  is_own: Bool,
+  // For one's own performance, it's what has been typed. Otherwise it's what was sent.
+  dedication: Dedication,
+  // It has just been conducted, and the browser wouldn't keep it.
+  is_unkept: Bool = false,
+}
 
 pub fn Showing.own(recording: Recording) -> Showing {
   Showing { recording, is_own: true, dedication: "" }

@@ -63,7 +63,7 @@ pub view Review(showing: Showing) {
       <Chart summary={summary} piece={repertoire.piece} width={chart_width}/>
       <Figures summary={summary}/>
     </div>
-    if concert.is_unkept {
+    if showing.is_unkept {
       <p class="alert warning" role="alert">
         "This browser couldn’t keep the performance. Copy its link to save it."
       </p>
