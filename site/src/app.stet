@@ -5,6 +5,7 @@ import ./archive
 import ./concert
 import ./keyboard { KeysHelp }
 import ./musicians
+import ./playback
 import ./podium
 import ./program { Program }
 import ./recorder
@@ -12,6 +13,7 @@ import ./recording/replay
 import ./review/review { Review }
 import ./rules/hand { Hand }
 import ./rules/performance { Performance }
+import ./screen
 import ./speakers { Speakers, WebAudio }
 import ./stage/hall { Hall }
 import ./stage/ovation { Ovation }
@@ -26,7 +28,7 @@ with Speakers = WebAudio {}
 // On every screen, the score moves on only for a stroke of the pointer, a press of a key, or a
 // recorded stroke that's played back.
 claim never uses Performance.stroke except [concert.give_beat, replay.catch_up]
-claim never uses replay.catch_up except [concert.play_back]
+claim never uses replay.catch_up except [playback.play_back]
 claim never uses concert.give_beat except [podium.move_hand, podium.press_key]
 claim never uses podium.press_key except [keyboard.beat]
 claim never uses keyboard.beat except [keyboard.press]
@@ -44,7 +46,7 @@ claim never uses Hand.follow except [
 // The speakers get no notes but those that the performance gives out.
 claim never uses Performance.play except [musicians.play_notes]
 claim never uses Speakers.send except [musicians.play_notes, musicians.signal]
-claim never uses musicians.play_notes except [concert.advance, concert.play_back]
+claim never uses musicians.play_notes except [concert.advance, playback.play_back]
 
 // Only a last stroke and Stop here keep a performance, so a link or a replay never does.
 claim never uses archive.keep except [recorder.keep_performance]
@@ -56,10 +58,10 @@ claim never uses toasts.show except [speakers.report_silence]
 view Page() {
   <main
     class="dark"
-    class.conducting={concert.phase == :conducting}
-    class.playing={concert.is_playing}
-    class.bowing={concert.is_bowing}
-    class.reviewing={concert.phase is :reviewing(_)}
+    class.conducting={screen.phase == :conducting}
+    class.playing={screen.is_playing}
+    class.bowing={screen.is_bowing}
+    class.reviewing={screen.phase is :reviewing(_)}
     on.keydown={keyboard.press(event)}
     on.keyup={keyboard.release(event)}
   >
@@ -75,7 +77,7 @@ view Page() {
     >
       <Stage room={window_size.room}/>
     </div>
-    match concert.phase {
+    match screen.phase {
       :choosing => <Program/>
       :conducting => {
         <Toolbar/>
@@ -86,7 +88,7 @@ view Page() {
       // A link that's pasted over the address gets a fresh review, scrolled to its top.
       :reviewing(showing) => <Review key={router.url} showing={showing}/>
       :listening(_) => {
-        if concert.is_bowing {
+        if screen.is_bowing {
           <Ovation room={window_size.room}/>
         } else {
           <Stand/>

@@ -2,9 +2,11 @@
 import widgets/dialog
 import widgets/shortcuts { Command }
 import ./concert
+import ./playback
 import ./podium
 import ./rules/lean { Lean }
 import ./rules/orchestra { Section }
+import ./screen
 import ./speakers
 
 type Action = beat | louder | softer | touch | lean_left | lean_right | mute | help
@@ -40,8 +42,8 @@ var shows_help = false
 pub fn show_help() { @shows_help = true }
 
 pub fn press(event: KeyEvent) {
-  if concert.is_listening { return press_while_listening(event) }
-  if concert.phase != :conducting { return }
+  if screen.is_listening { return press_while_listening(event) }
+  if screen.phase != :conducting { return }
   keep_space_from_buttons(event)
   command = @listener.press(event, commands) else return
   match command {
@@ -62,7 +64,7 @@ fn press_while_listening(event: KeyEvent) {
   command = @listener.press(event, listener_commands) else return
   match command {
     :mute => if not event.repeat { speakers.toggle_mute() }
-    :stop => concert.stop_listening()
+    :stop => playback.stop()
   }
 }
 
@@ -73,7 +75,7 @@ pub fn release(event: KeyEvent) {
 
 // A button keeps the focus after a click, and the browser would press it when Space came up.
 fn keep_space_from_buttons(event: KeyEvent) {
-  is_conducting = concert.phase == :conducting and not @shows_help
+  is_conducting = screen.phase == :conducting and not @shows_help
   if is_conducting and event.key == " " { event.prevent_default() }
 }
 

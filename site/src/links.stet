@@ -1,9 +1,9 @@
 // Gives out links to performances, and opens the one that's in the address.
 import browser
 import router
-import ./concert
 import ./recording/link { Link, link_to, read_link, room_in_link }
 import ./recording/showing { Showing }
+import ./screen
 
 var page_address = "{window.location.origin}{window.location.pathname}"
 var in_address = Link.to_piece
@@ -21,8 +21,8 @@ task follow_address {
   // The router leaves out a # that has nothing after it, as a link that's cut short may.
   @in_address = read_link(window.location.href)
   match copy @in_address {
-    :to_performance(parcel) => concert.open_review(Showing.received(parcel))
-    :damaged => concert.show_program()
-    :to_piece => if router.arrival == :back_forward { concert.show_program() }
+    :to_performance(parcel) => screen.open_review(Showing.received(parcel))
+    :damaged => screen.cut_to_program()
+    :to_piece => if router.arrival == :back_forward { screen.cut_to_program() }
   }
 }

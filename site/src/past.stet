@@ -5,13 +5,13 @@ import locale
 import extra/data_table
 import widgets/dialog
 import ./archive
-import ./concert
 import ./music/piece { compose }
 import ./recording/shelf { Kept }
 import ./recording/showing { Showing }
 import ./repertoire
 import ./review/critic
 import ./review/summary { as_clock }
+import ./screen
 
 data Listing { id: Text, title: Text, opus: Text, headline: Text, date: Text, length: Text }
 Listing is fields.Fields
@@ -31,7 +31,7 @@ fn listing_of(kept: Kept) -> Listing {
 // Another tab may have just removed it.
 fn open(id: Str) {
   kept = copy archive.past.first_where(one => one.id == id) else return
-  concert.open_review(Showing.own(kept.recording))
+  screen.open_review(Showing.own(kept.recording))
   repertoire.put_piece_in_address()
 }
 

@@ -1,9 +1,9 @@
-// Keeps time for a replay and moves its baton, as the podium does for a conductor.
-import ./concert
+// Runs a replay, by keeping its time, giving its strokes and moving its baton.
 import ./musicians
 import ./recording/replay
 import ./recording/showing { Showing }
 import ./rules/point { Point }
+import ./screen
 import ./stage/mime
 import ./stage/trace { Ring, Trace, extend_trail, rings_kept }
 import ./window_size
@@ -12,11 +12,11 @@ import ./window_size
 var started_at = Clock.monotonic()
 var hidden_at: MonotonicTime? = none
 
-live is_running = concert.is_listening and @hidden_at is none
+live is_running = screen.is_listening and @hidden_at is none
 
 var trail: List<Point> = []
 
-live tip: Point? = if concert.phase is :listening(showing) {
+live tip: Point? = if screen.phase is :listening(showing) {
   mime.tip_at(
     replay.between(showing.recording, musicians.performance, musicians.now),
     window_size.room,
@@ -37,7 +37,36 @@ pub fn begin(showing: Showing) {
   @started_at = Clock.monotonic()
   @hidden_at = none
   @trail = []
-  concert.listen(showing)
+  musicians.open_score()
+  musicians.reset_clock()
+  screen.show_replay(showing)
+}
+
+pub fn stop() {
+  claim if old screen.phase is :listening(played) { screen.phase == :reviewing(played) }
+
+  if copy screen.phase is :listening(showing) { screen.cut_to_review(showing) }
+}
+
+// Brings a replay up to `time`. At its end, the applause is left to die away over the review.
+fn play_back(time: Int) {
+  // It plays the recording that's being listened to, and returns to that one's review.
+  claim replay.catch_up.calls.size == if old screen.phase is :listening(_) { 1 } else { 0 }
+  claim musicians.play_notes.calls.size == replay.catch_up.calls.size
+  claim before replay.catch_up(played, _, until) {
+    old screen.phase is :listening(shown) and shown.recording == played and until == time
+  }
+
+  claim if old screen.phase is :listening(played) and time >= replay.end_of(played.recording) {
+    screen.phase == :reviewing(played)
+  }
+
+  :listening(showing) = copy screen.phase else return
+  recording = showing.recording
+  musicians.take_recorded_strokes(recording, time)
+  musicians.play_notes(time, replay.mood_at(recording, musicians.performance, time))
+  if time < replay.end_of(recording) { return }
+  if recording.is_finished() { screen.show_review(showing) } else { screen.cut_to_review(showing) }
 }
 
 fn position() -> Int { (Clock.monotonic() - @started_at).ms() }
@@ -47,7 +76,7 @@ task follow_frames {
 
   loop {
     _ = await Window.next_frame()
-    concert.play_back(position())
+    play_back(position())
     extend_trail(edit @trail, @tip)
   }
 }
@@ -56,16 +85,16 @@ task follow_frames {
 task strike_on_time {
   run while @is_running
 
-  while concert.phase is :listening(showing) {
+  while screen.phase is :listening(showing) {
     await sleep(
       Duration.from_ms(replay.next_time(showing.recording, musicians.beats_given) - position())
     )
-    concert.play_back(position())
+    play_back(position())
   }
 }
 
 task wait_while_hidden {
-  run while concert.is_listening
+  run while screen.is_listening
 
   loop {
     if not Window.is_visible() and @hidden_at is none {

@@ -10,6 +10,7 @@ import ./rules/hand { Hand, Move, Pointer }
 import ./rules/lean { Lean }
 import ./rules/performance { Gesture, Percent }
 import ./rules/point { Point, at }
+import ./screen
 import ./stage/trace { Ring, Trace, extend_trail, rings_kept }
 import ./window_size
 
@@ -57,7 +58,7 @@ pub fn press(event: PointerEvent) {
 
 // Gives the hand a pointer's new position. If that pointer then leads, it takes charge.
 fn wield(move: Move, event: PointerEvent) {
-  if concert.phase != :conducting { return }
+  if screen.phase != :conducting { return }
   @arrival = arrival_of(event)
   move_hand(move, time_of(event))
   if @leader == pointer_of(event) { @control.pass_to_pointer(lean_of(event)) }
@@ -118,13 +119,13 @@ fn give_stroke(stroke: Stroke, time: Int) {
 }
 
 task keep_time {
-  run while concert.phase is :conducting | :bowing(_)
+  run while screen.phase is :conducting | :bowing(_)
 
   var last_frame = await Window.next_frame()
   loop {
     frame = await Window.next_frame()
     time = frame.to_int_clamped()
-    if concert.phase is :bowing(_) { step_down() } else { watch_hand(time) }
+    if screen.phase is :bowing(_) { step_down() } else { watch_hand(time) }
     @control.leaning.drift(frame - last_frame, musicians.performance, time)
     concert.advance(time, @control.stance(@hand, musicians.mood.suspense > 0.0, @stage_height))
     last_frame = frame
@@ -143,7 +144,7 @@ fn watch_hand(time: Int) {
 }
 
 task notice_absence {
-  run while concert.phase == :conducting
+  run while screen.phase == :conducting
 
   loop {
     await Window.wait_for(["blur", "visibilitychange"])

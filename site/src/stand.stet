@@ -1,11 +1,11 @@
 // The conductor's music stand, which shows the place in the score and how the last stroke was read.
-import ./concert
 import ./music/form { Passage }
 import ./musicians
 import ./podium
 import ./repertoire
 import ./rules/expression { dynamic_mark, touch_name }
 import ./rules/tempo { per_minute }
+import ./screen
 
 pub view Stand() {
   <section class="paper stand" aria-label="Music stand">
@@ -21,7 +21,7 @@ pub view Stand() {
 // The beat that's sounding, counting from 0. Before the first stroke, it's the one to come.
 live beat = max(musicians.beats_given - 1, 0)
 
-live prompt = if concert.is_listening {
+live prompt = if screen.is_listening {
   "Playing it back"
 } else if musicians.beats_given == 0 {
   "Lift the baton, then bring it down to begin"
@@ -77,7 +77,7 @@ view Reading() {
       <span>"{per_minute(last.tempo.beat_length)} bpm"</span>
       <i class="dynamic">{dynamic_mark(last.gesture.loudness)}</i>
       <span>{touch_name(last.gesture.crispness)}</span>
-    } else if not concert.is_listening {
+    } else if not screen.is_listening {
       <span>"Try about {(per_minute(repertoire.piece.beat_length) + 2) / 5 * 5} bpm"</span>
     }
   </p>

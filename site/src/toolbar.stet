@@ -2,8 +2,10 @@
 import icons { Icon }
 import ./concert
 import ./keyboard
+import ./playback
 import ./podium
 import ./repertoire
+import ./screen
 import ./speakers
 
 pub view Toolbar() {
@@ -14,8 +16,8 @@ pub view Toolbar() {
       label={if speakers.is_muted { "Unmute" } else { "Mute" }}
       on.press={speakers.toggle_mute()}
     />
-    if concert.is_listening {
-      <button class="worded" on.click={concert.stop_listening()}>
+    if screen.is_listening {
+      <button class="worded" on.click={playback.stop()}>
         <Icon name={icons.circle_stop} class="wide-only"/>"Stop listening"
       </button>
     } else {
@@ -25,7 +27,7 @@ pub view Toolbar() {
       <Tool icon={icons.rotate_ccw} label="Start over" on.press={podium.begin()}/>
       <Tool icon={icons.circle_stop} label="Stop here" on.press={concert.stop()}/>
     }
-    if concert.phase is :listening(showing) and showing.inscription() is some(line) {
+    if screen.phase is :listening(showing) and showing.inscription() is some(line) {
       <p class="dedication"><bdi>{line}</bdi></p>
     }
   </header>
@@ -36,7 +38,7 @@ view Tool(icon: icons.Drawing, label: Str, on.press) {
     class="icon"
     aria-label={label}
     // A tooltip would take the Escape that's meant to stop a replay.
-    data-tip={if not concert.is_listening { label }}
+    data-tip={if not screen.is_listening { label }}
     on.click={
       podium.wait_for_upbeat()
       on.press()

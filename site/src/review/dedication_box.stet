@@ -1,7 +1,7 @@
 // The box where the conductor types a dedication.
 import browser
-import ../concert
 import ../recording/dedication { Cut, Dedication, fit, is_one_line, most_characters }
+import ../screen
 
 pub view DedicationBox(typed: Dedication, room: Size) {
   var field: HTMLInputElement? = none
@@ -13,7 +13,7 @@ pub view DedicationBox(typed: Dedication, room: Size) {
   // Takes the text on each side of the caret, after an edit.
   fn enter(before: Str, after: Str, is_composing: Bool = false) {
     fitted = fit(before, after, room)
-    concert.dedicate(fitted.text)
+    screen.dedicate(fitted.text)
     @composing = if is_composing { before + after } else { none }
     @refusal = if is_composing { none } else { fitted.cut.map(refusal_for) }
     if is_composing or box().value == fitted.text { return }

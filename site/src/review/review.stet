@@ -3,13 +3,13 @@ import browser
 import icons { Icon }
 import widgets/dialog
 import widgets/toasts
-import ../concert
 import ../links
 import ../playback
 import ../podium
 import ../recording/showing { Showing }
 import ../repertoire
 import ../rules/expression { dynamic_mark }
+import ../screen
 import ../window_size
 import ./chart { Chart }
 import ./critic
@@ -48,7 +48,7 @@ pub view Review(showing: Showing) {
   <dialog.AlertDialog
     class="review"
     aria-label="Your performance"
-    on.close={concert.back_to_program()}
+    on.close={screen.back_to_program()}
     // An Escape that's still held from stopping a replay mustn't close the review too.
     on.keydown.escape={if event.repeat { event.prevent_default() }}
   >
@@ -81,7 +81,7 @@ pub view Review(showing: Showing) {
       <button
         on.click={
           repertoire.choose_another()
-          concert.back_to_program()
+          screen.back_to_program()
         }
       >
         <Icon name={icons.dices} class="wide-only"/>"Another piece"

@@ -1,6 +1,6 @@
 // What the conductor can see of home: their own feet, which keep time, and the cat.
-import ../concert
 import ../musicians
+import ../screen
 import ./seating { Room }
 
 const loud_enough_to_wake = 0.8
@@ -26,7 +26,7 @@ view Cushion() {
 view Feet() {
   <Cushion/>
   for side in [-1, 1] {
-    is_tapping = concert.is_playing and musicians.beats_given % 2 == max(side, 0)
+    is_tapping = screen.is_playing and musicians.beats_given % 2 == max(side, 0)
     <g transform="translate({side * 34} 6) scale({side} 1)">
       <g class="foot" class.tapping={is_tapping}>
         <path class="slipper" d="M -21 -20 C -32 -70 -20 -98 0 -98 C 22 -98 30 -66 21 -20 Z"/>

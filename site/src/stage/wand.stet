@@ -1,14 +1,14 @@
 // The baton as it's drawn, with the trail of its tip and a ring where each beat landed.
-import ../concert
 import ../musicians
 import ../playback
 import ../podium
 import ../repertoire
 import ../rules/point { Point, at }
+import ../screen
 import ./seating { Room }
 
 // In a replay the baton beats by itself, wherever the pointer is.
-live trace = if concert.is_listening { playback.trace } else { podium.trace }
+live trace = if screen.is_listening { playback.trace } else { podium.trace }
 
 // These change at different times, so each is drawn again only when it has.
 pub live tip = @trace.tip
@@ -17,7 +17,7 @@ live rings = @trace.rings
 
 pub view Wand(room: Room) {
   <svg class="layer wand" viewBox="0 0 {room.width} {room.height}" aria-hidden="true">
-    if musicians.beats_given == 0 and not concert.is_listening { <Demonstration room={room}/> }
+    if musicians.beats_given == 0 and not screen.is_listening { <Demonstration room={room}/> }
     for ring in @rings {
       <circle class="ring" cx={ring.center.x} cy={ring.center.y} r={24 + ring.loudness * 3 / 4}/>
     }
