@@ -1,4 +1,5 @@
 // What became of a beat's chord before the next stroke. Times are in milliseconds from the beat.
+// A HoldLog is written while the chord sounds, and a Hold is the little of it that's recorded.
 import ../rules/mood { Mood }
 import ../rules/performance { Percent }
 
@@ -9,18 +10,21 @@ const start_kept = 8000
 
 // A moment of a wait as it's played back, from 0 at its stroke to 255 at the next.
 pub type Share = u8
-const whole: Share = 255
+const full_share: Share = 255
 
 // `swell` is how much louder than its stroke the chord grew. The baton was down, and the chord
 // dying away or silent, from one moment until the other. If it never was, they're the same.
-pub data Hold { swell: Percent = 0, silent_from: Share = whole, silent_until: Share = whole }
-  where silent_from <= silent_until
+pub data Hold {
+  swell: Percent = 0,
+  silent_from: Share = full_share,
+  silent_until: Share = full_share,
+} where silent_from <= silent_until
 
-// What the chord did over some time from its stroke.
-pub data Span { loudest: Percent = 0, faded_at: Int? = none, back_at: Int? = none }
+// What the chord has done so far, in real time, since the length of its wait isn't known yet.
+pub data HoldLog { loudest: Percent = 0, faded_at: Int? = none, back_at: Int? = none }
 
 // Takes the mood that the speakers were given `elapsed` after the stroke.
-pub fn Span.listen(edit self, elapsed: Int, mood: Mood) {
+pub fn HoldLog.note_down(edit self, elapsed: Int, mood: Mood) {
   if mood.presence < 1.0 {
     if @faded_at is none or @back_at is not none { @faded_at = elapsed }
     @back_at = none
@@ -31,7 +35,7 @@ pub fn Span.listen(edit self, elapsed: Int, mood: Mood) {
 }
 
 // The hold of a stroke that was this loud, once the next has come after `wait`.
-pub fn Span.hold(self, loudness: Percent, wait: Int) -> Hold {
+pub fn HoldLog.hold(self, loudness: Percent, wait: Int) -> Hold {
   require wait >= 0
   claim loudness + result.swell == max(loudness, @loudest)
 
@@ -49,8 +53,8 @@ pub fn Span.hold(self, loudness: Percent, wait: Int) -> Hold {
   length = played_length(wait)
   Hold {
     swell,
-    silent_from: u8(from * whole / length),
-    silent_until: u8((until * whole).ceil_div(length)),
+    silent_from: u8(from * full_share / length),
+    silent_until: u8((until * full_share).ceil_div(length)),
   }
 }
 
@@ -65,5 +69,5 @@ fn as_played(elapsed: Int, wait: Int) -> Int {
 
 // When the silence starts and ends, in a wait that's played for `length`.
 pub fn Hold.silence(self, length: Int) -> (Int, Int) {
-  (@silent_from * length / whole, @silent_until * length / whole)
+  (@silent_from * length / full_share, @silent_until * length / full_share)
 }

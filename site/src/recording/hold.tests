@@ -1,8 +1,11 @@
 // The hold of a quiet stroke, where each frame is a time, a loudness and a presence.
 fn hold_after(wait: Int, frames: [(Int, F64, F64)]) -> Hold {
-  var span = Span {}
-  for (elapsed, loudness, presence) in frames { span.listen(elapsed, Mood { loudness, presence }) }
-  span.hold(20, wait)
+  var log = HoldLog {}
+  for (elapsed, loudness, presence) in frames {
+    log.note_down(elapsed, Mood { loudness, presence })
+  }
+
+  log.hold(20, wait)
 }
 
 // In tenths of a second, as it's played back. Each frame is a time and whether the baton is up.

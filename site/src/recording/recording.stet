@@ -6,7 +6,7 @@ import ../review/summary { Summary, summarize }
 import ../rules/mood { Mood }
 import ../rules/performance { Beat, Gesture }
 import ../rules/tempo { Tempo }
-import ./hold { Hold, Span }
+import ./hold { Hold, HoldLog }
 
 // No conductor has waited a hundred years.
 pub type Wait = Int where 0 <= it <= 100 * 366 * 86_400_000
@@ -28,16 +28,17 @@ pub fn is_possible(style: Style, entries: [Entry]) -> Bool {
   last.wait == last_wait and (entries.size < strokes_in(style) or last.hold == Hold {})
 }
 
-// What a chord has done so far. Its `opening` is all that's kept if no stroke follows.
-pub data Heard { whole: Span = Span {}, opening: Span = Span {} }
+// A chord has two logs until it's known whether another stroke follows it. The one for a last chord
+// stops after 2 seconds.
+pub data PendingHold { if_followed: HoldLog = HoldLog {}, if_last: HoldLog = HoldLog {} }
 
-pub fn Heard.listen(edit self, elapsed: Int, mood: Mood) {
-  @whole.listen(elapsed, mood)
-  if elapsed < last_wait { @opening.listen(elapsed, mood) }
+pub fn PendingHold.note_down(edit self, elapsed: Int, mood: Mood) {
+  @if_followed.note_down(elapsed, mood)
+  if elapsed < last_wait { @if_last.note_down(elapsed, mood) }
 }
 
-pub fn record(style: Style, opus: Opus, beats: [Beat], heard: [Heard]) -> Recording {
-  require 2 <= beats.size <= strokes_in(style) and heard.size == beats.size
+pub fn record(style: Style, opus: Opus, beats: [Beat], pending: [PendingHold]) -> Recording {
+  require 2 <= beats.size <= strokes_in(style) and pending.size == beats.size
   claim result.style == style and result.opus == opus and result.entries.size == beats.size
   claim every i, beat in beats { result.entries[i].gesture == beat.gesture }
   claim every i in 1..beats.size {
@@ -50,12 +51,12 @@ pub fn record(style: Style, opus: Opus, beats: [Beat], heard: [Heard]) -> Record
     // A key's event can be stamped a little earlier than a frame that has already given a stroke.
     wait = if i + 1 < beats.size { max(0, beats[i + 1].at - beats[i].at) } else { last_wait }
     gesture = beats[i].gesture
-    span = if i + 1 < beats.size { heard[i].whole } else { heard[i].opening }
+    log = if i + 1 < beats.size { pending[i].if_followed } else { pending[i].if_last }
     is_cut_off = i + 1 == strokes_in(style)
     Entry {
       gesture,
       wait,
-      hold: if is_cut_off { Hold {} } else { span.hold(gesture.loudness, wait) },
+      hold: if is_cut_off { Hold {} } else { log.hold(gesture.loudness, wait) },
     }
   })
 
@@ -67,7 +68,7 @@ pub fn record(style: Style, opus: Opus, beats: [Beat], heard: [Heard]) -> Record
 pub fn is_changed_by_late_sound(
   style: Style,
   beats: [Beat],
-  take heard: List<Heard>,
+  take pending: List<PendingHold>,
   elapsed: Int,
   mood: Mood,
 ) -> Bool {
@@ -75,9 +76,9 @@ pub fn is_changed_by_late_sound(
   claim not result
 
   last = beats.size - 1
-  before = record(style, 1, beats, heard)
-  heard[last].listen(elapsed, mood)
-  record(style, 1, beats, heard).entries[last] != before.entries[last]
+  before = record(style, 1, beats, pending)
+  pending[last].note_down(elapsed, mood)
+  record(style, 1, beats, pending).entries[last] != before.entries[last]
 }
 
 pub fn Recording.is_finished(self) -> Bool { @entries.size == strokes_in(@style) }

@@ -16,7 +16,7 @@ fn conducted(style: Style, strokes: [(Int, Gesture)]) -> Performance {
 }
 
 fn held_throughout(style: Style, beats: [Beat]) -> Recording {
-  record(style, 1, beats, List.filled(beats.size, Heard {}))
+  record(style, 1, beats, List.filled(beats.size, PendingHold {}))
 }
 
 type Pace = Int where 0 <= it <= 4000
@@ -47,12 +47,12 @@ test "a stroke that's stamped before the last one comes with it, and the tempo i
 
 test "each stroke keeps its own hold, and the last has 2 seconds for it" {
   beats = conducted(:waltz, [(0, plain), (5100, plain), (500, plain)]).beats
-  heard = [
-    Heard { whole: Span { loudest: 90, faded_at: 3000 } },
-    Heard {},
-    Heard { opening: Span { faded_at: 400 } },
+  pending = [
+    PendingHold { if_followed: HoldLog { loudest: 90, faded_at: 3000 } },
+    PendingHold {},
+    PendingHold { if_last: HoldLog { faded_at: 400 } },
   ]
-  expect record(:waltz, 1, beats, heard).entries.map(entry => entry.hold)
+  expect record(:waltz, 1, beats, pending).entries.map(entry => entry.hold)
     == [Hold { swell: 40, silent_from: 150 }, Hold {}, Hold { silent_from: 51 }]
 }
 
@@ -61,7 +61,7 @@ data Frame { after: u8, loudness: Percent, is_silent: Bool }
 test "the last chord is kept as it would be if another stroke had come after 2 seconds" (
   frames: List<Frame>,
 ) {
-  var until_stopped = Heard {}, until_next = Heard {}, elapsed = 0
+  var until_stopped = PendingHold {}, until_next = PendingHold {}, elapsed = 0
   for frame in frames {
     elapsed += 10 * Int(frame.after)
     mood = Mood {
@@ -69,8 +69,8 @@ test "the last chord is kept as it would be if another stroke had come after 2 s
       presence: if frame.is_silent { 0.0 } else { 1.0 },
     }
 
-    until_stopped.listen(elapsed, mood)
-    if elapsed < 2000 { until_next.listen(elapsed, mood) }
+    until_stopped.note_down(elapsed, mood)
+    if elapsed < 2000 { until_next.note_down(elapsed, mood) }
   }
 
   beats = conducted(:waltz, [(0, plain), (2000, plain)]).beats
