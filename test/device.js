@@ -33,8 +33,8 @@ async function conduct(pointerType, events, frames) {
     for (const ring of document.querySelectorAll(".ring")) {
       if (seen.has(ring)) continue
       seen.add(ring)
-      const [tempo, mark, touch] = [...document.querySelectorAll(".reading > *")].map(it => it.textContent)
-      beats.push({ at, y: ring.cy.baseVal.value, tempo: parseInt(tempo), mark, touch })
+      const [tempo, mark, crispness] = [...document.querySelectorAll(".reading > *")].map(it => it.textContent)
+      beats.push({ at, y: ring.cy.baseVal.value, tempo: parseInt(tempo), mark, crispness })
     }
   }
   return beats

@@ -30,7 +30,7 @@ test "a link names the piece, and so does the address once one is chosen" {
   expect second != first and billed(tab) == second
 }
 
-test "a damaged link still gives a waltz" {
+test "an address that names no real piece still gives a waltz" {
   tab = open_tab(
     each("/?style=polka&opus=0", "/?opus=10000", "/?opus=99999999999999999999", "/?opus")
   )

@@ -9,13 +9,13 @@ import ./rules/orchestra { Section }
 import ./screen
 import ./speakers
 
-type Action = beat | louder | softer | touch | lean_left | lean_right | mute | help
+type Action = beat | louder | softer | crispness | lean_left | lean_right | mute | help
 
 const commands: List<Command<Action>> = [
   Command { id: :beat, label: "Give a beat, and hold to sustain it", keys: "space" },
   Command { id: :louder, label: "Louder, or swell a held chord", keys: "up" },
   Command { id: :softer, label: "Softer", keys: "down" },
-  Command { id: :touch, label: "Crisp or smooth", keys: "c" },
+  Command { id: :crispness, label: "Crisp or smooth", keys: "c" },
   Command { id: :lean_left, label: "Lean to the left", keys: "left" },
   Command { id: :lean_right, label: "Lean to the right", keys: "right" },
   Command { id: :mute, label: "Mute or unmute", keys: "m" },
@@ -49,10 +49,10 @@ pub fn press(event: KeyEvent) {
   match command {
     :beat => beat(event)
     // A key that's held down mustn't flip its switch back and forth.
-    :touch | :mute if event.repeat => {}
+    :crispness | :mute if event.repeat => {}
     :louder => step_loudness(1)
     :softer => step_loudness(-1)
-    :touch => @settings.is_crisp = not @settings.is_crisp
+    :crispness => @settings.is_crisp = not @settings.is_crisp
     :lean_left => lean_by(-1)
     :lean_right => lean_by(1)
     :mute => speakers.toggle_mute()

@@ -1,7 +1,7 @@
 // Gives out links to performances, and opens the one that's in the address.
 import browser
 import router
-import ./recording/link { Link, link_to, read_link, room_in_link }
+import ./recording/link { Link, link_to, read_link, spare_bytes_in_link }
 import ./recording/showing { Showing }
 import ./screen
 
@@ -12,7 +12,9 @@ pub live is_damaged = @in_address == :damaged
 
 pub fn link_for(showing: Showing) -> Text { link_to(@page_address, showing.to_send()) }
 
-pub fn room_for(showing: Showing) -> Size { room_in_link(@page_address, showing.recording) }
+pub fn spare_bytes_for(showing: Showing) -> Size {
+  spare_bytes_in_link(@page_address, showing.recording)
+}
 
 // A link that's pasted over the address, or reached by Back, may not load the page again.
 task follow_address {

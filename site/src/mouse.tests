@@ -53,7 +53,7 @@ test "a stroke that stops at its bottom counts without waiting for the lift" {
   expect place(tab) == "Bar 1, 1"
 }
 
-test "the stand shows the tempo, loudness and touch of the strokes" {
+test "the stand shows the tempo, loudness and crispness of the strokes" {
   set_time_limit(120s)
   tab = with_mouse_raised()
   expect reading(tab) == ["Try about 125 bpm"]

@@ -3,7 +3,7 @@ import ./music/form { Passage }
 import ./musicians
 import ./podium
 import ./repertoire
-import ./rules/expression { dynamic_mark, touch_name }
+import ./rules/expression { dynamic_mark, crispness_name }
 import ./rules/tempo { per_minute }
 import ./screen
 
@@ -76,7 +76,7 @@ view Reading() {
     if musicians.performance.beats.last() is some(last) {
       <span>"{per_minute(last.tempo.beat_length)} bpm"</span>
       <i class="dynamic">{dynamic_mark(last.gesture.loudness)}</i>
-      <span>{touch_name(last.gesture.crispness)}</span>
+      <span>{crispness_name(last.gesture.crispness)}</span>
     } else if not screen.is_listening {
       <span>"Try about {(per_minute(repertoire.piece.beat_length) + 2) / 5 * 5} bpm"</span>
     }

@@ -16,20 +16,21 @@ pub type Cut = box_is_full | link_is_full
 pub data Fitted { text: Dedication, caret: Int, cut: Cut? = none }
 
 // Takes the text on each side of the caret. What has just been entered ends there, so that's what
-// gives way, and not what was in the box already. `room` is how many bytes the link can take.
-pub fn fit(before: Str, after: Str, room: Size) -> Fitted {
+// gives way, and not what was in the box already. `spare_bytes` is how many bytes the link can
+// take.
+pub fn fit(before: Str, after: Str, spare_bytes: Size) -> Fitted {
   spec whole = as_one_line(before) + as_one_line(after)
   claim never panics
-  claim result.text.size <= room and result.text.char_count() <= 120
+  claim result.text.size <= spare_bytes and result.text.char_count() <= 120
 
   // It takes all that fits, and never drops anything without saying so.
-  claim (result.cut is none) == (whole.char_count() <= 120 and whole.size <= room)
+  claim (result.cut is none) == (whole.char_count() <= 120 and whole.size <= spare_bytes)
   claim if result.cut is none { result.text == whole }
 
   (head, tail) = (as_one_line(before), as_one_line(after))
-  kept_tail = tail.first_chars(most_characters).first_bytes(room)
-  kept_head =
-    head.first_chars(most_characters - kept_tail.char_count()).first_bytes(room - kept_tail.size)
+  kept_tail = tail.first_chars(most_characters).first_bytes(spare_bytes)
+  kept_head = head.first_chars(most_characters - kept_tail.char_count())
+    .first_bytes(spare_bytes - kept_tail.size)
   text = kept_head + kept_tail
   cut: Cut = if text.char_count() == most_characters { :box_is_full } else { :link_is_full }
   Fitted {

@@ -37,14 +37,14 @@ test "a whole march leaves room for 120 emoji, even with a swell or a silence on
     whole_march(16_000, Hold { silent_from: 40 }),
   )
   page = "W".repeat(80)
-  expect room_in_link(page, recording) >= 480
+  expect spare_bytes_in_link(page, recording) >= 480
   expect link_to(page, Parcel { recording, dedication: "🎻".repeat(120) }).size <= 2000
 }
 
 test "the box takes just as much as leaves a link within 2,000 characters" {
   recording = whole_march(3 * 86_400_000, Hold { swell: 50, silent_from: 40 })
   page = "W".repeat(each(0..=123))
-  taken = fit("a".repeat(120), "", room_in_link(page, recording)).text
+  taken = fit("a".repeat(120), "", spare_bytes_in_link(page, recording)).text
   expect taken.size < 120 and link_to(page, Parcel { recording, dedication: taken }).size <= 2000
   expect link_to(page, Parcel { recording, dedication: "{taken}a" }).size > 2000
 }

@@ -26,7 +26,7 @@ pub fn wrap(parcel: Parcel) -> Text {
 }
 
 // How many bytes of dedication can be wrapped with the recording, in a text of at most `size`.
-pub fn room_beside(recording: Recording, size: Int) -> Size {
+pub fn spare_bytes_beside(recording: Recording, size: Int) -> Size {
   max(0, (size - seal_size) * 3 / 4 - header_size - to_bytes(recording, :brief).size)
 }
 

@@ -14,7 +14,7 @@ pub fn notice(summary: Summary) -> Text {
   remarks: List<Text> = [
     on_pace(summary),
     on_volume(volume_of(summary)),
-    on_touch(summary),
+    on_crispness(summary),
     on_pauses(summary),
     on_favorite(summary),
   ]
@@ -77,7 +77,7 @@ table on_volume(volume: Volume) -> Str {
   :extreme  => "There were whispers and there were storms,"
 }
 
-fn on_touch(summary: Summary) -> Str {
+fn on_crispness(summary: Summary) -> Str {
   crisp_beats = summary.marks.count(mark => mark.gesture.crispness > 66)
   smooth_beats = summary.marks.count(mark => mark.gesture.crispness <= 33)
   if crisp_beats * 3 > summary.marks.size * 2 {

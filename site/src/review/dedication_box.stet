@@ -3,7 +3,7 @@ import browser
 import ../recording/dedication { Cut, Dedication, fit, is_one_line, most_characters }
 import ../screen
 
-pub view DedicationBox(typed: Dedication, room: Size) {
+pub view DedicationBox(typed: Dedication, spare_bytes: Size) {
   var field: HTMLInputElement? = none
   var refusal: Text? = none
 
@@ -12,7 +12,7 @@ pub view DedicationBox(typed: Dedication, room: Size) {
 
   // Takes the text on each side of the caret, after an edit.
   fn enter(before: Str, after: Str, is_composing: Bool = false) {
-    fitted = fit(before, after, room)
+    fitted = fit(before, after, spare_bytes)
     screen.dedicate(fitted.text)
     @composing = if is_composing { before + after } else { none }
     @refusal = if is_composing { none } else { fitted.cut.map(refusal_for) }

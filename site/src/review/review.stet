@@ -69,7 +69,7 @@ pub view Review(showing: Showing) {
       </p>
     }
     if showing.is_own {
-      <DedicationBox typed={showing.dedication} room={links.room_for(showing)}/>
+      <DedicationBox typed={showing.dedication} spare_bytes={links.spare_bytes_for(showing)}/>
     }
     <footer>
       <button on.click={playback.begin(showing)}>

@@ -1,5 +1,5 @@
 import math { tau }
-import ./expression { crispness_of, touch_name }
+import ./expression { crispness_of, crispness_name }
 import ./tempo { BeatLength }
 
 // The strokes along a path that has a sample every 10 ms.
@@ -119,8 +119,8 @@ test "a quick stroke rests after 60 ms, and the slowest after 250" {
 type StrokeSize = Int where 32 <= it <= 1000
 data Settling { depth: Int, samples: Int } where 0 <= depth <= 4 and 1 <= samples <= 8
 
-fn touches_along(path: [Int], beat_length: BeatLength) -> List<Str> {
-  strokes_along(path).map(stroke => touch_name(crispness_of(stroke.landing, beat_length)))
+fn crispness_along(path: [Int], beat_length: BeatLength) -> List<Str> {
+  strokes_along(path).map(stroke => crispness_name(crispness_of(stroke.landing, beat_length)))
 }
 
 test "a flick of any size is crisp, however the hand settles after it" (
@@ -129,9 +129,9 @@ test "a flick of any size is crisp, however the hand settles after it" (
 ) {
   flick = List.filled_by(7, i => size * i / 6)
   after = settling.flat_map(it => List.filled(it.samples, size + it.depth))
-  expect touches_along(flick + after + [0], 480) == ["crisp"]
+  expect crispness_along(flick + after + [0], 480) == ["crisp"]
 }
 
 test "a wave of any size is smooth, at any tempo" (size: StrokeSize, beat_length: BeatLength) {
-  expect touches_along(waving(size + 1, beat_length, 3), beat_length) == List.filled(3, "smooth")
+  expect crispness_along(waving(size + 1, beat_length, 3), beat_length) == List.filled(3, "smooth")
 }

@@ -36,7 +36,7 @@ pub table dynamic_mark(loudness: Percent) -> Str {
   else    => "ff"
 }
 
-pub table touch_name(crispness: Percent) -> Str {
+pub table crispness_name(crispness: Percent) -> Str {
   0..=33  => "smooth"
   34..=66 => "firm"
   else    => "crisp"
