@@ -84,8 +84,11 @@ pub fn Hand.is_resting(self, pointer: Pointer) -> Bool {
   pointer.device == :finger and (@touches.get(pointer)?.is_resting else true)
 }
 
-// Returns the stroke that the move ends, if any.
+// Returns the stroke that the move ends, if any. Its claims are in five groups, from which
+// movements.stet proves the rules about whole movements.
 pub fn Hand.follow(edit self, move: Move) -> Stroke? {
+  // 1. The holder moves the baton.
+
   // The baton gets each of its holder's positions, and the latest again on each frame.
   claim if move is :point(pointer, sample)
       and old @holder == pointer
@@ -99,36 +102,17 @@ pub fn Hand.follow(edit self, move: Move) -> Stroke? {
       and @y == y
   }
 
-  // Leaving gives the stroke that's under way, and no other move gives any but that one.
+  // Leaving gives the stroke that's under way.
   claim if move is :leave(pointer) and old @holder == pointer {
     result == old @baton.stroke_so_far() and @y is none
   }
 
-  claim if result is not none { old @baton.is_striking() and not @baton.is_striking() }
+  // 2. Another pointer can take it.
 
-  // The next stroke starts afresh from where that one ended, and needs an upbeat of its own.
-  claim if result is not none {
-    @holder == old @holder
-      and @baton.lowest == max(old @baton.bottom(), @y else @baton.lowest)
-      and @baton.is_lifted == (@y is some(y) and y <= @baton.lowest - 16)
-      and if @y is some(y) {
-        @baton.top() == y == @baton.bottom()
-      } else {
-        @baton.lowest == old @baton.bottom()
-      }
-  }
-
-  // Only an interruption drops a stroke that's under way.
-  claim if old @baton.is_striking() and move is not :interrupt {
-    result is not none
-      or (@baton.is_striking() and @holder == old @holder and @baton.top() == old @baton.top())
-  }
-
-  // An interruption or a button gives no stroke, so the page needn't look for one.
-  claim if move is :interrupt | :press_button { result is none }
-
-  // A mouse or a pen can take the baton, unless a finger has it or a stroke is under way.
+  // It's kept from them while a finger has it or a stroke is under way.
   spec is_kept = (old @holder?.device == :finger and old @y is not none) or old @baton.is_striking()
+
+  // A mouse or a pen takes it otherwise, and needs an upbeat.
   claim if move is :point(pointer, sample)
       and pointer.device != :finger
       and old @holder != pointer {
@@ -150,6 +134,27 @@ pub fn Hand.follow(edit self, move: Move) -> Stroke? {
     }
   }
 
+  // A finger that has stopped resting takes the baton if it's free, with all of its stroke so far.
+  // It takes it from another finger by being the first to get a stroke under way.
+  claim if move is :point(pointer, sample) and @touches.get(pointer) is some(touch) {
+    had_baton = old @holder == pointer and not old @is_resting(pointer)
+    is_first = not is_kept or old @holder == pointer or touch.baton.is_striking()
+    had_baton
+      or if is_first and not touch.is_resting and not old @baton.is_striking() {
+        result is none and @holder == pointer and @baton == touch.baton and @y == sample.y
+      } else {
+        result is none and has_same_baton(self, old self)
+      }
+  }
+
+  // 3. Little else disturbs it.
+
+  // Only an interruption drops a stroke that's under way.
+  claim if old @baton.is_striking() and move is not :interrupt {
+    result is not none
+      or (@baton.is_striking() and @holder == old @holder and @baton.top() == old @baton.top())
+  }
+
   // Neither lifting off nor another pointer's leaving disturbs the baton.
   claim if (move is :leave(pointer) and old @holder != pointer) or move is :lift_off(_) {
     result is none and has_same_baton(self, old self)
@@ -166,7 +171,39 @@ pub fn Hand.follow(edit self, move: Move) -> Stroke? {
     result is none and has_same_baton(self, old self)
   }
 
-  // A finger's own baton gets each of its positions until it leaves, and it rests until one of them
+  // 4. A stroke is given once.
+
+  // No move gives any but the one that's under way.
+  claim if result is not none { old @baton.is_striking() and not @baton.is_striking() }
+
+  // An interruption or a button gives no stroke, so the page needn't look for one.
+  claim if move is :interrupt | :press_button { result is none }
+
+  // The next stroke starts afresh from where that one ended, and needs an upbeat of its own.
+  claim if result is not none {
+    @holder == old @holder
+      and @baton.lowest == max(old @baton.bottom(), @y else @baton.lowest)
+      and @baton.is_lifted == (@y is some(y) and y <= @baton.lowest - 16)
+      and if @y is some(y) {
+        @baton.top() == y == @baton.bottom()
+      } else {
+        @baton.lowest == old @baton.bottom()
+      }
+  }
+
+  // After a stroke, no finger is fresh, and those that were moving need a new upbeat.
+  claim if result is not none {
+    every _, touch in @touches {
+      not touch.is_fresh and (touch.is_resting or touch.baton == Baton(touch.latest, false))
+    }
+  }
+
+  // No cue outlasts a stroke.
+  claim if result is not none { not @is_cueing() }
+
+  // 5. Each finger has a baton of its own, whoever holds the hand's.
+
+  // It gets each of the finger's positions until that leaves. The finger rests until one of them
   // is more than 8 pixels from where it landed.
   claim if move is :leave(pointer) { not @touches.has(pointer) }
   claim if move is :point(pointer, sample) and (old @touches).get(pointer) is some(before) {
@@ -179,18 +216,8 @@ pub fn Hand.follow(edit self, move: Move) -> Stroke? {
           and -8 <= sample.y - before.landed.y <= 8)
   }
 
-  // A finger that has stopped resting takes the baton if it's free, with all of its stroke so far.
-  // It takes it from another finger by being the first to get a stroke under way.
-  claim if move is :point(pointer, sample) and @touches.get(pointer) is some(touch) {
-    had_baton = old @holder == pointer and not old @is_resting(pointer)
-    is_first = not is_kept or old @holder == pointer or touch.baton.is_striking()
-    had_baton
-      or if is_first and not touch.is_resting and not old @baton.is_striking() {
-        result is none and @holder == pointer and @baton == touch.baton and @y == sample.y
-      } else {
-        result is none and has_same_baton(self, old self)
-      }
-  }
+  // No other move takes it anywhere.
+  claim every pointer, touch in @touches { is_own_doing(touch, pointer, move, old @touches) }
 
   // A resting finger's own stroke is nothing to do with the others'.
   claim every pointer, before in old @touches {
@@ -202,18 +229,6 @@ pub fn Hand.follow(edit self, move: Move) -> Stroke? {
         and (move is :frame(_) or touch.baton == before.baton)
     }
   }
-
-  claim every pointer, touch in @touches { is_own_doing(touch, pointer, move, old @touches) }
-
-  // After a stroke, no finger is fresh, and those that were moving need a new upbeat.
-  claim if result is not none {
-    every _, touch in @touches {
-      not touch.is_fresh and (touch.is_resting or touch.baton == Baton(touch.latest, false))
-    }
-  }
-
-  // No cue outlasts a stroke.
-  claim if result is not none { not @is_cueing() }
 
   if move is :touch(pointer, _) and pointer.device == :pen { @fresh_pen = pointer }
   if move is :lift_off(pointer) | :leave(pointer) and @fresh_pen == pointer { @fresh_pen = none }
