@@ -6,44 +6,6 @@ import ./baton { Baton, Sample }
 import ./hand { Hand, Move, Pointer, is_own_doing }
 import ./touch { Touch }
 
-// Shaking within a band that's less than 32 pixels tall never counts, however fast or long it is.
-// All that it can do is end a descent that came from outside the band.
-pub fn strokes_while_shaking(start: Baton, path: [Sample], band_top: Int) -> Int {
-  require every sample in path { band_top <= sample.y < band_top + 32 }
-  spec starts_inside = band_top <= start.top() and start.bottom() < band_top + 32
-  claim result <= if starts_inside { 0 } else { 1 }
-
-  var baton = start, strokes = 0
-  for sample in path {
-    invariant if starts_inside or strokes == 1 {
-      band_top <= baton.top() and baton.bottom() < band_top + 32
-    }
-
-    if baton.follow(sample) is not none { strokes += 1 }
-  }
-
-  strokes
-}
-
-// A baton that only sinks gives one stroke at most, however often it hesitates on the way.
-pub fn strokes_while_sinking(start: Sample, path: [Sample]) -> Int {
-  require every i in 0..path.size {
-    path[i].y >= if i == 0 { start.y } else { path[i - 1].y }
-  }
-
-  claim result <= 1
-
-  var baton = Baton(start, true), strokes = 0
-  for i, sample in path {
-    invariant baton.lowest == baton.bottom() == if i == 0 { start.y } else { path[i - 1].y }
-    invariant strokes <= if baton.is_lifted { 0 } else { 1 }
-
-    if baton.follow(sample) is not none { strokes += 1 }
-  }
-
-  strokes
-}
-
 // A real stroke isn't missed. The baton is lifted already, or has risen 16 pixels by `top`. It's 32
 // below that within a second, at `bottom`, whatever it does in between. Then it ends 4 pixels above
 // there, or stays no lower for a quarter of a second.
@@ -143,7 +105,8 @@ pub fn strokes_while_drooping(path: [Sample]) -> Int {
 // The two rules below are about all that the page hears: frames, keys and buttons, and pointers
 // that come and go.
 
-// Tremors never count, whichever pointers make them.
+// Shaking within a band that's less than 32 pixels tall never counts, however fast or long it is,
+// and whichever pointers make it. All that it can do is end a descent that came from outside.
 pub fn strokes_from_shaking_hand(start: Hand, moves: [Move], band_top: Int) -> Int {
   require every move in moves {
     if move is :point(_, sample) | :touch(_, sample) { band_top <= sample.y < band_top + 32 }
