@@ -63,24 +63,6 @@ pub fn record(style: Style, opus: Opus, beats: [Beat], pending: [PendingHold]) -
   Recording { style, opus, entries }
 }
 
-// Nothing that the last chord does after its first 2 seconds gets into the recording. The page has
-// no need to call this.
-pub fn is_changed_by_late_sound(
-  style: Style,
-  beats: [Beat],
-  take pending: List<PendingHold>,
-  elapsed: Int,
-  mood: Mood,
-) -> Bool {
-  require elapsed >= 2000
-  claim not result
-
-  last = beats.size - 1
-  before = record(style, 1, beats, pending)
-  pending[last].note_down(elapsed, mood)
-  record(style, 1, beats, pending).entries[last] != before.entries[last]
-}
-
 pub fn Recording.is_finished(self) -> Bool { @entries.size == strokes_in(@style) }
 
 pub fn Recording.summary(self) -> Summary {
