@@ -31,7 +31,7 @@ Choose a piece and pick up the baton. A mouse needs no button held, and a finger
 While you conduct, Space never presses a toolbar button, and with Shift, Ctrl, Alt or ⌘ it does
 nothing. Tab and Enter work the buttons.
 
-The address names the piece, as in `?style=march&opus=12`, so a link gives a friend the same one.
+Opening an address such as `?style=march&opus=12` gives that piece, so a friend can have the same one.
 
 **After a beat by Space,** a pointer that stays within 8 pixels of where it was, across and down,
 changes neither the loudness, the hold nor the lean. Beyond that it takes over, and swells the chord
@@ -52,7 +52,7 @@ ends with the applause, and one that was stopped ends 2 seconds after its last s
 
 - **A swell** comes back as one even rise to the loudest that the chord was held at, and stays there.
 - **A lean** changes on the stroke, to that stroke's favored section, and lasts until the next.
-- **A silence** starts and ends when it did, within 40 ms. If the sound came and went several times
+- **A silence** starts and ends when it did, within 40 ms, unless the tab was hidden. If the sound came and went several times
   between two strokes, only the last silence returns.
 - **A wait of over 10 seconds** plays as its first 8 and its last 2, and a silence that began in
   between begins at the join. The review keeps the true length.
@@ -79,6 +79,19 @@ leave the review, and is never stored.
 
 The review's four buttons stay in view and uncovered, while the rest of it scrolls. Its
 messages come at the top of the window, and go when it does.
+
+## Known bugs
+
+- After a paste into the dedication's box that has a line break or is cut, Undo doesn't bring back
+  what was there, and can add text that had been deleted.
+- If `?` opened the list of keys, bringing the mouse down from "Back to the podium" can play a beat.
+- A silence that came from hiding the tab is played back nearly 2 seconds late.
+- Going Back to a performance's link and then Forward can show a different piece from the one that
+  the address names.
+- The first screen can't be scrolled, so a very small window, such as 342 by 160, loses its top.
+- In a high contrast theme the review is see-through, and its legend's dots are all one color.
+- "This link is damaged" can still be on the first screen after the link has left the address.
+- In a browser with no sound, a baton that's held over the warning counts as put down.
 
 ## The rules that it keeps
 
@@ -210,7 +223,7 @@ and not from a real hand.
 - The size of a stroke is its height alone, so moving sideways only leans.
 - Sinking 32 pixels within a second is a stroke, even if a droop and a tremor add up to it.
 - A stroke that runs off the window has its beat at the edge.
-- A pointer needs an upbeat at the start, after a button, and after another pointer has had the
+- A pointer needs an upbeat at the start, after a toolbar button, and after another pointer has had the
   baton. For a finger or a pen, coming down on the screen is one.
 - A finger is resting while it stays within 8 pixels of where it landed, both across and down. It
   sustains and leans only until the next stroke, and only while no moving finger has the baton.
