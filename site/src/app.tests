@@ -1,5 +1,5 @@
 import test_tabs { BrowserTab, css, open_tab, role }
-import ./conductor { FakeSpeakers, orders_sent }
+import ./conductor { FakeSpeakers, open_page, orders_sent, place, reading, tap_beats }
 import ./speakers { Speakers }
 
 with test_tabs, Speakers = FakeSpeakers {}
@@ -51,4 +51,15 @@ test "stopping before the first stroke goes back to the program" {
   expect tab.is_visible("Unmute") and not tab.is_visible("Another piece")
   tab.click("Stop here")
   expect tab.is_visible("Another piece") and orders_sent().last() == :hush
+}
+
+test "the first piece goes as README.md says" {
+  tab = open_page("/?style=waltz&opus=1")
+  expect billed(tab)[0] == "Waltz of the Threadbare Lampshade"
+  tab.click("Pick up the baton")
+  tap_beats(tab, 4)
+  expect place(tab) == "Bar 2, 1" and reading(tab)[1..] == ["mf", "smooth"]
+  tab.click("Stop here")
+  expect tab.is_visible("Maestro Leaves to Put the Kettle On")
+  expect tab.is_visible("Listen") and tab.is_visible("Encore")
 }
